@@ -1,0 +1,23 @@
+// Who may do what. Handlers look inside a home's rows only through this module.
+import error
+import server/http
+import server/private_rows { Private, Reader }
+import ./state { State }
+
+// Someone's right to read one home.
+pub check Viewer { reader: Reader }
+
+// Anyone else gets 404, as if the home didn't exist.
+pub fn viewer_for(state: State, caller: http.SignedIn<Text>, home: Str) -> Viewer {
+  claim succeeds == (state.homes.row(home) is some(row) and row.owner_id == caller.id)
+  claim if succeeds { result.reader.owner == home }
+
+  if error.found(state.homes.get(home)).owner_id != caller.id { fail error.not_found() }
+  Viewer { reader: private_rows.read_as(home) }
+}
+
+pub fn Viewer.home(self) -> Str { @reader.owner }
+
+pub fn Viewer.open<T>(self, stored: Private<T>) -> read T {
+  stored.read(@reader) else panic("a row is only looked up under its own home")
+}

@@ -1,0 +1,38 @@
+// The routes that add and list homes.
+import json { Json }
+import server/http { Created, Reply, Request, Response, SignedIn }
+import server/private_rows { Private }
+import server/verbs { Verbs }
+import ./access
+import ./state { database, Details, Home, HomeName }
+
+pub fn add_routes(edit router: http.Router<Text>) {
+  router.write("POST /homes", create)
+  router.read("GET /homes", list)
+}
+
+data NewHome is Json { name: HomeName }
+data HomeReply is Json { id: Text, name: Text }
+
+fn create(caller: SignedIn<Text>, request: Request, new: NewHome) -> Response {
+  database.write(request, caller, (state, tx) => {
+    id = tx.new_id()
+    details = Private(id, Details { name: new.name })
+    state.homes.insert(id, Home { owner_id: tx.user_id, details })
+    Created(HomeReply { id, name: new.name }).respond()
+  })
+}
+
+data HomesReply is Json { homes: List<HomeReply> }
+
+fn list(caller: SignedIn<Text>, request: Request) -> HomesReply {
+  database.read(request, state => {
+    var homes = List<HomeReply>()
+    for (id, home) in state.homes.all_with_key(it => it.owner, caller.id).to_list() {
+      viewer = access.viewer_for(state, caller, id)
+      homes.push(HomeReply { id, name: viewer.open(home.details).name })
+    }
+
+    HomesReply { homes }
+  })
+}

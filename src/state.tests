@@ -1,0 +1,36 @@
+// These tests break each rule in `State.rules` on purpose. The routes never do, so nothing else
+// would notice if a rule were weakened or removed.
+
+// Returns whether the rules let `user_id` make this edit to a State in which Ann owns "villa".
+fn is_allowed(user_id: Str, make_edit: fn(edit State)) -> Bool {
+  var before = State {}
+  put_home(edit before, "villa", "ann")
+  var after = copy before, tx = saved_state.fake_tx(user_id, Moment.epoch())
+  make_edit(edit after)
+  saved_state.run_rules(before, after, edit tx)
+  tx.broken_rule is none
+}
+
+fn put_home(edit state: State, id: Str, owner_id: Str) {
+  state.homes.put(id, Home { owner_id, details: Private(id, Details { name: "Home" }) })
+}
+
+test "only its owner can add, change or remove a home" {
+  expect is_allowed("ann", state => state.homes.remove("villa"))
+  expect not is_allowed("bo", state => state.homes.remove("villa"))
+  expect not is_allowed("bo", state => put_home(edit state, "villa", "bo"))
+  expect not is_allowed("bo", state => put_home(edit state, "cabin", "ann"))
+}
+
+test "a member owns at most 100 homes" {
+  expect is_allowed("ann", state => for i in 1..100 { put_home(edit state, "{i}", "ann") })
+  expect not is_allowed("ann", state => for i in 1..101 { put_home(edit state, "{i}", "ann") })
+}
+
+test "a removed member's homes are deleted, and nobody else's are" {
+  var state = State {}, tx = saved_state.fake_tx("ann", Moment.epoch())
+  put_home(edit state, "villa", "ann")
+  put_home(edit state, "cabin", "bo")
+  state.remove_member(edit tx, "ann")
+  expect state.homes.all().keys() == ["cabin"]
+}
