@@ -1,0 +1,168 @@
+// What each lamp's status is at one moment, and who is to blame for the stranded ones.
+import arrays
+import ./mesh { hub, Link, Mesh, Node, node_count }
+
+pub type Status = reachable | stranded | off | unknown
+
+// `lamp` needs `relay` to reach the hub.
+pub data Reliance { lamp: Node, relay: Node }
+
+// In `blame`, each relay is off and each lamp is stranded.
+pub data Diagnosis { status: [Status; node_count], blame: List<Reliance> }
+
+// The mesh as it would be if `lamp` were switched back on, with its last known links.
+spec fn restored(mesh: Mesh, lamp: Node) -> Mesh {
+  Mesh {
+    ..mesh,
+    power: arrays.filled_by(node => if node == lamp { :on } else { mesh.power[node] }),
+  }
+}
+
+spec fn is_stranded(mesh: Mesh, lamp: Node) -> Bool {
+  mesh.power[lamp] is :on and not mesh.connects(hub, lamp)
+}
+
+spec fn deserves_blame(mesh: Mesh, relay: Node, lamp: Node) -> Bool {
+  relay != hub
+    and mesh.power[relay] is :off
+    and is_stranded(mesh, lamp)
+    and restored(mesh, relay).connects(hub, lamp)
+}
+
+pub fn diagnose(mesh: Mesh) -> Diagnosis {
+  claim every lamp: Node {
+    match result.status[lamp] {
+      :reachable => mesh.power[lamp] is :on and mesh.connects(hub, lamp)
+      :stranded => is_stranded(mesh, lamp)
+      :off => mesh.power[lamp] is :off
+      :unknown => mesh.power[lamp] is :absent
+    }
+  }
+
+  claim every relay: Node, lamp: Node {
+    result.blame.has(Reliance { lamp, relay }) == deserves_blame(mesh, relay, lamp)
+  }
+
+  island = mesh.islands()
+  status: [Status; node_count] = arrays.filled_by(node => match mesh.power[node] {
+    :absent => :unknown
+    :off => :off
+    :on => if island[node] == island[hub] { :reachable } else { :stranded }
+  })
+
+  blame = find_blame(mesh, island, status)
+  prove every relay: Node, lamp: Node {
+    blame.has(Reliance { lamp, relay }) == deserves_blame(mesh, relay, lamp)
+  } by {
+    if relay != hub and mesh.power[relay] is :off and is_stranded(mesh, lamp) {
+      restoring_joins_islands(mesh, island, relay, lamp)
+    }
+  }
+
+  Diagnosis { status, blame }
+}
+
+// Switching a lamp on joins all of the islands that it has a link to. So it's to blame for a
+// stranded lamp if it has a link to that lamp's island, and one to the hub's.
+fn find_blame(
+  mesh: Mesh,
+  island: [Node; node_count],
+  status: [Status; node_count],
+) -> List<Reliance> {
+  claim every relay: Node, lamp: Node {
+    result.has(Reliance { lamp, relay })
+      == (relay != hub
+        and status[relay] is :off
+        and status[lamp] is :stranded
+        and has_link_to(mesh, mesh.links, island, relay, island[hub])
+        and has_link_to(mesh, mesh.links, island, relay, island[lamp]))
+  }
+
+  var blame = List<Reliance>()
+  if not status.has(:stranded) { return blame }
+
+  touches = touched_islands(mesh, island)
+  for relay in 1..node_count {
+    invariant every r: Node, l: Node {
+      blame.has(Reliance { lamp: l, relay: r })
+        == (0 < r < relay
+          and status[r] is :off
+          and status[l] is :stranded
+          and touches[r][island[hub]]
+          and touches[r][island[l]])
+    }
+
+    if status[relay] is not :off or not touches[relay][island[hub]] { continue }
+    spec earlier = blame
+    for lamp in 0..node_count {
+      invariant every r: Node, l: Node {
+        blame.has(Reliance { lamp: l, relay: r })
+          == (earlier.has(Reliance { lamp: l, relay: r })
+            or (r == relay and l < lamp and status[l] is :stranded and touches[r][island[l]]))
+      }
+
+      if status[lamp] is :stranded and touches[relay][island[lamp]] {
+        blame.push(Reliance { lamp: Node(lamp), relay: Node(relay) })
+      }
+    }
+  }
+
+  blame
+}
+
+// Whether one of `links` joins `node` to a node that's on and is in the island `number`.
+spec fn has_link_to(
+  mesh: Mesh,
+  links: [Link],
+  island: [Node; node_count],
+  node: Node,
+  number: Node,
+) -> Bool {
+  any link in links {
+    (link.low == node and mesh.is_on(link.high) and island[link.high] == number)
+      or (link.high == node and mesh.is_on(link.low) and island[link.low] == number)
+  }
+}
+
+// Says, for each node and then each island, whether the node has a link to that island.
+fn touched_islands(mesh: Mesh, island: [Node; node_count]) -> [[Bool; node_count]; node_count] {
+  claim every node: Node, number: Node {
+    result[node][number] == has_link_to(mesh, mesh.links, island, node, number)
+  }
+
+  var touches = [[false; node_count]; node_count]
+  for done, link in mesh.links {
+    invariant every node: Node, number: Node {
+      touches[node][number] == has_link_to(mesh, mesh.links[..done], island, node, number)
+    }
+
+    if mesh.is_on(link.high) { touches[link.low][island[link.high]] = true }
+    if mesh.is_on(link.low) { touches[link.high][island[link.low]] = true }
+  }
+
+  touches
+}
+
+proof fn restoring_joins_islands(mesh: Mesh, island: [Node; node_count], relay: Node, lamp: Node) {
+  require every a: Node, b: Node { (island[a] == island[b]) == mesh.connects(a, b) }
+  require relay != hub, mesh.power[relay] is :off, is_stranded(mesh, lamp)
+  claim restored(mesh, relay).connects(hub, lamp)
+    == (has_link_to(mesh, mesh.links, island, relay, island[hub])
+      and has_link_to(mesh, mesh.links, island, relay, island[lamp]))
+
+  spec after = restored(mesh, relay)
+  prove every side: [Bool; node_count] {
+    if after.is_split(side) { mesh.is_split(side) }
+  }
+
+  // Nothing joins a lamp that's off to any other node.
+  spec alone: [Bool; node_count] = arrays.filled_by(node => node == relay)
+  prove mesh.is_split(alone)
+
+  // An island that the relay has no link to is still cut off from all the rest.
+  prove every end: Node {
+    if end != relay and not has_link_to(mesh, mesh.links, island, relay, island[end]) {
+      after.is_split(arrays.map(island, number => number == island[end]))
+    }
+  }
+}

@@ -1,0 +1,72 @@
+// A lighting network at one moment, and which of its nodes can pass messages to each other.
+import arrays
+
+// The hub is node 0, and a home's lamps are numbered from 1.
+pub type Node = u8
+
+pub const hub: Node = 0
+pub const node_count = 256
+
+// A lamp is absent until the hub first describes it, and again once it has been removed.
+pub type Power = absent | on | off
+
+// Two nodes that hear each other.
+pub data Link { low: Node, high: Node } where low < high
+
+// A lamp that's off keeps its last known links here, though they carry nothing.
+pub data Mesh { power: [Power; node_count], links: List<Link> }
+
+pub fn Link.between(a: Node, b: Node) -> Link {
+  require a != b
+
+  Link { low: min(a, b), high: max(a, b) }
+}
+
+pub fn Mesh.is_on(self, node: Node) -> Bool { node == hub or @power[node] is :on }
+
+pub fn Mesh.carries(self, link: Link) -> Bool { @is_on(link.low) and @is_on(link.high) }
+
+// Whether `side` splits the nodes into two groups with no working link between them.
+pub spec fn Mesh.is_split(self, side: [Bool; node_count]) -> Bool {
+  every link in @links {
+    if @carries(link) { side[link.low] == side[link.high] }
+  }
+}
+
+// A chain of working links joins two nodes exactly when no split separates them.
+pub spec fn Mesh.connects(self, a: Node, b: Node) -> Bool {
+  every side: [Bool; node_count] {
+    if @is_split(side) { side[a] == side[b] }
+  }
+}
+
+// Gives each node the number of its island, which it shares with just the nodes that it can reach.
+pub fn Mesh.islands(self) -> [Node; node_count] {
+  claim every a: Node, b: Node { (result[a] == result[b]) == @connects(a, b) }
+
+  var island: [Node; node_count] = arrays.filled_by(node => Node(node))
+  for done, link in @links {
+    invariant every a: Node, b: Node {
+      if island[a] == island[b] { @connects(a, b) }
+    }
+
+    invariant every seen in @links[..done] {
+      if @carries(seen) { island[seen.low] == island[seen.high] }
+    }
+
+    (kept, merged) = (island[link.low], island[link.high])
+    if kept != merged and @carries(link) {
+      island = arrays.map(island, number => if number == merged { kept } else { number })
+    }
+  }
+
+  // Each island is one side of a split.
+  prove every a: Node, b: Node {
+    if @connects(a, b) { island[a] == island[b] }
+  } by {
+    spec side = arrays.map(island, number => number == island[a])
+    prove @is_split(side)
+  }
+
+  island
+}
