@@ -1,5 +1,7 @@
-// What each lamp's status is at one moment, and who is to blame for the stranded ones.
+// Each lamp's status at one moment, who is to blame for the stranded ones, and which relays the
+// reachable ones can't do without.
 import arrays
+import graph { Graph }
 import ./mesh { hub, Link, Mesh, Node, node_count }
 
 pub type Status = reachable | stranded | off | unknown
@@ -7,8 +9,11 @@ pub type Status = reachable | stranded | off | unknown
 // `lamp` needs `relay` to reach the hub.
 pub data Reliance { lamp: Node, relay: Node }
 
-// In `blame`, each relay is off and each lamp is stranded.
-pub data Diagnosis { status: [Status; node_count], blame: List<Reliance> }
+pub data Diagnosis {
+  status: [Status; node_count],
+  blame: List<Reliance>,       // The lamp is stranded, and restoring the relay would reconnect it.
+  dependence: List<Reliance>,  // The lamp is reachable, and losing the relay would strand it.
+}
 
 // The mesh as it would be if `lamp` were switched back on, with its last known links.
 spec fn restored(mesh: Mesh, lamp: Node) -> Mesh {
@@ -59,7 +64,30 @@ pub fn diagnose(mesh: Mesh) -> Diagnosis {
     }
   }
 
-  Diagnosis { status, blame }
+  Diagnosis { status, blame, dependence: find_dependence(mesh) }
+}
+
+// The relays that every route from the hub to a lamp passes through are that lamp's dominators.
+fn find_dependence(mesh: Mesh) -> List<Reliance> {
+  var edges = List<(Int, Int)>()
+  for link in mesh.links {
+    if mesh.carries(link) {
+      edges.extend([(Int(link.low), Int(link.high)), (Int(link.high), Int(link.low))])
+    }
+  }
+
+  routes = Graph.from_edges(node_count, edges) else panic("each link is between two nodes")
+  dominators = routes.dominators(hub)
+  var dependence = List<Reliance>()
+  for lamp in 1..node_count {
+    var nearer = dominators.immediate_dominator(lamp)
+    while nearer is some(relay) and relay != hub {
+      dependence.push(Reliance { lamp: Node(lamp), relay: Node(relay) })
+      nearer = dominators.immediate_dominator(relay)
+    }
+  }
+
+  dependence
 }
 
 // Switching a lamp on joins all of the islands that it has a link to. So it's to blame for a

@@ -34,6 +34,22 @@ test "both lamps are blamed if either would reconnect one" {
   expect pairs(diagnose(mesh_of(3, diamond, off: [1, 2])).blame) == [(1, 3), (2, 3)]
 }
 
+test "a lamp depends on each relay that all of its routes pass through" {
+  expect pairs(diagnose(mesh_of(3, chain)).dependence) == [(1, 2), (1, 3), (2, 3)]
+  expect diagnose(mesh_of(3, diamond)).dependence.is_empty()
+  expect pairs(diagnose(mesh_of(3, diamond, off: [1])).dependence) == [(2, 3)]
+
+  // Lamp 4 has two neighbors, but both are behind lamp 1.
+  behind_one = diagnose(mesh_of(4, [(0, 1), (1, 2), (1, 3), (2, 4), (3, 4)]))
+  expect pairs(behind_one.dependence) == [(1, 2), (1, 3), (1, 4)]
+}
+
+test "the last lamp of the longest chain depends on all the others" {
+  links = List.filled_by(255, i => (Node(i), Node(i + 1)))
+  expect diagnose(mesh_of(255, links)).dependence.count(it => it.lamp == 255) == 254
+  expect diagnose(mesh_of(255, links, off: [1])).blame.size == 254
+}
+
 test "every network of four lamps is diagnosed as the model does it" {
   set_time_limit(120s)
   var possible = List<(Node, Node)>()
@@ -74,13 +90,15 @@ fn expect_as_model(count: Node, links: [(Node, Node)], off: [Node]) {
   }
 
   found = diagnose(mesh_of(count, links, off))
-  var blame = List<(Node, Node)>()
+  var blame = List<(Node, Node)>(), dependence = List<(Node, Node)>()
   for relay in 1..=count {
     expect found.status[relay].name == world.status(relay)
     for lamp in 1..=count {
       if world.blames(relay, lamp) { blame.push((relay, lamp)) }
+      if world.depends(relay, lamp) { dependence.push((relay, lamp)) }
     }
   }
 
   expect pairs(found.blame) == blame
+  expect pairs(found.dependence) == dependence
 }

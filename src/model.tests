@@ -27,3 +27,9 @@ pub fn World.blames(self, relay: Int, lamp: Int) -> Bool {
     and @status(lamp) == "stranded"
     and World { ..self, on: @on.union(Set.of([relay])) }.reaches(lamp)
 }
+
+pub fn World.depends(self, relay: Int, lamp: Int) -> Bool {
+  relay != lamp
+    and @status(lamp) == "reachable"
+    and not World { ..self, on: @on.difference(Set.of([relay])) }.reaches(lamp)
+}
