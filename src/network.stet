@@ -1,0 +1,109 @@
+// Rebuilds a home's network from its hub's events, a second at a time.
+import ./mesh { hub, Link, Mesh, Node, node_count, Power }
+
+// Seconds since the start of 1970.
+pub type Second = Int
+
+// A hub is silent once this many seconds have passed since its last event.
+const silence_after = 300
+
+pub type Lamp = Node where it != hub
+
+pub type Change =
+  | heartbeat
+  | restart
+  | link_up(Link)
+  | link_down(Link)
+  | lamp_on(Lamp)
+  | lamp_off(Lamp)
+  | lamp_removed(Lamp)
+  | command_failed(Lamp)
+
+pub type Network {
+  power: [Power; node_count] = [:absent; node_count],
+  heard: Set<Link> = Set(),
+
+  // Links that went down while one end was off. That says nothing about whether they'd work, so
+  // they stay among its last known links until both ends are on again.
+  dormant: Set<Link> = Set(),
+  pub readonly last_event: Second? = none,
+}
+
+pub fn Network.new() -> Network { Network {} }
+
+pub fn Network.mesh(self) -> Mesh {
+  Mesh { power: @power, links: @heard.keys() + @dormant.keys() }
+}
+
+// The first second that the hub's events so far say nothing about, or none if there are no events.
+pub fn Network.silent_from(self) -> Second? { @last_event.map(last => last + silence_after) }
+
+// Takes all of one second's changes together, since a hub may report that a lamp's links are down
+// just before it reports that the lamp is off.
+pub fn Network.apply(edit self, second: Second, changes: [Change]) {
+  claim @last_event == second
+
+  // The dormant links that may have both ends on by the end of this second.
+  var doubtful = Set<Link>()
+  for change in changes {
+    match change {
+      :heartbeat | :command_failed(_) => {}
+      :restart => for link in @heard.keys() { @drop(link, edit doubtful) }
+      :link_down(link) => @drop(link, edit doubtful)
+      :link_up(link) => @raise(link, edit doubtful)
+      :lamp_on(lamp) => @switch_on(lamp, edit doubtful)
+      :lamp_off(lamp) => @power[lamp] = :off
+      :lamp_removed(lamp) => @remove(lamp)
+    }
+  }
+
+  for link in doubtful {
+    if @power[link.low] is not :off and @power[link.high] is not :off {
+      _ = @dormant.swap_remove(link)
+    }
+  }
+
+  @last_event = second
+}
+
+fn Network.drop(edit self, link: Link, edit doubtful: Set<Link>) {
+  if not @heard.has(link) { return }
+  _ = @heard.swap_remove(link)
+  @dormant.add(link)
+  doubtful.add(link)
+}
+
+// A lamp that's heard has power, even if the hub didn't say that it came on.
+fn Network.raise(edit self, link: Link, edit doubtful: Set<Link>) {
+  _ = @dormant.swap_remove(link)
+  @heard.add(link)
+  for end in [link.low, link.high] {
+    if end != hub { @switch_on(end, edit doubtful) }
+  }
+}
+
+fn Network.switch_on(edit self, lamp: Lamp, edit doubtful: Set<Link>) {
+  if @power[lamp] is :off {
+    doubtful.extend(possible_links(lamp).filter(link => @dormant.has(link)))
+  }
+
+  @power[lamp] = :on
+}
+
+fn Network.remove(edit self, lamp: Lamp) {
+  @power[lamp] = :absent
+  for link in possible_links(lamp) {
+    _ = @heard.swap_remove(link)
+    _ = @dormant.swap_remove(link)
+  }
+}
+
+// A dense network has far more links than this, so it's quicker to try these than to scan them.
+fn possible_links(lamp: Lamp) -> List<Link> {
+  var links = List<Link>()
+  for other in 0..node_count {
+    if other != lamp { links.push(Link.between(lamp, Node(other))) }
+  }
+
+  links
+}
