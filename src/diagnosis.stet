@@ -9,11 +9,18 @@ pub type Status = reachable | stranded | off | unknown
 // `lamp` needs `relay` to reach the hub.
 pub data Reliance { lamp: Node, relay: Node }
 
-pub data Diagnosis {
-  status: [Status; node_count],
-  blame: List<Reliance>,       // The lamp is stranded, and restoring the relay would reconnect it.
-  dependence: List<Reliance>,  // The lamp is reachable, and losing the relay would strand it.
+pub type Diagnosis {
+  pub readonly status: [Status; node_count],
+
+  // The lamp is stranded, and restoring the relay would reconnect it.
+  pub readonly blame: Set<Reliance>,
+
+  // The lamp is reachable, and losing the relay would strand it.
+  pub readonly dependence: List<Reliance>,
 }
+  claim every blamed in @blame {
+    @status[blamed.relay] is :off and @status[blamed.lamp] is :stranded
+  }
 
 // The mesh as it would be if `lamp` were switched back on, with its last known links.
 spec fn restored(mesh: Mesh, lamp: Node) -> Mesh {
@@ -96,7 +103,7 @@ fn find_blame(
   mesh: Mesh,
   island: [Node; node_count],
   status: [Status; node_count],
-) -> List<Reliance> {
+) -> Set<Reliance> {
   claim every relay: Node, lamp: Node {
     result.has(Reliance { lamp, relay })
       == (relay != hub
@@ -106,7 +113,7 @@ fn find_blame(
         and has_link_to(mesh, mesh.links, island, relay, island[lamp]))
   }
 
-  var blame = List<Reliance>()
+  var blame = Set<Reliance>()
   if not status.has(:stranded) { return blame }
 
   touches = touched_islands(mesh, island)
@@ -130,7 +137,7 @@ fn find_blame(
       }
 
       if status[lamp] is :stranded and touches[relay][island[lamp]] {
-        blame.push(Reliance { lamp: Node(lamp), relay: Node(relay) })
+        blame.add(Reliance { lamp: Node(lamp), relay: Node(relay) })
       }
     }
   }

@@ -21,7 +21,7 @@ const diamond: List<(Node, Node)> = [(0, 1), (0, 2), (1, 3), (2, 3)]
 test "switching off a relay strands the lamps behind it" {
   found = diagnose(mesh_of(3, chain, off: [1]))
   expect found.status[1..5] == [:off, :stranded, :stranded, :unknown]
-  expect pairs(found.blame) == [(1, 2), (1, 3)]
+  expect pairs(found.blame.keys()) == [(1, 2), (1, 3)]
 }
 
 test "nobody is blamed if it would take two lamps to reconnect one" {
@@ -31,7 +31,7 @@ test "nobody is blamed if it would take two lamps to reconnect one" {
 
 test "both lamps are blamed if either would reconnect one" {
   expect diagnose(mesh_of(3, diamond, off: [1])).status[3] is :reachable
-  expect pairs(diagnose(mesh_of(3, diamond, off: [1, 2])).blame) == [(1, 3), (2, 3)]
+  expect pairs(diagnose(mesh_of(3, diamond, off: [1, 2])).blame.keys()) == [(1, 3), (2, 3)]
 }
 
 test "a lamp depends on each relay that all of its routes pass through" {
@@ -99,6 +99,6 @@ fn expect_as_model(count: Node, links: [(Node, Node)], off: [Node]) {
     }
   }
 
-  expect pairs(found.blame) == blame
+  expect pairs(found.blame.keys()) == blame
   expect pairs(found.dependence) == dependence
 }

@@ -1,4 +1,5 @@
 // A slow, plain version of SPEC.md, for tests to compare with. It shares no code with the program.
+import random
 
 // Node 0 is the hub. A lamp that's neither on nor off isn't known.
 pub data World { on: Set<Int> = Set(), off: Set<Int> = Set(), links: List<(Int, Int)> = [] }
@@ -32,4 +33,77 @@ pub fn World.depends(self, relay: Int, lamp: Int) -> Bool {
   relay != lamp
     and @status(lamp) == "reachable"
     and not World { ..self, on: @on.difference(Set.of([relay])) }.reaches(lamp)
+}
+
+pub type Kind =
+  | heartbeat
+  | restart
+  | link_up
+  | link_down
+  | lamp_on
+  | lamp_off
+  | lamp_removed
+  | command_failed
+
+// An event about one lamp names it in `a`.
+pub data Event { at: Int, kind: Kind, a: Int, b: Int }
+
+// Returns the world at each of the first `count` seconds. `events` are in the order that they
+// happened.
+pub fn worlds(events: [Event], count: Int) -> List<World> {
+  var world = World {}, down = Set<(Int, Int)>(), all = List<World>()
+  for second in 0..count {
+    for event in events.filter(it => it.at == second) { world.apply(event, edit down) }
+
+    // A link that's down is remembered for as long as one of its ends is off.
+    world.links = world.links.filter(
+      link => not down.has(link) or world.off.has(link.0) or world.off.has(link.1)
+    )
+    is_known = events.any(event => event.at <= second < event.at + 300)
+    all.push(if is_known { world } else { World {} })
+  }
+
+  all
+}
+
+fn World.apply(edit self, event: Event, edit down: Set<(Int, Int)>) {
+  link = (min(event.a, event.b), max(event.a, event.b))
+  match event.kind {
+    :heartbeat | :command_failed => {}
+    :restart => down.extend(@links)
+    :link_down => down.add(link)
+    :link_up => {
+      @links.push_unique(link)
+      _ = down.swap_remove(link)
+      for end in [event.a, event.b] {
+        if end != 0 { @set_power(end, on: true, off: false) }
+      }
+    }
+    :lamp_on => @set_power(event.a, on: true, off: false)
+    :lamp_off => @set_power(event.a, on: false, off: true)
+    :lamp_removed => {
+      @set_power(event.a, on: false, off: false)
+      @links.retain(((a, b)) => a != event.a and b != event.a)
+    }
+  }
+}
+
+fn World.set_power(edit self, lamp: Int, on: Bool, off: Bool) {
+  if on { @on.add(lamp) } else { _ = @on.swap_remove(lamp) }
+  if off { @off.add(lamp) } else { _ = @off.swap_remove(lamp) }
+}
+
+// A history of four lamps, with many ties, some gaps near five minutes, and enough links to matter.
+pub fn random_events(seed: u64, count: Int) -> List<Event> {
+  kinds: List<Kind> =
+    Kind.all.map(it => it) + [:link_up, :link_up, :link_up, :lamp_off, :lamp_off, :command_failed]
+  gaps = [0, 0, 0, 0, 0, 1, 1, 2, 5, 10, 20, 30]
+  var rng = random.new(seed), events = List<Event>(), at = 0
+  for _ in 0..count {
+    at += if rng.below(25) == 0 { 299 + rng.below(4) } else { gaps[rng.below(gaps.size)] }
+    a = 1 + rng.below(4)
+    events.push(Event { at, kind: kinds[rng.below(kinds.size)], a, b: (a + 1 + rng.below(4)) % 5 })
+  }
+
+  events
 }

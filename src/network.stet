@@ -35,8 +35,15 @@ pub fn Network.mesh(self) -> Mesh {
   Mesh { power: @power, links: @heard.keys() + @dormant.keys() }
 }
 
-// The first second that the hub's events so far say nothing about, or none if there are no events.
-pub fn Network.silent_from(self) -> Second? { @last_event.map(last => last + silence_after) }
+// How many of the seconds from `from` up to `to` the hub's last event still vouches for. They're
+// the first ones, and none is in the future.
+pub fn Network.known_seconds(self, from: Second, to: Second, now: Second) -> Size {
+  require from <= to
+  claim result <= to - from
+
+  last = @last_event else return 0
+  max(min(min(last + silence_after, now + 1), to) - from, 0)
+}
 
 // Takes all of one second's changes together, since a hub may report that a lamp's links are down
 // just before it reports that the lamp is off.

@@ -12,7 +12,9 @@ fn after(seconds: [List<Change>]) -> Mesh {
   network.mesh()
 }
 
-fn blames_relay(mesh: Mesh) -> Bool { diagnose(mesh).blame == [Reliance { lamp: 2, relay: 1 }] }
+fn blames_relay(mesh: Mesh) -> Bool {
+  diagnose(mesh).blame.keys() == [Reliance { lamp: 2, relay: 1 }]
+}
 
 test "links that go down as a lamp goes off, or later, are its last known links" {
   expect blames_relay(after([[:lamp_off(1)]]))
