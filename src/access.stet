@@ -1,7 +1,9 @@
 // Who may do what. Handlers look inside a home's rows only through this module.
 import error
+import server/api_keys
 import server/http
 import server/private_rows { Private, Reader }
+import server/saved_state { Tx }
 import ./state { State }
 
 // Someone's right to read one home.
@@ -21,3 +23,22 @@ pub fn Viewer.home(self) -> Str { @reader.owner }
 pub fn Viewer.open<T>(self, stored: Private<T>) -> read T {
   stored.read(@reader) else panic("a row is only looked up under its own home")
 }
+
+pub fn check_owner(state: State, member_id: Str, home: Str) {
+  claim succeeds == (state.homes.row(home) is some(row) and row.owner_id == member_id)
+
+  if error.found(state.homes.get(home)).owner_id != member_id { fail error.not_found() }
+}
+
+// A hub's right to add to its own home's history.
+pub check Hub { viewer: Viewer }
+
+// The home comes from the key, and never from the request.
+pub fn hub_for(tx: Tx, caller: http.SignedIn<Text>) -> Hub {
+  home = api_keys.team_of(tx.members, caller) else fail error.new(401, code: "key_revoked")
+  Hub { viewer: Viewer { reader: private_rows.read_as(home) } }
+}
+
+pub fn Hub.home(self) -> Str { @viewer.home() }
+
+pub fn Hub.open<T>(self, stored: Private<T>) -> read T { @viewer.open(stored) }

@@ -1,19 +1,12 @@
 // These tests run the real server on a simulated network, disk and clock.
+import tasks
 import server/access_test { Customer }
 import server/request_search
-import server/scenarios { TestClient, anonymous, as_user, day, kill, start, wait }
+import server/scenarios { Reply, anonymous, day, kill, start, wait }
 import server/two_worlds
+import ./clients { batch, event, Household, log_in, move_in, new_hub, sign_up }
 
 fn with_server(scenario: fn()) { scenarios.run(main, scenario) }
-
-fn sign_up(name: Str) -> TestClient {
-  as_user(name).with_login(anonymous().post("/join", "name={name}&password={name}+password", :form))
-}
-
-fn log_in(name: Str) -> TestClient {
-  as_user(name)
-    .with_login(anonymous().post("/login", "name={name}&password={name}+password", :form))
-}
 
 test "a home is saved once for each idempotency key, and survives a crash" with scenarios {
   with_server(() => {
@@ -39,10 +32,111 @@ test "an old session needs the password to delete the account" with scenarios {
   })
 }
 
+fn is_refused(reply: Reply, status: Int, code: Str) -> Bool {
+  reply.status() == status and reply.contains(code)
+}
+
+test "a repeated event counts once, and a conflicting one spoils its whole batch" with scenarios {
+  with_server(() => {
+    home = move_in(sign_up("ann"))
+    (first, second) = (event(0, 1, "link_up hub hall"), event(0, 2, "lamp_off hall"))
+    receipt = home.post([first, first])
+    expect receipt.int_at("added") == 1 and receipt.int_at("repeated") == 1
+    expect home.post([event(0, 1, "link_up hall hub")]).int_at("added") == 0
+
+    expect is_refused(home.post([second, event(0, 1, "heartbeat")]), 409, "conflicting_event")
+    expect home.post([second, first]).int_at("added") == 1
+  })
+}
+
+test "an event that makes no sense is refused" with scenarios {
+  with_server(() => {
+    home = move_in(sign_up("ann"))
+    expect is_refused(home.post([event(0, 1, "link_up hall hall")]), 400, "self_link")
+    expect is_refused(home.post([event(0, 1, "lamp_off hub")]), 400, "not_a_lamp")
+    expect is_refused(home.post([event(10 * 3600, 1, "heartbeat")]), 400, "too_new")
+    expect is_refused(home.post([event(-30 * 86_400, 1, "heartbeat")]), 400, "too_old")
+    for words in ["lamp_off", "heartbeat hall", "explode hall", "lamp_on {"x".repeat(65)}"] {
+      expect home.post([event(0, 1, words)]).status() == 400
+    }
+
+    expect home.post([event(0, -1, "heartbeat")]).status() == 400
+    expect home.post([]).status() == 400
+    expect home.post(List.filled_by(1001, i => event(0, i, "heartbeat"))).status() == 400
+  })
+}
+
+test "a home has at most 255 lamps, and 10,000 events in a day" with scenarios {
+  with_server(() => {
+    home = move_in(sign_up("ann"))
+    expect home.post(List.filled_by(1000, i => event(0, i, "lamp_on lamp{i % 255}"))).status()
+      == 200
+    expect is_refused(home.post([event(1, 0, "lamp_on another")]), 409, "too_many_lamps")
+
+    for second in 1..10 {
+      expect home.post(List.filled_by(1000, i => event(second, i, "heartbeat"))).status() == 200
+    }
+
+    expect is_refused(home.post([event(10, 0, "heartbeat")]), 409, "day_full")
+    expect home.post([event(9, 0, "heartbeat"), event(-1, 0, "heartbeat")]).int_at("added") == 1
+  })
+}
+
+test "only a home's newest hub key posts events, and it can do nothing else" with scenarios {
+  with_server(() => {
+    home = move_in(sign_up("ann"))
+    body = batch([event(0, 1, "heartbeat")])
+    hub = new_hub(home.owner, home.path)
+    for other in [home.hub, home.owner, anonymous()] {
+      expect other.post("/hub/events", body).status() == 401
+    }
+
+    expect hub.post("/hub/events", body).status() == 200
+    expect hub.get("/homes").status() == 401
+    expect sign_up("bo").post("{home.path}/hub-key", `{}`).status() == 404
+
+    wait(1h)
+    expect home.owner.post("{home.path}/hub-key", `{}`).status() == 403
+    expect home.owner.post("{home.path}/hub-key", `{"password":"ann password"}`).status() == 201
+  })
+}
+
+// Each of these batches shares an event with the others, and they're all in one second.
+fn post_overlapping(home: Household, i: Int) -> Reply {
+  home.post([event(0, 0, "link_up hub hall"), event(0, i + 1, "link_up hall lamp{i}")])
+}
+
+test "batches that arrive together are merged" with scenarios {
+  with_server(() => {
+    home = move_in(sign_up("ann"))
+    replies = simulate(only: [], () => tasks.map_index(3, i => post_overlapping(home, i)))
+    expect replies.sum(reply => reply.int_at("added")) == 4
+  })
+}
+
+test "whatever fails, an acknowledged event is kept" with scenarios {
+  with_server(() => {
+    home = move_in(sign_up("ann"))
+    replies = simulate(() => tasks.map_index(3, i => post_overlapping(home, i)))
+    for i, reply in replies {
+      added = post_overlapping(home, i).int_at("added")
+      if reply.end is :status(200) { expect added == 0 }
+    }
+  })
+}
+
 // The next three tests find each route by themselves, starting from this customer.
 fn set_up_customer(name: Str) -> Customer {
   (owner, spare) = (sign_up(name), log_in(name))
-  Customer { people: [owner], leavers: [(spare, spare.new_request("POST", "/logout", ""))] }
+  home = move_in(owner)
+  _ = home.post([
+    event(0, 1, "link_up hub {name}-hall"),
+    event(0, 2, "link_up {name}-hall {name}-attic"),
+  ])
+  Customer {
+    people: [owner, home.hub],
+    leavers: [(spare, spare.new_request("POST", "/logout", ""))],
+  }
 }
 
 test "each route keeps customers apart" with scenarios {

@@ -1,7 +1,10 @@
 // The stored data, and the rules that every change to it has to pass.
+import server/api_keys
 import server/private_rows { Private }
 import server/saved_state { Tx }
 import server/store
+import ./events { Events, Roster }
+import ./network { Second }
 
 const max_homes_per_owner = 100
 
@@ -14,9 +17,19 @@ pub HomeIndexes is store.Indexes<Text, Home> {
   fn add_keys(edit self, _id: Text, home: Home) { @owner.add(home.owner_id) }
 }
 
+// Days since the start of 1970, in UTC.
+pub type Day = Int
+
 // Each `Private` value belongs to a home's id, and not to its owner's, so that access to one home
 // never opens another.
-pub type State { pub homes: store.Table<Text, Home, store.InMemory, HomeIndexes> = store.Table() }
+pub type State {
+  pub homes: store.Table<Text, Home, store.InMemory, HomeIndexes> = store.Table(),
+
+  // Each of these keys begins with a home's id.
+  pub rosters: store.Table<Text, Private<Roster>, store.OnDisk> = store.Table(),
+  pub events: store.Table<(Text, Second), Private<Events>, store.OnDisk> = store.Table(),
+  pub event_counts: store.Table<(Text, Day), Int, store.OnDisk> = store.Table(),
+}
 
 pub State is store.Tables
 
@@ -24,15 +37,23 @@ pub const database = saved_state.Database<State>.new()
 
 // Deletes a removed member's homes. The library calls it as that member.
 pub fn State.remove_member(edit self, edit tx: Tx, _member_id: Str) {
-  State { homes: _ } = self  // A new table won't compile until it's listed here.
-  for id in @homes.all_with_key(it => it.owner, tx.user_id).keys() { @homes.remove(id) }
+  // A new table won't compile until it's listed here.
+  State { homes: _, rosters: _, events: _, event_counts: _ } = self
+  for id in @homes.all_with_key(it => it.owner, tx.user_id).keys() {
+    api_keys.revoke_team_keys(edit tx, id)
+    @homes.remove(id)
+    @rosters.remove(id)
+    _ = @events.remove_range(:under(id))
+    _ = @event_counts.remove_range(:under(id))
+  }
 }
 
 pub State is saved_state.Stored {
   keeps_members = true
 
   fn rules(before: State, after: State, edit tx: Tx) {
-    State { homes } = after  // A new table won't compile until it's listed here.
+    // A new table won't compile until it's listed here.
+    State { homes, rosters, events, event_counts: _ } = after
 
     by_owner = homes.all_old_rows(before.homes, home => home.owner_id == tx.user_id)
       and homes.all_new_values(before.homes, home => home.owner_id, id => id == tx.user_id)
@@ -49,5 +70,21 @@ pub State is saved_state.Stored {
       within_limit,
       message: "You have too many homes.",
     )
+
+    by_hub = rosters.all_changes(
+      before.rosters,
+      (home, _, row) => after.may_save(tx, home, row?.owner),
+    )
+      and events.all_changes(
+        before.events,
+        ((home, _), _, row) => after.may_save(tx, home, row?.owner),
+      )
+    tx.guard_rule("only its hub adds to a home's history, which lasts as long as the home", by_hub)
   }
+}
+
+// `row_owner` is none for a row that's being removed.
+fn State.may_save(self, tx: Tx, home: Str, row_owner: Text?) -> Bool {
+  owner = row_owner else return not @homes.has(home)
+  owner == home and api_keys.list(tx.members, :team(home)).any(key => tx.user_id == "key:{key.id}")
 }

@@ -5,6 +5,7 @@
 fn is_allowed(user_id: Str, make_edit: fn(edit State)) -> Bool {
   var before = State {}
   put_home(edit before, "villa", "ann")
+  before.events.put(("villa", 0), Private("villa", Events()))
   var after = copy before, tx = saved_state.fake_tx(user_id, Moment.epoch())
   make_edit(edit after)
   saved_state.run_rules(before, after, edit tx)
@@ -25,6 +26,16 @@ test "only its owner can add, change or remove a home" {
 test "a member owns at most 100 homes" {
   expect is_allowed("ann", state => for i in 1..100 { put_home(edit state, "{i}", "ann") })
   expect not is_allowed("ann", state => for i in 1..101 { put_home(edit state, "{i}", "ann") })
+}
+
+test "only its hub adds to a home's history, which lasts as long as the home" {
+  expect not is_allowed("ann", state => state.events.put(("villa", 1), Private("villa", Events())))
+  expect not is_allowed("key:1", state => state.rosters.put("villa", Private("villa", Roster())))
+  expect not is_allowed("ann", state => state.events.remove(("villa", 0)))
+  expect is_allowed("ann", state => {
+    state.homes.remove("villa")
+    state.events.remove(("villa", 0))
+  })
 }
 
 test "a removed member's homes are deleted, and nobody else's are" {

@@ -1,0 +1,43 @@
+// The people and hubs that call the server in main.tests.
+import json
+import server/scenarios { Reply, TestClient, anonymous, as_user }
+
+pub fn sign_up(name: Str) -> TestClient { authenticate("/join", name) }
+
+pub fn log_in(name: Str) -> TestClient { authenticate("/login", name) }
+
+fn authenticate(path: Str, name: Str) -> TestClient {
+  as_user(name).with_login(anonymous().post(path, "name={name}&password={name}+password", :form))
+}
+
+// A home at `path`, with its owner and its hub.
+pub data Household { owner: TestClient, hub: TestClient, path: Text }
+
+pub fn move_in(owner: TestClient) -> Household {
+  home = owner.post("/homes", json.object().put("name", "{owner.name}'s home").finish())
+  path = "/homes/{home.text_at("id")}"
+  Household { owner, hub: new_hub(owner, path), path }
+}
+
+pub fn new_hub(owner: TestClient, path: Str) -> TestClient {
+  key = owner.post("{path}/hub-key", `{}`).text_at("key")
+  as_user("{owner.name}_hub").with_header("authorization", "Bearer {key}")
+}
+
+// Times in tests are seconds since 2027-03-01 at 00:00, nine hours before a scene starts.
+pub fn stamp(second: Int) -> Text { "{Moment.from_seconds(1_803_859_200 + second)}" }
+
+// `words` are an event's type and then its names, as in "link_up hub hall".
+pub fn event(second: Int, seq: Int, words: Str) -> Text {
+  parts = words.words().list()
+  common = json.object().put("at", stamp(second)).put("seq", seq).put("type", parts[0])
+  match parts[1..] {
+    [lamp] => common.put("lamp", lamp).finish()
+    [a, b] => common.put("a", a).put("b", b).finish()
+    else => common.finish()
+  }
+}
+
+pub fn batch(events: [Text]) -> Text { "\{\"events\":[{events.join(",")}]}" }
+
+pub fn Household.post(self, events: [Text]) -> Reply { @hub.post("/hub/events", batch(events)) }

@@ -1,0 +1,58 @@
+// The form in which a home's history is stored.
+import server/store
+import ./mesh { hub, Node, node_count }
+import ./network { Change, Lamp }
+
+// Orders the events of one second, and tells a repeat from a new event.
+pub type Sequence = Int where it >= 0
+
+pub data Event { seq: Sequence, change: Change }
+pub type Refusal = conflicting_event | too_many_lamps
+
+// The events of one second.
+pub type Events { pub readonly list: List<Event> = [] }
+  claim every i in 1..@list.size { @list[i - 1].seq < @list[i].seq }
+
+pub Events is store.Row
+
+pub fn Events.new() -> Events { Events {} }
+
+// Returns false if the event is a repeat.
+pub fn Events.add(edit self, event: Event) -> Bool {
+  claim fails == (old @list).any(it => it.seq == event.seq and it != event)
+  claim if succeeds { result == not (old @list).has(event) }
+  claim every other: Event {
+    @list.has(other) == ((old @list).has(other) or (succeeds and other == event))
+  }
+
+  at = @list.partition_point(it => it.seq < event.seq)
+  if @list.get(at) is some(existing) and existing.seq == event.seq {
+    if existing != event { fail Refusal.conflicting_event }
+    return false
+  }
+
+  @list.insert(at, event)
+  true
+}
+
+pub fn Events.changes(self) -> List<Change> { @list.map(event => event.change) }
+
+pub type NodeName = Text where 1 <= it.char_count() <= 64
+pub const hub_name = "hub"
+
+// The name of each node that a hub has ever mentioned. A node's number is its position, which
+// stored events refer to, so names are only ever added.
+pub type Roster { names: List<Text> = [hub_name] } where 1 <= names.size <= node_count
+
+pub Roster is store.Row
+
+pub fn Roster.new() -> Roster { Roster {} }
+
+pub fn Roster.name(self, node: Node) -> Str { @names[node] }
+
+pub fn Roster.find_or_add(edit self, name: Str) -> Node {
+  if @names.find_where(it => it == name) is some(node) { return Node(node) }
+  if @names.size == node_count { fail Refusal.too_many_lamps }
+  @names.push(name)
+  Node(@names.size - 1)
+}

@@ -1,0 +1,49 @@
+// Adds to a home's history.
+import error
+import server/private_rows { Private }
+import ./access { Hub }
+import ./events { Event, Events }
+import ./network { Second }
+import ./state { Day, State }
+
+const seconds_per_day = 86_400
+const max_events_per_day = 10_000
+
+fn day_of(second: Second) -> Day { second.floor_div(seconds_per_day) }
+
+pub data TimedEvent { second: Second, event: Event }
+
+// Returns how many of the events are new. They may come in any order.
+pub fn add(edit state: State, hub: Hub, posted: [TimedEvent]) -> Int {
+  home = hub.home()
+  var total = 0
+  for second, group in posted.group_by(it => it.second) {
+    var row = if state.events.get((home, second)) is some(stored) {
+      copy hub.open(stored)
+    } else {
+      Events()
+    }
+
+    var added = 0
+    for timed in group {
+      if row.add(timed.event) { added += 1 }
+    }
+
+    if added == 0 { continue }
+
+    state.events.put((home, second), Private(home, row))
+    charge_quota(edit state, home, day_of(second), added)
+    total += added
+  }
+
+  total
+}
+
+fn charge_quota(edit state: State, home: Str, day: Day, added: Int) {
+  count = (state.event_counts.get((home, day)) else 0) + added
+  if count > max_events_per_day {
+    fail error.conflict("A day can have at most {max_events_per_day} events.", code: "day_full")
+  }
+
+  state.event_counts.put((home, day), count)
+}
