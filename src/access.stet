@@ -31,14 +31,10 @@ pub fn check_owner(state: State, member_id: Str, home: Str) {
 }
 
 // A hub's right to add to its own home's history.
-pub check Hub { viewer: Viewer }
+pub check Hub { pub readonly viewer: Viewer }
 
 // The home comes from the key, and never from the request.
 pub fn hub_for(tx: Tx, caller: http.SignedIn<Text>) -> Hub {
   home = api_keys.team_of(tx.members, caller) else fail error.new(401, code: "key_revoked")
   Hub { viewer: Viewer { reader: private_rows.read_as(home) } }
 }
-
-pub fn Hub.home(self) -> Str { @viewer.home() }
-
-pub fn Hub.open<T>(self, stored: Private<T>) -> read T { @viewer.open(stored) }

@@ -40,4 +40,8 @@ pub fn event(second: Int, seq: Int, words: Str) -> Text {
 
 pub fn batch(events: [Text]) -> Text { "\{\"events\":[{events.join(",")}]}" }
 
+pub fn Household.network(self, second: Int) -> Reply {
+  @owner.get("{@path}/network?at={stamp(second)}")
+}
+
 pub fn Household.post(self, events: [Text]) -> Reply { @hub.post("/hub/events", batch(events)) }

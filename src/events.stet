@@ -50,6 +50,11 @@ pub fn Roster.new() -> Roster { Roster {} }
 
 pub fn Roster.name(self, node: Node) -> Str { @names[node] }
 
+// In the order of their names.
+pub fn Roster.lamps(self) -> List<Node> {
+  List.filled_by(@names.size - 1, i => Node(i + 1)).sorted_by(lamp => @name(lamp))
+}
+
 pub fn Roster.find_or_add(edit self, name: Str) -> Node {
   if @names.find_where(it => it == name) is some(node) { return Node(node) }
   if @names.size == node_count { fail Refusal.too_many_lamps }

@@ -1,9 +1,9 @@
-// Adds to a home's history.
+// Adds to a home's history, and replays it.
 import error
 import server/private_rows { Private }
-import ./access { Hub }
-import ./events { Event, Events }
-import ./network { Second }
+import ./access { Hub, Viewer }
+import ./events { Event, Events, Roster }
+import ./network { Network, Second }
 import ./state { Day, State }
 
 const seconds_per_day = 86_400
@@ -15,11 +15,11 @@ pub data TimedEvent { second: Second, event: Event }
 
 // Returns how many of the events are new. They may come in any order.
 pub fn add(edit state: State, hub: Hub, posted: [TimedEvent]) -> Int {
-  home = hub.home()
+  home = hub.viewer.home()
   var total = 0
   for second, group in posted.group_by(it => it.second) {
     var row = if state.events.get((home, second)) is some(stored) {
-      copy hub.open(stored)
+      copy hub.viewer.open(stored)
     } else {
       Events()
     }
@@ -46,4 +46,20 @@ fn charge_quota(edit state: State, home: Str, day: Day, added: Int) {
   }
 
   state.event_counts.put((home, day), count)
+}
+
+pub fn roster(state: State, viewer: Viewer) -> Roster {
+  stored = state.rosters.get(viewer.home()) else return Roster()
+  viewer.open(stored)
+}
+
+// The network after every event from before `end`.
+pub fn network_before(state: State, viewer: Viewer, end: Second) -> Network {
+  home = viewer.home()
+  var network = Network()
+  for row in state.events.all().under(home).before((home, end)) {
+    network.apply(row.key().1, viewer.open(row.value()).changes())
+  }
+
+  network
 }

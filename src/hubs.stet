@@ -76,12 +76,8 @@ data Receipt is Json { added: Int, repeated: Int }
 fn post_events(caller: SignedIn<Text>, request: Request, batch: Batch) -> Response {
   database.write(request, caller, (state, tx) => {
     hub = access.hub_for(tx, caller)
-    known = if state.rosters.get(hub.home()) is some(stored) {
-      copy hub.open(stored)
-    } else {
-      Roster()
-    }
-
+    home = hub.viewer.home()
+    known = history.roster(state, hub.viewer)
     var roster = copy known
     added = {
       timed = batch.events.map(posted => TimedEvent {
@@ -94,7 +90,7 @@ fn post_events(caller: SignedIn<Text>, request: Request, batch: Batch) -> Respon
       fail to_error(refusal)
     }
 
-    if roster != known { state.rosters.put(hub.home(), Private(hub.home(), roster)) }
+    if roster != known { state.rosters.put(home, Private(home, roster)) }
     http.json_of(200, Receipt { added, repeated: batch.events.size - added })
   })
 }

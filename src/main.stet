@@ -15,6 +15,7 @@ import ./access
 import ./accounts
 import ./homes
 import ./hubs
+import ./snapshots
 import ./state { database }
 
 // A home's rows can only be read through these functions, whose claims say whom they let in.
@@ -24,6 +25,7 @@ fn add_routes(edit router: http.Router<Text>) {
   accounts.add_routes(edit router)
   homes.add_routes(edit router)
   hubs.add_routes(edit router)
+  snapshots.add_routes(edit router)
   router.health("/healthz", () => true)
 }
 

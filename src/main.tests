@@ -101,6 +101,45 @@ test "only a home's newest hub key posts events, and it can do nothing else" wit
   })
 }
 
+// The attic is behind the hall, which is off from second 100 to 160. The porch has two routes.
+fn post_evening(home: Household) {
+  reply = home.post([
+    event(0, 1, "link_up hub hall"),
+    event(0, 2, "link_up hall attic"),
+    event(0, 3, "link_up hub porch"),
+    event(0, 4, "link_up hall porch"),
+    event(100, 5, "link_down hall attic"),
+    event(100, 6, "lamp_off hall"),
+    event(130, 7, "command_failed attic"),
+    event(160, 8, "lamp_on hall"),
+    event(170, 9, "link_up hall attic"),
+  ])
+
+  expect reply.status() == 200
+}
+
+test "the network is shown as it was at any moment" with scenarios {
+  with_server(() => {
+    home = move_in(sign_up("ann"))
+    post_evening(home)
+    expect home.network(99).json_at("lamps.0")
+      == `{"name":"attic","status":"reachable","stranded_by":[],"depends_on":["hall"]}`
+
+    dark = home.network(100)
+    expect dark.json_at("lamps.0")
+      == `{"name":"attic","status":"stranded","stranded_by":["hall"],"depends_on":[]}`
+    expect dark.text_at("lamps.1.status") == "off" and dark.text_at("lamps.2.status") == "reachable"
+    expect dark.json_at("links.0") == `{"a":"hub","b":"hall","is_working":false}`
+    expect dark.json_at("links.1") == `{"a":"hub","b":"porch","is_working":true}`
+
+    expect home.network(469).json_at("is_hub_silent") == "false"
+    for silent in [home.network(-1), home.network(470), home.owner.get("{home.path}/network")] {
+      expect silent.json_at("is_hub_silent") == "true" and silent.int_at("links.size") == 0
+      for lamp in 0..3 { expect silent.text_at("lamps.{lamp}.status") == "unknown" }
+    }
+  })
+}
+
 // Each of these batches shares an event with the others, and they're all in one second.
 fn post_overlapping(home: Household, i: Int) -> Reply {
   home.post([event(0, 0, "link_up hub hall"), event(0, i + 1, "link_up hall lamp{i}")])
@@ -129,10 +168,21 @@ test "whatever fails, an acknowledged event is kept" with scenarios {
 fn set_up_customer(name: Str) -> Customer {
   (owner, spare) = (sign_up(name), log_in(name))
   home = move_in(owner)
-  _ = home.post([
-    event(0, 1, "link_up hub {name}-hall"),
-    event(0, 2, "link_up {name}-hall {name}-attic"),
-  ])
+  (hall, attic) = ("{name}-hall", "{name}-attic")
+  every_kind: List<Text> = [
+    "restart",
+    "heartbeat",
+    "lamp_on {name}-porch",
+    "lamp_removed {name}-porch",
+    "link_up hub {hall}",
+    "link_up {hall} {attic}",
+    "lamp_off {hall}",
+    "link_down hub {hall}",
+    "command_failed {attic}",
+  ]
+
+  // These end just before the scene starts, so that the hub isn't silent yet.
+  _ = home.post(List.filled_by(every_kind.size, i => event(9 * 3600 - 10 + i, i, every_kind[i])))
   Customer {
     people: [owner, home.hub],
     leavers: [(spare, spare.new_request("POST", "/logout", ""))],

@@ -45,6 +45,19 @@ pub fn Network.known_seconds(self, from: Second, to: Second, now: Second) -> Siz
   max(min(min(last + silence_after, now + 1), to) - from, 0)
 }
 
+pub fn Network.is_silent(self, second: Second, now: Second) -> Bool {
+  @known_seconds(second, second + 1, now) == 0
+}
+
+// What's known at `second`, given every event up to then. It has no lamps if the hub is silent.
+pub fn Network.mesh_at(self, second: Second, now: Second) -> Mesh {
+  claim if not (@last_event is some(last) and second < last + 300 and second <= now) {
+    result.links.is_empty() and every node: Node { result.power[node] is :absent }
+  }
+
+  if @is_silent(second, now) { Mesh { power: [:absent; node_count], links: [] } } else { @mesh() }
+}
+
 // Takes all of one second's changes together, since a hub may report that a lamp's links are down
 // just before it reports that the lamp is off.
 pub fn Network.apply(edit self, second: Second, changes: [Change]) {
