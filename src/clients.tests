@@ -44,4 +44,8 @@ pub fn Household.network(self, second: Int) -> Reply {
   @owner.get("{@path}/network?at={stamp(second)}")
 }
 
+pub fn Household.report(self, from: Int, to: Int) -> Reply {
+  @owner.get("{@path}/report?from={stamp(from)}&to={stamp(to)}")
+}
+
 pub fn Household.post(self, events: [Text]) -> Reply { @hub.post("/hub/events", batch(events)) }

@@ -3,8 +3,11 @@ import error
 import server/private_rows { Private }
 import ./access { Hub, Viewer }
 import ./events { Event, Events, Roster }
+import ./mesh { Node }
 import ./network { Network, Second }
 import ./state { Day, State }
+import ./tally { Tally }
+import ./timeline { Period, Timeline }
 
 const seconds_per_day = 86_400
 const max_events_per_day = 10_000
@@ -62,4 +65,20 @@ pub fn network_before(state: State, viewer: Viewer, end: Second) -> Network {
   }
 
   network
+}
+
+pub fn tally(state: State, viewer: Viewer, period: Period, now: Second) -> Tally {
+  claim if succeeds {
+    every lamp: Node { result.seconds[lamp].total() == period.to - period.from }
+  }
+
+  home = viewer.home()
+  var timeline = Timeline(network_before(state, viewer, period.from), period, now)
+
+  // A hub's clock may be a little ahead, and its events don't count until their time has come.
+  for row in state.events.all().from((home, period.from)).before((home, min(period.to, now + 1))) {
+    timeline.record(row.key().1, viewer.open(row.value()).changes())
+  }
+
+  timeline.finish()
 }

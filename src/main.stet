@@ -15,6 +15,7 @@ import ./access
 import ./accounts
 import ./homes
 import ./hubs
+import ./reports
 import ./snapshots
 import ./state { database }
 
@@ -26,6 +27,7 @@ fn add_routes(edit router: http.Router<Text>) {
   homes.add_routes(edit router)
   hubs.add_routes(edit router)
   snapshots.add_routes(edit router)
+  reports.add_routes(edit router)
   router.health("/healthz", () => true)
 }
 

@@ -1,0 +1,123 @@
+// The route that totals a period, and ranks the home's weak links.
+import error
+import json { Json }
+import time { Timestamp }
+import server/http { Request, SignedIn }
+import server/verbs { Verbs }
+import ./access
+import ./events { Roster }
+import ./history
+import ./mesh { Node }
+import ./state { database, State }
+import ./tally { ByStatus, Tally }
+import ./timeline { Period }
+
+pub fn add_routes(edit router: http.Router<Text>) { router.read("GET /homes/:home/report", show) }
+
+const default_period = 168h
+
+data Wanted is http.Query { from: Timestamp?, to: Timestamp? }
+
+data LampTotals {
+  name: Text,
+  seconds: ByStatus,
+  single_relay_seconds: Int,
+  failed_commands: ByStatus,
+}
+
+// How much of a total is due to one other lamp.
+data Share { name: Text, seconds: Int }
+
+// `lamp_seconds` adds up the time of each lamp that this one stranded.
+data Culprit { name: Text, lamp_seconds: Int, failed_commands: Int, stranded: List<Share> }
+
+data ExposedLamp {
+  name: Text,
+  stranded_seconds: Int,
+  single_relay_seconds: Int,
+  depended_on: List<Share>,
+}
+
+data Report is Json {
+  from: Timestamp,
+  to: Timestamp,
+  period_seconds: Int,
+  culprits: List<Culprit>,
+  needs_neighbor: List<ExposedLamp>,
+  lamps: List<LampTotals>,
+}
+
+fn show(caller: SignedIn<Text>, request: Request, home: Str, wanted: Wanted) -> Report {
+  now = Clock.now()
+  to = wanted.to.map(it => it.moment()) else now
+  from = wanted.from.map(it => it.moment()) else to - default_period
+  if from < Moment.epoch() or from.seconds() >= to.seconds() {
+    fail error.bad_request(
+      "A period starts in 1970 or later, and lasts at least a second.",
+      code: "bad_period",
+    )
+  }
+
+  period = Period { from: from.seconds(), to: to.seconds() }
+  database.read(
+    request,
+    state => report(state, access.viewer_for(state, caller, home), period, now.seconds()),
+  )
+}
+
+fn report(state: State, viewer: access.Viewer, period: Period, now: Int) -> Report {
+  claim if succeeds {
+    result.period_seconds == period.to - period.from
+      and every lamp in result.lamps { lamp.seconds.total() == result.period_seconds }
+  }
+
+  roster = history.roster(state, viewer)
+  tally = history.tally(state, viewer, period, now)
+  Report {
+    from: Timestamp.of(Moment.from_seconds(period.from)),
+    to: Timestamp.of(Moment.from_seconds(period.to)),
+    period_seconds: period.to - period.from,
+    culprits: culprits(roster, tally),
+    needs_neighbor: exposed_lamps(roster, tally),
+    lamps: roster.lamps().map(lamp => LampTotals {
+      name: roster.name(lamp),
+      seconds: tally.seconds[lamp],
+      single_relay_seconds: tally.single_relay_seconds[lamp],
+      failed_commands: tally.failed_commands[lamp],
+    }),
+  }
+}
+
+// Each of these lists has the worst first. Sorts are stable, so ties stay in order of name.
+fn culprits(roster: Roster, tally: Tally) -> List<Culprit> {
+  all = roster.lamps().map(relay => {
+    stranded = shares(roster, lamp => tally.blame_seconds[relay][lamp])
+    lamp_seconds = stranded.sum(share => share.seconds)
+    Culprit {
+      name: roster.name(relay),
+      lamp_seconds,
+      failed_commands: tally.blame_commands[relay],
+      stranded,
+    }
+  })
+
+  all.filter(it => it.lamp_seconds > 0).sorted_by(it => -it.lamp_seconds)
+}
+
+fn exposed_lamps(roster: Roster, tally: Tally) -> List<ExposedLamp> {
+  all = roster.lamps().map(lamp => ExposedLamp {
+    name: roster.name(lamp),
+    stranded_seconds: tally.seconds[lamp].stranded,
+    single_relay_seconds: tally.single_relay_seconds[lamp],
+    depended_on: shares(roster, relay => tally.dependence_seconds[relay][lamp]),
+  })
+
+  all.filter(it => it.exposure() > 0).sorted_by(it => -it.exposure())
+}
+
+fn ExposedLamp.exposure(self) -> Int { @stranded_seconds + @single_relay_seconds }
+
+fn shares(roster: Roster, seconds_of: fn(Node) -> Int) -> List<Share> {
+  all = roster.lamps().map(lamp => Share { name: roster.name(lamp), seconds: seconds_of(lamp) })
+  all.filter(it => it.seconds > 0).sorted_by(it => -it.seconds)
+}
