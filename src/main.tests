@@ -1,10 +1,12 @@
 // These tests run the real server on a simulated network, disk and clock.
+import random
 import tasks
 import server/access_test { Customer }
 import server/request_search
 import server/scenarios { Reply, anonymous, day, kill, start, wait }
 import server/two_worlds
 import ./clients { batch, event, Household, log_in, move_in, new_hub, sign_up }
+import ./model
 
 fn with_server(scenario: fn()) { scenarios.run(main, scenario) }
 
@@ -202,6 +204,92 @@ test "a period may reach far into the past and the future, but can't be empty" w
 
     expect is_refused(home.report(5, 5), 400, "bad_period")
     expect is_refused(home.report(6, 5), 400, "bad_period")
+  })
+}
+
+// The model's time is cut into parts of this length, each of which ends in silence. The server gets
+// each part at a different midnight, so that a short history passes through several checkpoints.
+const part_length = 700
+const part_count = 4
+
+fn server_time(model_time: Int) -> Int {
+  (model_time / part_length - part_count) * 86_400 + model_time % part_length - 50
+}
+
+fn history_in_parts(seed: u64) -> List<model.Event> {
+  var events = List<model.Event>()
+  for part in 0..part_count {
+    for it in model.random_events(seed +% u64(part), 25) {
+      if it.at < part_length - 300 {
+        events.push(model.Event { ..it, at: part * part_length + it.at })
+      }
+    }
+  }
+
+  events
+}
+
+fn to_words(it: model.Event) -> Text {
+  match it.kind {
+    :heartbeat | :restart => it.kind.name
+    :link_up | :link_down => "{it.kind.name} {it.a} {if it.b == 0 { "hub" } else { "{it.b}" }}"
+    else => "{it.kind.name} {it.a}"
+  }
+}
+
+test "events that come late, twice and out of order give the model's answers" (seed: u64)
+    with scenarios {
+  set_time_limit(120s)
+  events = history_in_parts(seed)
+  worlds = model.worlds(events, part_count * part_length)
+  var rng = random.new(seed)
+  var posted =
+    List.filled_by(events.size, i => event(server_time(events[i].at), i, to_words(events[i])))
+  posted += posted.first_items(10).map(it => it)
+  rng.shuffle(edit posted)
+  with_server(() => {
+    home = move_in(sign_up("ann"))
+    expect posted.chunks(7).list().sum(chunk => home.post(chunk).int_at("added")) == events.size
+    kill()
+    start([])
+
+    for part in 0..part_count {
+      (from, to) = (part * part_length + rng.below(100), (part + 1) * part_length - 1)
+      (report, network) =
+        (home.report(server_time(from), server_time(to)), home.network(server_time(from)))
+      for i in 0..report.int_at("lamps.size") {
+        lamp =
+          report.text_at("lamps.{i}.name").to_int() else panic("these lamps have numbers for names")
+        expect network.text_at("lamps.{i}.status") == worlds[from].status(lamp)
+        statuses = worlds[from..to].map(world => world.status(lamp))
+        for status in ["reachable", "stranded", "off", "unknown"] {
+          expect report.int_at("lamps.{i}.seconds.{status}") == statuses.count(it => it == status)
+        }
+      }
+
+      expect report.int_at("lamps.size") == 4
+    }
+  })
+}
+
+test "a late event changes every later day, even before their checkpoints are rebuilt"
+    with scenarios {
+  set_time_limit(120s)
+  with_server(() => {
+    home = move_in(sign_up("ann"))
+    _ = home.post([event(-3 * 86_400, 0, "link_up hub hall")])
+    for second in 0..10 {
+      _ = home.post(List.filled_by(1000, i => event(-2 * 86_400 + second, i, "heartbeat")))
+    }
+
+    _ = home.post([event(-86_400, 0, "heartbeat"), event(0, 0, "heartbeat")])
+    expect home.network(0).text_at("lamps.0.status") == "reachable"
+
+    // The full day uses up this batch's share of the rebuilding.
+    _ = home.post([event(-3 * 86_400 + 1, 0, "lamp_off hall")])
+    expect home.network(0).text_at("lamps.0.status") == "off"
+    _ = home.post([event(1, 0, "heartbeat")])
+    expect home.network(0).text_at("lamps.0.status") == "off"
   })
 }
 

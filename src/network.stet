@@ -1,4 +1,5 @@
 // Rebuilds a home's network from its hub's events, a second at a time.
+import server/store
 import ./mesh { hub, Link, Mesh, Node, node_count, Power }
 
 // Seconds since the start of 1970.
@@ -28,6 +29,8 @@ pub type Network {
   dormant: Set<Link> = Set(),
   pub readonly last_event: Second? = none,
 }
+
+pub Network is store.Row
 
 pub fn Network.new() -> Network { Network {} }
 

@@ -4,7 +4,7 @@ import server/private_rows { Private }
 import server/saved_state { Tx }
 import server/store
 import ./events { Events, Roster }
-import ./network { Second }
+import ./network { Network, Second }
 
 const max_homes_per_owner = 100
 
@@ -29,6 +29,7 @@ pub type State {
   pub rosters: store.Table<Text, Private<Roster>, store.OnDisk> = store.Table(),
   pub events: store.Table<(Text, Second), Private<Events>, store.OnDisk> = store.Table(),
   pub event_counts: store.Table<(Text, Day), Int, store.OnDisk> = store.Table(),
+  pub checkpoints: store.Table<(Text, Day), Private<Network>, store.OnDisk> = store.Table(),
 }
 
 pub State is store.Tables
@@ -38,13 +39,14 @@ pub const database = saved_state.Database<State>.new()
 // Deletes a removed member's homes. The library calls it as that member.
 pub fn State.remove_member(edit self, edit tx: Tx, _member_id: Str) {
   // A new table won't compile until it's listed here.
-  State { homes: _, rosters: _, events: _, event_counts: _ } = self
+  State { homes: _, rosters: _, events: _, event_counts: _, checkpoints: _ } = self
   for id in @homes.all_with_key(it => it.owner, tx.user_id).keys() {
     api_keys.revoke_team_keys(edit tx, id)
     @homes.remove(id)
     @rosters.remove(id)
     _ = @events.remove_range(:under(id))
     _ = @event_counts.remove_range(:under(id))
+    _ = @checkpoints.remove_range(:under(id))
   }
 }
 
@@ -53,7 +55,7 @@ pub State is saved_state.Stored {
 
   fn rules(before: State, after: State, edit tx: Tx) {
     // A new table won't compile until it's listed here.
-    State { homes, rosters, events, event_counts: _ } = after
+    State { homes, rosters, events, event_counts: _, checkpoints: _ } = after
 
     by_owner = homes.all_old_rows(before.homes, home => home.owner_id == tx.user_id)
       and homes.all_new_values(before.homes, home => home.owner_id, id => id == tx.user_id)
