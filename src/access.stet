@@ -9,12 +9,21 @@ import ./state { State }
 // Someone's right to read one home.
 pub check Viewer { reader: Reader }
 
-// Anyone else gets 404, as if the home didn't exist.
+fn is_owner(state: State, member_id: Str, home: Str) -> Bool {
+  state.homes.get(home) is some(row) and row.owner_id == member_id
+}
+
+// Anyone but its owner and their invited staff gets 404, as if the home didn't exist.
 pub fn viewer_for(state: State, caller: http.SignedIn<Text>, home: Str) -> Viewer {
-  claim succeeds == (state.homes.row(home) is some(row) and row.owner_id == caller.id)
+  claim succeeds
+    == ((state.homes.row(home) is some(row) and row.owner_id == caller.id)
+      or state.staff.row((home, caller.id)) is not none)
   claim if succeeds { result.reader.owner == home }
 
-  if error.found(state.homes.get(home)).owner_id != caller.id { fail error.not_found() }
+  if not (is_owner(state, caller.id, home) or state.staff.has((home, caller.id))) {
+    fail error.not_found()
+  }
+
   Viewer { reader: private_rows.read_as(home) }
 }
 
@@ -27,7 +36,12 @@ pub fn Viewer.open<T>(self, stored: Private<T>) -> read T {
 pub fn check_owner(state: State, member_id: Str, home: Str) {
   claim succeeds == (state.homes.row(home) is some(row) and row.owner_id == member_id)
 
-  if error.found(state.homes.get(home)).owner_id != member_id { fail error.not_found() }
+  if is_owner(state, member_id, home) { return }
+  fail if state.staff.has((home, member_id)) {
+    error.forbidden(code: "owner_only")
+  } else {
+    error.not_found()
+  }
 }
 
 // A hub's right to add to its own home's history.

@@ -48,4 +48,9 @@ pub fn Household.report(self, from: Int, to: Int) -> Reply {
   @owner.get("{@path}/report?from={stamp(from)}&to={stamp(to)}")
 }
 
+// Returns the invited member's id.
+pub fn Household.invite(self, name: Str) -> Text {
+  @owner.post("{@path}/staff", json.object().put("name", name).finish()).text_at("id")
+}
+
 pub fn Household.post(self, events: [Text]) -> Reply { @hub.post("/hub/events", batch(events)) }

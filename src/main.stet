@@ -17,6 +17,7 @@ import ./homes
 import ./hubs
 import ./reports
 import ./snapshots
+import ./staff
 import ./state { database }
 
 // A home's rows can only be read through these functions, whose claims say whom they let in.
@@ -25,6 +26,7 @@ claim never uses private_rows.read_as except [access.viewer_for, access.hub_for]
 fn add_routes(edit router: http.Router<Text>) {
   accounts.add_routes(edit router)
   homes.add_routes(edit router)
+  staff.add_routes(edit router)
   hubs.add_routes(edit router)
   snapshots.add_routes(edit router)
   reports.add_routes(edit router)

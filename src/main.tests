@@ -317,6 +317,47 @@ test "whatever fails, an acknowledged event is kept" with scenarios {
   })
 }
 
+test "invited staff see just that home, and only until they're dismissed or resign" with scenarios {
+  with_server(() => {
+    (ann, sam) = (sign_up("ann"), sign_up("sam"))
+    (home, other) = (move_in(ann), move_in(ann))
+    post_evening(home)
+    as_sam = Household { ..home, owner: sam }
+    expect as_sam.report(0, 1000).status() == 404
+
+    id = home.invite("sam")
+    expect home.invite("Sam") == id
+    expect ann.get("{home.path}/staff").int_at("staff.size") == 1
+    expect "/homes/{sam.get("/invitations").text_at("homes.0.id")}" == home.path
+    expect as_sam.report(0, 1000).body == home.report(0, 1000).body
+    expect as_sam.network(100).body == home.network(100).body
+    expect sam.get("{other.path}/report").status() == 404
+    expect sam.post("{home.path}/hub-key", `{}`).status() == 403
+    expect sam.post("{home.path}/staff", `{"name":"sam"}`).status() == 403
+
+    expect ann.delete("{home.path}/staff/{id}").status() == 204
+    expect as_sam.report(0, 1000).status() == 404 and as_sam.network(100).status() == 404
+
+    _ = home.invite("sam")
+    expect sam.delete(home.path.replace("homes", "invitations")).status() == 204
+    expect as_sam.report(0, 1000).status() == 404
+    expect sam.get("/invitations").int_at("homes.size") == 0
+  })
+}
+
+test "an invitation is for an account, and not for whoever has its name later" with scenarios {
+  with_server(() => {
+    home = move_in(sign_up("ann"))
+    expect is_refused(home.owner.post("{home.path}/staff", `{"name":"sam"}`), 422, "no_such_member")
+    expect is_refused(home.owner.post("{home.path}/staff", `{"name":"ann"}`), 422, "is_owner")
+    sam = sign_up("sam")
+    _ = home.invite("sam")
+    expect sam.delete("/me").status() == 204
+    expect sign_up("sam").get("{home.path}/report").status() == 404
+    expect home.owner.get("{home.path}/staff").int_at("staff.size") == 0
+  })
+}
+
 // The next three tests find each route by themselves, starting from this customer.
 fn set_up_customer(name: Str) -> Customer {
   (owner, spare) = (sign_up(name), log_in(name))
@@ -336,22 +377,30 @@ fn set_up_customer(name: Str) -> Customer {
 
   // These end just before the scene starts, so that the hub isn't silent yet.
   for i, words in every_kind { _ = home.post([event(9 * 3600 - 10 + i, i, words)]) }
+  (helper, former) = (sign_up("{name}_helper"), sign_up("{name}_former"))
+  _ = home.invite(helper.name)
+  dismissal = owner.new_request("DELETE", "{home.path}/staff/{home.invite(former.name)}", "")
   Customer {
-    people: [owner, home.hub],
-    leavers: [(spare, spare.new_request("POST", "/logout", ""))],
+    people: [owner, helper, home.hub],
+    refused: [(helper, "POST /homes/:home/*"), (helper, "GET /homes/:home/staff")],
+    leavers: [(spare, spare.new_request("POST", "/logout", "")), (former, dismissal)],
   }
 }
 
 test "each route keeps customers apart" with scenarios {
   set_time_limit(5m)
-  access_test.run(with_server, set_up_customer)
+
+  // Support staff belong to no one customer, so an owner may invite any member.
+  access_test.run(with_server, set_up_customer, [:shared_input("POST /homes/:home/staff", "name")])
 }
 
 test "no sequence of requests breaks a rule" (seed: request_search.Seed) with scenarios {
+  set_time_limit(5m)
   request_search.run(with_server, seed, set_up_customer)
 }
 
 test "nobody else can tell that Ann has a home" with scenarios {
+  set_time_limit(5m)
   two_worlds.run(with_server, worlds => {
     (ann, bo) = (set_up_customer("ann").people[0], set_up_customer("bo").people[0])
     _ = worlds.secretly(

@@ -7,6 +7,7 @@ import ./events { Events, Roster }
 import ./network { Network, Second }
 
 const max_homes_per_owner = 100
+const max_staff_per_home = 100
 
 pub type HomeName = Text where 1 <= it.char_count() <= 100
 pub data Details { name: HomeName }
@@ -15,6 +16,14 @@ pub data HomeIndexes { owner: store.Index<Text> }
 
 pub HomeIndexes is store.Indexes<Text, Home> {
   fn add_keys(edit self, _id: Text, home: Home) { @owner.add(home.owner_id) }
+}
+
+// Lets one member see one home. Its key is the home's id and the member's.
+pub data Invitation { invited_at: Moment }
+pub data StaffIndexes { member: store.Index<Text> }
+
+pub StaffIndexes is store.Indexes<(Text, Text), Invitation> {
+  fn add_keys(edit self, key: (Text, Text), _invitation: Invitation) { @member.add(key.1) }
 }
 
 // Days since the start of 1970, in UTC.
@@ -26,6 +35,7 @@ pub type State {
   pub homes: store.Table<Text, Home, store.InMemory, HomeIndexes> = store.Table(),
 
   // Each of these keys begins with a home's id.
+  pub staff: store.Table<(Text, Text), Invitation, store.InMemory, StaffIndexes> = store.Table(),
   pub rosters: store.Table<Text, Private<Roster>, store.OnDisk> = store.Table(),
   pub events: store.Table<(Text, Second), Private<Events>, store.OnDisk> = store.Table(),
   pub event_counts: store.Table<(Text, Day), Int, store.OnDisk> = store.Table(),
@@ -36,13 +46,15 @@ pub State is store.Tables
 
 pub const database = saved_state.Database<State>.new()
 
-// Deletes a removed member's homes. The library calls it as that member.
+// Deletes a removed member's homes and invitations. The library calls it as that member.
 pub fn State.remove_member(edit self, edit tx: Tx, _member_id: Str) {
   // A new table won't compile until it's listed here.
-  State { homes: _, rosters: _, events: _, event_counts: _, checkpoints: _ } = self
+  State { homes: _, staff: _, rosters: _, events: _, event_counts: _, checkpoints: _ } = self
+  _ = @staff.remove_range_by(it => it.member, :exactly(tx.user_id))
   for id in @homes.all_with_key(it => it.owner, tx.user_id).keys() {
     api_keys.revoke_team_keys(edit tx, id)
     @homes.remove(id)
+    _ = @staff.remove_range(:under(id))
     @rosters.remove(id)
     _ = @events.remove_range(:under(id))
     _ = @event_counts.remove_range(:under(id))
@@ -55,7 +67,7 @@ pub State is saved_state.Stored {
 
   fn rules(before: State, after: State, edit tx: Tx) {
     // A new table won't compile until it's listed here.
-    State { homes, rosters, events, event_counts: _, checkpoints: _ } = after
+    State { homes, staff, rosters, events, event_counts: _, checkpoints: _ } = after
 
     by_owner = homes.all_old_rows(before.homes, home => home.owner_id == tx.user_id)
       and homes.all_new_values(before.homes, home => home.owner_id, id => id == tx.user_id)
@@ -73,14 +85,38 @@ pub State is saved_state.Stored {
       message: "You have too many homes.",
     )
 
-    by_hub = rosters.all_changes(
-      before.rosters,
-      (home, _, row) => after.may_save(tx, home, row?.owner),
+    invited_by_owner = staff.all_changes(before.staff, ((home, member_id), _, invitation) => {
+      before.homes.get(home)?.owner_id == tx.user_id
+        or (invitation is none and member_id == tx.user_id)
+    })
+
+    tx.guard_rule("only a home's owner invites staff, who may only leave", invited_by_owner)
+
+    no_staff_left = homes.all_changes(
+      before.homes,
+      (id, _, home) => home is not none or staff.count_under(id) == 0,
     )
-      and events.all_changes(
-        before.events,
-        ((home, _), _, row) => after.may_save(tx, home, row?.owner),
-      )
+    tx.guard_rule("invitations end with their home", no_staff_left)
+
+    few_staff = staff.all_changes(
+      before.staff,
+      ((home, _), _, _) => staff.count_under(home) <= max_staff_per_home,
+    )
+    tx.guard_rule(
+      "a home has at most 100 staff",
+      few_staff,
+      message: "This home has too many staff.",
+    )
+
+    rosters_by_hub = rosters.all_changes(before.rosters, (home, _, row) => {
+      after.may_save(tx, home, row?.owner)
+    })
+
+    events_by_hub = events.all_changes(before.events, ((home, _), _, row) => {
+      after.may_save(tx, home, row?.owner)
+    })
+
+    by_hub = rosters_by_hub and events_by_hub
     tx.guard_rule("only its hub adds to a home's history, which lasts as long as the home", by_hub)
   }
 }

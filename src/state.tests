@@ -1,10 +1,12 @@
 // These tests break each rule in `State.rules` on purpose. The routes never do, so nothing else
 // would notice if a rule were weakened or removed.
 
-// Returns whether the rules let `user_id` make this edit to a State in which Ann owns "villa".
+// Returns whether the rules let `user_id` make this edit to a State in which Ann owns "villa",
+// and has invited Sam to it.
 fn is_allowed(user_id: Str, make_edit: fn(edit State)) -> Bool {
   var before = State {}
   put_home(edit before, "villa", "ann")
+  invite(edit before, "sam")
   before.events.put(("villa", 0), Private("villa", Events()))
   var after = copy before, tx = saved_state.fake_tx(user_id, Moment.epoch())
   make_edit(edit after)
@@ -16,9 +18,14 @@ fn put_home(edit state: State, id: Str, owner_id: Str) {
   state.homes.put(id, Home { owner_id, details: Private(id, Details { name: "Home" }) })
 }
 
+fn remove_villa(edit state: State) {
+  state.homes.remove("villa")
+  state.staff.remove(("villa", "sam"))
+}
+
 test "only its owner can add, change or remove a home" {
-  expect is_allowed("ann", state => state.homes.remove("villa"))
-  expect not is_allowed("bo", state => state.homes.remove("villa"))
+  expect is_allowed("ann", remove_villa)
+  expect not is_allowed("sam", remove_villa)
   expect not is_allowed("bo", state => put_home(edit state, "villa", "bo"))
   expect not is_allowed("bo", state => put_home(edit state, "cabin", "ann"))
 }
@@ -28,12 +35,36 @@ test "a member owns at most 100 homes" {
   expect not is_allowed("ann", state => for i in 1..101 { put_home(edit state, "{i}", "ann") })
 }
 
+fn invite(edit state: State, member_id: Str) {
+  state.staff.put(("villa", member_id), Invitation { invited_at: Moment.epoch() })
+}
+
+test "only a home's owner invites staff, who may only leave" {
+  expect is_allowed("ann", state => invite(edit state, "bo"))
+  for user_id in ["bo", "sam"] {
+    expect not is_allowed(user_id, state => invite(edit state, "bo"))
+  }
+
+  for user_id in ["ann", "sam", "bo"] {
+    expect is_allowed(user_id, state => state.staff.remove(("villa", "sam"))) == (user_id != "bo")
+  }
+}
+
+test "invitations end with their home" {
+  expect not is_allowed("ann", state => state.homes.remove("villa"))
+}
+
+test "a home has at most 100 staff" {
+  expect is_allowed("ann", state => for i in 1..100 { invite(edit state, "{i}") })
+  expect not is_allowed("ann", state => for i in 1..101 { invite(edit state, "{i}") })
+}
+
 test "only its hub adds to a home's history, which lasts as long as the home" {
   expect not is_allowed("ann", state => state.events.put(("villa", 1), Private("villa", Events())))
   expect not is_allowed("key:1", state => state.rosters.put("villa", Private("villa", Roster())))
   expect not is_allowed("ann", state => state.events.remove(("villa", 0)))
   expect is_allowed("ann", state => {
-    state.homes.remove("villa")
+    remove_villa(edit state)
     state.events.remove(("villa", 0))
   })
 }
