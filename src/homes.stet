@@ -1,14 +1,19 @@
-// The routes that add and list homes.
+// The routes that add, list and delete homes.
 import json { Json }
 import server/http { Created, Reply, Request, Response, SignedIn }
+import server/jobs
 import server/private_rows { Private }
 import server/verbs { Verbs }
 import ./access
-import ./state { database, Details, Home, HomeName }
+import ./state { database, Details, Home, HomeName, State }
 
 pub fn add_routes(edit router: http.Router<Text>) {
   router.write("POST /homes", create)
   router.read("GET /homes", list)
+  router.write("DELETE /homes/:home", delete)
+  router.background(
+    () => jobs.when_due(database, state => state.leftovers.times(it => it.sweep), State.sweep)
+  )
 }
 
 data NewHome is Json { name: HomeName }
@@ -34,5 +39,13 @@ fn list(caller: SignedIn<Text>, request: Request) -> HomesReply {
     }
 
     HomesReply { homes }
+  })
+}
+
+fn delete(caller: SignedIn<Text>, request: Request, home: Str) -> Response {
+  database.write(request, caller, (state, tx) => {
+    access.check_owner(state, tx.user_id, home)
+    state.remove_home(edit tx, home)
+    http.empty(204)
   })
 }

@@ -358,6 +358,21 @@ test "an invitation is for an account, and not for whoever has its name later" w
   })
 }
 
+test "deleting a home or its owner's account ends all access to it" with scenarios {
+  with_server(() => {
+    (home, sam) = (move_in(sign_up("ann")), sign_up("sam"))
+    post_evening(home)
+    _ = home.invite("sam")
+    expect sam.delete(home.path).status() == 403
+    expect home.owner.delete(each(home.path, "/me")).status() == 204
+
+    wait(1m)
+    expect home.post([event(0, 0, "heartbeat")]).status() == 401
+    expect sam.get("{home.path}/report").status() == 404
+    expect sam.get("/invitations").int_at("homes.size") == 0
+  })
+}
+
 // The next three tests find each route by themselves, starting from this customer.
 fn set_up_customer(name: Str) -> Customer {
   (owner, spare) = (sign_up(name), log_in(name))
@@ -379,6 +394,7 @@ fn set_up_customer(name: Str) -> Customer {
   for i, words in every_kind { _ = home.post([event(9 * 3600 - 10 + i, i, words)]) }
   (helper, former) = (sign_up("{name}_helper"), sign_up("{name}_former"))
   _ = home.invite(helper.name)
+  _ = move_in(sign_up("{name}_friend")).invite(name)
   dismissal = owner.new_request("DELETE", "{home.path}/staff/{home.invite(former.name)}", "")
   Customer {
     people: [owner, helper, home.hub],

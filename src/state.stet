@@ -8,6 +8,7 @@ import ./network { Network, Second }
 
 const max_homes_per_owner = 100
 const max_staff_per_home = 100
+const rows_per_sweep = 2000
 
 pub type HomeName = Text where 1 <= it.char_count() <= 100
 pub data Details { name: HomeName }
@@ -26,6 +27,14 @@ pub StaffIndexes is store.Indexes<(Text, Text), Invitation> {
   fn add_keys(edit self, key: (Text, Text), _invitation: Invitation) { @member.add(key.1) }
 }
 
+// A home that has been deleted, but whose history hasn't all been removed yet.
+pub data Leftovers { next_sweep: Moment }
+pub data LeftoverIndexes { sweep: store.Due }
+
+pub LeftoverIndexes is store.Indexes<Text, Leftovers> {
+  fn add_keys(edit self, _id: Text, leftovers: Leftovers) { @sweep.add(leftovers.next_sweep) }
+}
+
 // Days since the start of 1970, in UTC.
 pub type Day = Int
 
@@ -33,6 +42,7 @@ pub type Day = Int
 // never opens another.
 pub type State {
   pub homes: store.Table<Text, Home, store.InMemory, HomeIndexes> = store.Table(),
+  pub leftovers: store.Table<Text, Leftovers, store.InMemory, LeftoverIndexes> = store.Table(),
 
   // Each of these keys begins with a home's id.
   pub staff: store.Table<(Text, Text), Invitation, store.InMemory, StaffIndexes> = store.Table(),
@@ -48,17 +58,39 @@ pub const database = saved_state.Database<State>.new()
 
 // Deletes a removed member's homes and invitations. The library calls it as that member.
 pub fn State.remove_member(edit self, edit tx: Tx, _member_id: Str) {
-  // A new table won't compile until it's listed here.
-  State { homes: _, staff: _, rosters: _, events: _, event_counts: _, checkpoints: _ } = self
   _ = @staff.remove_range_by(it => it.member, :exactly(tx.user_id))
-  for id in @homes.all_with_key(it => it.owner, tx.user_id).keys() {
-    api_keys.revoke_team_keys(edit tx, id)
-    @homes.remove(id)
-    _ = @staff.remove_range(:under(id))
-    @rosters.remove(id)
-    _ = @events.remove_range(:under(id))
-    _ = @event_counts.remove_range(:under(id))
-    _ = @checkpoints.remove_range(:under(id))
+  for id in @homes.all_with_key(it => it.owner, tx.user_id).keys() { @remove_home(edit tx, id) }
+}
+
+// All access ends at once. The history may be too long for one change, so it's left to `sweep`.
+pub fn State.remove_home(edit self, edit tx: Tx, id: Str) {
+  api_keys.revoke_team_keys(edit tx, id)
+  @homes.remove(id)
+  _ = @staff.remove_range(:under(id))
+  @leftovers.insert(id, Leftovers { next_sweep: tx.now })
+}
+
+// Removes some of a deleted home's history, and comes back for the rest.
+pub fn State.sweep(edit self, edit _tx: Tx, id: Str) {
+  // A new table won't compile until it's listed here.
+  State {
+    homes: _,
+    leftovers: _,
+    staff: _,
+    rosters: _,
+    events: _,
+    event_counts: _,
+    checkpoints: _,
+  } = self
+
+  @rosters.remove(id)
+  removed = @events.remove_range(:under(id), limit: rows_per_sweep).size
+    + @event_counts.remove_range(:under(id), limit: rows_per_sweep).size
+    + @checkpoints.remove_range(:under(id), limit: rows_per_sweep).size
+  if removed < rows_per_sweep {
+    @leftovers.remove(id)
+  } else {
+    _ = @leftovers.update(id, leftovers => { leftovers.next_sweep += 1ms })
   }
 }
 
@@ -67,7 +99,7 @@ pub State is saved_state.Stored {
 
   fn rules(before: State, after: State, edit tx: Tx) {
     // A new table won't compile until it's listed here.
-    State { homes, staff, rosters, events, event_counts: _, checkpoints: _ } = after
+    State { homes, leftovers: _, staff, rosters, events, event_counts: _, checkpoints: _ } = after
 
     by_owner = homes.all_old_rows(before.homes, home => home.owner_id == tx.user_id)
       and homes.all_new_values(before.homes, home => home.owner_id, id => id == tx.user_id)

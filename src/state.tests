@@ -76,3 +76,24 @@ test "a removed member's homes are deleted, and nobody else's are" {
   state.remove_member(edit tx, "ann")
   expect state.homes.all().keys() == ["cabin"]
 }
+
+test "sweeps remove all of a deleted home's history, and no other home's" {
+  var state = State {}, tx = saved_state.fake_tx("ann", Moment.epoch())
+  for id in ["villa", "villa2"] {
+    put_home(edit state, id, "ann")
+    state.rosters.put(id, Private(id, Roster()))
+    state.event_counts.put((id, 0), 4500)
+    state.checkpoints.put((id, 1), Private(id, Network()))
+    for second in 0..4500 { state.events.put((id, second), Private(id, Events())) }
+  }
+
+  state.remove_home(edit tx, "villa")
+  for _ in 0..3 {
+    expect state.leftovers.has("villa")
+    state.sweep(edit tx, "villa")
+  }
+
+  expect state.leftovers.size() == 0 and state.rosters.all().keys() == ["villa2"]
+  expect state.events.size() == 4500 and state.events.count_under("villa2") == 4500
+  expect state.event_counts.size() == 1 and state.checkpoints.size() == 1
+}
