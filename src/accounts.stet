@@ -1,4 +1,5 @@
 // Signing up, logging in and leaving.
+import error
 import server/account
 import server/http { Anyone, NoLimit, Request, Response, SignedIn }
 import server/members
@@ -20,6 +21,11 @@ pub fn add_routes(edit router: http.Router<Text>) {
 
 // server/members limits the rate of these two itself.
 fn join(_: Anyone<NoLimit>, request: Request) -> Response {
+  // Nothing here confirms an address, so an owner couldn't safely invite someone by theirs.
+  if account.text_in(request, "name").has('@') {
+    fail error.bad_request("Choose a name that isn't an email address.", code: "name_is_address")
+  }
+
   members.sign_up_by_name(request, database)
 }
 

@@ -25,6 +25,13 @@ test "a home is saved once for each idempotency key, and survives a crash" with 
   })
 }
 
+test "nobody can join under an email address" with scenarios {
+  with_server(() => {
+    reply = anonymous().post("/join", `{"name":"support@example.com","password":"a long password"}`)
+    expect is_refused(reply, 400, "name_is_address")
+  })
+}
+
 test "an old session needs the password to delete the account" with scenarios {
   with_server(() => {
     ann = sign_up("ann")
