@@ -13,3 +13,16 @@
 4. A lamp is said to depend on a relay exactly when losing that relay would cut it off.
 5. An event that was acknowledged is kept and counts once, however late or often my hub sends it.
 6. Only I and the staff I've invited can see my home, and only my hub can add to its history.
+
+## Other rules
+- Times count in whole seconds, and a fraction is dropped. All of a second's events take effect at its start, in the order of their `seq`.
+- A lamp's last known links are those that it had when it went off. A link that's reported down in that second, or while either end is off, is still one of them. It's forgotten once both ends are on and it hasn't been reported up.
+- Switching a lamp on brings back each of its links that wasn't reported down.
+- After a silence, the network is taken to be as it was, until the hub says otherwise.
+- A lamp is unknown until a `link_up`, `lamp_on` or `lamp_off` names it, and again after `lamp_removed`. It stays in the home's lists either way.
+- The future is unknown, and an event that's dated slightly ahead doesn't count until its time.
+- A failed command changes no lamp's status. It's counted under the status that its lamp has in that second.
+- A lamp that hears the hub directly never depends on a single relay, since the hub isn't one.
+- Lamp names are case-sensitive. Members' names aren't, and can't be email addresses.
+- An invitation takes effect at once, and lasts until the owner or the invited member ends it.
+- History is kept until its home is deleted. Deleting an account deletes its homes and invitations a moment later.

@@ -1,3 +1,94 @@
 # Weak Links Between Lamps
 
-An HTTP service that rebuilds a home's wireless lighting network over time, and finds the lamps whose loss cuts other lamps off.
+An HTTP service that rebuilds a home's wireless lighting network over time, and finds the lamps whose loss cuts other lamps off. A home's hub posts what changes. Its owner, and the support staff they invite, can see the network at any moment, which lamps caused the most stranding, and which need another neighbor.
+
+## Running it
+
+    stet build
+    tmp/main
+
+It listens on http://127.0.0.1:8080, and saves to data/. `HOST`, `PORT` and `DATA` change those, and `HOSTS` lists the names that it answers to. In this example, the attic is behind the hall, which is off for a minute:
+
+```sh
+api=http://127.0.0.1:8080
+field() { python3 -c "import json, sys; print(json.load(sys.stdin)['$1'])"; }
+ago() { date -u -d "@$((now - $1))" +%FT%TZ; }
+now=$(date +%s)
+
+owner="Authorization: Bearer $(curl -s $api/join --json '{"name":"ann","password":"a long password"}' | field token)"
+home=$api/homes/$(curl -s $api/homes -H "$owner" --json '{"name":"Villa"}' | field id)
+hub="Authorization: Bearer $(curl -s $home/hub-key -H "$owner" --json '{}' | field key)"
+
+curl -s $api/hub/events -H "$hub" --json '{"events":[
+  {"at":"'$(ago 200)'","seq":1,"type":"link_up","a":"hub","b":"hall"},
+  {"at":"'$(ago 200)'","seq":2,"type":"link_up","a":"hall","b":"attic"},
+  {"at":"'$(ago 100)'","seq":3,"type":"lamp_off","lamp":"hall"},
+  {"at":"'$(ago 70)'","seq":4,"type":"command_failed","lamp":"attic"},
+  {"at":"'$(ago 40)'","seq":5,"type":"lamp_on","lamp":"hall"}]}'
+
+curl -s "$home/network?at=$(ago 50)" -H "$owner"
+curl -s "$home/report?from=$(ago 300)&to=$(ago 0)" -H "$owner"
+```
+
+## Routes
+Bodies are JSON, and times are RFC 3339. A refusal is `{"error": code, "message": text}`.
+
+| Route | Who | What it does |
+|-|-|-|
+| `POST /join`, `POST /login` | anyone | Takes `name` and `password`, and returns a `token` |
+| `POST /logout`, `DELETE /me` | a member | Ends the session, or deletes the account |
+| `POST /homes`, `GET /homes` | a member | Adds a home with a `name`, or lists their own |
+| `DELETE /homes/:home` | owner | Deletes the home and its history |
+| `POST /homes/:home/hub-key` | owner | Returns a new `key` for the hub, and revokes the old one |
+| `POST /homes/:home/staff`, `GET` the same | owner | Invites the member with this `name`, or lists the staff |
+| `DELETE /homes/:home/staff/:member` | owner | Ends an invitation, by the member's id |
+| `GET /invitations?from=&limit=` | a member | Lists the homes that they're invited to. Pass `next` as `from` for more |
+| `DELETE /invitations/:home` | staff | Ends their own invitation |
+| `POST /hub/events` | hub | Stores a batch of `events`, and says how many were `added` and `repeated` |
+| `GET /homes/:home/network?at=` | owner, staff | The network at that moment, or now |
+| `GET /homes/:home/report?from=&to=` | owner, staff | Totals from `from` up to `to`, or for the last seven days |
+| `GET /healthz` | anyone | Says whether the server is ready |
+
+Ten minutes after logging in, making a hub key or deleting the account needs the `password` too.
+
+### Events
+Each event has a time `at`, a number `seq` and a `type`. The second and `seq` identify it, so a hub can safely send it again, or out of order. A batch is saved whole or not at all. A hub has to send something at least every five minutes, or it's silent.
+
+| Type | Fields | Meaning |
+|-|-|-|
+| `link_up`, `link_down` | `a`, `b` | These two now hear each other, or no longer do. Either may be `"hub"`. A lamp that's heard is on |
+| `lamp_on`, `lamp_off` | `lamp` | It gained or lost power |
+| `lamp_removed` | `lamp` | It has left the network |
+| `command_failed` | `lamp` | A command didn't reach it |
+| `heartbeat` | | Nothing changed |
+| `restart` | | The hub lost track, so every link is down until it's reported again |
+
+### Answers
+A lamp is `reachable` if it's on and a chain of lamps that are on links it to the hub, and `stranded` if it's on with no such chain. Otherwise it's `off` or `unknown`.
+
+The network lists its `links`, and for each lamp its `status`, the lamps that it's `stranded_by` and the relays that it `depends_on`. A report has three lists:
+- `culprits`: the lamps that stranded others, with the most `lamp_seconds` first. Each has the lamps that it `stranded`, and their `failed_commands` meanwhile.
+- `needs_neighbor`: the lamps that were stranded or depended on a single relay, with the most time first, and the relays that each `depended_on`.
+- `lamps`: each lamp's `seconds` and `failed_commands` by status, and `single_relay_seconds`, the part of its reachable time in which losing one relay would have stranded it.
+
+### Limits
+A member may own 100 homes. A home may have 100 staff, 255 lamp names over its life, of up to 64 characters, and 10,000 events in a UTC day. A batch may have 1,000 events, dated from 30 days ago to a minute ahead.
+
+A report that takes over 30 seconds gets 504, so ask for a shorter period. With 50 lamps, 100,000 changes take about two seconds. With 255 lamps that all hear each other, 10,000 take fifteen.
+
+## What's proved, and what's tested
+The numbers are those of the rules in NOTES.md.
+
+| Rule | Proved | Only tested |
+|-|-|-|
+| 1. Blame | In a given network, each lamp's status is right, and a lamp is blamed exactly when switching it on would reconnect a stranded one. In the totals, it's never blamed for another longer than it was off, or than that one was stranded | Rebuilding the network and the last known links from events, and naming and ranking the culprits |
+| 2. Sums | In every report, each lamp's four totals add up to the period | That each second is under the right status |
+| 3. Silence | Given the time of the hub's last event, every lamp is unknown from five minutes after it, both at one moment and in the totals | Finding that event in the stored history |
+| 4. Single relays | | All of it, including on every network of four lamps |
+| 5. Events | Adding an event to a second keeps the others, ignores a repeat and refuses a conflict | That events survive crashes, disk faults and overlapping batches, and that late ones are reflected in the daily checkpoints |
+| 6. Access | The check for reading a home passes exactly its owner and invited staff, and the owner's check passes only the owner | Signing in, hub keys, and that each route makes the right check |
+
+Tests compare rules 1 to 5 with a slow model that looks at every second. Who may change a home, its staff or its events is also checked at run time, on every change.
+
+## Layout
+In src/, `mesh` and `diagnosis` analyze one moment, `network` applies events, and `timeline` and `tally` total a period. `events`, `history` and `state` store the data, and `access` says who may do what. The other modules are routes.

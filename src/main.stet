@@ -20,7 +20,7 @@ import ./snapshots
 import ./staff
 import ./state { database }
 
-// A home's rows can only be read through these functions, whose claims say whom they let in.
+// A home's rows can only be read for its owner, its invited staff or its hub.
 claim never uses private_rows.read_as except [access.viewer_for, access.hub_for]
 
 fn add_routes(edit router: http.Router<Text>) {
