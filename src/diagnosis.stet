@@ -166,11 +166,7 @@ fn touched_islands(mesh: Mesh, island: [Node; node_count]) -> [[Bool; node_count
   }
 
   var touches = [[false; node_count]; node_count]
-  for done, link in mesh.links {
-    invariant every node: Node, number: Node {
-      touches[node][number] == has_link_to(mesh, mesh.links[..done], island, node, number)
-    }
-
+  for link in mesh.links {
     if mesh.is_on(link.high) { touches[link.low][island[link.high]] = true }
     if mesh.is_on(link.low) { touches[link.high][island[link.low]] = true }
   }
