@@ -83,7 +83,7 @@ The numbers are those of the rules in NOTES.md.
 |-|-|-|
 | 1. Blame | In a given network, each lamp's status is right, and a lamp is blamed exactly when switching it on would reconnect a stranded one. In the totals, it's never blamed for another longer than it was off, or than that one was stranded | Rebuilding the network and the last known links from events, and naming and ranking the culprits |
 | 2. Sums | In every report, each lamp's four totals add up to the period | That each second is under the right status |
-| 3. Silence | Given the time of the hub's last event, every lamp is unknown from five minutes after it, both at one moment and in the totals | Finding that event in the stored history |
+| 3. Silence | From five minutes after the last event that was replayed, the network has no known lamps, and each second is totaled as unknown for every lamp | Replaying the right events, and that nobody is blamed for those seconds |
 | 4. Single relays | | All of it, including on every network of four lamps |
 | 5. Events | Adding an event to a second keeps the others, ignores a repeat and refuses a conflict | That events survive crashes, disk faults and overlapping batches, and that late ones are reflected in the daily checkpoints |
 | 6. Access | The check for reading a home passes exactly its owner and invited staff, and the owner's check passes only the owner | Signing in, hub keys, and that each route makes the right check |

@@ -170,6 +170,10 @@ test "a report totals each lamp's seconds, and names the weak links" with scenar
     expect report.json_at("needs_neighbor.0.depended_on") == `[{"name":"hall","seconds":400}]`
 
     expect home.report(110, 120).int_at("culprits.0.lamp_seconds") == 10
+
+    // The hall goes off for good, but is only blamed until the hub falls silent.
+    _ = home.post([event(1000, 0, "lamp_off hall")])
+    expect home.report(470, 5000).int_at("culprits.0.lamp_seconds") == 300
     expect home.report(470, 1000).int_at("culprits.size") == 0
   })
 }

@@ -26,10 +26,15 @@ pub fn Mesh.is_on(self, node: Node) -> Bool { node == hub or @power[node] is :on
 
 pub fn Mesh.carries(self, link: Link) -> Bool { @is_on(link.low) and @is_on(link.high) }
 
+// The claims' own definition of a working link, so that a slip in `carries` can't change both.
+spec fn Mesh.is_working(self, link: Link) -> Bool {
+  (link.low == 0 or @power[link.low] is :on) and @power[link.high] is :on
+}
+
 // Whether `side` splits the nodes into two groups with no working link between them.
 pub spec fn Mesh.is_split(self, side: [Bool; node_count]) -> Bool {
   every link in @links {
-    if @carries(link) { side[link.low] == side[link.high] }
+    if @is_working(link) { side[link.low] == side[link.high] }
   }
 }
 

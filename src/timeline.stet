@@ -30,7 +30,8 @@ pub fn Timeline.new(take network: Network, period: Period, now: Second) -> Timel
 // Takes the changes of one second. The seconds have to come in order.
 pub fn Timeline.record(edit self, second: Second, changes: [Change]) {
   require @position <= second < @period.to
-  claim @period == old @period
+  claim @period == old @period and @position == second and @network.last_event == second
+  claim respects_silence(old self, @tally, second)
 
   @advance(second)
   @network.apply(second, changes)
@@ -48,6 +49,8 @@ pub fn Timeline.finish(take self) -> Tally {
     result.seconds[lamp].total() == (old @period).to - (old @period).from
   }
 
+  claim respects_silence(old self, result, (old @period).to)
+
   @advance(@period.to)
   take @tally
 }
@@ -56,17 +59,7 @@ pub fn Timeline.finish(take self) -> Tally {
 fn Timeline.advance(edit self, end: Second) {
   require @position <= end <= @period.to
   claim @position == end and @period == old @period
-
-  // The seconds after the hub fell silent are unknown for every lamp, and the others have the
-  // status that was found.
-  spec heard = heard_seconds((old @network).last_event, old @position, end, old @now)
-  claim every lamp: Node {
-    @tally.seconds[lamp].unknown
-      == (old @tally).seconds[lamp].unknown
-        + end
-        - old @position
-        - if (old @found).status[lamp] is :unknown { 0 } else { heard }
-  }
+  claim respects_silence(old self, @tally, end)
 
   known = @network.known_seconds(@position, end, @now)
   if known > 0 { @tally.add_known(@found, known) }
@@ -74,7 +67,17 @@ fn Timeline.advance(edit self, end: Second) {
   @position = end
 }
 
-spec fn heard_seconds(last_event: Int?, from: Int, to: Int, now: Int) -> Int {
-  last = last_event else return 0
-  max(min(min(last + 300, now + 1), to) - from, 0)
+// Whether `after` adds the right unknown time up to `end`. That's every second from five minutes
+// after the hub's last event, and the earlier ones too for a lamp that the hub hasn't described.
+spec fn respects_silence(before: Timeline, after: Tally, end: Int) -> Bool {
+  heard = match before.network.last_event {
+    some(last) => max(min(min(last + 300, before.now + 1), end) - before.position, 0)
+    none => 0
+  }
+
+  every lamp: Node {
+    known = if before.found.status[lamp] is :unknown { 0 } else { heard }
+    after.seconds[lamp].unknown
+      == before.tally.seconds[lamp].unknown + end - before.position - known
+  }
 }
