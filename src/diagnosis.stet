@@ -1,8 +1,7 @@
 // Each lamp's status at one moment, who is to blame for the stranded ones, and which relays the
 // reachable ones can't do without.
-import arrays
 import graph { Graph }
-import ./mesh { hub, Link, Mesh, Node, node_count }
+import ./mesh { hub, Link, Mesh, Node, node_count, per_node }
 
 pub type Status = reachable | stranded | off | unknown
 
@@ -24,10 +23,7 @@ pub type Diagnosis {
 
 // The mesh as it would be if `lamp` were switched back on, with its last known links.
 spec fn restored(mesh: Mesh, lamp: Node) -> Mesh {
-  Mesh {
-    ..mesh,
-    power: arrays.filled_by(node => if node == lamp { :on } else { mesh.power[node] }),
-  }
+  Mesh { ..mesh, power: per_node(node => if node == lamp { :on } else { mesh.power[node] }) }
 }
 
 spec fn is_stranded(mesh: Mesh, lamp: Node) -> Bool {
@@ -56,7 +52,7 @@ pub fn diagnose(mesh: Mesh) -> Diagnosis {
   }
 
   island = mesh.islands()
-  status: [Status; node_count] = arrays.filled_by(node => match mesh.power[node] {
+  status: [Status; node_count] = per_node(node => match mesh.power[node] {
     :absent => :unknown
     :off => :off
     :on => if island[node] == island[hub] { :reachable } else { :stranded }
@@ -187,13 +183,13 @@ proof fn restoring_joins_islands(mesh: Mesh, island: [Node; node_count], relay: 
   }
 
   // Nothing joins a lamp that's off to any other node.
-  spec alone: [Bool; node_count] = arrays.filled_by(node => node == relay)
+  spec alone: [Bool; node_count] = per_node(node => node == relay)
   prove mesh.is_split(alone)
 
   // An island that the relay has no link to is still cut off from all the rest.
   prove every end: Node {
     if end != relay and not has_link_to(mesh, mesh.links, island, relay, island[end]) {
-      after.is_split(arrays.map(island, number => number == island[end]))
+      after.is_split(per_node(node => island[node] == island[end]))
     }
   }
 }

@@ -1,11 +1,18 @@
 // A lighting network at one moment, and which of its nodes can pass messages to each other.
-import arrays
 
 // The hub is node 0, and a home's lamps are numbered from 1.
 pub type Node = u8
 
 pub const hub: Node = 0
 pub const node_count = 256
+
+pub fn per_node<T: Plain + Equal>(value_of: pure fn(Node) -> T) -> [T; node_count] {
+  claim every node: Node { result[node] == value_of(node) }
+
+  var values = [value_of(hub); node_count]
+  for node in 1..node_count { values[node] = value_of(Node(node)) }
+  values
+}
 
 // A lamp is absent until the hub first describes it, and again once it has been removed.
 pub type Power = absent | on | off
@@ -49,7 +56,7 @@ pub spec fn Mesh.connects(self, a: Node, b: Node) -> Bool {
 pub fn Mesh.islands(self) -> [Node; node_count] {
   claim every a: Node, b: Node { (result[a] == result[b]) == @connects(a, b) }
 
-  var island: [Node; node_count] = arrays.filled_by(node => Node(node))
+  var island: [Node; node_count] = per_node(node => node)
   for done, link in @links {
     invariant every a: Node, b: Node {
       if island[a] == island[b] { @connects(a, b) }
@@ -61,7 +68,7 @@ pub fn Mesh.islands(self) -> [Node; node_count] {
 
     (kept, merged) = (island[link.low], island[link.high])
     if kept != merged and @carries(link) {
-      island = arrays.map(island, number => if number == merged { kept } else { number })
+      island = per_node(node => if island[node] == merged { kept } else { island[node] })
     }
   }
 
@@ -69,7 +76,7 @@ pub fn Mesh.islands(self) -> [Node; node_count] {
   prove every a: Node, b: Node {
     if @connects(a, b) { island[a] == island[b] }
   } by {
-    spec side = arrays.map(island, number => number == island[a])
+    spec side = per_node(node => island[node] == island[a])
     prove @is_split(side)
   }
 
