@@ -1,4 +1,5 @@
 // These tests run the real server on a simulated network, disk and clock.
+import json
 import random
 import tasks
 import server/access_test { Customer }
@@ -7,6 +8,7 @@ import server/scenarios { Reply, anonymous, day, kill, start, wait }
 import server/two_worlds
 import ./clients { batch, event, Household, log_in, move_in, new_hub, sign_up }
 import ./model
+import ./replies as expected { Report, Snapshot }
 
 fn with_server(scenario: fn()) { scenarios.run(main, scenario) }
 
@@ -197,6 +199,38 @@ test "the worst lamps come first, and ties go by name" with scenarios {
   })
 }
 
+fn post_second(home: Household, second: Int, changes: [Text]) {
+  expect home.post(List.filled_by(changes.size, i => event(second, i, changes[i]))).status() == 200
+}
+
+test "the network names every relay that a lamp needs, and every lamp to blame" with scenarios {
+  with_server(() => {
+    home = move_in(sign_up("ann"))
+    post_second(home, 0, ["link_up hub z", "link_up z b", "link_up b m", "link_up m attic"])
+    expect home.network(0).json_at("lamps.0.depends_on") == `["b","m","z"]`
+
+    post_second(home, 1, ["link_up z attic", "link_up hub b", "link_up hub m", "link_up b attic"])
+    post_second(home, 2, ["lamp_off z", "lamp_off b", "lamp_off m"])
+    expect home.network(2).json_at("lamps.0.stranded_by") == `["b","m","z"]`
+  })
+}
+
+test "each lamp's own list has the largest share first, and ties go by name" with scenarios {
+  with_server(() => {
+    home = move_in(sign_up("ann"))
+    post_second(home, 0, ["link_up hub z", "link_up z m", "link_up m b", "link_up b a"])
+    post_second(home, 10, ["link_up z a"])
+    post_second(home, 30, ["lamp_off z"])
+    post_second(home, 35, ["lamp_off a"])
+    report = home.report(0, 50)
+    expect report.json_at("culprits.0.stranded")
+      == `[{"name":"b","seconds":20},{"name":"m","seconds":20},{"name":"a","seconds":5}]`
+    expect report.text_at("needs_neighbor.2.name") == "a"
+    expect report.json_at("needs_neighbor.2.depended_on")
+      == `[{"name":"z","seconds":30},{"name":"b","seconds":10},{"name":"m","seconds":10}]`
+  })
+}
+
 test "a period may reach far into the past and the future, but can't be empty" with scenarios {
   with_server(() => {
     home = move_in(sign_up("ann"))
@@ -243,7 +277,7 @@ fn history_in_parts(seed: u64) -> List<model.Event> {
 fn to_words(it: model.Event) -> Text {
   match it.kind {
     :heartbeat | :restart => it.kind.name
-    :link_up | :link_down => "{it.kind.name} {it.a} {if it.b == 0 { "hub" } else { "{it.b}" }}"
+    :link_up | :link_down => "{it.kind.name} {it.a} {expected.name(it.b)}"
     else => "{it.kind.name} {it.a}"
   }
 }
@@ -266,20 +300,46 @@ test "events that come late, twice and out of order give the model's answers" (s
 
     for part in 0..part_count {
       (from, to) = (part * part_length + rng.below(100), (part + 1) * part_length - 1)
-      (report, network) =
-        (home.report(server_time(from), server_time(to)), home.network(server_time(from)))
-      for i in 0..report.int_at("lamps.size") {
-        lamp =
-          report.text_at("lamps.{i}.name").to_int() else panic("these lamps have numbers for names")
-        expect network.text_at("lamps.{i}.status") == worlds[from].status(lamp)
-        statuses = worlds[from..to].map(world => world.status(lamp))
-        for status in ["reachable", "stranded", "off", "unknown"] {
-          expect report.int_at("lamps.{i}.seconds.{status}") == statuses.count(it => it == status)
-        }
-      }
-
+      report = home.report(server_time(from), server_time(to))
+      expect json.decode<Report>(report.body) == expected.report(events, worlds, from, to)
       expect report.int_at("lamps.size") == 4
+
+      // These are the period's ends, both sides of midnight, and each second that has an event.
+      midnight = part * part_length + 50
+      var moments = Set.of([from, to, midnight - 1, midnight])
+      moments.extend(events.map(it => it.at).filter(at => at / part_length == part))
+      for at in moments {
+        network = json.decode<Snapshot>(home.network(server_time(at)).body)
+        expect network.with_sorted_links() == expected.snapshot(events, worlds, at)
+      }
     }
+  })
+}
+
+test "a relay that stays off for days keeps its last known links, and its blame" with scenarios {
+  with_server(() => {
+    home = move_in(sign_up("ann"))
+    evening = -86_400 - 100
+    post_second(home, evening, ["link_up hub hall", "link_up hall attic"])
+    post_second(home, evening + 1, ["link_down hub hall", "link_down hall attic", "lamp_off hall"])
+    post_second(home, -86_400, ["heartbeat"])
+    post_second(home, 0, ["command_failed attic"])
+    kill()
+    start([])
+
+    for midnight in [-86_400, 0] {
+      network = home.network(midnight + 10)
+      expect network.json_at("lamps.0.stranded_by") == `["hall"]`
+      expect network.json_at("links")
+        == `[{"a":"hub","b":"hall","is_working":false},{"a":"hall","b":"attic","is_working":false}]`
+    }
+
+    expect home.report(0, 60).json_at("culprits")
+      == `[{"name":"hall","lamp_seconds":60,"failed_commands":1,"stranded":[{"name":"attic","seconds":60}]}]`
+
+    // Once it's back on, the links that were reported down are forgotten.
+    post_second(home, 60, ["lamp_on hall"])
+    expect home.network(60).int_at("links.size") == 0
   })
 }
 
