@@ -474,6 +474,11 @@ fn set_up_customer(name: Str) -> Customer {
   }
 }
 
+// This notes that one of the cases of `events` isn't tested, and no set-up can prevent that. It
+// tries each type of event by editing a request that worked. But it can't make up a
+// `time.Timestamp`, and if it could, the new type would reuse a second and seq, which gets 409
+// `conflicting_event`. So "each type of event changes only its own hub's home" tries them all by
+// hand.
 test "each route keeps customers apart" with scenarios {
   set_time_limit(5m)
 
@@ -495,5 +500,51 @@ test "nobody else can tell that Ann has a home" with scenarios {
       outsiders: [bo, anonymous()],
       () => ann.post("/homes", `{"name":"Villa"}`),
     )
+  })
+}
+
+test "each type of event changes only its own hub's home" with scenarios {
+  with_server(() => {
+    (ann, bo, sam) = (move_in(sign_up("ann")), move_in(sign_up("bo")), sign_up("sam"))
+    post_evening(ann)
+    _ = ann.invite("sam")
+    _ = ann.invite("bo")
+    before = (ann.network(130).body, ann.report(0, 1000).body)
+
+    // It has the second and seq of one of Ann's events, and her lamps' names.
+    kind = each(model.Kind.all)
+    names = match kind {
+      :heartbeat | :restart => ""
+      :link_up | :link_down => "hub attic"
+      :lamp_on | :lamp_off | :lamp_removed | :command_failed => "attic"
+    }
+
+    posted = event(100, 6, "{kind.name} {names}")
+    for other in [ann.owner, sam, bo.owner, anonymous()] {
+      expect other.post("/hub/events", batch([posted])).status() == 401
+    }
+
+    expect bo.network(130).json_at("is_hub_silent") == "true"
+    expect bo.post([posted]).int_at("added") == 1
+    expect bo.network(130).json_at("is_hub_silent") == "false"
+    expect (ann.network(130).body, ann.report(0, 1000).body) == before
+  })
+}
+
+test "nobody else can tell what Ann's hub has sent" with scenarios {
+  set_time_limit(5m)
+  two_worlds.run(with_server, worlds => {
+    (ann, bo) = (move_in(sign_up("ann")), move_in(sign_up("bo")))
+    (former, now) = (sign_up("former"), 9 * 3600)
+    _ = ann.owner.delete("{ann.path}/staff/{ann.invite("former")}")
+    _ = worlds.secretly(
+      owner: ann.owner,
+      outsiders: [bo.owner, bo.hub, former, anonymous()],
+      () => ann.post([event(now - 86_400, 0, "link_up hub hall"), event(now, 0, "lamp_off hall")]),
+    )
+
+    // In Ann's home, the first would be a repeat and the second a conflict.
+    _ = bo.post([event(now - 86_400, 0, "link_up hub hall"), event(now, 0, "lamp_on attic")])
+    worlds.also_get(["{ann.path}/network", "{ann.path}/report"])
   })
 }
