@@ -1,7 +1,8 @@
 // Each lamp's status at one moment, who is to blame for the stranded ones, and which relays the
 // reachable ones can't do without.
-import graph { Graph }
 import ./mesh { hub, Link, Mesh, Node, node_count, per_node }
+import ./node_sets { NodeSet }
+import ./relays
 
 pub type Status = reachable | stranded | off | unknown
 
@@ -14,17 +15,12 @@ pub type Diagnosis {
   // The lamp is stranded, and restoring the relay would reconnect it.
   pub readonly blame: Set<Reliance>,
 
-  // The lamp is reachable, and losing the relay would strand it.
-  pub readonly dependence: List<Reliance>,
+  // For each reachable lamp, the relays whose loss would strand it.
+  pub readonly dependence: [NodeSet; node_count],
 }
   claim every blamed in @blame {
     @status[blamed.relay] is :off and @status[blamed.lamp] is :stranded
   }
-
-// The mesh as it would be if `lamp` were switched back on, with its last known links.
-spec fn restored(mesh: Mesh, lamp: Node) -> Mesh {
-  Mesh { ..mesh, power: per_node(node => if node == lamp { :on } else { mesh.power[node] }) }
-}
 
 spec fn is_stranded(mesh: Mesh, lamp: Node) -> Bool {
   mesh.power[lamp] is :on and not mesh.connects(hub, lamp)
@@ -34,7 +30,15 @@ spec fn deserves_blame(mesh: Mesh, relay: Node, lamp: Node) -> Bool {
   relay != hub
     and mesh.power[relay] is :off
     and is_stranded(mesh, lamp)
-    and restored(mesh, relay).connects(hub, lamp)
+    and mesh.switched(relay, :on).connects(hub, lamp)
+}
+
+spec fn depends_on(mesh: Mesh, relay: Node, lamp: Node) -> Bool {
+  relay != hub
+    and relay != lamp
+    and mesh.power[lamp] is :on
+    and mesh.connects(hub, lamp)
+    and is_stranded(mesh.switched(relay, :off), lamp)
 }
 
 pub fn diagnose(mesh: Mesh) -> Diagnosis {
@@ -49,6 +53,10 @@ pub fn diagnose(mesh: Mesh) -> Diagnosis {
 
   claim every relay: Node, lamp: Node {
     result.blame.has(Reliance { lamp, relay }) == deserves_blame(mesh, relay, lamp)
+  }
+
+  claim every relay: Node, lamp: Node {
+    result.dependence[lamp].has(relay) == depends_on(mesh, relay, lamp)
   }
 
   island = mesh.islands()
@@ -67,30 +75,26 @@ pub fn diagnose(mesh: Mesh) -> Diagnosis {
     }
   }
 
-  Diagnosis { status, blame, dependence: find_dependence(mesh) }
+  Diagnosis { status, blame, dependence: find_dependence(mesh, status) }
 }
 
-// The relays that every route from the hub to a lamp passes through are that lamp's dominators.
-fn find_dependence(mesh: Mesh) -> List<Reliance> {
-  var edges = List<(Int, Int)>()
-  for link in mesh.links {
-    if mesh.carries(link) {
-      edges.extend([(Int(link.low), Int(link.high)), (Int(link.high), Int(link.low))])
-    }
+fn find_dependence(mesh: Mesh, status: [Status; node_count]) -> [NodeSet; node_count] {
+  proved require every lamp: Node {
+    (status[lamp] is :reachable) == (mesh.power[lamp] is :on and mesh.connects(hub, lamp))
   }
 
-  routes = Graph.from_edges(node_count, edges) else panic("each link is between two nodes")
-  dominators = routes.dominators(hub)
-  var dependence = List<Reliance>()
-  for lamp in 1..node_count {
-    var nearer = dominators.immediate_dominator(lamp)
-    while nearer is some(relay) and relay != hub {
-      dependence.push(Reliance { lamp: Node(lamp), relay: Node(relay) })
-      nearer = dominators.immediate_dominator(relay)
-    }
+  claim every relay: Node, lamp: Node { result[lamp].has(relay) == depends_on(mesh, relay, lamp) }
+
+  prove every side: [Bool; node_count] {
+    if mesh.switched(hub, :off).is_split(side) { mesh.is_split(side) }
   }
 
-  dependence
+  needs = relays.find_needs(mesh)
+  per_node(lamp => if status[lamp] is :reachable {
+    needs[lamp].without(lamp)
+  } else {
+    NodeSet.empty()
+  })
 }
 
 // Switching a lamp on joins all of the islands that it has a link to. So it's to blame for a
@@ -173,11 +177,11 @@ fn touched_islands(mesh: Mesh, island: [Node; node_count]) -> [[Bool; node_count
 proof fn restoring_joins_islands(mesh: Mesh, island: [Node; node_count], relay: Node, lamp: Node) {
   require every a: Node, b: Node { (island[a] == island[b]) == mesh.connects(a, b) }
   require relay != hub, mesh.power[relay] is :off, is_stranded(mesh, lamp)
-  claim restored(mesh, relay).connects(hub, lamp)
+  claim mesh.switched(relay, :on).connects(hub, lamp)
     == (has_link_to(mesh, mesh.links, island, relay, island[hub])
       and has_link_to(mesh, mesh.links, island, relay, island[lamp]))
 
-  spec after = restored(mesh, relay)
+  spec after = mesh.switched(relay, :on)
   prove every side: [Bool; node_count] {
     if after.is_split(side) { mesh.is_split(side) }
   }

@@ -15,6 +15,13 @@ fn pairs(reliances: [Reliance]) -> List<(Node, Node)> {
   reliances.map(it => (it.relay, it.lamp)).sorted()
 }
 
+fn Diagnosis.dependence_list(self) -> List<Reliance> {
+  nodes = List.filled_by(node_count, i => Node(i))
+  nodes.flat_map(lamp => nodes
+    .filter(it => @dependence[lamp].has(it))
+    .map(relay => Reliance { lamp, relay }))
+}
+
 const chain: List<(Node, Node)> = [(0, 1), (1, 2), (2, 3)]
 const diamond: List<(Node, Node)> = [(0, 1), (0, 2), (1, 3), (2, 3)]
 
@@ -35,19 +42,27 @@ test "both lamps are blamed if either would reconnect one" {
 }
 
 test "a lamp depends on each relay that all of its routes pass through" {
-  expect pairs(diagnose(mesh_of(3, chain)).dependence) == [(1, 2), (1, 3), (2, 3)]
-  expect diagnose(mesh_of(3, diamond)).dependence.is_empty()
-  expect pairs(diagnose(mesh_of(3, diamond, off: [1])).dependence) == [(2, 3)]
+  expect pairs(diagnose(mesh_of(3, chain)).dependence_list()) == [(1, 2), (1, 3), (2, 3)]
+  expect diagnose(mesh_of(3, diamond)).dependence_list().is_empty()
+  expect pairs(diagnose(mesh_of(3, diamond, off: [1])).dependence_list()) == [(2, 3)]
 
   // Lamp 4 has two neighbors, but both are behind lamp 1.
   behind_one = diagnose(mesh_of(4, [(0, 1), (1, 2), (1, 3), (2, 4), (3, 4)]))
-  expect pairs(behind_one.dependence) == [(1, 2), (1, 3), (1, 4)]
+  expect pairs(behind_one.dependence_list()) == [(1, 2), (1, 3), (1, 4)]
 }
 
 test "the last lamp of the longest chain depends on all the others" {
   links = List.filled_by(255, i => (Node(i), Node(i + 1)))
-  expect diagnose(mesh_of(255, links)).dependence.count(it => it.lamp == 255) == 254
+  expect diagnose(mesh_of(255, links)).dependence_list().count(it => it.lamp == 255) == 254
   expect diagnose(mesh_of(255, links, off: [1])).blame.size == 254
+}
+
+test "no lamp in the longest ring depends on another, until one goes off" {
+  links = List.filled_by(256, i => (Node(i), Node((i + 1) % 256)))
+  expect diagnose(mesh_of(255, links)).dependence_list().is_empty()
+
+  broken = diagnose(mesh_of(255, links, off: [100])).dependence_list()
+  expect broken.count(it => it.lamp == 99) == 98 and broken.count(it => it.lamp == 101) == 154
 }
 
 test "every network of four lamps is diagnosed as the model does it" {
@@ -100,5 +115,5 @@ fn expect_as_model(count: Node, links: [(Node, Node)], off: [Node]) {
   }
 
   expect pairs(found.blame.keys()) == blame
-  expect pairs(found.dependence) == dependence
+  expect pairs(found.dependence_list()) == dependence
 }

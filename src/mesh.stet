@@ -38,6 +38,18 @@ spec fn Mesh.is_working(self, link: Link) -> Bool {
   (link.low == 0 or @power[link.low] is :on) and @power[link.high] is :on
 }
 
+// Whether a working link joins these two directly.
+pub spec fn Mesh.joins(self, a: Node, b: Node) -> Bool {
+  any link in @links {
+    @is_working(link) and ((link.low == a and link.high == b) or (link.low == b and link.high == a))
+  }
+}
+
+// The mesh as it would be if `lamp` were switched on or off. It keeps its last known links.
+pub spec fn Mesh.switched(self, lamp: Node, to: Power) -> Mesh {
+  Mesh { ..self, power: per_node(node => if node == lamp { to } else { @power[node] }) }
+}
+
 // Whether `side` splits the nodes into two groups with no working link between them.
 pub spec fn Mesh.is_split(self, side: [Bool; node_count]) -> Bool {
   every link in @links {

@@ -36,12 +36,15 @@ fn show(caller: SignedIn<Text>, request: Request, home: Str, wanted: Wanted) -> 
     network = history.network_before(state, viewer, second + 1)
     mesh = network.mesh_at(second, now)
     found = diagnose(mesh)
-    blame = found.blame.keys()
-    lamps = roster.lamps().map(lamp => LampReply {
+    all_lamps = roster.lamps()
+    lamps = all_lamps.map(lamp => LampReply {
       name: roster.name(lamp),
       status: found.status[lamp],
-      stranded_by: relay_names(roster, blame, lamp),
-      depends_on: relay_names(roster, found.dependence, lamp),
+      stranded_by: names_where(roster, all_lamps, relay => found.blame.has(Reliance {
+        lamp,
+        relay,
+      })),
+      depends_on: names_where(roster, all_lamps, relay => found.dependence[lamp].has(relay)),
     })
 
     links = mesh.links.sorted_by(link => (link.low, link.high)).map(link => LinkReply {
@@ -55,6 +58,6 @@ fn show(caller: SignedIn<Text>, request: Request, home: Str, wanted: Wanted) -> 
   })
 }
 
-fn relay_names(roster: Roster, reliances: [Reliance], lamp: Node) -> List<Text> {
-  reliances.filter(it => it.lamp == lamp).map(it => Text(roster.name(it.relay))).sorted()
+fn names_where(roster: Roster, lamps: [Node], is_wanted: fn(Node) -> Bool) -> List<Text> {
+  lamps.filter(is_wanted).map(lamp => Text(roster.name(lamp)))
 }

@@ -1,6 +1,7 @@
 // Running totals of how a home's lamps spent their time.
 import ./diagnosis { Diagnosis, Reliance, Status }
 import ./mesh { Node, node_count }
+import ./node_sets { NodeSet }
 
 pub data ByStatus { reachable: Size = 0, stranded: Size = 0, off: Size = 0, unknown: Size = 0 }
 
@@ -83,11 +84,10 @@ pub fn Tally.add_known(edit self, found: Diagnosis, span: Size) {
 
   add_to_pairs(edit @blame_seconds, found.blame, span)
 
-  var is_counted = [false; node_count]
-  for Reliance { lamp, relay } in found.dependence {
-    @dependence_seconds[relay][lamp] += span
-    if not is_counted[lamp] { @single_relay_seconds[lamp] += span }
-    is_counted[lamp] = true
+  for lamp in 0..node_count {
+    var left = copy found.dependence[lamp]
+    if left != NodeSet.empty() { @single_relay_seconds[lamp] += span }
+    while left.pop() is some(relay) { @dependence_seconds[relay][lamp] += span }
   }
 }
 

@@ -1,0 +1,62 @@
+// A set of a network's nodes, with a bit for each.
+import masks
+import ./mesh { Node }
+
+pub type NodeSet { words: [u64; 4] }
+
+pub inline fn NodeSet.has(self, node: Node) -> Bool {
+  ((@words[node / 64] >> (node % 64)) & 1) == 1
+}
+
+pub inline fn NodeSet.empty() -> NodeSet {
+  claim every node: Node { not result.has(node) }
+
+  NodeSet { words: [0; 4] }
+}
+
+pub inline fn NodeSet.full() -> NodeSet {
+  claim every node: Node { result.has(node) }
+
+  NodeSet { words: [u64.max_value(); 4] }
+}
+
+pub inline fn NodeSet.add(edit self, added: Node) {
+  claim every node: Node { @has(node) == ((old self).has(node) or node == added) }
+
+  @words[added / 64] |= u64(1) << (added % 64)
+}
+
+pub inline fn NodeSet.without(self, removed: Node) -> NodeSet {
+  claim every node: Node { result.has(node) == (@has(node) and node != removed) }
+
+  var words = @words
+  words[removed / 64] &= ~(u64(1) << (removed % 64))
+  NodeSet { words }
+}
+
+pub inline fn NodeSet.intersection(self, other: NodeSet) -> NodeSet {
+  claim every node: Node { result.has(node) == (@has(node) and other.has(node)) }
+
+  (a, b) = (@words, other.words)
+  NodeSet { words: [a[0] & b[0], a[1] & b[1], a[2] & b[2], a[3] & b[3]] }
+}
+
+// Removes and returns the lowest node.
+pub inline fn NodeSet.pop(edit self) -> Node? {
+  claim if result is some(popped) { (old self).has(popped) }
+  claim if result is none {
+    every node: Node { not (old self).has(node) }
+  }
+
+  claim every node: Node { @has(node) == ((old self).has(node) and result != node) }
+
+  for i in 0..4 {
+    word = @words[i]
+    if word != 0 {
+      @words[i] = masks.clear_first_set_bit(word)
+      return Node(64 * i + masks.first_set_bit(word))
+    }
+  }
+
+  none
+}
