@@ -10,6 +10,7 @@ pub type Status = reachable | stranded | off | unknown
 pub data Reliance { lamp: Node, relay: Node }
 
 pub type Diagnosis {
+  pub readonly mesh: ProofOnly<Mesh>,
   pub readonly status: [Status; node_count],
 
   // The lamp is stranded, and restoring the relay would reconnect it.
@@ -18,6 +19,15 @@ pub type Diagnosis {
   // For each reachable lamp, the relays whose loss would strand it.
   pub readonly dependence: [NodeSet; node_count],
 }
+  claim every lamp: Node { @status[lamp] == status_in(@mesh, lamp) }
+  claim every relay: Node, lamp: Node {
+    @blame.has(Reliance { lamp, relay }) == deserves_blame(@mesh, relay, lamp)
+  }
+
+  claim every relay: Node, lamp: Node {
+    @dependence[lamp].has(relay) == depends_on(@mesh, relay, lamp)
+  }
+
   claim every blamed in @blame {
     @status[blamed.relay] is :off and @status[blamed.lamp] is :stranded
   }
@@ -26,38 +36,34 @@ spec fn is_stranded(mesh: Mesh, lamp: Node) -> Bool {
   mesh.power[lamp] is :on and not mesh.connects(hub, lamp)
 }
 
-spec fn deserves_blame(mesh: Mesh, relay: Node, lamp: Node) -> Bool {
+pub spec fn status_in(mesh: Mesh, lamp: Node) -> Status {
+  match mesh.power[lamp] {
+    :on => if mesh.connects(hub, lamp) { :reachable } else { :stranded }
+    :off => :off
+    :absent => :unknown
+  }
+}
+
+pub spec fn deserves_blame(mesh: Mesh, relay: Node, lamp: Node) -> Bool {
   relay != hub
     and mesh.power[relay] is :off
     and is_stranded(mesh, lamp)
     and mesh.switched(relay, :on).connects(hub, lamp)
 }
 
-spec fn depends_on(mesh: Mesh, relay: Node, lamp: Node) -> Bool {
+pub spec fn depends_on(mesh: Mesh, relay: Node, lamp: Node) -> Bool {
   relay != hub
     and relay != lamp
-    and mesh.power[lamp] is :on
-    and mesh.connects(hub, lamp)
+    and status_in(mesh, lamp) is :reachable
     and is_stranded(mesh.switched(relay, :off), lamp)
 }
 
+pub spec fn has_single_relay(mesh: Mesh, lamp: Node) -> Bool {
+  any relay: Node { depends_on(mesh, relay, lamp) }
+}
+
 pub fn diagnose(mesh: Mesh) -> Diagnosis {
-  claim every lamp: Node {
-    match result.status[lamp] {
-      :reachable => mesh.power[lamp] is :on and mesh.connects(hub, lamp)
-      :stranded => is_stranded(mesh, lamp)
-      :off => mesh.power[lamp] is :off
-      :unknown => mesh.power[lamp] is :absent
-    }
-  }
-
-  claim every relay: Node, lamp: Node {
-    result.blame.has(Reliance { lamp, relay }) == deserves_blame(mesh, relay, lamp)
-  }
-
-  claim every relay: Node, lamp: Node {
-    result.dependence[lamp].has(relay) == depends_on(mesh, relay, lamp)
-  }
+  claim result.mesh == mesh
 
   island = mesh.islands()
   status: [Status; node_count] = per_node(node => match mesh.power[node] {
@@ -75,14 +81,11 @@ pub fn diagnose(mesh: Mesh) -> Diagnosis {
     }
   }
 
-  Diagnosis { status, blame, dependence: find_dependence(mesh, status) }
+  Diagnosis { mesh: proof_only(mesh), status, blame, dependence: find_dependence(mesh, status) }
 }
 
 fn find_dependence(mesh: Mesh, status: [Status; node_count]) -> [NodeSet; node_count] {
-  proved require every lamp: Node {
-    (status[lamp] is :reachable) == (mesh.power[lamp] is :on and mesh.connects(hub, lamp))
-  }
-
+  proved require every lamp: Node { status[lamp] == status_in(mesh, lamp) }
   claim every relay: Node, lamp: Node { result[lamp].has(relay) == depends_on(mesh, relay, lamp) }
 
   prove every side: [Bool; node_count] {

@@ -29,6 +29,13 @@ pub fn Link.between(a: Node, b: Node) -> Link {
   Link { low: min(a, b), high: max(a, b) }
 }
 
+pub fn Mesh.blank() -> Mesh { Mesh { power: [:absent; node_count], links: [] } }
+
+// Nothing is known of any lamp.
+pub spec fn Mesh.is_blank(self) -> Bool {
+  @links.is_empty() and every node: Node { @power[node] is :absent }
+}
+
 pub fn Mesh.is_on(self, node: Node) -> Bool { node == hub or @power[node] is :on }
 
 pub fn Mesh.carries(self, link: Link) -> Bool { @is_on(link.low) and @is_on(link.high) }

@@ -20,6 +20,8 @@ pub type Change =
   | lamp_removed(Lamp)
   | command_failed(Lamp)
 
+pub fn Change.may_alter_mesh(self) -> Bool { self is not (:heartbeat | :command_failed(_)) }
+
 pub type Network {
   power: [Power; node_count] = [:absent; node_count],
   heard: Set<Link> = Set(),
@@ -34,7 +36,23 @@ pub Network is store.Row
 
 pub fn Network.new() -> Network { Network {} }
 
+// Whether `mesh` has this network's lamps, and all of their last known links.
+pub spec fn Network.has_mesh(self, mesh: Mesh) -> Bool {
+  mesh.power == @power and every link: Link {
+    mesh.links.has(link) == (@heard.has(link) or @dormant.has(link))
+  }
+}
+
+// Whether `mesh` is what's known at `second`. That's nothing from five minutes after the hub's last
+// event, or in the future.
+pub spec fn Network.shows(self, mesh: Mesh, second: Int, now: Int) -> Bool {
+  is_heard = @last_event is some(last) and second < last + 300 and second <= now
+  if is_heard { @has_mesh(mesh) } else { mesh.is_blank() }
+}
+
 pub fn Network.mesh(self) -> Mesh {
+  claim @has_mesh(result)
+
   Mesh { power: @power, links: @heard.keys() + @dormant.keys() }
 }
 
@@ -54,21 +72,26 @@ pub fn Network.is_silent(self, second: Second, now: Second) -> Bool {
 
 // What's known at `second`, given every event up to then. It has no lamps if the hub is silent.
 pub fn Network.mesh_at(self, second: Second, now: Second) -> Mesh {
-  claim if not (@last_event is some(last) and second < last + 300 and second <= now) {
-    result.links.is_empty() and every node: Node { result.power[node] is :absent }
-  }
+  claim @shows(result, second, now)
 
-  if @is_silent(second, now) { Mesh { power: [:absent; node_count], links: [] } } else { @mesh() }
+  if @is_silent(second, now) { Mesh.blank() } else { @mesh() }
 }
 
 // Takes all of one second's changes together, since a hub may report that a lamp's links are down
 // just before it reports that the lamp is off.
 pub fn Network.apply(edit self, second: Second, changes: [Change]) {
   claim @last_event == second
+  claim if not changes.any(change => change.may_alter_mesh()) {
+    @power == old @power and @heard == old @heard and @dormant == old @dormant
+  }
 
   // The dormant links that may have both ends on by the end of this second.
   var doubtful = Set<Link>()
-  for change in changes {
+  for done, change in changes {
+    invariant if not changes[..done].any(it => it.may_alter_mesh()) {
+      identical(self, old self) and doubtful.is_empty()
+    }
+
     match change {
       :heartbeat | :command_failed(_) => {}
       :restart => for link in @heard.keys() { @drop(link, edit doubtful) }
@@ -80,7 +103,10 @@ pub fn Network.apply(edit self, second: Second, changes: [Change]) {
     }
   }
 
+  spec before = self
   for link in doubtful {
+    invariant if doubtful.is_empty() { identical(self, before) }
+
     if @power[link.low] is not :off and @power[link.high] is not :off {
       _ = @dormant.swap_remove(link)
     }

@@ -20,6 +20,13 @@ pub inline fn NodeSet.full() -> NodeSet {
   NodeSet { words: [u64.max_value(); 4] }
 }
 
+pub inline fn NodeSet.is_empty(self) -> Bool {
+  claim result == every node: Node { not @has(node) }
+
+  var left = copy self
+  left.pop() is none
+}
+
 pub inline fn NodeSet.add(edit self, added: Node) {
   claim every node: Node { @has(node) == ((old self).has(node) or node == added) }
 

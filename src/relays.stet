@@ -24,7 +24,7 @@ pub fn find_needs(mesh: Mesh) -> [NodeSet; node_count] {
 
     if wave.pop() is some(from) {
       spread(mesh, from, neighbors[from], edit needs, edit changed)
-    } else if changed == NodeSet.empty() {
+    } else if changed.is_empty() {
       break
     } else {
       swap(edit wave, edit changed)

@@ -1,11 +1,22 @@
 // Running totals of how a home's lamps spent their time.
-import ./diagnosis { Diagnosis, Reliance, Status }
-import ./mesh { Node, node_count }
+import ./diagnosis {
+  depends_on, deserves_blame, Diagnosis, has_single_relay, Reliance, Status, status_in,
+}
+import ./mesh { Mesh, Node, node_count }
 import ./node_sets { NodeSet }
 
 pub data ByStatus { reachable: Size = 0, stranded: Size = 0, off: Size = 0, unknown: Size = 0 }
 
 pub spec fn ByStatus.total(self) -> Int { @reachable + @stranded + @off + @unknown }
+
+pub spec fn ByStatus.under(self, status: Status) -> Int {
+  match status {
+    :reachable => @reachable
+    :stranded => @stranded
+    :off => @off
+    :unknown => @unknown
+  }
+}
 
 fn ByStatus.plus(self, status: Status, amount: Size) -> ByStatus {
   match status {
@@ -42,7 +53,38 @@ fn add_to_pairs(edit amounts: ByPair, pairs: Set<Reliance>, amount: Size) {
   }
 }
 
+fn add_dependence(edit amounts: ByPair, dependence: [NodeSet; node_count], amount: Size) {
+  claim every relay: Node, lamp: Node {
+    amounts[relay][lamp]
+      == (old amounts)[relay][lamp] + if dependence[lamp].has(relay) { amount } else { 0 }
+  }
+
+  for lamp in 0..node_count {
+    invariant every r: Node, l: Node {
+      amounts[r][l]
+        == (old amounts)[r][l] + if l < lamp and dependence[l].has(r) { amount } else { 0 }
+    }
+
+    var left = copy dependence[lamp]
+    while left.pop() is some(relay) {
+      invariant every r: Node {
+        if left.has(r) { dependence[lamp].has(r) }
+      }
+
+      invariant every r: Node, l: Node {
+        is_done = l < lamp or (l == lamp and not left.has(r))
+        amounts[r][l]
+          == (old amounts)[r][l] + if is_done and dependence[l].has(r) { amount } else { 0 }
+      }
+
+      amounts[relay][lamp] += amount
+    }
+  }
+}
+
 pub type Tally {
+  // The network in each of the seconds that have been counted.
+  pub readonly meshes: ProofOnly<List<Mesh>> = proof_only([]),
   pub readonly elapsed: Size = 0,
   pub readonly seconds: [ByStatus; node_count] = [ByStatus {}; node_count],
   pub readonly failed_commands: [ByStatus; node_count] = [ByStatus {}; node_count],
@@ -62,10 +104,31 @@ pub type Tally {
     @blame_seconds[relay][lamp] <= min(@seconds[relay].off, @seconds[lamp].stranded)
   }
 
+  // Each total is the number of seconds in which the network was that way.
+  claim @meshes.size == @elapsed
+  claim every lamp: Node, status: Status {
+    @seconds[lamp].under(status) == @meshes.count(mesh => status_in(mesh, lamp) == status)
+  }
+
+  claim every relay: Node, lamp: Node {
+    @blame_seconds[relay][lamp] == @meshes.count(mesh => deserves_blame(mesh, relay, lamp))
+  }
+
+  claim every relay: Node, lamp: Node {
+    @dependence_seconds[relay][lamp] == @meshes.count(mesh => depends_on(mesh, relay, lamp))
+  }
+
+  claim every lamp: Node {
+    @single_relay_seconds[lamp] == @meshes.count(mesh => has_single_relay(mesh, lamp))
+  }
+
 pub fn Tally.new() -> Tally { Tally {} }
+
+spec fn repeated(mesh: Mesh, times: Int) -> [Mesh] { range_list(0, times).map(_ => mesh) }
 
 pub fn Tally.add_known(edit self, found: Diagnosis, span: Size) {
   claim @elapsed == old @elapsed + span
+  claim @meshes == old @meshes + repeated(found.mesh, span)
   claim every lamp: Node {
     @seconds[lamp] == (old @seconds)[lamp].plus(found.status[lamp], span)
   }
@@ -80,23 +143,34 @@ pub fn Tally.add_known(edit self, found: Diagnosis, span: Size) {
     @seconds[lamp] = @seconds[lamp].plus(found.status[lamp], span)
   }
 
-  @elapsed += span
+  for lamp in 0..node_count {
+    if not found.dependence[lamp].is_empty() { @single_relay_seconds[lamp] += span }
+  }
+
+  prove every lamp: Node {
+    found.dependence[lamp].is_empty() != has_single_relay(found.mesh, lamp)
+  }
+
+  prove every lamp: Node {
+    @single_relay_seconds[lamp]
+      == (old @single_relay_seconds)[lamp]
+        + if has_single_relay(found.mesh, lamp) { span } else { 0 }
+  }
 
   add_to_pairs(edit @blame_seconds, found.blame, span)
-
-  for lamp in 0..node_count {
-    var left = copy found.dependence[lamp]
-    if left != NodeSet.empty() { @single_relay_seconds[lamp] += span }
-    while left.pop() is some(relay) { @dependence_seconds[relay][lamp] += span }
-  }
+  add_dependence(edit @dependence_seconds, found.dependence, span)
+  @elapsed += span
+  @meshes = proof_only(@meshes + repeated(found.mesh, span))
 }
 
 pub fn Tally.add_unknown(edit self, span: Size) {
   claim @elapsed == old @elapsed + span
+  claim @meshes == old @meshes + repeated(Mesh.blank(), span)
   claim every lamp: Node { @seconds[lamp] == (old @seconds)[lamp].plus(:unknown, span) }
 
   for lamp in 0..node_count { @seconds[lamp].unknown += span }
   @elapsed += span
+  @meshes = proof_only(@meshes + repeated(Mesh.blank(), span))
 }
 
 pub fn Tally.add_failed_command(edit self, found: Diagnosis, lamp: Node) {

@@ -19,6 +19,9 @@ pub type Timeline {
   claim @period.from <= @position <= @period.to
   claim @tally.elapsed == @position - @period.from
 
+  // The diagnosis is never stale.
+  claim @network.has_mesh(@found.mesh)
+
 // `network` has had every event from before the period.
 pub fn Timeline.new(take network: Network, period: Period, now: Second) -> Timeline {
   claim result.period == period
@@ -32,12 +35,11 @@ pub fn Timeline.record(edit self, second: Second, changes: [Change]) {
   require @position <= second < @period.to
   claim @period == old @period and @position == second and @network.last_event == second
   claim respects_silence(old self, @tally, second)
+  claim counts_network(old self, @tally, second)
 
   @advance(second)
   @network.apply(second, changes)
-  if changes.any(change => change is not (:heartbeat | :command_failed(_))) {
-    @found = diagnose(@network.mesh())
-  }
+  if changes.any(change => change.may_alter_mesh()) { @found = diagnose(@network.mesh()) }
 
   for change in changes {
     if change is :command_failed(lamp) { @tally.add_failed_command(@found, lamp) }
@@ -50,6 +52,7 @@ pub fn Timeline.finish(take self) -> Tally {
   }
 
   claim respects_silence(old self, result, (old @period).to)
+  claim counts_network(old self, result, (old @period).to)
 
   @advance(@period.to)
   take @tally
@@ -60,11 +63,25 @@ fn Timeline.advance(edit self, end: Second) {
   require @position <= end <= @period.to
   claim @position == end and @period == old @period
   claim respects_silence(old self, @tally, end)
+  claim counts_network(old self, @tally, end)
 
   known = @network.known_seconds(@position, end, @now)
   if known > 0 { @tally.add_known(@found, known) }
   @tally.add_unknown(end - @position - known)
   @position = end
+}
+
+// Whether `after` adds each second up to `end`, with the mesh that the network shows in that
+// second.
+pub spec fn counts_network(before: Timeline, after: Tally, end: Int) -> Bool {
+  from = before.period.from
+  after.meshes.size == end - from and every i, mesh in after.meshes {
+    if i < before.tally.meshes.size {
+      mesh == before.tally.meshes[i]
+    } else {
+      before.network.shows(mesh, from + i, before.now)
+    }
+  }
 }
 
 // Whether `after` adds the right unknown time up to `end`. That's every second from five minutes
