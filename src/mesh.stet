@@ -29,6 +29,8 @@ pub fn Link.between(a: Node, b: Node) -> Link {
   Link { low: min(a, b), high: max(a, b) }
 }
 
+pub spec fn Link.has_end(self, node: Node) -> Bool { @low == node or @high == node }
+
 pub fn Mesh.blank() -> Mesh { Mesh { power: [:absent; node_count], links: [] } }
 
 // Nothing is known of any lamp.

@@ -1,4 +1,6 @@
 // Rebuilds a home's network from its hub's events, a second at a time.
+part network_rules
+
 import server/store
 import ./mesh { hub, Link, Mesh, Node, node_count, Power }
 
@@ -34,7 +36,11 @@ pub type Network {
 
 pub Network is store.Row
 
-pub fn Network.new() -> Network { Network {} }
+pub fn Network.new() -> Network {
+  claim result.is_tidy()
+
+  Network {}
+}
 
 // Whether `mesh` has this network's lamps, and all of their last known links.
 pub spec fn Network.has_mesh(self, mesh: Mesh) -> Bool {
@@ -85,6 +91,29 @@ pub fn Network.apply(edit self, second: Second, changes: [Change]) {
     @power == old @power and @heard == old @heard and @dormant == old @dormant
   }
 
+  claim every node: Node {
+    @power[node] == power_after((old @power)[node], node, changes)
+  }
+
+  claim if (old self).is_tidy() {
+    @is_tidy() and every link: Link {
+      reported = link_after((old self).state_of(link), link, changes)
+      @state_of(link)
+        == if reported is :down and not @is_dark(link) { :forgotten } else { reported }
+    }
+  }
+
+  // Nobody is blamed over a link that was never reported, and a lamp that's off loses none.
+  claim if (old self).is_tidy() {
+    every link: Link {
+      if (old self).state_of(link) is :forgotten {
+        @state_of(link) is :forgotten or changes.has(:link_up(link))
+      } else if @is_dark(link) {
+        @state_of(link) is not :forgotten or changes.any(it => removes(it, link))
+      }
+    }
+  }
+
   // The dormant links that may have both ends on by the end of this second.
   var doubtful = Set<Link>()
   for done, change in changes {
@@ -92,9 +121,19 @@ pub fn Network.apply(edit self, second: Second, changes: [Change]) {
       identical(self, old self) and doubtful.is_empty()
     }
 
+    invariant every node: Node {
+      @power[node] == power_after((old @power)[node], node, changes[..done])
+    }
+
+    invariant if (old self).is_tidy() {
+      @is_tidy_except(doubtful) and every link: Link {
+        @state_of(link) == link_after((old self).state_of(link), link, changes[..done])
+      }
+    }
+
     match change {
       :heartbeat | :command_failed(_) => {}
-      :restart => for link in @heard.keys() { @drop(link, edit doubtful) }
+      :restart => @drop_all(edit doubtful)
       :link_down(link) => @drop(link, edit doubtful)
       :link_up(link) => @raise(link, edit doubtful)
       :lamp_on(lamp) => @switch_on(lamp, edit doubtful)
@@ -103,16 +142,29 @@ pub fn Network.apply(edit self, second: Second, changes: [Change]) {
     }
   }
 
-  spec before = self
+  @forget(doubtful)
+  @last_event = second
+}
+
+fn Network.forget(edit self, doubtful: Set<Link>) {
+  claim @power == old @power and @heard == old @heard
+  claim if doubtful.is_empty() { @dormant == old @dormant }
+  claim every link: Link {
+    @dormant.has(link) == ((old @dormant).has(link) and (@is_dark(link) or not doubtful.has(link)))
+  }
+
   for link in doubtful {
-    invariant if doubtful.is_empty() { identical(self, before) }
+    invariant if doubtful.is_empty() { @dormant == old @dormant }
+    invariant every other: Link {
+      @dormant.has(other)
+        == ((old @dormant).has(other)
+          and (@is_dark(other) or not doubtful.has(other) or _rest.has(other)))
+    }
 
     if @power[link.low] is not :off and @power[link.high] is not :off {
       _ = @dormant.swap_remove(link)
     }
   }
-
-  @last_event = second
 }
 
 fn Network.drop(edit self, link: Link, edit doubtful: Set<Link>) {
@@ -122,16 +174,34 @@ fn Network.drop(edit self, link: Link, edit doubtful: Set<Link>) {
   doubtful.add(link)
 }
 
+fn Network.drop_all(edit self, edit doubtful: Set<Link>) {
+  claim every link: Link {
+    was_heard = (old @heard).has(link)
+    not @heard.has(link)
+      and @dormant.has(link) == (was_heard or (old @dormant).has(link))
+      and doubtful.has(link) == (was_heard or (old doubtful).has(link))
+  }
+
+  @dormant.add_all(@heard)
+  doubtful.add_all(@heard)
+  @heard = Set()
+}
+
 // A lamp that's heard has power, even if the hub didn't say that it came on.
 fn Network.raise(edit self, link: Link, edit doubtful: Set<Link>) {
   _ = @dormant.swap_remove(link)
   @heard.add(link)
-  for end in [link.low, link.high] {
-    if end != hub { @switch_on(end, edit doubtful) }
-  }
+  if link.low != hub { @switch_on(link.low, edit doubtful) }
+  @switch_on(link.high, edit doubtful)
 }
 
 fn Network.switch_on(edit self, lamp: Lamp, edit doubtful: Set<Link>) {
+  claim every node: Node {
+    @power[node] == if node == lamp { :on } else { (old @power)[node] }
+  }
+
+  claim if (old self).is_tidy_except(old doubtful) { @is_tidy_except(doubtful) }
+
   if @power[lamp] is :off {
     doubtful.extend(possible_links(lamp).filter(link => @dormant.has(link)))
   }
@@ -140,8 +210,23 @@ fn Network.switch_on(edit self, lamp: Lamp, edit doubtful: Set<Link>) {
 }
 
 fn Network.remove(edit self, lamp: Lamp) {
+  claim every node: Node {
+    @power[node] == if node == lamp { :absent } else { (old @power)[node] }
+  }
+
+  claim every link: Link {
+    @heard.has(link) == ((old @heard).has(link) and not link.has_end(lamp))
+      and @dormant.has(link) == ((old @dormant).has(link) and not link.has_end(lamp))
+  }
+
   @power[lamp] = :absent
-  for link in possible_links(lamp) {
+  links = possible_links(lamp)
+  for done, link in links {
+    invariant every other: Link {
+      @heard.has(other) == ((old @heard).has(other) and not links[..done].has(other))
+        and @dormant.has(other) == ((old @dormant).has(other) and not links[..done].has(other))
+    }
+
     _ = @heard.swap_remove(link)
     _ = @dormant.swap_remove(link)
   }
@@ -149,8 +234,15 @@ fn Network.remove(edit self, lamp: Lamp) {
 
 // A dense network has far more links than this, so it's quicker to try these than to scan them.
 fn possible_links(lamp: Lamp) -> List<Link> {
+  claim every link: Link { result.has(link) == link.has_end(lamp) }
+
   var links = List<Link>()
   for other in 0..node_count {
+    invariant every link: Link {
+      links.has(link)
+        == ((link.low == lamp and link.high < other) or (link.high == lamp and link.low < other))
+    }
+
     if other != lamp { links.push(Link.between(lamp, Node(other))) }
   }
 
