@@ -7,7 +7,7 @@ import server/saved_state { Tx }
 import ./state { State }
 
 // Someone's right to read one home.
-pub check Viewer { reader: Reader }
+pub check Viewer { pub readonly reader: Reader }
 
 fn is_owner(state: State, member_id: Str, home: Str) -> Bool {
   state.homes.get(home) is some(row) and row.owner_id == member_id

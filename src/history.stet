@@ -2,11 +2,14 @@
 //
 // A checkpoint is the network after every event from before its day. A replay starts from the
 // latest one that it can use, and gives the same answer whichever of them are missing.
+part history_rules
+
 import error
 import server/private_rows { Private }
+import server/store
 import ./access { Hub, Viewer }
 import ./events { Event, Events, Roster }
-import ./mesh { Node }
+import ./mesh { Mesh, Node }
 import ./network { Network, Second }
 import ./state { Day, State }
 import ./tally { Tally }
@@ -85,17 +88,66 @@ pub fn roster(state: State, viewer: Viewer) -> Roster {
 
 // The network after every event from before `end`.
 pub fn network_before(state: State, viewer: Viewer, end: Second) -> Network {
+  claim if succeeds and has_true_checkpoints(state, viewer) {
+    identical(some(result), replayed(state.events, viewer, end))
+  }
+
+  (start, checkpoint) = latest_checkpoint(state, viewer, end)
+  replay(state.events, viewer, checkpoint, start, end)
+}
+
+// The last second up to `end` that a replay can start from, and the network before it.
+fn latest_checkpoint(state: State, viewer: Viewer, end: Second) -> (Second, Network) {
+  claim if succeeds { result.0 <= end }
+  claim if succeeds and has_true_checkpoints(state, viewer) {
+    identical(some(result.1), replayed(state.events, viewer, result.0))
+  }
+
   home = viewer.home()
-  var network = Network(), start = Int.min_value()
   for row in state.checkpoints.all().under(home).through((home, day_of(end))).reversed().limit(1) {
-    network = viewer.open(row.value())
-    start = start_of(row.key().1)
+    return (start_of(row.key().1), viewer.open(row.value()))
   }
 
-  for row in state.events.all().from((home, start)).before((home, end)) {
-    network.apply(row.key().1, viewer.open(row.value()).changes())
+  (Int.min_value(), Network())
+}
+
+fn replay(
+  table: EventTable,
+  viewer: Viewer,
+  take network: Network,
+  from: Second,
+  to: Second,
+) -> Network {
+  proved require from <= to
+  claim if succeeds and identical(some(old network), replayed(table, viewer, from)) {
+    identical(some(result), replayed(table, viewer, to))
   }
 
+  home = viewer.home()
+  spec var next = from
+  for row in table.all().from((home, from)).before((home, to)) {
+    invariant from <= next <= to
+    invariant every key: (Text, Second) {
+      _rest.rows_left().has(key)
+        == (key.0 == home and next <= key.1 < to and table.row(key) is not none)
+    }
+
+    invariant if identical(some(old network), replayed(table, viewer, from)) {
+      identical(some(network), replayed(table, viewer, next))
+    }
+
+    second = row.key().1
+    prove row.key().0 == home and next <= second < to
+    proof quiet_seconds_change_nothing(table, viewer, next, second)
+    events = viewer.open(row.value())
+    prove identical(events_at(table, viewer, second), some(events))
+    spec earlier = network
+    network.apply(second, events.changes())
+    prove identical(some(network), applied(earlier, second, events))
+    spec next = second + 1
+  }
+
+  proof quiet_seconds_change_nothing(table, viewer, next, to)
   network
 }
 
@@ -104,13 +156,57 @@ pub fn tally(state: State, viewer: Viewer, period: Period, now: Second) -> Tally
     every lamp: Node { result.seconds[lamp].total() == period.to - period.from }
   }
 
-  home = viewer.home()
-  var timeline = Timeline(network_before(state, viewer, period.from), period, now)
-
-  // A hub's clock may be a little ahead, and its events don't count until their time has come.
-  for row in state.events.all().from((home, period.from)).before((home, min(period.to, now + 1))) {
-    timeline.record(row.key().1, viewer.open(row.value()).changes())
+  claim if succeeds and has_true_checkpoints(state, viewer) {
+    result.elapsed == period.to - period.from
+      and follows_history(result, state.events, viewer, period.from, now)
   }
 
+  count(state.events, viewer, network_before(state, viewer, period.from), period, now)
+}
+
+fn count(
+  table: EventTable,
+  viewer: Viewer,
+  take start: Network,
+  period: Period,
+  now: Second,
+) -> Tally {
+  claim if succeeds { result.elapsed == period.to - period.from }
+  claim if succeeds and identical(some(old start), replayed(table, viewer, period.from)) {
+    follows_history(result, table, viewer, period.from, now)
+  }
+
+  spec starts_right = identical(some(start), replayed(table, viewer, period.from))
+  home = viewer.home()
+  var timeline = Timeline(start, period, now)
+
+  // A hub's clock may be a little ahead, and its events don't count until their time has come.
+  end = min(period.to, now + 1)
+  spec var next = period.from
+  for row in table.all().from((home, period.from)).before((home, end)) {
+    invariant timeline.period == period and timeline.now == now
+    invariant timeline.position <= next <= timeline.position + 1 and next <= max(end, period.from)
+    invariant every key: (Text, Second) {
+      _rest.rows_left().has(key)
+        == (key.0 == home and next <= key.1 < end and table.row(key) is not none)
+    }
+
+    invariant if starts_right {
+      identical(some(timeline.network), replayed(table, viewer, next))
+        and follows_history(timeline.tally, table, viewer, period.from, now)
+    }
+
+    second = row.key().1
+    prove row.key().0 == home and next <= second < end
+    proof quiet_seconds_change_nothing(table, viewer, next, second)
+    events = viewer.open(row.value())
+    prove identical(events_at(table, viewer, second), some(events))
+    spec earlier = timeline
+    timeline.record(second, events.changes())
+    prove identical(some(timeline.network), applied(earlier.network, second, events))
+    spec next = second + 1
+  }
+
+  proof quiet_seconds_change_nothing(table, viewer, next, max(end, next))
   timeline.finish()
 }

@@ -146,6 +146,13 @@ pub fn Network.apply(edit self, second: Second, changes: [Change]) {
   @last_event = second
 }
 
+// `apply`, in a form that claims can call. To them, it's none if `apply` doesn't return.
+pub fn Network.applied(self, second: Second, changes: [Change]) -> Network? {
+  var next = copy self
+  next.apply(second, changes)
+  next
+}
+
 fn Network.forget(edit self, doubtful: Set<Link>) {
   claim @power == old @power and @heard == old @heard
   claim if doubtful.is_empty() { @dormant == old @dormant }

@@ -11,10 +11,10 @@ pub data Period { from: Second, to: Second } where from < to
 pub type Timeline {
   pub readonly period: Period,
   pub readonly position: Second,
-  now: Second,
-  network: Network,
+  pub readonly now: Second,
+  pub readonly network: Network,
   found: Diagnosis,
-  tally: Tally,
+  pub readonly tally: Tally,
 }
   claim @period.from <= @position <= @period.to
   claim @tally.elapsed == @position - @period.from
@@ -24,7 +24,8 @@ pub type Timeline {
 
 // `network` has had every event from before the period.
 pub fn Timeline.new(take network: Network, period: Period, now: Second) -> Timeline {
-  claim result.period == period
+  claim result.period == period and result.position == period.from and result.now == now
+  claim identical(result.network, old network)
 
   found = diagnose(network.mesh())
   Timeline { period, position: period.from, now, network, found, tally: Tally() }
@@ -34,6 +35,7 @@ pub fn Timeline.new(take network: Network, period: Period, now: Second) -> Timel
 pub fn Timeline.record(edit self, second: Second, changes: [Change]) {
   require @position <= second < @period.to
   claim @period == old @period and @position == second and @network.last_event == second
+  claim @now == old @now and identical(some(@network), (old @network).applied(second, changes))
   claim respects_silence(old self, @tally, second)
   claim counts_network(old self, @tally, second)
 
