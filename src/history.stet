@@ -26,32 +26,95 @@ pub data TimedEvent { second: Second, event: Event }
 
 // Returns how many of the events are new. They may come in any order.
 pub fn add(edit state: State, hub: Hub, posted: [TimedEvent]) -> Int {
-  home = hub.viewer.home()
+  claim if succeeds {
+    every second: Second, event: Event {
+      is_stored(state.events, hub.viewer, second, event)
+        == (is_stored((old state).events, hub.viewer, second, event)
+          or posted.has(TimedEvent { second, event }))
+    }
+  }
+
+  claim if succeeds { changes_only_home(old state, state, hub.viewer.home()) }
+  claim if succeeds and has_true_checkpoints(old state, hub.viewer) {
+    has_true_checkpoints(state, hub.viewer)
+  }
+
   var total = 0
-  for second, group in posted.group_by(it => it.second) {
-    var row = if state.events.get((home, second)) is some(stored) {
-      copy hub.viewer.open(stored)
-    } else {
-      Events()
+  groups = posted.group_by(it => it.second)
+  prove every timed: TimedEvent {
+    posted.has(timed) == (groups.get(timed.second) is some(group) and group.has(timed))
+  }
+
+  for second, group in groups {
+    invariant every at: Second, event: Event {
+      is_stored(state.events, hub.viewer, at, event)
+        == (is_stored((old state).events, hub.viewer, at, event)
+          or (posted.has(TimedEvent { second: at, event }) and not _rest.has(at)))
     }
 
-    var added = 0
-    for timed in group {
-      if row.add(timed.event) { added += 1 }
+    invariant changes_only_home(old state, state, hub.viewer.home())
+    invariant if has_true_checkpoints(old state, hub.viewer) {
+      has_true_checkpoints(state, hub.viewer)
     }
 
-    if added == 0 { continue }
+    prove every timed in group { timed.second == second }
+    prove every event: Event {
+      group.any(it => it.event == event) == posted.has(TimedEvent { second, event })
+    }
 
-    state.events.put((home, second), Private(home, row))
-    charge_quota(edit state, home, day_of(second), added)
-    _ = state.checkpoints.remove_range(
-      :between((home, day_of(second) + 1), (home, Int.max_value()))
-    )
-    total += added
+    total += add_to_second(edit state, hub.viewer, second, group)
   }
 
   add_checkpoints(edit state, hub.viewer)
   total
+}
+
+fn add_to_second(edit state: State, viewer: Viewer, second: Second, group: [TimedEvent]) -> Int {
+  claim if succeeds {
+    every at: Second, event: Event {
+      is_stored(state.events, viewer, at, event)
+        == (is_stored((old state).events, viewer, at, event)
+          or (at == second and group.any(it => it.event == event)))
+    }
+  }
+
+  claim if succeeds { changes_only_home(old state, state, viewer.home()) }
+  claim if succeeds and has_true_checkpoints(old state, viewer) {
+    has_true_checkpoints(state, viewer)
+  }
+
+  home = viewer.home()
+  var row = if state.events.get((home, second)) is some(stored) {
+    copy viewer.open(stored)
+  } else {
+    Events()
+  }
+
+  var added = 0
+  for done, timed in group {
+    invariant every event: Event {
+      row.list.has(event)
+        == (is_stored(state.events, viewer, second, event)
+          or group[..done].any(it => it.event == event))
+    }
+
+    invariant added >= 0
+      and if added == 0 {
+        every event: Event {
+          row.list.has(event) == is_stored(state.events, viewer, second, event)
+        }
+      }
+
+    if row.add(timed.event) { added += 1 }
+  }
+
+  if added == 0 { return 0 }
+
+  state.events.put((home, second), Private(home, row))
+  charge_quota(edit state, home, day_of(second), added)
+  _ = state.checkpoints.remove_range(:between((home, day_of(second) + 1), (home, Int.max_value())))
+  proof later_seconds_change_nothing((old state).events, state.events, viewer, second)
+  added
 }
 
 fn charge_quota(edit state: State, home: Str, day: Day, added: Int) {
@@ -66,18 +129,28 @@ fn charge_quota(edit state: State, home: Str, day: Day, added: Int) {
 // Gives a checkpoint to each day that has events, after the first. Other writers are waiting, so
 // this stops after about a full day's events, and the hub's next batch carries on.
 fn add_checkpoints(edit state: State, viewer: Viewer) {
+  claim identical(state.events, (old state).events)
+  claim if succeeds { changes_only_home(old state, state, viewer.home()) }
+  claim if succeeds and has_true_checkpoints(old state, viewer) {
+    has_true_checkpoints(state, viewer)
+  }
+
   home = viewer.home()
   latest = state.checkpoints.all().under(home).reversed().limit(1).keys()
   days = state.event_counts.all()
     .under(home)
     .from((home, latest.first()?.1 else Int.min_value()))
     .to_list()
-  var replayed = 0
+  var event_count = 0
   for i in 1..days.size {
-    if replayed >= max_events_per_day { return }
+    invariant identical(state.events, (old state).events)
+      and changes_only_home(old state, state, home)
+    invariant if has_true_checkpoints(old state, viewer) { has_true_checkpoints(state, viewer) }
+
+    if event_count >= max_events_per_day { return }
     day = days[i].0.1
     state.checkpoints.put((home, day), Private(home, network_before(state, viewer, start_of(day))))
-    replayed += days[i - 1].1
+    event_count += days[i - 1].1
   }
 }
 

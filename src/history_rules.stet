@@ -9,6 +9,21 @@ spec fn events_at(table: EventTable, viewer: Viewer, second: Second) -> Events? 
   (try table.row((viewer.home(), second))).read(viewer.reader)
 }
 
+pub spec fn is_stored(table: EventTable, viewer: Viewer, second: Second, event: Event) -> Bool {
+  require Int.min_value() <= second <= Int.max_value()
+
+  events_at(table, viewer, second) is some(events) and events.list.has(event)
+}
+
+// Whether every other home has the same events and checkpoints as before.
+pub spec fn changes_only_home(before: State, after: State, home: Str) -> Bool {
+  every key: (Text, Int) {
+    key.0 == home
+      or (identical(after.events.row(key), before.events.row(key))
+        and identical(after.checkpoints.row(key), before.checkpoints.row(key)))
+  }
+}
+
 // To a proof, this is none if `apply` doesn't return.
 fn applied(network: Network, second: Second, events: Events) -> Network? {
   network.applied(second, events.changes())
@@ -62,5 +77,16 @@ proof fn quiet_seconds_change_nothing(table: EventTable, viewer: Viewer, from: S
   require every second in from..to { table.row((viewer.home(), second)) is none }
   claim every end in from..=to {
     identical(replayed(table, viewer, end), replayed(table, viewer, from))
+  }
+}
+
+proof fn later_seconds_change_nothing(a: EventTable, b: EventTable, viewer: Viewer, first: Second) {
+  require Int.min_value() <= first <= Int.max_value()
+  require every second in Int.min_value()..first {
+    identical(a.row((viewer.home(), second)), b.row((viewer.home(), second)))
+  }
+
+  claim every end in Int.min_value()..=first {
+    identical(replayed(a, viewer, end), replayed(b, viewer, end))
   }
 }
