@@ -22,21 +22,30 @@ fn day_of(second: Second) -> Day { second.floor_div(seconds_per_day) }
 
 fn start_of(day: Day) -> Second { day * seconds_per_day }
 
+type EventTable = store.Table<(Text, Second), Private<Events>, store.OnDisk>
+
 pub data TimedEvent { second: Second, event: Event }
 
 // Returns how many of the events are new. They may come in any order.
 pub fn add(edit state: State, hub: Hub, posted: [TimedEvent]) -> Int {
   claim if succeeds {
     every second: Second, event: Event {
-      is_stored(state.events, hub.viewer, second, event)
-        == (is_stored((old state).events, hub.viewer, second, event)
+      is_stored(state.events.contents(), hub.viewer, second, event)
+        == (is_stored((old state).events.contents(), hub.viewer, second, event)
           or posted.has(TimedEvent { second, event }))
     }
   }
 
-  claim if succeeds { changes_only_home(old state, state, hub.viewer.home()) }
-  claim if succeeds and has_true_checkpoints(old state, hub.viewer) {
-    has_true_checkpoints(state, hub.viewer)
+  claim if succeeds {
+    changes_only_home((old state).past(), state.past(), hub.viewer.home())
+  }
+
+  claim if succeeds and has_true_checkpoints((old state).past(), hub.viewer) {
+    has_true_checkpoints(state.past(), hub.viewer)
+  }
+
+  claim if succeeds {
+    every viewer: Viewer { is_kept((old state).past(), state.past(), viewer) }
   }
 
   var total = 0
@@ -47,14 +56,14 @@ pub fn add(edit state: State, hub: Hub, posted: [TimedEvent]) -> Int {
 
   for second, group in groups {
     invariant every at: Second, event: Event {
-      is_stored(state.events, hub.viewer, at, event)
-        == (is_stored((old state).events, hub.viewer, at, event)
+      is_stored(state.events.contents(), hub.viewer, at, event)
+        == (is_stored((old state).events.contents(), hub.viewer, at, event)
           or (posted.has(TimedEvent { second: at, event }) and not _rest.has(at)))
     }
 
-    invariant changes_only_home(old state, state, hub.viewer.home())
-    invariant if has_true_checkpoints(old state, hub.viewer) {
-      has_true_checkpoints(state, hub.viewer)
+    invariant changes_only_home((old state).past(), state.past(), hub.viewer.home())
+    invariant if has_true_checkpoints((old state).past(), hub.viewer) {
+      has_true_checkpoints(state.past(), hub.viewer)
     }
 
     prove every timed in group { timed.second == second }
@@ -66,21 +75,29 @@ pub fn add(edit state: State, hub: Hub, posted: [TimedEvent]) -> Int {
   }
 
   add_checkpoints(edit state, hub.viewer)
+  proof other_homes_are_kept((old state).past(), state.past(), hub.viewer.home())
+  prove every viewer: Viewer {
+    if viewer.home() == hub.viewer.home() { identical(viewer, hub.viewer) }
+  }
+
   total
 }
 
 fn add_to_second(edit state: State, viewer: Viewer, second: Second, group: [TimedEvent]) -> Int {
   claim if succeeds {
     every at: Second, event: Event {
-      is_stored(state.events, viewer, at, event)
-        == (is_stored((old state).events, viewer, at, event)
+      is_stored(state.events.contents(), viewer, at, event)
+        == (is_stored((old state).events.contents(), viewer, at, event)
           or (at == second and group.any(it => it.event == event)))
     }
   }
 
-  claim if succeeds { changes_only_home(old state, state, viewer.home()) }
-  claim if succeeds and has_true_checkpoints(old state, viewer) {
-    has_true_checkpoints(state, viewer)
+  claim if succeeds {
+    changes_only_home((old state).past(), state.past(), viewer.home())
+  }
+
+  claim if succeeds and has_true_checkpoints((old state).past(), viewer) {
+    has_true_checkpoints(state.past(), viewer)
   }
 
   home = viewer.home()
@@ -94,14 +111,14 @@ fn add_to_second(edit state: State, viewer: Viewer, second: Second, group: [Time
   for done, timed in group {
     invariant every event: Event {
       row.list.has(event)
-        == (is_stored(state.events, viewer, second, event)
+        == (is_stored(state.events.contents(), viewer, second, event)
           or group[..done].any(it => it.event == event))
     }
 
     invariant added >= 0
       and if added == 0 {
         every event: Event {
-          row.list.has(event) == is_stored(state.events, viewer, second, event)
+          row.list.has(event) == is_stored(state.events.contents(), viewer, second, event)
         }
       }
 
@@ -113,7 +130,19 @@ fn add_to_second(edit state: State, viewer: Viewer, second: Second, group: [Time
   state.events.put((home, second), Private(home, row))
   charge_quota(edit state, home, day_of(second), added)
   _ = state.checkpoints.remove_range(:between((home, day_of(second) + 1), (home, Int.max_value())))
-  proof later_seconds_change_nothing((old state).events, state.events, viewer, second)
+  proof later_seconds_change_nothing(
+    (old state).events.contents(),
+    state.events.contents(),
+    viewer,
+    second,
+  )
+  prove every day: Day {
+    if state.checkpoints.row((home, day)) is some(stored) {
+      identical((old state).checkpoints.row((home, day)), some(stored))
+        and (day * 86_400 <= second or day == Int.max_value())
+    }
+  }
+
   added
 }
 
@@ -130,9 +159,12 @@ fn charge_quota(edit state: State, home: Str, day: Day, added: Int) {
 // this stops after about a full day's events, and the hub's next batch carries on.
 fn add_checkpoints(edit state: State, viewer: Viewer) {
   claim identical(state.events, (old state).events)
-  claim if succeeds { changes_only_home(old state, state, viewer.home()) }
-  claim if succeeds and has_true_checkpoints(old state, viewer) {
-    has_true_checkpoints(state, viewer)
+  claim if succeeds {
+    changes_only_home((old state).past(), state.past(), viewer.home())
+  }
+
+  claim if succeeds and has_true_checkpoints((old state).past(), viewer) {
+    has_true_checkpoints(state.past(), viewer)
   }
 
   home = viewer.home()
@@ -144,8 +176,10 @@ fn add_checkpoints(edit state: State, viewer: Viewer) {
   var event_count = 0
   for i in 1..days.size {
     invariant identical(state.events, (old state).events)
-      and changes_only_home(old state, state, home)
-    invariant if has_true_checkpoints(old state, viewer) { has_true_checkpoints(state, viewer) }
+      and changes_only_home((old state).past(), state.past(), home)
+    invariant if has_true_checkpoints((old state).past(), viewer) {
+      has_true_checkpoints(state.past(), viewer)
+    }
 
     if event_count >= max_events_per_day { return }
     day = days[i].0.1
@@ -161,8 +195,8 @@ pub fn roster(state: State, viewer: Viewer) -> Roster {
 
 // The network after every event from before `end`.
 pub fn network_before(state: State, viewer: Viewer, end: Second) -> Network {
-  claim if succeeds and has_true_checkpoints(state, viewer) {
-    identical(some(result), replayed(state.events, viewer, end))
+  claim if succeeds and has_true_checkpoints(state.past(), viewer) {
+    is_replayed(result, state.events.contents(), viewer, end)
   }
 
   (start, checkpoint) = latest_checkpoint(state, viewer, end)
@@ -172,8 +206,8 @@ pub fn network_before(state: State, viewer: Viewer, end: Second) -> Network {
 // The last second up to `end` that a replay can start from, and the network before it.
 fn latest_checkpoint(state: State, viewer: Viewer, end: Second) -> (Second, Network) {
   claim if succeeds { result.0 <= end }
-  claim if succeeds and has_true_checkpoints(state, viewer) {
-    identical(some(result.1), replayed(state.events, viewer, result.0))
+  claim if succeeds and has_true_checkpoints(state.past(), viewer) {
+    is_replayed(result.1, state.events.contents(), viewer, result.0)
   }
 
   home = viewer.home()
@@ -192,8 +226,8 @@ fn replay(
   to: Second,
 ) -> Network {
   proved require from <= to
-  claim if succeeds and identical(some(old network), replayed(table, viewer, from)) {
-    identical(some(result), replayed(table, viewer, to))
+  claim if succeeds and is_replayed(old network, table.contents(), viewer, from) {
+    is_replayed(result, table.contents(), viewer, to)
   }
 
   home = viewer.home()
@@ -205,22 +239,25 @@ fn replay(
         == (key.0 == home and next <= key.1 < to and table.row(key) is not none)
     }
 
-    invariant if identical(some(old network), replayed(table, viewer, from)) {
-      identical(some(network), replayed(table, viewer, next))
+    invariant if is_replayed(old network, table.contents(), viewer, from) {
+      is_replayed(network, table.contents(), viewer, next)
     }
 
     second = row.key().1
     prove row.key().0 == home and next <= second < to
-    proof quiet_seconds_change_nothing(table, viewer, next, second)
+    proof quiet_seconds_change_nothing(table.contents(), viewer, next, second)
     events = viewer.open(row.value())
-    prove identical(events_at(table, viewer, second), some(events))
+    prove identical(events_at(table.contents(), viewer, second), some(events))
     spec earlier = network
     network.apply(second, events.changes())
-    prove identical(some(network), applied(earlier, second, events))
+    prove if earlier.is_tidy() {
+      network.follows(earlier, second, events.list.map(it => it.change))
+    }
+
     spec next = second + 1
   }
 
-  proof quiet_seconds_change_nothing(table, viewer, next, to)
+  proof quiet_seconds_change_nothing(table.contents(), viewer, next, to)
   network
 }
 
@@ -229,9 +266,9 @@ pub fn tally(state: State, viewer: Viewer, period: Period, now: Second) -> Tally
     every lamp: Node { result.seconds[lamp].total() == period.to - period.from }
   }
 
-  claim if succeeds and has_true_checkpoints(state, viewer) {
+  claim if succeeds and has_true_checkpoints(state.past(), viewer) {
     result.elapsed == period.to - period.from
-      and follows_history(result, state.events, viewer, period.from, now)
+      and follows_history(result, state.events.contents(), viewer, period.from, now)
   }
 
   count(state.events, viewer, network_before(state, viewer, period.from), period, now)
@@ -245,11 +282,11 @@ fn count(
   now: Second,
 ) -> Tally {
   claim if succeeds { result.elapsed == period.to - period.from }
-  claim if succeeds and identical(some(old start), replayed(table, viewer, period.from)) {
-    follows_history(result, table, viewer, period.from, now)
+  claim if succeeds and is_replayed(old start, table.contents(), viewer, period.from) {
+    follows_history(result, table.contents(), viewer, period.from, now)
   }
 
-  spec starts_right = identical(some(start), replayed(table, viewer, period.from))
+  spec starts_right = is_replayed(start, table.contents(), viewer, period.from)
   home = viewer.home()
   var timeline = Timeline(start, period, now)
 
@@ -265,21 +302,24 @@ fn count(
     }
 
     invariant if starts_right {
-      identical(some(timeline.network), replayed(table, viewer, next))
-        and follows_history(timeline.tally, table, viewer, period.from, now)
+      is_replayed(timeline.network, table.contents(), viewer, next)
+        and follows_history(timeline.tally, table.contents(), viewer, period.from, now)
     }
 
     second = row.key().1
     prove row.key().0 == home and next <= second < end
-    proof quiet_seconds_change_nothing(table, viewer, next, second)
+    proof quiet_seconds_change_nothing(table.contents(), viewer, next, second)
     events = viewer.open(row.value())
-    prove identical(events_at(table, viewer, second), some(events))
+    prove identical(events_at(table.contents(), viewer, second), some(events))
     spec earlier = timeline
     timeline.record(second, events.changes())
-    prove identical(some(timeline.network), applied(earlier.network, second, events))
+    prove if starts_right {
+      timeline.network.follows(earlier.network, second, events.list.map(it => it.change))
+    }
+
     spec next = second + 1
   }
 
-  proof quiet_seconds_change_nothing(table, viewer, next, max(end, next))
+  proof quiet_seconds_change_nothing(table.contents(), viewer, next, max(end, next))
   timeline.finish()
 }

@@ -1,92 +1,118 @@
 // What a home's stored events mean, whatever its checkpoints hold. Only claims use this.
 part of history
 
-pub type EventTable = store.Table<(Text, Second), Private<Events>, store.OnDisk>
+pub type EventRows = SpecMap<(Text, Second), Private<Events>>
 
-spec fn events_at(table: EventTable, viewer: Viewer, second: Second) -> Events? {
+// The rows that a replay reads.
+pub spec data Past { events: EventRows, checkpoints: SpecMap<(Text, Day), Private<Network>> }
+
+spec fn events_at(rows: EventRows, viewer: Viewer, second: Second) -> Events? {
   require Int.min_value() <= second <= Int.max_value()
 
-  (try table.row((viewer.home(), second))).read(viewer.reader)
+  (try rows.get((viewer.home(), second))).read(viewer.reader)
 }
 
-pub spec fn is_stored(table: EventTable, viewer: Viewer, second: Second, event: Event) -> Bool {
+pub spec fn is_stored(rows: EventRows, viewer: Viewer, second: Second, event: Event) -> Bool {
   require Int.min_value() <= second <= Int.max_value()
 
-  events_at(table, viewer, second) is some(events) and events.list.has(event)
+  events_at(rows, viewer, second) is some(events) and events.list.has(event)
 }
 
 // Whether every other home has the same events and checkpoints as before.
-pub spec fn changes_only_home(before: State, after: State, home: Str) -> Bool {
+pub spec fn changes_only_home(before: Past, after: Past, home: Str) -> Bool {
   every key: (Text, Int) {
     key.0 == home
-      or (identical(after.events.row(key), before.events.row(key))
-        and identical(after.checkpoints.row(key), before.checkpoints.row(key)))
+      or (identical(after.events.get(key), before.events.get(key))
+        and identical(after.checkpoints.get(key), before.checkpoints.get(key)))
   }
 }
 
-// To a proof, this is none if `apply` doesn't return.
-fn applied(network: Network, second: Second, events: Events) -> Network? {
-  network.applied(second, events.changes())
-}
-
-// The network after every event from before `end`, worked out from the very start.
-spec fn replayed(table: EventTable, viewer: Viewer, end: Second) -> Network? {
+// Whether `network` is the result of every event from before `end`, starting from the very first.
+pub spec fn is_replayed(network: Network, rows: EventRows, viewer: Viewer, end: Int) -> Bool {
   decreases end - Int.min_value()
-  claim if result is some(network) { network.is_tidy() }
+  claim if result { network.is_tidy() }
 
-  if not Int.min_value() < end <= Int.max_value() { return Network() }
-  earlier = try replayed(table, viewer, end - 1)
-  events = events_at(table, viewer, end - 1) else return earlier
-  applied(earlier, end - 1, events)
+  if not Int.min_value() < end <= Int.max_value() { return network.is_new() }
+  events = events_at(rows, viewer, end - 1) else return is_replayed(network, rows, viewer, end - 1)
+  any earlier: Network {
+    is_replayed(earlier, rows, viewer, end - 1)
+      and network.follows(earlier, end - 1, events.list.map(it => it.change))
+  }
 }
 
 // Whether each of the home's checkpoints is the network after every event from before its day.
-pub spec fn has_true_checkpoints(state: State, viewer: Viewer) -> Bool {
+pub spec fn has_true_checkpoints(past: Past, viewer: Viewer) -> Bool {
   every day: Day {
-    if state.checkpoints.row((viewer.home(), day)) is some(stored) {
-      identical(stored.read(viewer.reader), replayed(state.events, viewer, day * 86_400))
+    if past.checkpoints.get((viewer.home(), day)) is some(stored) {
+      stored.read(viewer.reader) is some(network)
+        and is_replayed(network, past.events, viewer, day * 86_400)
     }
   }
 }
 
+// Whether a change to the store keeps all of a home's events, and keeps its checkpoints true.
+pub spec fn is_kept(before: Past, after: Past, viewer: Viewer) -> Bool {
+  (has_true_checkpoints(after, viewer) or not has_true_checkpoints(before, viewer))
+    and every second: Second, event: Event {
+      if is_stored(before.events, viewer, second, event) {
+        is_stored(after.events, viewer, second, event)
+      }
+    }
+}
+
 // Whether `mesh` is what the stored events say of `second`.
-pub spec fn is_mesh_at(
-  mesh: Mesh,
-  table: EventTable,
-  viewer: Viewer,
-  second: Int,
-  now: Int,
-) -> Bool {
+pub spec fn is_mesh_at(mesh: Mesh, rows: EventRows, viewer: Viewer, second: Int, now: Int) -> Bool {
   if second > now { return mesh.is_blank() }
-  replayed(table, viewer, second + 1) is some(network) and network.shows(mesh, second, now)
+  any network: Network {
+    is_replayed(network, rows, viewer, second + 1) and network.shows(mesh, second, now)
+  }
 }
 
 // Whether each second that `tally` has counted, starting at `from`, had the right mesh.
 pub spec fn follows_history(
   tally: Tally,
-  table: EventTable,
+  rows: EventRows,
   viewer: Viewer,
   from: Int,
   now: Int,
 ) -> Bool {
-  every i, mesh in tally.meshes { is_mesh_at(mesh, table, viewer, from + i, now) }
+  every i, mesh in tally.meshes { is_mesh_at(mesh, rows, viewer, from + i, now) }
 }
 
-proof fn quiet_seconds_change_nothing(table: EventTable, viewer: Viewer, from: Second, to: Second) {
+proof fn quiet_seconds_change_nothing(rows: EventRows, viewer: Viewer, from: Second, to: Second) {
   require Int.min_value() <= from <= to <= Int.max_value()
-  require every second in from..to { table.row((viewer.home(), second)) is none }
+  require every second in from..to { rows.get((viewer.home(), second)) is none }
   claim every end in from..=to {
-    identical(replayed(table, viewer, end), replayed(table, viewer, from))
+    every network: Network {
+      is_replayed(network, rows, viewer, end) == is_replayed(network, rows, viewer, from)
+    }
   }
 }
 
-proof fn later_seconds_change_nothing(a: EventTable, b: EventTable, viewer: Viewer, first: Second) {
+proof fn later_seconds_change_nothing(a: EventRows, b: EventRows, viewer: Viewer, first: Second) {
   require Int.min_value() <= first <= Int.max_value()
   require every second in Int.min_value()..first {
-    identical(a.row((viewer.home(), second)), b.row((viewer.home(), second)))
+    identical(a.get((viewer.home(), second)), b.get((viewer.home(), second)))
   }
 
   claim every end in Int.min_value()..=first {
-    identical(replayed(a, viewer, end), replayed(b, viewer, end))
+    every network: Network {
+      is_replayed(network, a, viewer, end) == is_replayed(network, b, viewer, end)
+    }
   }
+}
+
+pub proof fn other_homes_are_kept(before: Past, after: Past, home: Str) {
+  require changes_only_home(before, after, home)
+  claim every viewer: Viewer { viewer.home() == home or is_kept(before, after, viewer) }
+
+  prove every viewer: Viewer {
+    if viewer.home() != home { is_kept(before, after, viewer) }
+  } by {
+    later_seconds_change_nothing(before.events, after.events, viewer, Int.max_value())
+  }
+}
+
+pub proof fn a_new_store_has_true_checkpoints(viewer: Viewer) {
+  claim has_true_checkpoints(State {}.past(), viewer)
 }

@@ -37,7 +37,7 @@ pub type Network {
 pub Network is store.Row
 
 pub fn Network.new() -> Network {
-  claim result.is_tidy()
+  claim result.is_new()
 
   Network {}
 }
@@ -91,17 +91,7 @@ pub fn Network.apply(edit self, second: Second, changes: [Change]) {
     @power == old @power and @heard == old @heard and @dormant == old @dormant
   }
 
-  claim every node: Node {
-    @power[node] == power_after((old @power)[node], node, changes)
-  }
-
-  claim if (old self).is_tidy() {
-    @is_tidy() and every link: Link {
-      reported = link_after((old self).state_of(link), link, changes)
-      @state_of(link)
-        == if reported is :down and not @is_dark(link) { :forgotten } else { reported }
-    }
-  }
+  claim if (old self).is_tidy() { @follows(old self, second, changes) }
 
   // Nobody is blamed over a link that was never reported, and a lamp that's off loses none.
   claim if (old self).is_tidy() {
@@ -144,13 +134,6 @@ pub fn Network.apply(edit self, second: Second, changes: [Change]) {
 
   @forget(doubtful)
   @last_event = second
-}
-
-// `apply`, in a form that claims can call. To them, it's none if `apply` doesn't return.
-pub fn Network.applied(self, second: Second, changes: [Change]) -> Network? {
-  var next = copy self
-  next.apply(second, changes)
-  next
 }
 
 fn Network.forget(edit self, doubtful: Set<Link>) {

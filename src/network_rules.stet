@@ -1,6 +1,28 @@
 // What each change means for one lamp and for one link. Only claims use this.
 part of network
 
+// Whether this is what `earlier` becomes, after one second's changes.
+pub spec fn Network.follows(self, earlier: Network, second: Int, changes: [Change]) -> Bool {
+  @last_event is some(last)
+    and last == second
+    and @is_tidy()
+    and (every node: Node {
+      @power[node] == power_after(earlier.power[node], node, changes)
+    })
+    and every link: Link {
+      reported = link_after(earlier.state_of(link), link, changes)
+      @state_of(link)
+        == if reported is :down and not @is_dark(link) { :forgotten } else { reported }
+    }
+}
+
+pub spec fn Network.is_new(self) -> Bool {
+  @last_event is none
+    and @heard.is_empty()
+    and @dormant.is_empty()
+    and every node: Node { @power[node] is :absent }
+}
+
 // A link that's down is still one of the last known links of its ends.
 spec type LinkState = up | down | forgotten
 

@@ -3,7 +3,9 @@ import server/api_keys
 import server/private_rows { Private }
 import server/saved_state { Tx }
 import server/store
+import ./access { Viewer }
 import ./events { Events, Roster }
+import ./history
 import ./network { Network, Second }
 
 const max_homes_per_owner = 100
@@ -54,11 +56,15 @@ pub type State {
 
 pub State is store.Tables
 
+pub spec fn State.past(self) -> history.Past {
+  history.Past { events: @events.contents(), checkpoints: @checkpoints.contents() }
+}
+
 pub const database = saved_state.Database<State>.new()
 
 // Deletes a removed member's homes and invitations. The library calls it as that member.
 pub fn State.remove_member(edit self, edit tx: Tx, _member_id: Str) {
-  _ = @staff.remove_range_by(it => it.member, :exactly(tx.user_id))
+  for key in @staff.all_with_key(it => it.member, tx.user_id).keys() { @staff.remove(key) }
   for id in @homes.all_with_key(it => it.owner, tx.user_id).keys() { @remove_home(edit tx, id) }
 }
 
@@ -72,6 +78,13 @@ pub fn State.remove_home(edit self, edit tx: Tx, id: Str) {
 
 // Removes some of a deleted home's history, and comes back for the rest.
 pub fn State.sweep(edit self, edit _tx: Tx, id: Str) {
+  claim every viewer: Viewer {
+    (old @leftovers).row(viewer.home()) is not none
+      or history.is_kept((old self).past(), @past(), viewer)
+  }
+
+  if not @leftovers.has(id) { return }
+
   // A new table won't compile until it's listed here.
   State {
     homes: _,
@@ -92,6 +105,8 @@ pub fn State.sweep(edit self, edit _tx: Tx, id: Str) {
   } else {
     _ = @leftovers.update(id, leftovers => { leftovers.next_sweep += 1ms })
   }
+
+  proof history.other_homes_are_kept((old self).past(), @past(), id)
 }
 
 pub State is saved_state.Stored {
@@ -99,11 +114,12 @@ pub State is saved_state.Stored {
 
   fn rules(before: State, after: State, edit tx: Tx) {
     // A new table won't compile until it's listed here.
-    State { homes, leftovers: _, staff, rosters, events, event_counts: _, checkpoints: _ } = after
+    State { homes, leftovers, staff, rosters, events, event_counts, checkpoints } = after
 
     by_owner = homes.all_old_rows(before.homes, home => home.owner_id == tx.user_id)
       and homes.all_new_values(before.homes, home => home.owner_id, id => id == tx.user_id)
-    tx.guard_rule("only its owner can add, change or remove a home", by_owner)
+    kept_by_owner = tx.keeps_rule("only its owner can add, change or remove a home", by_owner)
+    proved require kept_by_owner
 
     within_limit = homes.all_new_values(
       before.homes,
@@ -122,13 +138,16 @@ pub State is saved_state.Stored {
         or (invitation is none and member_id == tx.user_id)
     })
 
-    tx.guard_rule("only a home's owner invites staff, who may only leave", invited_by_owner)
+    kept_invited_by_owner =
+      tx.keeps_rule("only a home's owner invites staff, who may only leave", invited_by_owner)
+    proved require kept_invited_by_owner
 
     no_staff_left = homes.all_changes(
       before.homes,
       (id, _, home) => home is not none or staff.count_under(id) == 0,
     )
-    tx.guard_rule("invitations end with their home", no_staff_left)
+    kept_no_staff_left = tx.keeps_rule("invitations end with their home", no_staff_left)
+    proved require kept_no_staff_left
 
     few_staff = staff.all_changes(
       before.staff,
@@ -148,8 +167,32 @@ pub State is saved_state.Stored {
       after.may_save(tx, home, row?.owner)
     })
 
-    by_hub = rosters_by_hub and events_by_hub
+    counts_by_hub = event_counts.all_changes(before.event_counts, ((home, _), _, count) => {
+      after.may_save(tx, home, count.map(_ => home))
+    })
+
+    // A hub also removes the checkpoints that a late event has made stale.
+    checkpoints_by_hub = checkpoints.all_changes(before.checkpoints, ((home, _), _, row) => {
+      after.may_save(tx, home, row?.owner) or (row is none and after.may_save(tx, home, home))
+    })
+
+    by_hub = rosters_by_hub and events_by_hub and counts_by_hub and checkpoints_by_hub
     tx.guard_rule("only its hub adds to a home's history, which lasts as long as the home", by_hub)
+
+    only_deleted = leftovers.all_changes(before.leftovers, (id, was, now) => {
+      was is not none or now is none or not homes.has(id)
+    })
+
+    kept_only_deleted = tx.keeps_rule("only a deleted home is swept", only_deleted)
+    proved require kept_only_deleted
+
+    // Until a home is deleted, no change loses one of its events or spoils one of its checkpoints.
+    if not tx.skips_proof {
+      proved require every viewer: Viewer {
+        before.leftovers.row(viewer.home()) is not none
+          or history.is_kept(before.past(), after.past(), viewer)
+      }
+    }
   }
 }
 

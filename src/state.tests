@@ -8,6 +8,8 @@ fn is_allowed(user_id: Str, make_edit: fn(edit State)) -> Bool {
   put_home(edit before, "villa", "ann")
   invite(edit before, "sam")
   before.events.put(("villa", 0), Private("villa", Events()))
+  before.event_counts.put(("villa", 0), 1)
+  before.checkpoints.put(("villa", 1), Private("villa", Network()))
   var after = copy before, tx = saved_state.fake_tx(user_id, Moment.epoch())
   make_edit(edit after)
   saved_state.run_rules(before, after, edit tx)
@@ -69,11 +71,41 @@ test "only its hub adds to a home's history, which lasts as long as the home" {
   })
 }
 
-test "a removed member's homes are deleted, and nobody else's are" {
+test "only its hub changes a home's checkpoints and counts" {
+  checkpoint = Private("villa", Network())
+  for user_id in ["ann", "key:1"] {
+    expect not is_allowed(user_id, state => state.checkpoints.put(("villa", 2), checkpoint))
+    expect not is_allowed(user_id, state => state.checkpoints.remove(("villa", 1)))
+    expect not is_allowed(user_id, state => state.event_counts.put(("villa", 0), 0))
+    expect not is_allowed(user_id, state => state.event_counts.remove(("villa", 0)))
+  }
+
+  expect is_allowed("ann", state => {
+    remove_villa(edit state)
+    state.checkpoints.remove(("villa", 1))
+    state.event_counts.remove(("villa", 0))
+  })
+}
+
+test "only a deleted home is swept" {
+  leftovers = Leftovers { next_sweep: Moment.epoch() }
+  expect not is_allowed("ann", state => state.leftovers.put("villa", leftovers))
+  expect is_allowed("ann", state => {
+    remove_villa(edit state)
+    state.leftovers.put("villa", leftovers)
+  })
+}
+
+test "a removed member's homes and invitations are deleted, and nobody else's are" {
   var state = State {}, tx = saved_state.fake_tx("ann", Moment.epoch())
   put_home(edit state, "villa", "ann")
   put_home(edit state, "cabin", "bo")
+  for key in [("villa", "bo"), ("cabin", "ann"), ("cabin", "sam")] {
+    state.staff.put(key, Invitation { invited_at: Moment.epoch() })
+  }
+
   state.remove_member(edit tx, "ann")
+  expect state.staff.all().keys() == [("cabin", "sam")]
   expect state.homes.all().keys() == ["cabin"]
 }
 

@@ -35,7 +35,8 @@ pub fn Timeline.new(take network: Network, period: Period, now: Second) -> Timel
 pub fn Timeline.record(edit self, second: Second, changes: [Change]) {
   require @position <= second < @period.to
   claim @period == old @period and @position == second and @network.last_event == second
-  claim @now == old @now and identical(some(@network), (old @network).applied(second, changes))
+  claim @now == old @now
+  claim if (old @network).is_tidy() { @network.follows(old @network, second, changes) }
   claim respects_silence(old self, @tally, second)
   claim counts_network(old self, @tally, second)
 
