@@ -48,14 +48,37 @@ pub Roster is store.Row
 
 pub fn Roster.new() -> Roster { Roster {} }
 
+pub spec fn Roster.is_lamp(self, node: Node) -> Bool { 0 < node < @names.size }
+
+pub spec fn Roster.has_lamp(self, node: Node, name: Str) -> Bool {
+  @is_lamp(node) and @names[node] == name
+}
+
 pub fn Roster.name(self, node: Node) -> Str { @names[node] }
 
 // In the order of their names.
 pub fn Roster.lamps(self) -> List<Node> {
-  List.filled_by(@names.size - 1, i => Node(i + 1)).sorted_by(lamp => @name(lamp))
+  claim every node: Node { result.has(node) == @is_lamp(node) }
+  claim result.size == @names.size - 1
+
+  numbered = List.filled_by(@names.size - 1, i => Node(i + 1))
+  prove every node: Node {
+    if @is_lamp(node) { numbered[node - 1] == node }
+  }
+
+  numbered.sorted_by(lamp => @name(lamp))
 }
 
 pub fn Roster.find_or_add(edit self, name: Str) -> Node {
+  // A name keeps its number, and never gets a second one.
+  claim if succeeds { @names.get(result) is some(found) and found == name }
+  claim @names
+    == if fails or (old @names).any(it => it == name) {
+      old @names
+    } else {
+      old @names + [Text(name)]
+    }
+
   if @names.find_where(it => it == name) is some(node) { return Node(node) }
   if @names.size == node_count { fail Refusal.too_many_lamps }
   @names.push(name)

@@ -189,6 +189,8 @@ fn add_checkpoints(edit state: State, viewer: Viewer) {
 }
 
 pub fn roster(state: State, viewer: Viewer) -> Roster {
+  claim if succeeds { is_roster(result, state, viewer) }
+
   stored = state.rosters.get(viewer.home()) else return Roster()
   viewer.open(stored)
 }

@@ -18,6 +18,13 @@ pub spec fn is_stored(rows: EventRows, viewer: Viewer, second: Second, event: Ev
   events_at(rows, viewer, second) is some(events) and events.list.has(event)
 }
 
+// Whether these are the home's stored names, if it has any.
+pub spec fn is_roster(roster: Roster, state: State, viewer: Viewer) -> Bool {
+  stored = state.rosters.row(viewer.home())
+    else return every node: Node { not roster.is_lamp(node) }
+  identical(stored.read(viewer.reader), some(roster))
+}
+
 // Whether every other home has the same events and checkpoints as before.
 pub spec fn changes_only_home(before: Past, after: Past, home: Str) -> Bool {
   every key: (Text, Int) {

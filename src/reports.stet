@@ -1,4 +1,6 @@
 // The route that totals a period, and ranks the home's weak links.
+part report_rules
+
 import error
 import json { Json }
 import time { Timestamp }
@@ -71,6 +73,16 @@ fn report(state: State, viewer: access.Viewer, period: Period, now: Int) -> Repo
       and every lamp in result.lamps { lamp.seconds.total() == result.period_seconds }
   }
 
+  // It lists the totals of the networks that the home's stored events give for each second.
+  claim if succeeds and history.has_true_checkpoints(state.past(), viewer) {
+    any roster: Roster, tally: Tally {
+      history.is_roster(roster, state, viewer)
+        and tally.elapsed == result.period_seconds
+        and history.follows_history(tally, state.past().events, viewer, period.from, now)
+        and result.lists(roster, tally)
+    }
+  }
+
   roster = history.roster(state, viewer)
   tally = history.tally(state, viewer, period, now)
   Report {
@@ -79,45 +91,67 @@ fn report(state: State, viewer: access.Viewer, period: Period, now: Int) -> Repo
     period_seconds: period.to - period.from,
     culprits: culprits(roster, tally),
     needs_neighbor: exposed_lamps(roster, tally),
-    lamps: roster.lamps().map(lamp => LampTotals {
-      name: roster.name(lamp),
-      seconds: tally.seconds[lamp],
-      single_relay_seconds: tally.single_relay_seconds[lamp],
-      failed_commands: tally.failed_commands[lamp],
-    }),
+    lamps: lamp_totals(roster, tally),
   }
+}
+
+fn lamp_totals(roster: Roster, tally: Tally) -> List<LampTotals> {
+  claim lists_totals(result, roster, tally)
+
+  roster.lamps().map(lamp => LampTotals {
+    name: roster.name(lamp),
+    seconds: tally.seconds[lamp],
+    single_relay_seconds: tally.single_relay_seconds[lamp],
+    failed_commands: tally.failed_commands[lamp],
+  })
 }
 
 // Each of these lists has the worst first. Sorts are stable, so ties stay in order of name.
 fn culprits(roster: Roster, tally: Tally) -> List<Culprit> {
-  all = roster.lamps().map(relay => {
-    stranded = shares(roster, lamp => tally.blame_seconds[relay][lamp])
-    lamp_seconds = stranded.sum(share => share.seconds)
-    Culprit {
-      name: roster.name(relay),
-      lamp_seconds,
-      failed_commands: tally.blame_commands[relay],
-      stranded,
-    }
-  })
+  claim lists_culprits(result, roster, tally)
 
+  all = roster.lamps().map(relay => culprit(roster, tally, relay))
   all.filter(it => it.lamp_seconds > 0).sorted_by(it => -it.lamp_seconds)
 }
 
+fn culprit(roster: Roster, tally: Tally, relay: Node) -> Culprit {
+  claim if roster.is_lamp(relay) { is_culprit(result, roster, tally, relay) }
+  claim every lamp: Node {
+    if roster.is_lamp(lamp) { result.lamp_seconds >= tally.blame_seconds[relay][lamp] }
+  }
+
+  stranded = shares(roster, lamp => tally.blame_seconds[relay][lamp])
+  Culprit {
+    name: roster.name(relay),
+    lamp_seconds: stranded.sum(share => share.seconds),
+    failed_commands: tally.blame_commands[relay],
+    stranded,
+  }
+}
+
 fn exposed_lamps(roster: Roster, tally: Tally) -> List<ExposedLamp> {
-  all = roster.lamps().map(lamp => ExposedLamp {
+  claim lists_exposed(result, roster, tally)
+
+  all = roster.lamps().map(lamp => exposed_lamp(roster, tally, lamp))
+  all.filter(it => it.exposure() > 0).sorted_by(it => -it.exposure())
+}
+
+fn exposed_lamp(roster: Roster, tally: Tally, lamp: Node) -> ExposedLamp {
+  claim if roster.is_lamp(lamp) { is_exposed(result, roster, tally, lamp) }
+
+  ExposedLamp {
     name: roster.name(lamp),
     stranded_seconds: tally.seconds[lamp].stranded,
     single_relay_seconds: tally.single_relay_seconds[lamp],
     depended_on: shares(roster, relay => tally.dependence_seconds[relay][lamp]),
-  })
-
-  all.filter(it => it.exposure() > 0).sorted_by(it => -it.exposure())
+  }
 }
 
 fn ExposedLamp.exposure(self) -> Int { @stranded_seconds + @single_relay_seconds }
 
 fn shares(roster: Roster, seconds_of: fn(Node) -> Int) -> List<Share> {
+  claim lists_shares(result, roster, seconds_of)
+
   all = roster.lamps().map(lamp => Share { name: roster.name(lamp), seconds: seconds_of(lamp) })
   all.filter(it => it.seconds > 0).sorted_by(it => -it.seconds)
 }
