@@ -4,12 +4,12 @@ import time { Timestamp }
 import server/http { Request, SignedIn }
 import server/verbs { Verbs }
 import ./access
-import ./diagnosis { diagnose, Reliance, Status }
+import ./diagnosis { depends_on, deserves_blame, diagnose, Diagnosis, Reliance, Status, status_in }
 import ./events { Roster }
 import ./history
-import ./mesh { Node }
+import ./mesh { Mesh, Node }
 import ./network { Second }
-import ./state { database }
+import ./state { database, State }
 
 pub fn add_routes(edit router: http.Router<Text>) { router.read("GET /homes/:home/network", show) }
 
@@ -30,34 +30,85 @@ data Snapshot is Json {
 fn show(caller: SignedIn<Text>, request: Request, home: Str, wanted: Wanted) -> Snapshot {
   now = Clock.now().seconds()
   second: Second = wanted.at.map(at => at.moment().seconds()) else now
-  database.read(request, state => {
-    viewer = access.viewer_for(state, caller, home)
-    roster = history.roster(state, viewer)
-    network = history.network_before(state, viewer, second + 1)
-    mesh = network.mesh_at(second, now)
-    found = diagnose(mesh)
-    all_lamps = roster.lamps()
-    lamps = all_lamps.map(lamp => LampReply {
-      name: roster.name(lamp),
-      status: found.status[lamp],
-      stranded_by: names_where(roster, all_lamps, relay => found.blame.has(Reliance {
-        lamp,
-        relay,
-      })),
-      depends_on: names_where(roster, all_lamps, relay => found.dependence[lamp].has(relay)),
-    })
-
-    links = mesh.links.sorted_by(link => (link.low, link.high)).map(link => LinkReply {
-      a: roster.name(link.low),
-      b: roster.name(link.high),
-      is_working: mesh.carries(link),
-    })
-
-    at = Timestamp.of(Moment.from_seconds(second))
-    Snapshot { at, is_hub_silent: network.is_silent(second, now), lamps, links }
-  })
+  database.read(
+    request,
+    state => snapshot(state, access.viewer_for(state, caller, home), second, now),
+  )
 }
 
-fn names_where(roster: Roster, lamps: [Node], is_wanted: fn(Node) -> Bool) -> List<Text> {
-  lamps.filter(is_wanted).map(lamp => Text(roster.name(lamp)))
+fn snapshot(state: State, viewer: access.Viewer, second: Second, now: Second) -> Snapshot {
+  // It describes the network that the home's stored events give for that second.
+  claim if succeeds and history.has_true_checkpoints(state.past(), viewer) {
+    any roster: Roster, mesh: Mesh {
+      history.is_roster(roster, state, viewer)
+        and history.is_mesh_at(mesh, state.past().events, viewer, second, now)
+        and lists_lamps(result.lamps, roster, mesh)
+    }
+  }
+
+  roster = history.roster(state, viewer)
+  network = history.network_before(state, viewer, second + 1)
+  mesh = network.mesh_at(second, now)
+  links = mesh.links.sorted_by(link => (link.low, link.high)).map(link => LinkReply {
+    a: roster.name(link.low),
+    b: roster.name(link.high),
+    is_working: mesh.carries(link),
+  })
+
+  Snapshot {
+    at: Timestamp.of(Moment.from_seconds(second)),
+    is_hub_silent: network.is_silent(second, now),
+    lamps: lamp_replies(roster, diagnose(mesh)),
+    links,
+  }
+}
+
+fn lamp_replies(roster: Roster, found: Diagnosis) -> List<LampReply> {
+  claim lists_lamps(result, roster, found.mesh)
+
+  lamps = roster.lamps()
+  lamps.map(lamp => lamp_reply(roster, lamps, found, lamp))
+}
+
+fn lamp_reply(roster: Roster, lamps: [Node], found: Diagnosis, lamp: Node) -> LampReply {
+  proved require every node: Node { lamps.has(node) == roster.is_lamp(node) }
+  claim if roster.is_lamp(lamp) { describes(result, roster, found.mesh, lamp) }
+
+  blamed = lamps.filter(relay => found.blame.has(Reliance { lamp, relay }))
+  needed = lamps.filter(relay => found.dependence[lamp].has(relay))
+  LampReply {
+    name: roster.name(lamp),
+    status: found.status[lamp],
+    stranded_by: blamed.map(relay => Text(roster.name(relay))),
+    depends_on: needed.map(relay => Text(roster.name(relay))),
+  }
+}
+
+spec fn lists_lamps(list: [LampReply], roster: Roster, mesh: Mesh) -> Bool {
+  (every entry in list {
+    any lamp: Node { describes(entry, roster, mesh, lamp) }
+  })
+    and every lamp: Node {
+      if roster.is_lamp(lamp) {
+        any entry in list { describes(entry, roster, mesh, lamp) }
+      }
+    }
+}
+
+spec fn describes(entry: LampReply, roster: Roster, mesh: Mesh, lamp: Node) -> Bool {
+  roster.has_lamp(lamp, entry.name)
+    and entry.status == status_in(mesh, lamp)
+    and names_just(entry.stranded_by, roster, relay => deserves_blame(mesh, relay, lamp))
+    and names_just(entry.depends_on, roster, relay => depends_on(mesh, relay, lamp))
+}
+
+spec fn names_just(names: [Text], roster: Roster, is_wanted: fn(Node) -> Bool) -> Bool {
+  (every name in names {
+    any lamp: Node { roster.has_lamp(lamp, name) and is_wanted(lamp) }
+  })
+    and every lamp: Node {
+      if roster.is_lamp(lamp) and is_wanted(lamp) {
+        any name in names { roster.has_lamp(lamp, name) }
+      }
+    }
 }
