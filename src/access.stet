@@ -19,6 +19,7 @@ pub fn viewer_for(state: State, caller: http.SignedIn<Text>, home: Str) -> Viewe
     == ((state.homes.row(home) is some(row) and row.owner_id == caller.id)
       or state.staff.row((home, caller.id)) is not none)
   claim if succeeds { result.reader.owner == home }
+  claim if fails refusal { identical(refusal, error.not_found()) }
 
   if not (is_owner(state, caller.id, home) or state.staff.has((home, caller.id))) {
     fail error.not_found()
@@ -35,6 +36,9 @@ pub fn Viewer.open<T>(self, stored: Private<T>) -> read T {
 
 pub fn check_owner(state: State, member_id: Str, home: Str) {
   claim succeeds == (state.homes.row(home) is some(row) and row.owner_id == member_id)
+  claim if fails refusal and state.staff.row((home, member_id)) is none {
+    identical(refusal, error.not_found())
+  }
 
   if is_owner(state, member_id, home) { return }
   fail if state.staff.has((home, member_id)) {
