@@ -33,6 +33,19 @@ pub inline fn NodeSet.add(edit self, added: Node) {
   @words[added / 64] |= u64(1) << (added % 64)
 }
 
+// This keeps the words in registers, so it's quicker than `add` on a copy.
+pub inline fn NodeSet.including(self, added: Node) -> NodeSet {
+  claim every node: Node { result.has(node) == (@has(node) or node == added) }
+
+  NodeSet {
+    words: [@word_with(0, added), @word_with(1, added), @word_with(2, added), @word_with(3, added)],
+  }
+}
+
+inline fn NodeSet.word_with(self, i: Int, added: Node) -> u64 {
+  @words[i] | if added / 64 == i { u64(1) << (added % 64) } else { 0 }
+}
+
 pub inline fn NodeSet.without(self, removed: Node) -> NodeSet {
   claim every node: Node { result.has(node) == (@has(node) and node != removed) }
 

@@ -106,9 +106,7 @@ fn spread(
       }
     }
 
-    var on_route = copy needs[from]
-    on_route.add(to)
-    fewer = needs[to].intersection(on_route)
+    fewer = needs[to].intersection(needs[from].including(to))
     if fewer != needs[to] {
       needs[to] = fewer
       changed.add(to)
