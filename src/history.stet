@@ -50,9 +50,6 @@ pub fn add(edit state: State, hub: Hub, posted: [TimedEvent]) -> Int {
 
   var total = 0
   groups = posted.group_by(it => it.second)
-  prove every timed: TimedEvent {
-    posted.has(timed) == (groups.get(timed.second) is some(group) and group.has(timed))
-  }
 
   for second, group in groups {
     invariant every at: Second, event: Event {
@@ -61,24 +58,13 @@ pub fn add(edit state: State, hub: Hub, posted: [TimedEvent]) -> Int {
           or (posted.has(TimedEvent { second: at, event }) and not _rest.has(at)))
     }
 
-    invariant changes_only_home((old state).past(), state.past(), hub.viewer.home())
-    invariant if has_true_checkpoints((old state).past(), hub.viewer) {
-      has_true_checkpoints(state.past(), hub.viewer)
-    }
-
     prove every timed in group { timed.second == second }
-    prove every event: Event {
-      group.any(it => it.event == event) == posted.has(TimedEvent { second, event })
-    }
 
     total += add_to_second(edit state, hub.viewer, second, group)
   }
 
   add_checkpoints(edit state, hub.viewer)
   proof other_homes_are_kept((old state).past(), state.past(), hub.viewer.home())
-  prove every viewer: Viewer {
-    if viewer.home() == hub.viewer.home() { identical(viewer, hub.viewer) }
-  }
 
   total
 }

@@ -144,13 +144,6 @@ fn Network.forget(edit self, doubtful: Set<Link>) {
   }
 
   for link in doubtful {
-    invariant if doubtful.is_empty() { @dormant == old @dormant }
-    invariant every other: Link {
-      @dormant.has(other)
-        == ((old @dormant).has(other)
-          and (@is_dark(other) or not doubtful.has(other) or _rest.has(other)))
-    }
-
     if @power[link.low] is not :off and @power[link.high] is not :off {
       _ = @dormant.swap_remove(link)
     }

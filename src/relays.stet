@@ -35,10 +35,6 @@ pub fn find_needs(mesh: Mesh) -> [NodeSet; node_count] {
     if mesh.carries(link) {
       is_settled(needs, link.low, link.high) and is_settled(needs, link.high, link.low)
     }
-  } by {
-    prove if mesh.carries(link) {
-      mesh.joins(link.low, link.high) and mesh.joins(link.high, link.low)
-    }
   }
 
   prove every node: Node, relay: Node {

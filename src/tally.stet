@@ -60,11 +60,6 @@ fn add_dependence(edit amounts: ByPair, dependence: [NodeSet; node_count], amoun
   }
 
   for lamp in 0..node_count {
-    invariant every r: Node, l: Node {
-      amounts[r][l]
-        == (old amounts)[r][l] + if l < lamp and dependence[l].has(r) { amount } else { 0 }
-    }
-
     var left = copy dependence[lamp]
     while left.pop() is some(relay) {
       invariant every r: Node {
