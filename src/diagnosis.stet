@@ -62,6 +62,13 @@ pub spec fn has_single_relay(mesh: Mesh, lamp: Node) -> Bool {
   any relay: Node { depends_on(mesh, relay, lamp) }
 }
 
+// A silent hub's mesh is blank, so its silence is never held against a lamp.
+pub proof fn silence_blames_nobody(mesh: Mesh, relay: Node, lamp: Node) {
+  require mesh.is_blank()
+  claim status_in(mesh, lamp) is :unknown
+  claim not deserves_blame(mesh, relay, lamp) and not depends_on(mesh, relay, lamp)
+}
+
 pub fn diagnose(mesh: Mesh) -> Diagnosis {
   claim result.mesh == mesh
 

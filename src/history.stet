@@ -50,7 +50,6 @@ pub fn add(edit state: State, hub: Hub, posted: [TimedEvent]) -> Int {
 
   var total = 0
   groups = posted.group_by(it => it.second)
-
   for second, group in groups {
     invariant every at: Second, event: Event {
       is_stored(state.events.contents(), hub.viewer, at, event)
@@ -59,13 +58,11 @@ pub fn add(edit state: State, hub: Hub, posted: [TimedEvent]) -> Int {
     }
 
     prove every timed in group { timed.second == second }
-
     total += add_to_second(edit state, hub.viewer, second, group)
   }
 
   add_checkpoints(edit state, hub.viewer)
   proof other_homes_are_kept((old state).past(), state.past(), hub.viewer.home())
-
   total
 }
 
@@ -122,6 +119,8 @@ fn add_to_second(edit state: State, viewer: Viewer, second: Second, group: [Time
     viewer,
     second,
   )
+
+  // The checkpoints that are left are from before this second, so it makes no difference to them.
   prove every day: Day {
     if state.checkpoints.row((home, day)) is some(stored) {
       identical((old state).checkpoints.row((home, day)), some(stored))
@@ -206,6 +205,7 @@ fn latest_checkpoint(state: State, viewer: Viewer, end: Second) -> (Second, Netw
   (Int.min_value(), Network())
 }
 
+// Applies the events from `from` up to `to`.
 fn replay(
   table: EventTable,
   viewer: Viewer,
@@ -262,6 +262,7 @@ pub fn tally(state: State, viewer: Viewer, period: Period, now: Second) -> Tally
   count(state.events, viewer, network_before(state, viewer, period.from), period, now)
 }
 
+// Totals a period, given the network before it.
 fn count(
   table: EventTable,
   viewer: Viewer,
