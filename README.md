@@ -74,21 +74,33 @@ The network lists its `links`, and for each lamp its `status`, the lamps that it
 ### Limits
 A member may own 100 homes. A home may have 100 staff, 255 lamp names over its life, of up to 64 characters, and 10,000 events in a UTC day. A batch may have 1,000 events, dated from 30 days ago to a minute ahead.
 
-A report that takes over 30 seconds gets 504, so ask for a shorter period. With 50 lamps, 100,000 changes take about two seconds. With 255 lamps that all hear each other, 10,000 take fifteen.
+A report that takes over 30 seconds gets 504, so ask for a shorter period. With 50 lamps, 100,000 changes take about two seconds. With 255 lamps that all hear each other, 10,000 take about five.
 
 ## What's proved, and what's tested
 The numbers are those of the rules in NOTES.md.
 
+The proofs run from a home's stored events to what the two reading routes say. Each second has the network that replaying all of the events up to then would give, whichever checkpoint was used. That covers each lamp's power and its last known links.
+
 | Rule | Proved | Only tested |
 |-|-|-|
-| 1. Blame | In a given network, each lamp's status is right, and a lamp is blamed exactly when switching it on would reconnect a stranded one. In the totals, it's never blamed for another longer than it was off, or than that one was stranded | Rebuilding the network and the last known links from events, and naming and ranking the culprits |
-| 2. Sums | In every report, each lamp's four totals add up to the period | That each second is under the right status |
-| 3. Silence | From five minutes after the last event that was replayed, the network has no known lamps, and each second is totaled as unknown for every lamp | Replaying the right events, and that nobody is blamed for those seconds |
-| 4. Single relays | | All of it, including on every network of four lamps |
-| 5. Events | Adding an event to a second keeps the others, ignores a repeat and refuses a conflict | That events survive crashes, disk faults and overlapping batches, and that late ones are reflected in the daily checkpoints |
-| 6. Access | The check for reading a home passes exactly its owner and invited staff, and the owner's check passes only the owner | Signing in, hub keys, and that each route makes the right check |
+| 1. Blame | A lamp is blamed exactly when it's off, and switching it on would reconnect a stranded one. `stranded_by` names all such lamps, and no others. A report gives each culprit just the seconds in which that was so, and lists the culprits and the lamps that each `stranded` with the most first. A link that was never reported up is never among the last known links | The counts of failed commands, and the `links` in a reply |
+| 2. Sums | Each of a lamp's four totals is the number of seconds in which it had that status, and they add up to the period | |
+| 3. Silence | Before the hub's first event, from five minutes after its latest, and in the future, every lamp is unknown, and none is blamed or depended on | `is_hub_silent` |
+| 4. Single relays | A reachable lamp depends on a relay exactly when switching that off would strand it. `depends_on` names all such relays, and no others. A report's `single_relay_seconds` and `depended_on` count just those seconds. `needs_neighbor` has each lamp that was stranded or had a single relay, and no other. Both lists have the most first | |
+| 5. Events | Storing a batch adds exactly its events, once each, and changes no other home's. Adding an event to a second refuses a conflict. No route or job can lose an event or spoil a checkpoint, until the home is deleted | Turning a request into events, that a valid batch is accepted, its `added` and `repeated`, and surviving crashes, disk faults and overlapping batches |
+| 6. Access | The check for reading a home passes exactly its owner and invited staff, and the owner's check passes only the owner. Both give anyone else the same 404, whether or not the home exists. On every route, only its owner changes a home or its staff, except that staff may leave, and invitations end with the home | Signing in, hub keys, that each route makes the right check, and that no other reply gives away a home or its events |
 
-Tests compare rules 1 to 5 with a slow model that looks at every second. Who may change a home, its staff or its events is also checked at run time, on every change.
+Where the proofs stop:
+- They're about the reads and writes that succeed. That a valid request gets an answer is only tested.
+- Reading the time or the period from a request, and writing a reply as JSON, are only tested. So are the order of ties, and that a list has each lamp once.
+- They take a home's stored list of lamp names as it is. It's proved that looking a name up keeps the others' numbers, and only tested that the list is saved with the events.
+- They assume that the store works as its authors say, and that its checkpoints were made by this code. A new store's are proved to be true, but nothing checks those on a disk.
+
+These are checked at run time, on every change, and not proved: that only its hub changes a home's events, names, daily counts and checkpoints, and the limits on homes and staff.
+
+Tests also compare the whole of both routes' replies with a slow model that looks at every second, after events that come late, twice and out of order.
+
+The access test notes that one case of `POST /hub/events` isn't tested. It tries each type of event by editing a request that worked, but it can't make up the event's time, and it would reuse one second and `seq`, which is refused as a conflict. Another test sends each of the eight types as another home's hub, and as each kind of member.
 
 ## Layout
-In src/, `mesh` and `diagnosis` analyze one moment, `network` applies events, and `timeline` and `tally` total a period. `events`, `history` and `state` store the data, and `access` says who may do what. The other modules are routes.
+In src/, `mesh`, `relays` and `diagnosis` analyze one moment, with the help of `node_sets`. `network` applies events, and `timeline` and `tally` total a period. `events`, `history` and `state` store the data, and `access` says who may do what. The files that end in `_rules` define the terms of their modules' claims, and the other modules are routes.
