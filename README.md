@@ -88,7 +88,7 @@ The proofs run from a home's stored events to what the two reading routes say. E
 | 3. Silence | Before the hub's first event, from five minutes after its latest, and in the future, every lamp is unknown, and none is blamed or depended on | `is_hub_silent` |
 | 4. Single relays | A reachable lamp depends on a relay exactly when switching that off would strand it. `depends_on` names all such relays, and no others. A report's `single_relay_seconds` and `depended_on` count just those seconds. `needs_neighbor` has each lamp that was stranded or had a single relay, and no other. Both lists have the most first | |
 | 5. Events | Storing a batch adds exactly its events, once each, and changes no other home's. Adding an event to a second refuses a conflict. No route or job can lose an event or spoil a checkpoint, until the home is deleted | Turning a request into events, that a valid batch is accepted, its `added` and `repeated`, and surviving crashes, disk faults and overlapping batches |
-| 6. Access | The check for reading a home passes exactly its owner and invited staff, and the owner's check passes only the owner. Both give anyone else the same 404, whether or not the home exists. On every route, only its owner changes a home or its staff, except that staff may leave, and invitations end with the home | Signing in, hub keys, that each route makes the right check, and that no other reply gives away a home or its events |
+| 6. Access | The check for reading a home passes exactly its owner and invited staff, and the owner's check passes only the owner. Both give someone who is neither the same 404, whether or not the home exists. On every route, only its owner changes a home or its staff, except that staff may leave, and invitations end with the home | Signing in, hub keys, that each route makes the right check, and that no other reply gives away a home or its events |
 
 Where the proofs stop:
 - They're about the reads and writes that succeed. That a valid request gets an answer is only tested.
