@@ -2,14 +2,9 @@
 // its report after a kill.
 import exec
 import json { Json }
-import settings
 import unix
-import web
+import ./harness { move_in, start }
 
-data Joined is Json { token: Text }
-data Home is Json { id: Text }
-data HubKey is Json { key: Text }
-data Receipt is Json { added: Int }
 data Seconds is Json { reachable: Int, stranded: Int, off: Int, unknown: Int }
 data Lamp is Json { seconds: Seconds }
 data Culprit is Json { name: Text, lamp_seconds: Int }
@@ -18,16 +13,6 @@ data Report is Json { culprits: List<Culprit>, lamps: List<Lamp> }
 const lamp_count = 255
 const days = 3
 const events_per_day = 10_000
-const batch_size = 1000
-
-// Starts the server, and waits until it says that it's ready.
-fn start() -> exec.Child {
-  program = settings.program("PROGRAM") else panic("PROGRAM isn't set")
-  options = exec.Start { output: :pipe, error: :inherit, overrides: exec.any_environment() }
-  :started(server) = exec.start(program, options) else panic("the server didn't start")
-  if Exec.stream(server, :output)?.next() is none { panic("the server didn't start") }
-  server
-}
 
 fn name(node: Int) -> Text {
   if node == 0 { "hub" } else { "💡".repeat(61) + node.zero_pad(3) }
@@ -47,25 +32,15 @@ fn event(first_day: Moment, seq: Int) -> Text {
 }
 
 fn main() {
-  url = settings.url("URL") else panic("URL isn't set")
-  var owner = web.Client { site: web.site(url) }, server = start()
-  token = owner.post_json<Joined>("/join", `{"name":"ann","password":"a long password"}`).token
-  owner.auth = web.bearer_from_secret(copy token, url)
-  home = owner.post_json<Home>("/homes", `{"name":"Villa"}`).id
-  key = owner.post_json<HubKey>("/homes/{home}/hub-key", `{}`).key
-  hub = web.Client { site: web.site(url), auth: web.bearer_from_secret(copy key, url) }
-
+  var server = start()
+  ann = move_in()
   to = Clock.now().round_down(24h)
   from = to - 24h * days
-  for first in 0..days * events_per_day by batch_size {
-    events = List.filled_by(batch_size, i => json.parse(event(from, first + i)).root().tree())
-    receipt = hub.post_json<Receipt>("/hub/events", json.object().put("events", events).finish())
-    if receipt.added != batch_size { panic("some events weren't added") }
-  }
+  ann.post(List.filled_by(days * events_per_day, seq => event(from, seq)))
 
   _ = exec.stop(server, :kill, 0s)
   server = start()
-  report = owner.get_json<Report>("/homes/{home}/report?from={from}&to={to}")
+  report = ann.owner.get_json<Report>("/homes/{ann.home}/report?from={from}&to={to}")
 
   // The first 128 even numbers went on links.
   stranded = 8 * (days * events_per_day / 2 - 128)
