@@ -48,6 +48,9 @@ pub fn add(edit state: State, hub: Hub, posted: [TimedEvent]) -> Int {
     every viewer: Viewer { is_kept((old state).past(), state.past(), viewer) }
   }
 
+  // Passing over a home's checkpoints can mean reading them all, and other writers are waiting.
+  claim store.Table.remove_range.calls.size <= 1
+
   var total = 0
   groups = posted.group_by(it => it.second)
   for second, group in groups {

@@ -1,11 +1,24 @@
-// Runs the built server, and has a hub fill in the past of the largest home. A batch gets about a
-// second of CPU time, and is refused if it needs more, however often the hub tries again.
+// Runs the built server, and checks that the largest home's hub can fill in its past, with each
+// type of event and each shape of batch. A batch gets about a second of CPU time, and is refused if
+// it needs more, however often the hub tries again.
 import exec
 import json
 import ./harness { move_in, start }
 
 const node_count = 256
 const days = 28
+
+// A restart comes last, since it takes the links down.
+const kinds: List<Text> = [
+  "heartbeat",
+  "command_failed",
+  "lamp_off",
+  "lamp_on",
+  "link_down",
+  "link_up",
+  "lamp_removed",
+  "restart",
+]
 
 fn event(at: Moment, seq: Int, kind: Str) -> json.Writer {
   json.object().put("at", "{at}").put("seq", seq).put("type", kind)
@@ -29,8 +42,18 @@ fn full_mesh(first_day: Moment) -> List<Text> {
   events
 }
 
-fn heartbeats(first: Moment, gap: Duration, count: Int) -> List<Text> {
-  List.filled_by(count, i => event(first + gap * i, 0, "heartbeat").finish())
+// `count` events of one type, about each lamp in turn.
+fn series(kind: Str, first: Moment, gap: Duration, count: Int, first_seq: Int) -> List<Text> {
+  List.filled_by(count, i => {
+    common = event(first + gap * i, first_seq + i, kind)
+    lamp = name(2 + i % (node_count - 2))
+    match kind {
+      "heartbeat" | "restart" => common.finish()
+      "link_up" | "link_down" => common.put("a", name(1)).put("b", lamp).finish()
+      "lamp_removed" => common.put("lamp", name(1)).finish()
+      else => common.put("lamp", lamp).finish()
+    }
+  })
 }
 
 fn main() {
@@ -38,10 +61,21 @@ fn main() {
   ann = move_in()
   first_day = Clock.now().round_down(24h) - 24h * days
   ann.post(full_mesh(first_day))
-  ann.post(heartbeats(first_day + 24h * 4, 24h, days - 4))
+  for round, kind in kinds {
+    (day, seq) = (first_day + 24h * (4 + 2 * round), 100_000 * round)
 
-  // After a full day, a batch leaves the later checkpoints for the next one to rebuild.
-  ann.post(heartbeats(first_day + 24h * 4 + 1s, 8s, 9999))
-  ann.post(heartbeats(first_day + 24h * 5 + 1s, 8s, 1000))
+    // The hub is up to date, so each day has a checkpoint.
+    for later in 0..days - 4 - 2 * round {
+      ann.post(series("heartbeat", day + 24h * later, 0s, 1, seq))
+    }
+
+    // Then come late events: a nearly full day, and batches that are spread over hours, packed into
+    // one second, and spread over a week with the newest first.
+    ann.post(series(kind, day, 8s, 9990, seq + 10_000))
+    ann.post(series(kind, day + 24h, 8s, 1000, seq + 20_000))
+    ann.post(series(kind, day + 24h, 0s, 1000, seq + 30_000))
+    ann.post(series(kind, first_day + 24h * (days - 7), 10m, 1000, seq + 40_000).reversed())
+  }
+
   _ = exec.stop(server, :kill, 0s)
 }
