@@ -51,7 +51,8 @@ pub fn add(edit state: State, hub: Hub, posted: [TimedEvent]) -> Int {
   // Passing over a home's checkpoints can mean reading them all, and other writers are waiting.
   claim store.Table.remove_range.calls.size <= 1
 
-  var total = 0
+  home = hub.viewer.home()
+  var total = 0, first_changed: Second = Int.max_value()
   groups = posted.group_by(it => it.second)
   for second, group in groups {
     invariant every at: Second, event: Event {
@@ -60,15 +61,40 @@ pub fn add(edit state: State, hub: Hub, posted: [TimedEvent]) -> Int {
           or (posted.has(TimedEvent { second: at, event }) and not _rest.has(at)))
     }
 
+    invariant identical(state.checkpoints, (old state).checkpoints)
+    invariant every at in Int.min_value()..first_changed {
+      identical(state.events.row((home, at)), (old state).events.row((home, at)))
+    }
+
     prove every timed in group { timed.second == second }
-    total += add_to_second(edit state, hub.viewer, second, group)
+    added = add_to_second(edit state, hub.viewer, second, group)
+    if added != 0 { first_changed = min(first_changed, second) }
+    total += added
+  }
+
+  stale_from = day_of(first_changed) + 1
+  _ = state.checkpoints.remove_range(:between((home, stale_from), (home, Int.max_value())))
+  proof later_seconds_change_nothing(
+    (old state).events.contents(),
+    state.events.contents(),
+    hub.viewer,
+    first_changed,
+  )
+
+  // The checkpoints that are left are from before the new events, which make no difference to them.
+  prove every day: Day {
+    if state.checkpoints.row((home, day)) is some(stored) {
+      identical((old state).checkpoints.row((home, day)), some(stored))
+        and (day * 86_400 <= first_changed or day == Int.max_value())
+    }
   }
 
   add_checkpoints(edit state, hub.viewer)
-  proof other_homes_are_kept((old state).past(), state.past(), hub.viewer.home())
+  proof other_homes_are_kept((old state).past(), state.past(), home)
   total
 }
 
+// Returns how many of the events are new. The caller has to remove the checkpoints that they spoil.
 fn add_to_second(edit state: State, viewer: Viewer, second: Second, group: [TimedEvent]) -> Int {
   claim if succeeds {
     every at: Second, event: Event {
@@ -78,12 +104,12 @@ fn add_to_second(edit state: State, viewer: Viewer, second: Second, group: [Time
     }
   }
 
+  claim identical(state.checkpoints, (old state).checkpoints)
   claim if succeeds {
-    changes_only_home((old state).past(), state.past(), viewer.home())
-  }
-
-  claim if succeeds and has_true_checkpoints((old state).past(), viewer) {
-    has_true_checkpoints(state.past(), viewer)
+    every key: (Text, Second) {
+      (result != 0 and key.0 == viewer.home() and key.1 == second)
+        or identical(state.events.row(key), (old state).events.row(key))
+    }
   }
 
   home = viewer.home()
@@ -115,22 +141,6 @@ fn add_to_second(edit state: State, viewer: Viewer, second: Second, group: [Time
 
   state.events.put((home, second), Private(home, row))
   charge_quota(edit state, home, day_of(second), added)
-  _ = state.checkpoints.remove_range(:between((home, day_of(second) + 1), (home, Int.max_value())))
-  proof later_seconds_change_nothing(
-    (old state).events.contents(),
-    state.events.contents(),
-    viewer,
-    second,
-  )
-
-  // The checkpoints that are left are from before this second, so it makes no difference to them.
-  prove every day: Day {
-    if state.checkpoints.row((home, day)) is some(stored) {
-      identical((old state).checkpoints.row((home, day)), some(stored))
-        and (day * 86_400 <= second or day == Int.max_value())
-    }
-  }
-
   added
 }
 
