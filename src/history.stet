@@ -154,7 +154,8 @@ fn charge_quota(edit state: State, home: Str, day: Day, added: Int) {
 }
 
 // Gives a checkpoint to each day that has events, after the first. Other writers are waiting, so
-// this stops after about a full day's events, and the hub's next batch carries on.
+// this stops once the events that it has replayed and the links that it has saved come to about a
+// full day's events. The hub's next batch carries on.
 fn add_checkpoints(edit state: State, viewer: Viewer) {
   claim identical(state.events, (old state).events)
   claim if succeeds {
@@ -171,7 +172,7 @@ fn add_checkpoints(edit state: State, viewer: Viewer) {
     .under(home)
     .from((home, latest.first()?.1 else Int.min_value()))
     .to_list()
-  var event_count = 0
+  var work = 0
   for i in 1..days.size {
     invariant identical(state.events, (old state).events)
       and changes_only_home((old state).past(), state.past(), home)
@@ -179,10 +180,11 @@ fn add_checkpoints(edit state: State, viewer: Viewer) {
       has_true_checkpoints(state.past(), viewer)
     }
 
-    if event_count >= max_events_per_day { return }
+    if work >= max_events_per_day { return }
     day = days[i].0.1
-    state.checkpoints.put((home, day), Private(home, network_before(state, viewer, start_of(day))))
-    event_count += days[i - 1].1
+    network = network_before(state, viewer, start_of(day))
+    work += days[i - 1].1 + network.link_count()
+    state.checkpoints.put((home, day), Private(home, network))
   }
 }
 

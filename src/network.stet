@@ -62,6 +62,8 @@ pub fn Network.mesh(self) -> Mesh {
   Mesh { power: @power, links: @heard.keys() + @dormant.keys() }
 }
 
+pub fn Network.link_count(self) -> Int { @heard.size + @dormant.size }
+
 // How many of the seconds from `from` up to `to` the hub's last event still vouches for. They're
 // the first ones, and none is in the future.
 pub fn Network.known_seconds(self, from: Second, to: Second, now: Second) -> Size {
