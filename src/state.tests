@@ -129,3 +129,24 @@ test "sweeps remove all of a deleted home's history, and no other home's" {
   expect state.events.size() == 4500 and state.events.count_under("villa2") == 4500
   expect state.event_counts.size() == 1 and state.checkpoints.size() == 1
 }
+
+// Gives a home the rows that `history.add` would, for `seconds` seconds of `size` events each.
+fn put_day(edit state: State, id: Str, day: Day, seconds: Int, size: Int) {
+  var row = Events()
+  for seq in 0..size { _ = row.add(events.Event { seq, change: :heartbeat }) }
+  for second in 0..seconds {
+    state.events.put((id, 86_400 * (day + 1) - 1 - second), Private(id, row))
+  }
+
+  state.event_counts.put((id, day), seconds * size)
+  state.checkpoints.put((id, day), Private(id, Network()))
+}
+
+test "a sweep doesn't load a year of checkpoints" {
+  var state = State {}, tx = saved_state.fake_tx("ann", Moment.epoch())
+  put_home(edit state, "villa", "ann")
+  for day in 0..365 { put_day(edit state, "villa", day, seconds: 1, size: 1) }
+  state.remove_home(edit tx, "villa")
+  state.sweep(edit tx, "villa")
+  expect state.checkpoints.size() == 364
+}
