@@ -150,3 +150,43 @@ test "a sweep doesn't load a year of checkpoints" {
   state.sweep(edit tx, "villa")
   expect state.checkpoints.size() == 364
 }
+
+// The days since the one before, and an index into `day_shapes`.
+data StoredDay { gap: u8, shape: u8 }
+type StoredDays = List<StoredDay> where it.size <= 6
+
+// How many seconds have events, and how many each has.
+const day_shapes: List<(Int, Int)> = [(1, 1), (288, 1), (2500, 1), (10, 1000), (1, 10_000)]
+
+fn event_total(state: State) -> Int {
+  viewer = access.hub_of("villa").viewer
+  state.events.all().under("villa").values().sum(row => viewer.open(row).list.size)
+}
+
+// A change holds each row that it removes in memory, and other writers wait for it.
+test "no sweep removes more than a day can hold, and together they remove it all" (
+  days: StoredDays,
+) {
+  set_time_limit(120s)
+  var state = State {}, tx = saved_state.fake_tx("ann", Moment.epoch()), day = 0
+  put_home(edit state, "villa", "ann")
+  for stored in days {
+    day += 1 + stored.gap % 3
+    (seconds, size) = day_shapes[stored.shape % day_shapes.size]
+    put_day(edit state, "villa", day, seconds, size)
+    put_day(edit state, "villa2", day, seconds: 1, size: 1)
+  }
+
+  state.remove_home(edit tx, "villa")
+  for _ in 0..=2 * days.size {
+    before = copy state
+    state.sweep(edit tx, "villa")
+    expect before.checkpoints.size() - state.checkpoints.size() <= 1
+    expect before.events.size() - state.events.size() <= 2000
+    expect event_total(before) - event_total(state) <= 10_000
+  }
+
+  expect state.leftovers.size() == 0
+  sizes = [state.events.size(), state.event_counts.size(), state.checkpoints.size()]
+  expect sizes.all(size => size == days.size) and state.events.count_under("villa") == 0
+}
