@@ -18,9 +18,9 @@ import ./timeline { Period, Timeline }
 const seconds_per_day = 86_400
 const max_events_per_day = 10_000
 
-fn day_of(second: Second) -> Day { second.floor_div(seconds_per_day) }
+pub fn day_of(second: Second) -> Day { second.floor_div(seconds_per_day) }
 
-fn start_of(day: Day) -> Second { day * seconds_per_day }
+pub fn start_of(day: Day) -> Second { day * seconds_per_day }
 
 type EventTable = store.Table<(Text, Second), Private<Events>, store.OnDisk>
 

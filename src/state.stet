@@ -76,7 +76,8 @@ pub fn State.remove_home(edit self, edit tx: Tx, id: Str) {
   @leftovers.insert(id, Leftovers { next_sweep: tx.now })
 }
 
-// Removes some of a deleted home's history, and comes back for the rest.
+// Removes at most a day of a deleted home's history, and comes back for the rest. A limit on rows
+// isn't enough, since one row can hold a whole network or a whole day's events.
 pub fn State.sweep(edit self, edit _tx: Tx, id: Str) {
   claim every viewer: Viewer {
     (old @leftovers).row(viewer.home()) is not none
@@ -97,13 +98,18 @@ pub fn State.sweep(edit self, edit _tx: Tx, id: Str) {
   } = self
 
   @rosters.remove(id)
-  removed = @events.remove_range(:under(id), limit: rows_per_sweep).size
-    + @event_counts.remove_range(:under(id), limit: rows_per_sweep).size
-    + @checkpoints.remove_range(:under(id), limit: rows_per_sweep).size
-  if removed < rows_per_sweep {
-    @leftovers.remove(id)
-  } else {
+  if @events.all().under(id).limit(1).keys() is [(_, first)] {
+    day = history.day_of(first)
+    end = history.start_of(day + 1)
+    _ = @events.remove_range(:between((id, first), (id, end)), limit: rows_per_sweep)
+    @event_counts.remove((id, day))
+    @checkpoints.remove((id, day))
     _ = @leftovers.update(id, leftovers => { leftovers.next_sweep += 1ms })
+  } else {
+    // These went with their days' events, but nothing may be left behind.
+    _ = @event_counts.remove_range(:under(id))
+    _ = @checkpoints.remove_range(:under(id))
+    @leftovers.remove(id)
   }
 
   proof history.other_homes_are_kept((old self).past(), @past(), id)

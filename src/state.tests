@@ -120,7 +120,7 @@ test "sweeps remove all of a deleted home's history, and no other home's" {
   }
 
   state.remove_home(edit tx, "villa")
-  for _ in 0..3 {
+  for _ in 0..4 {
     expect state.leftovers.has("villa")
     state.sweep(edit tx, "villa")
   }
