@@ -190,3 +190,13 @@ test "no sweep removes more than a day can hold, and together they remove it all
   sizes = [state.events.size(), state.event_counts.size(), state.checkpoints.size()]
   expect sizes.all(size => size == days.size) and state.events.count_under("villa") == 0
 }
+
+test "removing a maker's support account doesn't end all of its invitations in one change" {
+  var state = State {}, tx = saved_state.fake_tx("sam", Moment.epoch())
+  for i in 0..20_000 {
+    state.staff.put(("{i}", "sam"), Invitation { invited_at: Moment.epoch() })
+  }
+
+  state.remove_member(edit tx, "sam")
+  expect state.staff.size() == 18_000
+}
