@@ -7,3 +7,5 @@ limits src/main.stet
   // `including` lets an operator link a subfolder to another disk, which they name in MORE_DATA.
   may edit ($DATA or data) including $MORE_DATA
   nobody may use saved_state.Tx.skip_proof
+  // The clean-up after a removed member acts for them, and nothing else acts for anyone.
+  only src/accounts may use saved_state.Tx.act_for

@@ -62,10 +62,13 @@ pub spec fn State.past(self) -> history.Past {
 
 pub const database = saved_state.Database<State>.new()
 
-// Deletes a removed member's homes and invitations. The library calls it as that member.
-pub fn State.remove_member(edit self, edit tx: Tx, _member_id: Str) {
-  for key in @staff.all_with_key(it => it.member, tx.user_id).keys() { @staff.remove(key) }
+// Deletes a removed member's homes and some of their invitations, of which they may have any
+// number. Returns whether to call it again. `tx` has to act for that member.
+pub fn State.remove_member(edit self, edit tx: Tx) -> Bool {
+  invitations = @staff.all_with_key(it => it.member, tx.user_id).limit(rows_per_sweep).keys()
+  for key in invitations { @staff.remove(key) }
   for id in @homes.all_with_key(it => it.owner, tx.user_id).keys() { @remove_home(edit tx, id) }
+  invitations.size == rows_per_sweep
 }
 
 // All access ends at once. The history may be too long for one change, so it's left to `sweep`.

@@ -104,7 +104,7 @@ test "a removed member's homes and invitations are deleted, and nobody else's ar
     state.staff.put(key, Invitation { invited_at: Moment.epoch() })
   }
 
-  state.remove_member(edit tx, "ann")
+  expect not state.remove_member(edit tx)
   expect state.staff.all().keys() == [("cabin", "sam")]
   expect state.homes.all().keys() == ["cabin"]
 }
@@ -197,6 +197,27 @@ test "removing a maker's support account doesn't end all of its invitations in o
     state.staff.put(("{i}", "sam"), Invitation { invited_at: Moment.epoch() })
   }
 
-  state.remove_member(edit tx, "sam")
+  _ = state.remove_member(edit tx)
   expect state.staff.size() == 18_000
+}
+
+test "a removed member's homes go first, and then all of their invitations, 2,000 at a time" {
+  var state = State {}, tx = saved_state.fake_tx("sam", Moment.epoch())
+  put_home(edit state, "villa", "sam")
+  count = each(0, 1, 1999, 2000, 2001, 4000, 4500)
+  for i in 0..count {
+    for member_id in ["sam", "bo"] {
+      state.staff.put(("{i}", member_id), Invitation { invited_at: Moment.epoch() })
+    }
+  }
+
+  var has_more = true
+  while has_more {
+    before = state.staff.size()
+    has_more = state.remove_member(edit tx)
+    expect state.homes.size() == 0 and before - state.staff.size() <= 2000
+    expect not has_more or state.staff.size() < before
+  }
+
+  expect state.staff.size() == count and state.staff.count_by(it => it.member, "bo") == count
 }
