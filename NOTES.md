@@ -5,6 +5,11 @@
 - **When is a hub silent?** Here, five minutes after its last event. Those five minutes count as known.
 - **Who is blamed when several lamps are off?** Each one that would reconnect the stranded lamp by itself gets the whole time. If it would take two together, neither is blamed.
 - **Can a home have several hubs?** Here it has one. A second hub has its own network, so it's a second home.
+- **Does a hub report a lamp's lost links before it knows that the lamp is off?** Here, a link that goes down even one second before `lamp_off` is forgotten, so the room is stranded and nobody is blamed. So is a link that wasn't reported up again while its lamp was briefly on. The alternative is to remember a lost link for a minute or so.
+- **Should a restart or a silence make lamps unknown until they're reported again?** Here, a restart counts every lamp that's on as stranded until its links are back. After a silence, one heartbeat brings back the old network, and its blame. Both are wrong unless the hub reports its whole network at once.
+- **Are the limits on a home high enough, and what should happen at one?** SPEC.md has none. Here, one event that's too old, past the day's 10,000 or about a 256th lamp name gets its whole batch refused. If the hub then drops a `lamp_on`, that lamp goes on being blamed on later days, with no warning in a report. More than 140 lamps that all hear each other have more links than a day can hold. The alternative is to take the rest of the batch, and count the home as unknown until its hub restarts.
+- **How much may one account use?** Anyone can join, and nothing limits their rate of requests or the size of their history. An account can add a million events a day. One that sent costly late events from 30 homes slowed everyone's writes to about 0.4 s. The alternatives are a rate for each owner, or admitting only the maker's own hubs.
+- **Who counts as support staff?** Here, any member whom an owner names. Anyone can take the name "support", or one that looks like it, and a deleted account's name is free again. The alternative is a role that the maker grants.
 
 ## Rules that must always hold
 1. My lamp is blamed for stranding another only if switching it back on, with the links that it last had, would reconnect that lamp.

@@ -74,7 +74,7 @@ The network lists its `links`, and for each lamp its `status`, the lamps that it
 ### Limits
 A member may own 100 homes. A home may have 100 staff, 255 lamp names over its life, of up to 64 characters, and 10,000 events in a UTC day. A batch may have 1,000 events, dated from 30 days ago to a minute ahead.
 
-A report that takes over 30 seconds gets 504, so ask for a shorter period. With 50 lamps, 100,000 changes take about two seconds. With 255 lamps that all hear each other, 10,000 take about five.
+A report that takes over 30 seconds gets 504, so ask for a shorter period. While many long reports are running, one may get 429 or 503 sooner. With 50 lamps, 100,000 changes take about two seconds. With 255 lamps that all hear each other, 10,000 take about five.
 
 ## What's proved, and what's tested
 The numbers are those of the rules in NOTES.md.
@@ -92,8 +92,9 @@ The proofs run from a home's stored events to what the two reading routes say. E
 
 Where the proofs stop:
 - They're about the reads and writes that succeed. That a valid request gets an answer is only tested.
-- Reading the time or the period from a request, and writing a reply as JSON, are only tested. So are the order of ties, and that a list has each lamp once.
+- Reading the time or the period from a request, and writing a reply as JSON, are only tested. So are the times that a reply gives, the order of ties, and that a list has each lamp once. A culprit's `lamp_seconds` is the sum of its list, so it relies on that too.
 - They take a home's stored list of lamp names as it is. It's proved that looking a name up keeps the others' numbers, and only tested that the list is saved with the events.
+- They don't say that a deleted home's history or a deleted account's rows are erased. That's only tested, as is how much work a batch or a clean-up does while other writes wait. The clean-up after a deleted account counts as that member.
 - They assume that the store works as its authors say, and that its checkpoints were made by this code. A new store's are proved to be true, but nothing checks those on a disk.
 
 These are checked at run time, on every change, and not proved: that only its hub changes a home's events, names, daily counts and checkpoints, and the limits on homes and staff.
