@@ -548,3 +548,104 @@ test "nobody else can tell what Ann's hub has sent" with scenarios {
     worlds.also_get(["{ann.path}/network", "{ann.path}/report"])
   })
 }
+
+// The scenes below report on five minutes from this time. `t + 101` is a midnight.
+const t = -2 * 86_400 - 101
+
+const both_up: List<Text> = ["link_up hub hall", "link_up hall attic"]
+const both_down: List<Text> = ["link_down hub hall", "link_down hall attic"]
+
+// A home whose attic is behind its hall from `t`. Each step has its seconds since then.
+fn home_after(steps: [(Int, List<Text>)]) -> Household {
+  home = move_in(sign_up("ann"))
+  post_second(home, t, both_up)
+  for (second, changes) in steps { post_second(home, t + second, changes) }
+  home
+}
+
+fn culprits(home: Household) -> List<(Text, Int)> {
+  report = home.report(t, t + 300)
+  List.filled_by(
+    report.int_at("culprits.size"),
+    i => (report.text_at("culprits.{i}.name"), report.int_at("culprits.{i}.lamp_seconds")),
+  )
+}
+
+// The links went down at 100, and the hall went off at 102.
+fn expect_late_blame(home: Household) {
+  expect culprits(home) == [("hall", 198)]
+  report = home.report(t, t + 300)
+  expect report.json_at("lamps.0.seconds") == `{"reachable":100,"stranded":200,"off":0,"unknown":0}`
+  expect report.json_at("lamps.1.seconds") == `{"reachable":100,"stranded":2,"off":198,"unknown":0}`
+
+  before = home.network(t + 101)
+  expect before.int_at("links.size") == 0
+  for lamp in 0..2 {
+    expect before.text_at("lamps.{lamp}.status") == "stranded"
+    expect before.json_at("lamps.{lamp}.stranded_by") == "[]"
+  }
+
+  after = home.network(t + 102)
+  expect after.json_at("lamps.0.stranded_by") == `["hall"]`
+  links = json.decode<Snapshot>(after.body).with_sorted_links().links
+  expect links.map(it => (it.a, it.b, it.is_working))
+    == [("attic", "hall", false), ("hall", "hub", false)]
+}
+
+test "a lamp is blamed though its hub noticed the lost links first" with scenarios {
+  with_server(() => expect_late_blame(home_after([(100, both_down), (102, ["lamp_off hall"])])))
+}
+
+test "a lost link counts for 60 seconds" with scenarios {
+  with_server(() => {
+    expect culprits(home_after([(100, both_down), (160, ["lamp_off hall"])])) == [("hall", 140)]
+  })
+}
+
+test "a link that was lost for longer gets nobody blamed, even if it's reported down again"
+    with scenarios {
+  with_server(() => {
+    home = home_after([(100, both_down), (161, ["lamp_off hall"])])
+    expect culprits(home).is_empty()
+    post_second(home, t + 130, both_down)
+    expect culprits(home).is_empty()
+  })
+}
+
+test "a lamp that's flicked on and off keeps its blame" with scenarios {
+  with_server(() => {
+    home = home_after([
+      (50, ["lamp_off hall", "link_down hub hall", "link_down hall attic"]),
+      (150, ["lamp_on hall"]),
+      (155, ["lamp_off hall"]),
+    ])
+
+    expect culprits(home) == [("hall", 245)]
+  })
+}
+
+test "a removed lamp's lost links are gone for good" with scenarios {
+  with_server(() => {
+    home = home_after([(100, both_down), (101, ["lamp_removed hall"]), (102, ["lamp_off hall"])])
+    expect culprits(home).is_empty()
+  })
+}
+
+test "a lost link counts across midnight, with the newest event first" with scenarios {
+  with_server(() => {
+    home = move_in(sign_up("ann"))
+    events = [
+      event(t, 0, both_up[0]),
+      event(t, 1, both_up[1]),
+      event(t + 100, 0, both_down[0]),
+      event(t + 100, 1, both_down[1]),
+      event(t + 102, 0, "lamp_off hall"),
+    ]
+
+    for posted in events.reversed() { expect home.post([posted]).int_at("added") == 1 }
+    expect_late_blame(home)
+    kill()
+    start([])
+    expect_late_blame(home)
+  })
+}

@@ -18,7 +18,7 @@ fn mentioned(events: [Event]) -> List<Int> {
 }
 
 data LampNow { name: Text, status: Text, stranded_by: List<Text>, depends_on: List<Text> }
-data Link { a: Text, b: Text, is_working: Bool }
+pub data Link { a: Text, b: Text, is_working: Bool }
 pub data Snapshot { is_hub_silent: Bool, lamps: List<LampNow>, links: List<Link> }
 pub Snapshot is Json
 
