@@ -51,27 +51,34 @@ pub data Event { at: Int, kind: Kind, a: Int, b: Int }
 // Returns the world at each of the first `count` seconds. `events` are in the order that they
 // happened.
 pub fn worlds(events: [Event], count: Int) -> List<World> {
-  var world = World {}, down = Set<(Int, Int)>(), all = List<World>()
+  var world = World {}, all = List<World>()
+
+  // For each link that's down, the number of seconds on end that both of its ends have been on.
+  var down = Map<(Int, Int), Int>()
   for second in 0..count {
     for event in events.filter(it => it.at == second) { world.apply(event, edit down) }
 
-    // A link that's down is remembered for as long as one of its ends is off.
-    world.links = world.links.filter(
-      link => not down.has(link) or world.off.has(link.0) or world.off.has(link.1)
-    )
+    // A link that's down only counts while one of its ends is off, and is forgotten once it has
+    // been lost for over 60 seconds.
+    for link in down.keys() {
+      down[link] = if world.off.has(link.0) or world.off.has(link.1) { 0 } else { down[link] + 1 }
+    }
+
+    world.links.retain(link => (down.get(link) else 0) <= 60)
+    links = world.links.filter(link => (down.get(link) else 0) == 0)
     is_known = events.any(event => event.at <= second < event.at + 300)
-    all.push(if is_known { world } else { World {} })
+    all.push(if is_known { World { ..world, links } } else { World {} })
   }
 
   all
 }
 
-fn World.apply(edit self, event: Event, edit down: Set<(Int, Int)>) {
+fn World.apply(edit self, event: Event, edit down: Map<(Int, Int), Int>) {
   link = (min(event.a, event.b), max(event.a, event.b))
   match event.kind {
     :heartbeat | :command_failed => {}
-    :restart => down.extend(@links)
-    :link_down => down.add(link)
+    :restart => for known in @links { _ = down.get_or_insert(known, 0) }
+    :link_down => _ = down.get_or_insert(link, 0)
     :link_up => {
       @links.push_unique(link)
       _ = down.swap_remove(link)
@@ -103,6 +110,22 @@ pub fn random_events(seed: u64, count: Int) -> List<Event> {
     at += if rng.below(25) == 0 { 299 + rng.below(4) } else { gaps[rng.below(gaps.size)] }
     a = 1 + rng.below(4)
     events.push(Event { at, kind: kinds[rng.below(kinds.size)], a, b: (a + 1 + rng.below(4)) % 5 })
+  }
+
+  events
+}
+
+// A history of two lamps, in which each of the three links is lost many times. Events often come
+// just under or just over a minute after an earlier one.
+pub fn random_outages(seed: u64, count: Int) -> List<Event> {
+  kinds: List<Kind> = Kind.all.map(it => it)
+    + List.filled(3, [Kind.link_up, :link_up, :link_down, :lamp_off, :lamp_on]).flat_map(it => it)
+  gaps = [0, 0, 0, 0, 1, 1, 1, 2, 30, 30, 58, 59, 60, 61]
+  var rng = random.new(seed), events = List<Event>(), at = 0
+  for _ in 0..count {
+    at += gaps[rng.below(gaps.size)]
+    a = 1 + rng.below(2)
+    events.push(Event { at, kind: kinds[rng.below(kinds.size)], a, b: (a + 1 + rng.below(2)) % 3 })
   }
 
   events

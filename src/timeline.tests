@@ -42,7 +42,7 @@ test "the totals are those of a model that looks at every second" (
   length: u8,
 ) {
   set_time_limit(120s)
-  events = model.random_events(seed, 60)
+  events = each(model.random_events(seed, 60), model.random_outages(seed, 60))
   period = Period { from: skipped, to: Int(skipped) + 1 + 5 * Int(length) }
   var network = Network()
   for group in events.filter(it => it.at < period.from).chunks_by(it => it.at) {
@@ -68,6 +68,43 @@ test "the totals are those of a model that looks at every second" (
       expect tally.blame_seconds[relay][lamp] == worlds.count(world => world.blames(relay, lamp))
       expect tally.dependence_seconds[relay][lamp]
         == worlds.count(world => world.depends(relay, lamp))
+    }
+  }
+}
+
+// The last known links in each of the first `count` seconds, whether or not a reply would show
+// them.
+fn links_by_second(events: [model.Event], count: Int) -> List<List<Link>> {
+  var network = Network(), links = List<List<Link>>()
+  for second in 0..count {
+    changes = events.filter(it => it.at == second).map(to_change)
+    if not changes.is_empty() { network.apply(second, changes) }
+    links.push(network.mesh().links)
+  }
+
+  links
+}
+
+test "each second has the model's last known links" (seed: u64) {
+  set_time_limit(120s)
+  events = model.random_outages(seed, 100)
+  worlds = model.worlds(events, events[events.size - 1].at + 1)
+  for second, links in links_by_second(events, worlds.size) {
+    if worlds[second] != model.World {} {
+      expect links.map(it => (Int(it.low), Int(it.high))).sorted() == worlds[second].links.sorted()
+    }
+  }
+}
+
+// Blame only runs through last known links.
+test "a link that's gone for over 60 seconds only comes back by being reported up" (seed: u64) {
+  set_time_limit(120s)
+  events = model.random_outages(seed, 100)
+  links = links_by_second(events, events[events.size - 1].at + 1)
+  for second in 61..links.size {
+    for link in links[second] {
+      expect links[second - 61..second].any(earlier => earlier.has(link))
+        or events.any(it => it.at == second and to_change(it) == :link_up(link))
     }
   }
 }
