@@ -20,15 +20,27 @@ pub fn start() -> exec.Child {
 
 pub data Household { owner: web.Client, hub: web.Client, home: Text }
 
+const ann = `{"name":"ann","password":"a long password"}`
+
 pub fn move_in() -> Household {
-  url = settings.url("URL") else panic("URL isn't set")
-  var owner = web.Client { site: web.site(url) }
-  token = owner.post_json<Joined>("/join", `{"name":"ann","password":"a long password"}`).token
-  owner.auth = web.bearer_from_secret(copy token, url)
-  home = owner.post_json<Home>("/homes", `{"name":"Villa"}`).id
-  key = owner.post_json<HubKey>("/homes/{home}/hub-key", `{}`).key
-  hub = web.Client { site: web.site(url), auth: web.bearer_from_secret(copy key, url) }
+  owner = client(client(none).post_json<Joined>("/join", ann).token)
+  with_hub(owner, owner.post_json<Home>("/homes", `{"name":"Villa"}`).id)
+}
+
+// Logs in to a home that Ann already has.
+pub fn come_back(home: Str) -> Household {
+  with_hub(client(client(none).post_json<Joined>("/login", ann).token), home)
+}
+
+fn with_hub(take owner: web.Client, home: Str) -> Household {
+  hub = client(owner.post_json<HubKey>("/homes/{home}/hub-key", `{}`).key)
   Household { owner, hub, home }
+}
+
+fn client(token: Text?) -> web.Client {
+  url = settings.url("URL") else panic("URL isn't set")
+  secret = token else return web.Client { site: web.site(url) }
+  web.Client { site: web.site(url), auth: web.bearer_from_secret(copy secret, url) }
 }
 
 // Sends `events` in full batches. Each is the JSON of an event that's new.

@@ -1,0 +1,2 @@
+
+691633963 16241 31 2 8231
