@@ -253,7 +253,7 @@ fn replay(
     prove identical(events_at(table.contents(), viewer, second), some(events))
     spec earlier = network
     network.apply(second, events.changes())
-    prove if earlier.is_tidy() {
+    prove if earlier.is_tidy(second) {
       network.follows(earlier, second, events.list.map(it => it.change))
     }
 

@@ -37,7 +37,7 @@ pub spec fn changes_only_home(before: Past, after: Past, home: Str) -> Bool {
 // Whether `network` is the result of every event from before `end`, starting from the very first.
 pub spec fn is_replayed(network: Network, rows: EventRows, viewer: Viewer, end: Int) -> Bool {
   decreases end - Int.min_value()
-  claim if result { network.is_tidy() }
+  claim if result { network.is_tidy(end) }
 
   if not Int.min_value() < end <= Int.max_value() { return network.is_new() }
   events = events_at(rows, viewer, end - 1) else return is_replayed(network, rows, viewer, end - 1)

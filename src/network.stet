@@ -10,6 +10,9 @@ pub type Second = Int
 // A hub is silent once this many seconds have passed since its last event.
 const silence_after = 300
 
+// A lost link is put down to a lamp that goes off at most this many seconds later.
+const max_off_delay = 60
+
 pub type Lamp = Node where it != hub
 
 pub type Change =
@@ -28,9 +31,13 @@ pub type Network {
   power: [Power; node_count] = [:absent; node_count],
   heard: Set<Link> = Set(),
 
-  // Links that went down while one end was off. That says nothing about whether they'd work, so
-  // they stay among its last known links until both ends are on again.
-  dormant: Set<Link> = Set(),
+  // The second in which each link went down. It's among the last known links while an end is off,
+  // and lost while both are on. Switching a lamp moves none of these, since it may have 255.
+  down: Map<Link, Second> = Map(),
+
+  // For each lamp, the latest second with events that it was off just before. So if it's on, that's
+  // when it came back on.
+  off_until: [Second?; node_count] = [none; node_count],
   pub readonly last_event: Second? = none,
 }
 
@@ -44,9 +51,7 @@ pub fn Network.new() -> Network {
 
 // Whether `mesh` has this network's lamps, and all of their last known links.
 pub spec fn Network.has_mesh(self, mesh: Mesh) -> Bool {
-  mesh.power == @power and every link: Link {
-    mesh.links.has(link) == (@heard.has(link) or @dormant.has(link))
-  }
+  mesh.power == @power and every link: Link { mesh.links.has(link) == @is_last_known(link) }
 }
 
 // Whether `mesh` is what's known at `second`. That's nothing from five minutes after the hub's last
@@ -59,10 +64,11 @@ pub spec fn Network.shows(self, mesh: Mesh, second: Int, now: Int) -> Bool {
 pub fn Network.mesh(self) -> Mesh {
   claim @has_mesh(result)
 
-  Mesh { power: @power, links: @heard.keys() + @dormant.keys() }
+  dormant = @down.keys().filter(link => @power[link.low] is :off or @power[link.high] is :off)
+  Mesh { power: @power, links: @heard.keys() + dormant }
 }
 
-pub fn Network.link_count(self) -> Int { @heard.size + @dormant.size }
+pub fn Network.link_count(self) -> Int { @heard.size + @down.size }
 
 // How many of the seconds from `from` up to `to` the hub's last event still vouches for. They're
 // the first ones, and none is in the future.
@@ -85,113 +91,87 @@ pub fn Network.mesh_at(self, second: Second, now: Second) -> Mesh {
   if @is_silent(second, now) { Mesh.blank() } else { @mesh() }
 }
 
-// Takes all of one second's changes together, since a hub may report that a lamp's links are down
-// just before it reports that the lamp is off.
+// Takes all of one second's changes together, so a lamp that goes off and on again within it was
+// never off.
 pub fn Network.apply(edit self, second: Second, changes: [Change]) {
   claim @last_event == second
   claim if not changes.any(change => change.may_alter_mesh()) {
-    @power == old @power and @heard == old @heard and @dormant == old @dormant
+    @power == old @power
+      and every link: Link { @is_last_known(link) == (old self).is_last_known(link) }
   }
 
-  claim if (old self).is_tidy() { @follows(old self, second, changes) }
+  claim if (old self).is_tidy(second) { @follows(old self, second, changes) }
 
-  // Nobody is blamed over a link that was never reported, and a lamp that's off loses none.
-  claim if (old self).is_tidy() {
+  // Nobody is blamed over a link that was never reported or has been lost for too long, and a lamp
+  // that's off loses none of the others.
+  claim if (old self).is_tidy(second) {
     every link: Link {
-      if (old self).state_of(link) is :forgotten {
-        @state_of(link) is :forgotten or changes.has(:link_up(link))
+      if (old self).state_at(link, second) is :forgotten {
+        (@state_at(link, second) is :forgotten and not @is_last_known(link))
+          or changes.has(:link_up(link))
       } else if @is_dark(link) {
-        @state_of(link) is not :forgotten or changes.any(it => removes(it, link))
+        @is_last_known(link) or changes.any(it => removes(it, link))
       }
     }
   }
 
-  // The dormant links that may have both ends on by the end of this second.
-  var doubtful = Set<Link>()
-  for done, change in changes {
-    invariant if not changes[..done].any(it => it.may_alter_mesh()) {
-      identical(self, old self) and doubtful.is_empty()
-    }
-
-    invariant every node: Node {
-      @power[node] == power_after((old @power)[node], node, changes[..done])
-    }
-
-    invariant if (old self).is_tidy() {
-      @is_tidy_except(doubtful) and every link: Link {
-        @state_of(link) == link_after((old self).state_of(link), link, changes[..done])
-      }
-    }
-
+  @begin(second)
+  for change in changes {
     match change {
       :heartbeat | :command_failed(_) => {}
-      :restart => @drop_all(edit doubtful)
-      :link_down(link) => @drop(link, edit doubtful)
-      :link_up(link) => @raise(link, edit doubtful)
-      :lamp_on(lamp) => @switch_on(lamp, edit doubtful)
-      :lamp_off(lamp) => @power[lamp] = :off
+      :restart => @drop_all(second)
+      :link_down(link) => if @heard.swap_remove(link) { @down[link] = second }
+      :link_up(link) => @raise(link)
+      :lamp_on(lamp) => @power[lamp] = :on
+      :lamp_off(lamp) => @switch_off(lamp, second)
       :lamp_removed(lamp) => @remove(lamp)
     }
   }
 
-  @forget(doubtful)
   @last_event = second
 }
 
-fn Network.forget(edit self, doubtful: Set<Link>) {
-  claim @power == old @power and @heard == old @heard
-  claim if doubtful.is_empty() { @dormant == old @dormant }
-  claim every link: Link {
-    @dormant.has(link) == ((old @dormant).has(link) and (@is_dark(link) or not doubtful.has(link)))
+fn Network.begin(edit self, second: Second) {
+  for node in 0..node_count {
+    if @power[node] is :off { @off_until[node] = second }
   }
 
-  for link in doubtful {
-    if @power[link.low] is not :off and @power[link.high] is not :off {
-      _ = @dormant.swap_remove(link)
-    }
+  // This only saves space, and may have every link to look at, so once an hour is enough.
+  if @last_event is some(last) and last / 3600 != second / 3600 {
+    @forget_expired(@down.keys(), second)
   }
 }
 
-fn Network.drop(edit self, link: Link, edit doubtful: Set<Link>) {
-  if not @heard.has(link) { return }
-  _ = @heard.swap_remove(link)
-  @dormant.add(link)
-  doubtful.add(link)
+// Whether this link has been lost for too long to count again.
+fn Network.has_expired(self, link: Link, second: Second) -> Bool {
+  went_down = @down.get(link) else return false
+  came_on = max(@off_until[link.low] else went_down, @off_until[link.high] else went_down)
+  second > max(went_down, came_on) + max_off_delay
 }
 
-fn Network.drop_all(edit self, edit doubtful: Set<Link>) {
-  claim every link: Link {
-    was_heard = (old @heard).has(link)
-    not @heard.has(link)
-      and @dormant.has(link) == (was_heard or (old @dormant).has(link))
-      and doubtful.has(link) == (was_heard or (old doubtful).has(link))
+fn Network.forget_expired(edit self, links: [Link], second: Second) {
+  for link in links {
+    if @has_expired(link, second) { _ = @down.swap_remove(link) }
   }
+}
 
-  @dormant.add_all(@heard)
-  doubtful.add_all(@heard)
+fn Network.drop_all(edit self, second: Second) {
+  for link in @heard { @down[link] = second }
   @heard = Set()
 }
 
 // A lamp that's heard has power, even if the hub didn't say that it came on.
-fn Network.raise(edit self, link: Link, edit doubtful: Set<Link>) {
-  _ = @dormant.swap_remove(link)
+fn Network.raise(edit self, link: Link) {
+  _ = @down.swap_remove(link)
   @heard.add(link)
-  if link.low != hub { @switch_on(link.low, edit doubtful) }
-  @switch_on(link.high, edit doubtful)
+  if link.low != hub { @power[link.low] = :on }
+  @power[link.high] = :on
 }
 
-fn Network.switch_on(edit self, lamp: Lamp, edit doubtful: Set<Link>) {
-  claim every node: Node {
-    @power[node] == if node == lamp { :on } else { (old @power)[node] }
-  }
-
-  claim if (old self).is_tidy_except(old doubtful) { @is_tidy_except(doubtful) }
-
-  if @power[lamp] is :off {
-    doubtful.extend(possible_links(lamp).filter(link => @dormant.has(link)))
-  }
-
-  @power[lamp] = :on
+// The lamp's lost links count again, so those that have expired have to go first.
+fn Network.switch_off(edit self, lamp: Lamp, second: Second) {
+  if @power[lamp] is not :off { @forget_expired(possible_links(lamp), second) }
+  @power[lamp] = :off
 }
 
 fn Network.remove(edit self, lamp: Lamp) {
@@ -201,7 +181,7 @@ fn Network.remove(edit self, lamp: Lamp) {
 
   claim every link: Link {
     @heard.has(link) == ((old @heard).has(link) and not link.has_end(lamp))
-      and @dormant.has(link) == ((old @dormant).has(link) and not link.has_end(lamp))
+      and @down.get(link) == if link.has_end(lamp) { none } else { (old @down).get(link) }
   }
 
   @power[lamp] = :absent
@@ -209,11 +189,11 @@ fn Network.remove(edit self, lamp: Lamp) {
   for done, link in links {
     invariant every other: Link {
       @heard.has(other) == ((old @heard).has(other) and not links[..done].has(other))
-        and @dormant.has(other) == ((old @dormant).has(other) and not links[..done].has(other))
+        and @down.get(other) == if links[..done].has(other) { none } else { (old @down).get(other) }
     }
 
     _ = @heard.swap_remove(link)
-    _ = @dormant.swap_remove(link)
+    _ = @down.swap_remove(link)
   }
 }
 

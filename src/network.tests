@@ -22,8 +22,20 @@ test "links that go down as a lamp goes off, or later, are its last known links"
   expect blames_relay(after([[:lamp_off(1)], [down(hub, 1), down(1, 2)]]))
 }
 
-test "a lamp isn't blamed for a link that it had lost before it went off" {
-  expect diagnose(after([[down(1, 2)], [:lamp_off(1)]])).blame.is_empty()
+test "a lamp isn't blamed for a link that it had lost over 60 seconds before it went off" {
+  delay = each(1, 60, 61, 200)
+  var seconds = List.filled(delay + 1, List<Change>())
+  seconds[0] = [down(1, 2)]
+  seconds[delay] = [:lamp_off(1)]
+  expect blames_relay(after(seconds)) == (delay <= 60)
+}
+
+test "links that were lost long ago take no room in a checkpoint" {
+  var network = Network()
+  network.apply(0, [up(hub, 1), up(1, 2), :restart])
+  expect network.link_count() == 2
+  network.apply(3600, [:heartbeat])
+  expect network.link_count() == 0
 }
 
 test "a lamp that comes back has just the links that weren't reported down" {

@@ -5,26 +5,29 @@ part of network
 pub spec fn Network.follows(self, earlier: Network, second: Int, changes: [Change]) -> Bool {
   @last_event is some(last)
     and last == second
-    and @is_tidy()
+    and @is_tidy(second + 1)
     and (every node: Node {
       @power[node] == power_after(earlier.power[node], node, changes)
     })
     and every link: Link {
-      reported = link_after(earlier.state_of(link), link, changes)
-      @state_of(link)
-        == if reported is :down and not @is_dark(link) { :forgotten } else { reported }
+      @state_at(link, second) == match link_after(earlier.state_at(link, second), link, changes) {
+        :down | :lost(_) if @is_dark(link) => :down
+        :down => :lost(second)
+        reported => reported
+      }
     }
 }
 
 pub spec fn Network.is_new(self) -> Bool {
   @last_event is none
     and @heard.is_empty()
-    and @dormant.is_empty()
-    and every node: Node { @power[node] is :absent }
+    and @down.is_empty()
+    and every node: Node { @power[node] is :absent and @off_until[node] is none }
 }
 
-// A link that's down is still one of the last known links of its ends.
-spec type LinkState = up | down | forgotten
+// A link that's down is still one of the last known links of its ends. One that's lost isn't, but
+// will be again if an end goes off in time.
+spec type LinkState = up | down | lost(since: Int) | forgotten
 
 spec fn power_after(start: Power, node: Node, changes: [Change]) -> Power {
   last = changes.last() else return start
@@ -56,21 +59,33 @@ spec fn removes(change: Change, link: Link) -> Bool {
   change is :lamp_removed(lamp) and link.has_end(lamp)
 }
 
-spec fn Network.state_of(self, link: Link) -> LinkState {
-  if @heard.has(link) { :up } else if @dormant.has(link) { :down } else { :forgotten }
+// The link's state in `second`, if there are no more events until then.
+spec fn Network.state_at(self, link: Link, second: Int) -> LinkState {
+  if @heard.has(link) { return :up }
+  since = @lost_since(link) else return :forgotten
+  if @is_dark(link) { :down } else if second - since <= 60 { :lost(since) } else { :forgotten }
+}
+
+// When the link went down or one of its ends came back on, whichever was last.
+spec fn Network.lost_since(self, link: Link) -> Int? {
+  went_down = try @down.get(link)
+  max(went_down, max(@off_until[link.low] else went_down, @off_until[link.high] else went_down))
+}
+
+spec fn Network.is_last_known(self, link: Link) -> Bool {
+  @heard.has(link) or (@down.has(link) and @is_dark(link))
 }
 
 spec fn Network.is_dark(self, link: Link) -> Bool {
   @power[link.low] is :off or @power[link.high] is :off
 }
 
-// Between seconds, a link that's down is only remembered while one of its ends is off.
-pub spec fn Network.is_tidy(self) -> Bool { @is_tidy_except(Set()) }
-
-spec fn Network.is_tidy_except(self, doubtful: Set<Link>) -> Bool {
-  every link: Link {
-    if @dormant.has(link) {
-      not @heard.has(link) and (@is_dark(link) or doubtful.has(link))
+// No link is both up and down, and nothing is dated `end` or later.
+pub spec fn Network.is_tidy(self, end: Int) -> Bool {
+  (every link: Link {
+    if @down.get(link) is some(went_down) { went_down < end and not @heard.has(link) }
+  })
+    and every node: Node {
+      if @off_until[node] is some(until) { until < end }
     }
-  }
 }

@@ -54,7 +54,12 @@ pub type State {
   pub checkpoints: store.Table<(Text, Day), Private<Network>, store.OnDisk> = store.Table(),
 }
 
-pub State is store.Tables
+// Checkpoints follow the rules of the release that made them. So when `Network.apply` changes its
+// answers, store them under a new name and remove the old one. Hubs' batches then make them again.
+pub State is store.Tables {
+  checkpoints as "checkpoints_2"
+  removed = ["checkpoints"]
+}
 
 pub spec fn State.past(self) -> history.Past {
   history.Past { events: @events.contents(), checkpoints: @checkpoints.contents() }

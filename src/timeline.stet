@@ -36,7 +36,7 @@ pub fn Timeline.record(edit self, second: Second, changes: [Change]) {
   require @position <= second < @period.to
   claim @period == old @period and @position == second and @network.last_event == second
   claim @now == old @now
-  claim if (old @network).is_tidy() { @network.follows(old @network, second, changes) }
+  claim if (old @network).is_tidy(second) { @network.follows(old @network, second, changes) }
   claim respects_silence(old self, @tally, second)
   claim counts_network(old self, @tally, second)
 

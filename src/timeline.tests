@@ -104,7 +104,7 @@ test "a link that's gone for over 60 seconds only comes back by being reported u
   for second in 61..links.size {
     for link in links[second] {
       expect links[second - 61..second].any(earlier => earlier.has(link))
-        or events.any(it => it.at == second and to_change(it) == :link_up(link))
+        or events.any(it => second - 60 <= it.at <= second and to_change(it) == :link_up(link))
     }
   }
 }
