@@ -14,6 +14,9 @@ const first = Moment.from_seconds(1_799_107_099)
 // there's a heartbeat at the midnight after.
 const late_home = "06649c9d4fb7b8f3cd17c13ce3dd9e11"
 
+// Those links and hub-attic come up at 0. The hub restarts at 100, and reports all three at 120.
+const restarted_home = "06649c9d4fd3101483c0e3fb90ca6fef"
+
 data Culprit is Json { name: Text, lamp_seconds: Int }
 data Report is Json { culprits: List<Culprit> }
 data Lamp is Json { status: Text, stranded_by: List<Text> }
@@ -43,6 +46,14 @@ fn check_late_home(ann: Household) {
   }
 }
 
+fn check_restarted_home(ann: Household) {
+  for (at, status) in [(101, "unknown"), (159, "unknown"), (160, "reachable")] {
+    if network(ann, at).lamps.count(lamp => lamp.status == status) != 2 {
+      panic("the restart's minute is wrong")
+    }
+  }
+}
+
 // A hub's batch makes the checkpoints that its home lacks.
 fn send_heartbeat(ann: Household) {
   ann.post([
@@ -58,12 +69,15 @@ fn main() {
   }
 
   var server = start()
-  late = come_back(late_home)
+  (late, restarted) = (come_back(late_home), come_back(restarted_home))
   check_late_home(late)
+  check_restarted_home(restarted)
 
   send_heartbeat(late)
+  send_heartbeat(restarted)
   _ = exec.stop(server, :kill, 0s)
   server = start()
   check_late_home(late)
+  check_restarted_home(restarted)
   _ = exec.stop(server, :kill, 0s)
 }
