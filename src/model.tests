@@ -67,6 +67,7 @@ pub fn worlds(events: [Event], count: Int) -> List<World> {
     world.links.retain(link => (down.get(link) else 0) <= 60)
     links = world.links.filter(link => (down.get(link) else 0) == 0)
     is_known = events.any(event => event.at <= second < event.at + 300)
+      and not events.any(event => event.kind is :restart and event.at <= second <= event.at + 59)
     all.push(if is_known { World { ..world, links } } else { World {} })
   }
 
@@ -102,8 +103,11 @@ fn World.set_power(edit self, lamp: Int, on: Bool, off: Bool) {
 
 // A history of four lamps, with many ties, some gaps near five minutes, and enough links to matter.
 pub fn random_events(seed: u64, count: Int) -> List<Event> {
-  kinds: List<Kind> =
+  usual: List<Kind> =
     Kind.all.map(it => it) + [:link_up, :link_up, :link_up, :lamp_off, :lamp_off, :command_failed]
+
+  // A restart hides the next minute, so it's the rarest.
+  kinds = usual + usual.filter(kind => kind is not :restart)
   gaps = [0, 0, 0, 0, 0, 1, 1, 2, 5, 10, 20, 30]
   var rng = random.new(seed), events = List<Event>(), at = 0
   for _ in 0..count {
