@@ -5,7 +5,6 @@
 - **When is a hub silent?** Here, five minutes after its last event. Those five minutes count as known.
 - **Who is blamed when several lamps are off?** Each one that would reconnect the stranded lamp by itself gets the whole time. If it would take two together, neither is blamed.
 - **Can a home have several hubs?** Here it has one. A second hub has its own network, so it's a second home.
-- **Should a restart or a silence make lamps unknown until they're reported again?** Here, a restart counts every lamp that's on as stranded until its links are back. After a silence, one heartbeat brings back the old network, and its blame. Both are wrong unless the hub reports its whole network at once.
 - **Are the limits on a home high enough, and what should happen at one?** SPEC.md has none. Here, one event that's too old, past the day's 10,000 or about a 256th lamp name gets its whole batch refused. If the hub then drops a `lamp_on`, that lamp goes on being blamed on later days, with no warning in a report. More than 140 lamps that all hear each other have more links than a day can hold. The alternative is to take the rest of the batch, and count the home as unknown until its hub restarts.
 - **How much may one account use?** Anyone can join, and nothing limits their rate of requests or the size of their history. An account can add a million events a day. One that sent costly late events from 30 homes slowed everyone's writes to about 0.4 s. The alternatives are a rate for each owner, or admitting only the maker's own hubs.
 - **Who counts as support staff?** Here, any member whom an owner names. Anyone can take the name "support", or one that looks like it, and a deleted account's name is free again. The alternative is a role that the maker grants.
@@ -18,6 +17,8 @@
 5. An event that was acknowledged is kept and counts once, however late or often my hub sends it.
 6. Only I and the staff I've invited can see my home, and only my hub can add to its history.
 7. A link that stays lost for over 60 seconds gets no lamp blamed until it's reported up again.
+8. For a minute from a restart my lamps are unknown, and their seconds still add up to the period.
+9. The same events give the same answers, however late they come, across midnight, and whichever release stored them.
 
 ## Other rules
 - Times count in whole seconds, and a fraction is dropped. All of a second's events take effect at its start, in the order of their `seq`.
@@ -25,6 +26,7 @@
 - A link is lost when it goes down with both ends on, by `link_down` or `restart`, or when it's still down once both ends are on again. If either end is off at most 60 seconds later, it's a last known link again from that second. Earlier seconds keep their answers.
 - Repeating `link_down` or `restart` doesn't start a lost link's 60 seconds again, and nor does a lamp that goes off and on within one second. `lamp_removed` forgets a lamp's links for good.
 - Switching a lamp on brings back each of its links that wasn't reported down.
+- A restart's minute is its own second and the next 59, and another restart starts it again. Events in it count toward the network that follows. It doesn't make the hub silent.
 - After a silence, the network is taken to be as it was, until the hub says otherwise.
 - A lamp is unknown until a `link_up`, `lamp_on` or `lamp_off` names it, and again after `lamp_removed`. It stays in the home's lists either way.
 - The future is unknown, and an event that's dated slightly ahead doesn't count until its time.

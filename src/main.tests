@@ -461,8 +461,8 @@ fn set_up_customer(name: Str) -> Customer {
     "command_failed {attic}",
   ]
 
-  // These end just before the scene starts, so that the hub isn't silent yet.
-  for i, words in every_kind { _ = home.post([event(9 * 3600 - 10 + i, i, words)]) }
+  // As the scene starts, the restart's minute is over and the hub isn't silent yet.
+  for i, words in every_kind { _ = home.post([event(9 * 3600 - 82 + 10 * i, i, words)]) }
   (helper, former) = (sign_up("{name}_helper"), sign_up("{name}_former"))
   _ = home.invite(helper.name)
   _ = move_in(sign_up("{name}_friend")).invite(name)

@@ -13,6 +13,9 @@ const silence_after = 300
 // A lost link is put down to a lamp that goes off at most this many seconds later.
 const max_off_delay = 60
 
+// A hub that restarts has this many seconds to report its links again.
+const restart_length = 60
+
 pub type Lamp = Node where it != hub
 
 pub type Change =
@@ -39,6 +42,7 @@ pub type Network {
   // when it came back on.
   off_until: [Second?; node_count] = [none; node_count],
   pub readonly last_event: Second? = none,
+  pub readonly last_restart: Second? = none,
 }
 
 pub Network is store.Row
@@ -55,10 +59,11 @@ pub spec fn Network.has_mesh(self, mesh: Mesh) -> Bool {
 }
 
 // Whether `mesh` is what's known at `second`. That's nothing from five minutes after the hub's last
-// event, or in the future.
+// event, for a minute from a restart, or in the future.
 pub spec fn Network.shows(self, mesh: Mesh, second: Int, now: Int) -> Bool {
   is_heard = @last_event is some(last) and second < last + 300 and second <= now
-  if is_heard { @has_mesh(mesh) } else { mesh.is_blank() }
+  is_starting = @last_restart is some(restart) and second <= restart + 59
+  if is_heard and not is_starting { @has_mesh(mesh) } else { mesh.is_blank() }
 }
 
 pub fn Network.mesh(self) -> Mesh {
@@ -84,11 +89,25 @@ pub fn Network.is_silent(self, second: Second, now: Second) -> Bool {
   @known_seconds(second, second + 1, now) == 0
 }
 
-// What's known at `second`, given every event up to then. It has no lamps if the hub is silent.
+// How many of the seconds from `from` up to `to` the hub is still restarting in. They're the first.
+pub fn Network.restarting_seconds(self, from: Second, to: Second) -> Size {
+  require from <= to
+  claim result <= to - from
+
+  restart = @last_restart else return 0
+  max(min(restart + restart_length, to) - from, 0)
+}
+
+pub fn Network.is_restarting(self, second: Second) -> Bool {
+  @restarting_seconds(second, second + 1) > 0
+}
+
+// What's known at `second`, given every event up to then. It has no lamps if the hub is silent or
+// restarting.
 pub fn Network.mesh_at(self, second: Second, now: Second) -> Mesh {
   claim @shows(result, second, now)
 
-  if @is_silent(second, now) { Mesh.blank() } else { @mesh() }
+  if @is_silent(second, now) or @is_restarting(second) { Mesh.blank() } else { @mesh() }
 }
 
 // Takes all of one second's changes together, so a lamp that goes off and on again within it was
@@ -119,7 +138,7 @@ pub fn Network.apply(edit self, second: Second, changes: [Change]) {
   for change in changes {
     match change {
       :heartbeat | :command_failed(_) => {}
-      :restart => @drop_all(second)
+      :restart => @restart(second)
       :link_down(link) => if @heard.swap_remove(link) { @down[link] = second }
       :link_up(link) => @raise(link)
       :lamp_on(lamp) => @power[lamp] = :on
@@ -155,9 +174,10 @@ fn Network.forget_expired(edit self, links: [Link], second: Second) {
   }
 }
 
-fn Network.drop_all(edit self, second: Second) {
+fn Network.restart(edit self, second: Second) {
   for link in @heard { @down[link] = second }
   @heard = Set()
+  @last_restart = second
 }
 
 // A lamp that's heard has power, even if the hub didn't say that it came on.

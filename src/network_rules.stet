@@ -5,6 +5,11 @@ part of network
 pub spec fn Network.follows(self, earlier: Network, second: Int, changes: [Change]) -> Bool {
   @last_event is some(last)
     and last == second
+    and (if changes.has(:restart) {
+      @last_restart is some(restart) and restart == second
+    } else {
+      @last_restart == earlier.last_restart
+    })
     and @is_tidy(second + 1)
     and (every node: Node {
       @power[node] == power_after(earlier.power[node], node, changes)
@@ -20,6 +25,7 @@ pub spec fn Network.follows(self, earlier: Network, second: Int, changes: [Chang
 
 pub spec fn Network.is_new(self) -> Bool {
   @last_event is none
+    and @last_restart is none
     and @heard.is_empty()
     and @down.is_empty()
     and every node: Node { @power[node] is :absent and @off_until[node] is none }

@@ -174,3 +174,7 @@ pub fn Tally.add_failed_command(edit self, found: Diagnosis, lamp: Node) {
     if blamed.lamp == lamp { @blame_commands[blamed.relay] += 1 }
   }
 }
+
+pub fn Tally.add_unknown_failed_command(edit self, lamp: Node) {
+  @failed_commands[lamp].unknown += 1
+}

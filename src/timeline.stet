@@ -45,7 +45,12 @@ pub fn Timeline.record(edit self, second: Second, changes: [Change]) {
   if changes.any(change => change.may_alter_mesh()) { @found = diagnose(@network.mesh()) }
 
   for change in changes {
-    if change is :command_failed(lamp) { @tally.add_failed_command(@found, lamp) }
+    :command_failed(lamp) = change else continue
+    if @network.is_restarting(second) {
+      @tally.add_unknown_failed_command(lamp)
+    } else {
+      @tally.add_failed_command(@found, lamp)
+    }
   }
 }
 
@@ -68,9 +73,11 @@ fn Timeline.advance(edit self, end: Second) {
   claim respects_silence(old self, @tally, end)
   claim counts_network(old self, @tally, end)
 
-  known = @network.known_seconds(@position, end, @now)
+  restarting = @network.restarting_seconds(@position, end)
+  known = @network.known_seconds(@position + restarting, end, @now)
+  if restarting > 0 { @tally.add_unknown(restarting) }
   if known > 0 { @tally.add_known(@found, known) }
-  @tally.add_unknown(end - @position - known)
+  @tally.add_unknown(end - @position - restarting - known)
   @position = end
 }
 
@@ -88,10 +95,16 @@ pub spec fn counts_network(before: Timeline, after: Tally, end: Int) -> Bool {
 }
 
 // Whether `after` adds the right unknown time up to `end`. That's every second from five minutes
-// after the hub's last event, and the earlier ones too for a lamp that the hub hasn't described.
+// after the hub's last event or in the minute of a restart, and the others too for a lamp that the
+// hub hasn't described.
 spec fn respects_silence(before: Timeline, after: Tally, end: Int) -> Bool {
+  start = match before.network.last_restart {
+    some(restart) => max(restart + 60, before.position)
+    none => before.position
+  }
+
   heard = match before.network.last_event {
-    some(last) => max(min(min(last + 300, before.now + 1), end) - before.position, 0)
+    some(last) => max(min(min(last + 300, before.now + 1), end) - start, 0)
     none => 0
   }
 
