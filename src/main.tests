@@ -701,3 +701,25 @@ test "another restart starts the minute again, from the start of its second" wit
     expect report.int_at("lamps.0.single_relay_seconds") == 200
   })
 }
+
+test "a refused batch names its bad event, so that the hub can send the rest" with scenarios {
+  with_server(() => {
+    home = move_in(sign_up("ann"))
+    (first, last) = (event(t, 0, "heartbeat"), event(t + 2, 0, "heartbeat"))
+    old = home.post([first, event(-40 * 86_400, 0, "heartbeat"), last])
+    expect is_refused(old, 400, "too_old") and old.text_at("field") == "events[1]"
+
+    post_second(home, t + 1, ["lamp_on hall"])
+    clash = home.post([first, event(t + 1, 0, "heartbeat"), last])
+    expect is_refused(clash, 409, "conflicting_event") and clash.text_at("field") == "events[1]"
+    expect home.post([first, last]).int_at("added") == 2
+  })
+}
+
+test "of two new events that conflict, the later is named" with scenarios {
+  with_server(() => {
+    home = move_in(sign_up("ann"))
+    (on, off) = (event(t, 0, "lamp_on hall"), event(t, 0, "lamp_off hall"))
+    expect home.post([event(t + 1, 0, "heartbeat"), on, on, off]).text_at("field") == "events[3]"
+  })
+}
