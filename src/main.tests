@@ -723,3 +723,53 @@ test "of two new events that conflict, the later is named" with scenarios {
     expect home.post([event(t + 1, 0, "heartbeat"), on, on, off]).text_at("field") == "events[3]"
   })
 }
+
+// What an event in a batch may be, and the status of a batch that's refused for it.
+table Verdict       | status: Int {
+  new               | 200
+  repeat            | 200
+  too_old           | 400
+  too_new           | 400
+  self_link         | 400
+  not_a_lamp        | 400
+  conflicting_event | 409
+  too_many_lamps    | 409
+}
+
+type Verdicts = List<Verdict> where it.size <= 12
+
+// The home has 255 lamps, and "lamp_on 0" is stored with seq 0 at both `t` and `t + 1`.
+fn event_for(verdict: Verdict, i: Int) -> Text {
+  (second, seq) = (t + i % 2, 1000 - i)
+  match verdict {
+    :new => event(second, seq, "lamp_off {i}")
+    :repeat => event(second, 0, "lamp_on 0")
+    :too_old => event(-40 * 86_400, seq, "heartbeat")
+    :too_new => event(86_400, seq, "heartbeat")
+    :self_link => event(second, seq, "link_down 1 1")
+    :not_a_lamp => event(second, seq, "command_failed hub")
+    :conflicting_event => event(second, 0, "lamp_off 0")
+    :too_many_lamps => event(second, seq, "link_up hub another")
+  }
+}
+
+test "a hub that drops each event that's named loses no good one" (verdicts: Verdicts)
+    with scenarios {
+  set_time_limit(120s)
+  with_server(() => {
+    home = move_in(sign_up("ann"))
+    post_second(home, t, List.filled_by(255, i => "lamp_on {i}"))
+    post_second(home, t + 1, ["lamp_on 0"])
+    all = verdicts + [:new]
+    var left = List.filled_by(all.size, i => i)
+    while left.any(i => all[i].status != 200) {
+      reply = home.post(left.map(i => event_for(all[i], i)))
+      fields = List.filled_by(left.size, at => "events[{at}]")
+      named = all[left.remove(fields.find(reply.text_at("field")) else panic("it's no event"))]
+      expect reply.status() == named.status and reply.text_at("error") == named.name
+    }
+
+    expect home.post(left.map(i => event_for(all[i], i))).int_at("added")
+      == all.count(it => it is :new)
+  })
+}
