@@ -32,6 +32,7 @@
 - The future is unknown, and an event that's dated slightly ahead doesn't count until its time.
 - A failed command changes no lamp's status. It's counted under the status that its lamp has in that second.
 - A lamp that hears the hub directly never depends on a single relay, since the hub isn't one.
+- Of two events in a batch that conflict with each other, the refusal names the later. `day_full` names no event.
 - Lamp names are case-sensitive. Members' names aren't, and can't be email addresses.
 - An invitation takes effect at once, and lasts until the owner or the invited member ends it.
 - History is kept until its home is deleted. Deleting an account deletes its homes and invitations a moment later.

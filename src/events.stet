@@ -7,7 +7,8 @@ import ./network { Change, Lamp }
 pub type Sequence = Int where it >= 0
 
 pub data Event { seq: Sequence, change: Change }
-pub type Refusal = conflicting_event | too_many_lamps
+pub data SeqInUse {}
+pub data TooManyLamps {}
 
 // The events of one second.
 pub type Events { pub readonly list: List<Event> = [] }
@@ -27,7 +28,7 @@ pub fn Events.add(edit self, event: Event) -> Bool {
 
   at = @list.partition_point(it => it.seq < event.seq)
   if @list.get(at) is some(existing) and existing.seq == event.seq {
-    if existing != event { fail Refusal.conflicting_event }
+    if existing != event { fail SeqInUse {} }
     return false
   }
 
@@ -80,7 +81,7 @@ pub fn Roster.find_or_add(edit self, name: Str) -> Node {
     }
 
   if @names.find_where(it => it == name) is some(node) { return Node(node) }
-  if @names.size == node_count { fail Refusal.too_many_lamps }
+  if @names.size == node_count { fail TooManyLamps {} }
   @names.push(name)
   Node(@names.size - 1)
 }

@@ -26,6 +26,9 @@ type EventTable = store.Table<(Text, Second), Private<Events>, store.OnDisk>
 
 pub data TimedEvent { second: Second, event: Event }
 
+// A different event, stored or earlier in the batch, has this one's second and seq.
+pub data Conflict { refused: TimedEvent }
+
 // Returns how many of the events are new. They may come in any order.
 pub fn add(edit state: State, hub: Hub, posted: [TimedEvent]) -> Int {
   claim if succeeds {
@@ -134,7 +137,8 @@ fn add_to_second(edit state: State, viewer: Viewer, second: Second, group: [Time
         }
       }
 
-    if row.add(timed.event) { added += 1 }
+    is_new = row.add(timed.event) catch _ { fail Conflict { refused: timed } }
+    if is_new { added += 1 }
   }
 
   if added == 0 { return 0 }

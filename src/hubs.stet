@@ -10,8 +10,8 @@ import server/members
 import server/private_rows { Private }
 import server/verbs { Verbs }
 import ./access
-import ./events { Event, NodeName, Refusal, Roster, Sequence }
-import ./history { TimedEvent }
+import ./events { Event, NodeName, Roster, Sequence, TooManyLamps }
+import ./history { Conflict, TimedEvent }
 import ./mesh { Link }
 import ./network { Change, Lamp, Second }
 import ./state { database }
@@ -79,15 +79,16 @@ fn post_events(caller: SignedIn<Text>, request: Request, batch: Batch) -> Respon
     home = hub.viewer.home()
     known = history.roster(state, hub.viewer)
     var roster = copy known
-    added = {
-      timed = batch.events.map(posted => TimedEvent {
-        second: checked_second(posted.at.moment(), tx.now),
-        event: Event { seq: posted.seq, change: to_change(posted.change.value, edit roster) },
-      })
+    var timed = List<TimedEvent>()
+    for index, posted in batch.events {
+      timed.push(posted.to_timed(tx.now, edit roster) catch e { fail about_event(index, e) })
+    }
 
-      history.add(edit state, hub, timed)
-    } catch Refusal(refusal) {
-      fail to_error(refusal)
+    added = history.add(edit state, hub, timed) catch Conflict(conflict) {
+      fail about_event(
+        timed.find(conflict.refused) else panic("only the batch's own events are refused"),
+        error.conflict("Another event has the same second and seq.", code: "conflicting_event"),
+      )
     }
 
     if roster != known { state.rosters.put(home, Private(home, roster)) }
@@ -95,12 +96,18 @@ fn post_events(caller: SignedIn<Text>, request: Request, batch: Batch) -> Respon
   })
 }
 
-fn to_error(refusal: Refusal) -> error.Error {
-  match refusal {
-    :conflicting_event =>
-      error.conflict("Another event has the same second and seq.", code: "conflicting_event")
-    :too_many_lamps => error.conflict("A home can have at most 255 lamps.", code: "too_many_lamps")
+// Names the event that got its batch refused, so that the hub can send the others without it.
+fn about_event(index: Int, take refusal: error.Error) -> error.Error {
+  error.with_logged_field(refusal, "events[{index}]")
+}
+
+fn PostedEvent.to_timed(self, now: Moment, edit roster: Roster) -> TimedEvent {
+  second = checked_second(@at.moment(), now)
+  change = to_change(@change.value, edit roster) catch TooManyLamps {} {
+    fail error.conflict("A home can have at most 255 lamps.", code: "too_many_lamps")
   }
+
+  TimedEvent { second, event: Event { seq: @seq, change } }
 }
 
 // A time that's far off comes from a clock that's wrong, and would spoil the history.
