@@ -135,7 +135,24 @@ pub fn Network.apply(edit self, second: Second, changes: [Change]) {
   }
 
   @begin(second)
-  for change in changes {
+  spec begun = self
+  for done, change in changes {
+    invariant if not changes[..done].any(it => it.may_alter_mesh()) { identical(self, begun) }
+    invariant @last_restart
+      == if changes[..done].has(:restart) { second } else { old @last_restart }
+    invariant every node: Node {
+      @power[node] == power_after((old @power)[node], node, changes[..done])
+    }
+
+    invariant if (old self).is_tidy(second) {
+      @is_tidy(second + 1) and every link: Link {
+        @state_during(link, second)
+          == link_after((old self).state_at(link, second), link, changes[..done])
+      }
+    }
+
+    invariant every link: Link { not (@is_dark(link) and @is_too_old(link, second)) }
+
     match change {
       :heartbeat | :command_failed(_) => {}
       :restart => @restart(second)
@@ -151,6 +168,14 @@ pub fn Network.apply(edit self, second: Second, changes: [Change]) {
 }
 
 fn Network.begin(edit self, second: Second) {
+  claim every link: Link { @is_last_known(link) == (old self).is_last_known(link) }
+  claim every link: Link { not (@is_dark(link) and @is_too_old(link, second)) }
+  claim if (old self).is_tidy(second) {
+    @is_tidy(second + 1) and every link: Link {
+      @state_during(link, second) == (old self).state_at(link, second)
+    }
+  }
+
   for node in 0..node_count {
     if @power[node] is :off { @off_until[node] = second }
   }
@@ -169,12 +194,36 @@ fn Network.has_expired(self, link: Link, second: Second) -> Bool {
 }
 
 fn Network.forget_expired(edit self, links: [Link], second: Second) {
-  for link in links {
+  claim every link: Link {
+    @down.get(link)
+      == if links.has(link) and (old self).is_too_old(link, second) {
+        none
+      } else {
+        (old @down).get(link)
+      }
+  }
+
+  for done, link in links {
+    invariant every other: Link {
+      @down.get(other)
+        == if links[..done].has(other) and (old self).is_too_old(other, second) {
+          none
+        } else {
+          (old @down).get(other)
+        }
+    }
+
     if @has_expired(link, second) { _ = @down.swap_remove(link) }
   }
 }
 
 fn Network.restart(edit self, second: Second) {
+  claim @last_restart == second
+  claim every link: Link {
+    not @heard.has(link)
+      and @down.get(link) == if (old @heard).has(link) { second } else { (old @down).get(link) }
+  }
+
   for link in @heard { @down[link] = second }
   @heard = Set()
   @last_restart = second

@@ -72,6 +72,17 @@ spec fn Network.state_at(self, link: Link, second: Int) -> LinkState {
   if @is_dark(link) { :down } else if second - since <= 60 { :lost(since) } else { :forgotten }
 }
 
+// The same partway through `second`, before it's known which lamps will be off.
+spec fn Network.state_during(self, link: Link, second: Int) -> LinkState {
+  if @heard.has(link) { return :up }
+  since = @lost_since(link) else return :forgotten
+  if since == second { :down } else if second - since <= 60 { :lost(since) } else { :forgotten }
+}
+
+spec fn Network.is_too_old(self, link: Link, second: Int) -> Bool {
+  @lost_since(link) is some(since) and second - since > 60
+}
+
 // When the link went down or one of its ends came back on, whichever was last.
 spec fn Network.lost_since(self, link: Link) -> Int? {
   went_down = try @down.get(link)
