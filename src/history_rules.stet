@@ -86,6 +86,44 @@ pub spec fn follows_history(
   every i, mesh in tally.meshes { is_mesh_at(mesh, rows, viewer, from + i, now) }
 }
 
+// Nothing else that a hub sends, before a restart or after it, can cut its minute short.
+pub proof fn a_restart_hides_a_minute(rows: EventRows, viewer: Viewer, at: Second, event: Event) {
+  require Int.min_value() <= at <= Int.max_value() - 60
+  require is_stored(rows, viewer, at, event), event.change is :restart
+  claim every second in at..at + 60 {
+    every mesh: Mesh, now: Int {
+      if is_mesh_at(mesh, rows, viewer, second, now) { mesh.is_blank() }
+    }
+  }
+
+  prove every end in at + 1..=at + 60 {
+    every network: Network {
+      if is_replayed(network, rows, viewer, end) {
+        network.last_restart is some(last) and last >= at
+      }
+    }
+  } by {
+    a_restart_is_remembered(rows, viewer, at, event, end)
+  }
+}
+
+proof fn a_restart_is_remembered(
+  rows: EventRows,
+  viewer: Viewer,
+  at: Second,
+  event: Event,
+  end: Int,
+) {
+  require Int.min_value() <= at < end <= Int.max_value()
+  require is_stored(rows, viewer, at, event), event.change is :restart
+  decreases end - at
+  claim every network: Network {
+    if is_replayed(network, rows, viewer, end) { network.last_restart is some(last) and last >= at }
+  }
+
+  if end > at + 1 { a_restart_is_remembered(rows, viewer, at, event, end - 1) }
+}
+
 proof fn quiet_seconds_change_nothing(rows: EventRows, viewer: Viewer, from: Second, to: Second) {
   require Int.min_value() <= from <= to <= Int.max_value()
   require every second in from..to { rows.get((viewer.home(), second)) is none }
