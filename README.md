@@ -31,7 +31,7 @@ curl -s "$home/report?from=$(ago 300)&to=$(ago 0)" -H "$owner"
 ```
 
 ## Routes
-Bodies are JSON, and times are RFC 3339. A refusal is `{"error": code, "message": text}`.
+Bodies are JSON, and times are RFC 3339. A refusal is `{"error": code, "message": text}`, with a `field` if one part of the request is at fault.
 
 | Route | Who | What it does |
 |-|-|-|
@@ -51,20 +51,26 @@ Bodies are JSON, and times are RFC 3339. A refusal is `{"error": code, "message"
 
 Ten minutes after logging in, making a hub key or deleting the account needs the `password` too.
 
+Staff are whichever members an owner names. Anyone can join as "support", so a name proves nothing: get it from someone you trust.
+
 ### Events
-Each event has a time `at`, a number `seq` and a `type`. The second and `seq` identify it, so a hub can safely send it again, or out of order. A batch is saved whole or not at all. A hub has to send something at least every five minutes, or it's silent.
+Each event has a time `at`, a number `seq` and a `type`. The second and `seq` identify it, so a hub can safely send it again, or out of order.
 
 | Type | Fields | Meaning |
 |-|-|-|
 | `link_up`, `link_down` | `a`, `b` | These two now hear each other, or no longer do. Either may be `"hub"`. A lamp that's heard is on |
-| `lamp_on`, `lamp_off` | `lamp` | It gained or lost power |
-| `lamp_removed` | `lamp` | It has left the network |
+| `lamp_on`, `lamp_off` | `lamp` | It gained or lost power. Only `lamp_off` makes a lamp off, so one that has just lost its links is stranded |
+| `lamp_removed` | `lamp` | It has left the network, and its links are forgotten for good |
 | `command_failed` | `lamp` | A command didn't reach it |
 | `heartbeat` | | Nothing changed |
 | `restart` | | The hub lost track, so every link is down until it's reported again |
 
+A batch is saved whole or not at all. If it's refused with `too_old`, `too_new`, `self_link`, `not_a_lamp`, `conflicting_event` or `too_many_lamps`, the `field` names an event at fault, as in `"events[1]"`, counting from 0. The hub can send the others again without it. A malformed event's `field` begins the same way, and `day_full` has none.
+
+A hub has to send something at least every five minutes, or it's silent, and its lamps are unknown. After a silence the network is as it was, so a hub that has lost or dropped events should send `restart` and report everything again, including which lamps are off.
+
 ### Answers
-A lamp is `reachable` if it's on and a chain of lamps that are on links it to the hub, and `stranded` if it's on with no such chain. Otherwise it's `off` or `unknown`.
+A lamp is `reachable` if it's on and a chain of lamps that are on links it to the hub, and `stranded` if it's on with no such chain. Otherwise it's `off` or `unknown`. A lamp that's off is blamed for a stranded one if switching it on, with its last known links, would reconnect that lamp. Each lamp that would do so by itself gets the whole blame. If it would take two together, neither gets any.
 
 The network lists its `links`, and for each lamp its `status`, the lamps that it's `stranded_by` and the relays that it `depends_on`. A report has three lists:
 - `culprits`: the lamps that stranded others, with the most `lamp_seconds` first. Each has the lamps that it `stranded`, and their `failed_commands` meanwhile.
@@ -72,9 +78,16 @@ The network lists its `links`, and for each lamp its `status`, the lamps that it
 - `lamps`: each lamp's `seconds` and `failed_commands` by status, and `single_relay_seconds`, the part of its reachable time in which losing one relay would have stranded it.
 
 ### Limits
-A member may own 100 homes. A home may have 100 staff, 255 lamp names over its life, of up to 64 characters, and 10,000 events in a UTC day. A batch may have 1,000 events, dated from 30 days ago to a minute ahead.
+**A lost link is remembered for 60 seconds.** A link is lost when it goes down with both ends on, by `link_down` or `restart`, or when it's still down once both ends are on again. If either end is off at most 60 seconds later, the link is among the last known links again from that second. Earlier seconds keep their answers, and repeating `link_down` doesn't start the 60 seconds again. No event says why a link went, so one that really failed within that time may earn a lamp blame.
+
+**A hub that restarts has a minute to report its links.** In the second of a `restart` and the next 59, every lamp is unknown, none is blamed or depended on, and `links` is empty. That doesn't make `is_hub_silent` true. Another restart starts the minute again, and events in it count toward the network that follows.
+
+A member may own 100 homes. A home has one hub, so a second hub needs a second home. It may have 100 staff, 255 lamp names over its life, of up to 64 characters, and 10,000 events in a UTC day. A batch may have 1,000 events, dated from 30 days ago to a minute ahead. Nothing else limits how much an account sends or stores.
 
 A report that takes over 30 seconds gets 504, so ask for a shorter period. While many long reports are running, one may get 429 or 503 sooner. With 50 lamps, 100,000 changes take about two seconds. With 255 lamps that all hear each other, 10,000 take about five.
+
+### Upgrading
+Events that an earlier release stored get today's answers. The first start drops that release's checkpoints, so going back needs a backup. Each of a hub's batches then makes up to about 10,000 events' worth of new ones. Until it has caught up, reading its home replays the rest, which takes about a second for each million events.
 
 ## What's proved, and what's tested
 The numbers are those of the rules in NOTES.md.
@@ -87,8 +100,11 @@ The proofs run from a home's stored events to what the two reading routes say. E
 | 2. Sums | Each of a lamp's four totals is the number of seconds in which it had that status, and they add up to the period | |
 | 3. Silence | Before the hub's first event, from five minutes after its latest, and in the future, every lamp is unknown, and none is blamed or depended on | `is_hub_silent` |
 | 4. Single relays | A reachable lamp depends on a relay exactly when switching that off would strand it. `depends_on` names all such relays, and no others. A report's `single_relay_seconds` and `depended_on` count just those seconds. `needs_neighbor` has each lamp that was stranded or had a single relay, and no other. Both lists have the most first | |
-| 5. Events | Storing a batch adds exactly its events, once each, and changes no other home's. Adding an event to a second refuses a conflict. No route or job can lose an event or spoil a checkpoint, until the home is deleted | Turning a request into events, that a valid batch is accepted, its `added` and `repeated`, and surviving crashes, disk faults and overlapping batches |
+| 5. Events | Storing a batch adds exactly its events, once each, and changes no other home's. Adding an event to a second refuses a conflict. No route or job can lose an event or spoil a checkpoint, until the home is deleted | Turning a request into events, that a valid batch is accepted, its `added` and `repeated`, which event a refusal names, and surviving crashes, disk faults and overlapping batches |
 | 6. Access | The check for reading a home passes exactly its owner and invited staff, and the owner's check passes only the owner. Both give someone who is neither the same 404, whether or not the home exists. On every route, only its owner changes a home or its staff, except that staff may leave, and invitations end with the home | Signing in, hub keys, that each route makes the right check, and that no other reply gives away a home or its events |
+| 7. Lost links | A lost link is a last known link again exactly when an end is off within 60 seconds, unless it was reported up or a lamp of its was removed first. After that, only `link_up` brings it back | |
+| 8. Restarts | In the minute from a stored `restart`, whatever else was sent, every lamp is unknown, and none is blamed or depended on. Rule 2 covers the sums | The failed commands in that minute, and the `links` and `is_hub_silent` in a reply |
+| 9. Same answers | Each second's network follows from the stored events alone, whenever they came and whichever checkpoint was used | Opening the first release's data, and that its checkpoints aren't used |
 
 Where the proofs stop:
 - They're about the reads and writes that succeed. That a valid request gets an answer is only tested.
