@@ -102,26 +102,7 @@ pub proof fn a_restart_hides_a_minute(rows: EventRows, viewer: Viewer, at: Secon
         network.last_restart is some(last) and last >= at
       }
     }
-  } by {
-    a_restart_is_remembered(rows, viewer, at, event, end)
   }
-}
-
-proof fn a_restart_is_remembered(
-  rows: EventRows,
-  viewer: Viewer,
-  at: Second,
-  event: Event,
-  end: Int,
-) {
-  require Int.min_value() <= at < end <= Int.max_value()
-  require is_stored(rows, viewer, at, event), event.change is :restart
-  decreases end - at
-  claim every network: Network {
-    if is_replayed(network, rows, viewer, end) { network.last_restart is some(last) and last >= at }
-  }
-
-  if end > at + 1 { a_restart_is_remembered(rows, viewer, at, event, end - 1) }
 }
 
 proof fn quiet_seconds_change_nothing(rows: EventRows, viewer: Viewer, from: Second, to: Second) {

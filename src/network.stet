@@ -203,16 +203,7 @@ fn Network.forget_expired(edit self, links: [Link], second: Second) {
       }
   }
 
-  for done, link in links {
-    invariant every other: Link {
-      @down.get(other)
-        == if links[..done].has(other) and (old self).is_too_old(other, second) {
-          none
-        } else {
-          (old @down).get(other)
-        }
-    }
-
+  for link in links {
     if @has_expired(link, second) { _ = @down.swap_remove(link) }
   }
 }
