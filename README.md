@@ -102,7 +102,7 @@ The proofs run from a home's stored events to what the two reading routes say. E
 | 4. Single relays | A reachable lamp depends on a relay exactly when switching that off would strand it. `depends_on` names all such relays, and no others. A report's `single_relay_seconds` and `depended_on` count just those seconds. `needs_neighbor` has each lamp that was stranded or had a single relay, and no other. Both lists have the most first | |
 | 5. Events | Storing a batch adds exactly its events, once each, and changes no other home's. Adding an event to a second refuses a conflict. No route or job can lose an event or spoil a checkpoint, until the home is deleted | Turning a request into events, that a valid batch is accepted, its `added` and `repeated`, which event a refusal names, and surviving crashes, disk faults and overlapping batches |
 | 6. Access | The check for reading a home passes exactly its owner and invited staff, and the owner's check passes only the owner. Both give someone who is neither the same 404, whether or not the home exists. On every route, only its owner changes a home or its staff, except that staff may leave, and invitations end with the home | Signing in, hub keys, that each route makes the right check, and that no other reply gives away a home or its events |
-| 7. Lost links | A lost link is a last known link again exactly when an end is off within 60 seconds, unless it was reported up or a lamp of its was removed first. After that, only `link_up` brings it back | |
+| 7. Lost links | A lost link is a last known link again exactly when an end is off within 60 seconds, unless it was reported up or an end was removed first. After those 60 seconds, only `link_up` brings it back | |
 | 8. Restarts | In the minute from a stored `restart`, whatever else was sent, every lamp is unknown, and none is blamed or depended on. Rule 2 covers the sums | The failed commands in that minute, and the `links` and `is_hub_silent` in a reply |
 | 9. Same answers | Each second's network follows from the stored events alone, whenever they came and whichever checkpoint was used | Opening the first release's data, and that its checkpoints aren't used |
 
