@@ -38,8 +38,8 @@ pub type Network {
   // and lost while both are on. Switching a lamp moves none of these, since it may have 255.
   down: Map<Link, Second> = Map(),
 
-  // For each lamp, the latest second with events that it was off just before. So if it's on, that's
-  // when it came back on.
+  // When each lamp last came back on. While it's off, this keeps up with the events, so that its
+  // links don't expire.
   off_until: [Second?; node_count] = [none; node_count],
   pub readonly last_event: Second? = none,
   pub readonly last_restart: Second? = none,
