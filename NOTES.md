@@ -13,6 +13,8 @@ None.
 7. A link that stays lost for over 60 seconds gets no lamp blamed until it's reported up again.
 8. For a minute from a restart my lamps are unknown, and their seconds still add up to the period.
 9. The same events give the same answers, however late they come, across midnight, and whichever release stored them.
+10. Across all pages, unfiltered, every second in which my lamp is stranded is in exactly one of its outages, and no other second is. So they add up to the report's stranded seconds.
+11. Switching on all the lamps in a `switch_on` that isn't empty would reconnect that lamp, and no fewer would.
 
 ## Other rules
 - Times count in whole seconds, and a fraction is dropped. All of a second's events take effect at its start, in the order of their `seq`.
@@ -23,6 +25,8 @@ None.
 - The future is unknown, and an event that's dated slightly ahead doesn't count until its time.
 - A failed command changes no lamp's status. It's counted under the status that its lamp has in that second.
 - A lamp that hears the hub directly never depends on a single relay, since the hub isn't one.
+- An outage that's still going on ends with the present second, so if the period goes further, its `after` is `unknown`.
+- An empty `lamp` is an unknown lamp, and an empty `cursor` is malformed. Neither is taken as left out.
 - Of two events in a batch that conflict with each other, the refusal names the later.
 - Lamp names are case-sensitive. Members' names aren't, and can't be email addresses.
 - An invitation takes effect at once, and lasts until the owner or the invited member ends it.
