@@ -1,10 +1,14 @@
 // A lighting network at one moment, and which of its nodes can pass messages to each other.
+import ./node_sets { NodeSet }
 
 // The hub is node 0, and a home's lamps are numbered from 1.
 pub type Node = u8
 
 pub const hub: Node = 0
 pub const node_count = 256
+
+// Each lamp's position in the order of their names.
+pub type Ranks = [Node; node_count]
 
 pub fn per_node<T: Plain + Equal>(value_of: pure fn(Node) -> T) -> [T; node_count] {
   claim every node: Node { result[node] == value_of(node) }
@@ -57,6 +61,13 @@ pub spec fn Mesh.joins(self, a: Node, b: Node) -> Bool {
 // The mesh as it would be if `lamp` were switched on or off. It keeps its last known links.
 pub spec fn Mesh.switched(self, lamp: Node, to: Power) -> Mesh {
   Mesh { ..self, power: per_node(node => if node == lamp { to } else { @power[node] }) }
+}
+
+// The mesh as it would be if those of `lamps` that are off were switched on together.
+pub fn Mesh.with_on(self, lamps: NodeSet) -> Mesh {
+  power =
+    per_node(node => if @power[node] is :off and lamps.has(node) { :on } else { @power[node] })
+  Mesh { ..self, power }
 }
 
 // Whether `side` splits the nodes into two groups with no working link between them.

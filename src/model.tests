@@ -35,6 +35,22 @@ pub fn World.depends(self, relay: Int, lamp: Int) -> Bool {
     and not World { ..self, on: @on.difference(Set.of([relay])) }.reaches(lamp)
 }
 
+// Tries every set of the lamps that are off. `by_name` has the lamps in the order of their names.
+pub fn World.switch_on(self, lamp: Int, by_name: [Int]) -> List<Int> {
+  if @status(lamp) != "stranded" { return [] }
+  var sets: List<List<Int>> = [[]]
+  for place, relay in by_name {
+    if @off.has(relay) { sets += sets.map(set => set + [place]) }
+  }
+
+  for places in sets.sorted().sorted_by(set => set.size) {
+    chosen = places.map(place => by_name[place])
+    if (World { ..self, on: @on.union(Set.of(chosen)) }).reaches(lamp) { return chosen }
+  }
+
+  []
+}
+
 pub type Kind =
   | heartbeat
   | restart

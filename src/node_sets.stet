@@ -61,6 +61,14 @@ pub inline fn NodeSet.intersection(self, other: NodeSet) -> NodeSet {
   NodeSet { words: [a[0] & b[0], a[1] & b[1], a[2] & b[2], a[3] & b[3]] }
 }
 
+// Whether this set has the lowest of the nodes that only one of the two has. For sets of one size,
+// that's the order of their sorted lists.
+pub inline fn NodeSet.sorts_before(self, other: NodeSet) -> Bool {
+  (a, b) = (@words, other.words)
+  var unshared = NodeSet { words: [a[0] ^ b[0], a[1] ^ b[1], a[2] ^ b[2], a[3] ^ b[3]] }
+  unshared.pop() is some(lowest) and @has(lowest)
+}
+
 // Removes and returns the lowest node.
 pub inline fn NodeSet.pop(edit self) -> Node? {
   claim if result is some(popped) { (old self).has(popped) }

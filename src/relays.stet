@@ -110,7 +110,7 @@ fn spread(
   }
 }
 
-fn find_neighbors(mesh: Mesh) -> [NodeSet; node_count] {
+pub fn find_neighbors(mesh: Mesh) -> [NodeSet; node_count] {
   claim every a: Node, b: Node { result[a].has(b) == mesh.joins(a, b) }
 
   var neighbors = [NodeSet.empty(); node_count]
