@@ -72,7 +72,9 @@ A hub has to send something at least every five minutes, or it's silent, and its
 ### Answers
 A lamp is `reachable` if it's on and a chain of lamps that are on links it to the hub, and `stranded` if it's on with no such chain. Otherwise it's `off` or `unknown`. A lamp that's off is blamed for a stranded one if switching it on, with its last known links, would reconnect that lamp. Each lamp that would do so by itself gets the whole blame. If it would take two together, neither gets any.
 
-The network lists its `links`, and for each lamp its `status`, the lamps that it's `stranded_by` and the relays that it `depends_on`. A report has three lists:
+The network lists its `links`, and for each lamp its `status`, the lamps that it's `stranded_by`, the lamps to `switch_on` and the relays that it `depends_on`. For a stranded lamp, `switch_on` has the fewest lamps that are off and, switched on together with their last known links, would reconnect it. It's sorted by name, and of equally short lists it's the one that sorts first. It's empty if no lamps would do, or if the lamp isn't stranded.
+
+A report has three lists:
 - `culprits`: the lamps that stranded others, with the most `lamp_seconds` first. Each has the lamps that it `stranded`, and their `failed_commands` meanwhile.
 - `needs_neighbor`: the lamps that were stranded or depended on a single relay, with the most time first, and the relays that each `depended_on`.
 - `lamps`: each lamp's `seconds` and `failed_commands` by status, and `single_relay_seconds`, the part of its reachable time in which losing one relay would have stranded it.

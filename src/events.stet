@@ -1,6 +1,6 @@
 // The form in which a home's history is stored.
 import server/store
-import ./mesh { hub, Node, node_count }
+import ./mesh { hub, Node, node_count, Ranks }
 import ./network { Change, Lamp }
 
 // Orders the events of one second, and tells a repeat from a new event.
@@ -68,6 +68,12 @@ pub fn Roster.lamps(self) -> List<Node> {
   }
 
   numbered.sorted_by(lamp => @name(lamp))
+}
+
+pub fn Roster.ranks(self) -> Ranks {
+  var ranks: Ranks = [0; node_count]
+  for rank, lamp in @lamps() { ranks[lamp] = Node(rank) }
+  ranks
 }
 
 pub fn Roster.find_or_add(edit self, name: Str) -> Node {

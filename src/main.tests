@@ -134,11 +134,11 @@ test "the network is shown as it was at any moment" with scenarios {
     home = move_in(sign_up("ann"))
     post_evening(home)
     expect home.network(99).json_at("lamps.0")
-      == `{"name":"attic","status":"reachable","stranded_by":[],"depends_on":["hall"]}`
+      == `{"name":"attic","status":"reachable","stranded_by":[],"switch_on":[],"depends_on":["hall"]}`
 
     dark = home.network(100)
     expect dark.json_at("lamps.0")
-      == `{"name":"attic","status":"stranded","stranded_by":["hall"],"depends_on":[]}`
+      == `{"name":"attic","status":"stranded","stranded_by":["hall"],"switch_on":["hall"],"depends_on":[]}`
     expect dark.text_at("lamps.1.status") == "off" and dark.text_at("lamps.2.status") == "reachable"
     expect dark.json_at("links.0") == `{"a":"hub","b":"hall","is_working":false}`
     expect dark.json_at("links.1") == `{"a":"hub","b":"porch","is_working":true}`
@@ -212,6 +212,19 @@ test "the network names every relay that a lamp needs, and every lamp to blame" 
     post_second(home, 1, ["link_up z attic", "link_up hub b", "link_up hub m", "link_up b attic"])
     post_second(home, 2, ["lamp_off z", "lamp_off b", "lamp_off m"])
     expect home.network(2).json_at("lamps.0.stranded_by") == `["b","m","z"]`
+    expect home.network(2).json_at("lamps.0.switch_on") == `["b"]`
+  })
+}
+
+test "the network says what to switch on when no one lamp is to blame" with scenarios {
+  with_server(() => {
+    home = move_in(sign_up("ann"))
+    post_second(home, 0, ["link_up hub stairs", "link_up stairs hall", "link_up hall attic"])
+    post_second(home, 100, ["lamp_off hall", "lamp_off stairs"])
+    network = home.network(100)
+    expect network.json_at("lamps.0.stranded_by") == "[]"
+    expect List.filled_by(3, i => network.json_at("lamps.{i}.switch_on"))
+      == [`["hall","stairs"]`, "[]", "[]"]
   })
 }
 

@@ -17,7 +17,14 @@ fn mentioned(events: [Event]) -> List<Int> {
   }))
 }
 
-data LampNow { name: Text, status: Text, stranded_by: List<Text>, depends_on: List<Text> }
+data LampNow {
+  name: Text,
+  status: Text,
+  stranded_by: List<Text>,
+  switch_on: List<Text>,
+  depends_on: List<Text>,
+}
+
 pub data Link { a: Text, b: Text, is_working: Bool }
 pub data Snapshot { is_hub_silent: Bool, lamps: List<LampNow>, links: List<Link> }
 pub Snapshot is Json
@@ -36,6 +43,7 @@ pub fn snapshot(events: [Event], worlds: [World], second: Int) -> Snapshot {
       name: name(lamp),
       status: world.status(lamp),
       stranded_by: lamps.filter(relay => world.blames(relay, lamp)).map(name),
+      switch_on: world.switch_on(lamp, lamps).map(name),
       depends_on: lamps.filter(relay => world.depends(relay, lamp)).map(name),
     }),
     links: world.links.map(((a, b)) => Link {

@@ -4,18 +4,26 @@ import time { Timestamp }
 import server/http { Request, SignedIn }
 import server/verbs { Verbs }
 import ./access
+import ./advice { find_switch_on }
 import ./diagnosis { depends_on, deserves_blame, diagnose, Diagnosis, Reliance, Status, status_in }
 import ./events { Roster }
 import ./history
 import ./mesh { Mesh, Node }
 import ./network { Second }
+import ./node_sets { NodeSet }
 import ./state { database, State }
 
 pub fn add_routes(edit router: http.Router<Text>) { router.read("GET /homes/:home/network", show) }
 
 data Wanted is http.Query { at: Timestamp? }
 
-data LampReply { name: Text, status: Status, stranded_by: List<Text>, depends_on: List<Text> }
+data LampReply {
+  name: Text,
+  status: Status,
+  stranded_by: List<Text>,
+  switch_on: List<Text>,
+  depends_on: List<Text>,
+}
 
 // A link that isn't working is one of the last known links of a lamp that's off.
 data LinkReply { a: Text, b: Text, is_working: Bool }
@@ -58,28 +66,37 @@ fn snapshot(state: State, viewer: access.Viewer, second: Second, now: Second) ->
   Snapshot {
     at: Timestamp.of(Moment.from_seconds(second)),
     is_hub_silent: network.is_silent(second, now),
-    lamps: lamp_replies(roster, diagnose(mesh)),
+    lamps: lamp_replies(roster, mesh),
     links,
   }
 }
 
-fn lamp_replies(roster: Roster, found: Diagnosis) -> List<LampReply> {
-  claim lists_lamps(result, roster, found.mesh)
+fn lamp_replies(roster: Roster, mesh: Mesh) -> List<LampReply> {
+  claim lists_lamps(result, roster, mesh)
 
+  (found, switch_on) = (diagnose(mesh), find_switch_on(mesh, roster.ranks()))
   lamps = roster.lamps()
-  lamps.map(lamp => lamp_reply(roster, lamps, found, lamp))
+  lamps.map(lamp => lamp_reply(roster, lamps, found, switch_on[lamp], lamp))
 }
 
-fn lamp_reply(roster: Roster, lamps: [Node], found: Diagnosis, lamp: Node) -> LampReply {
+fn lamp_reply(
+  roster: Roster,
+  lamps: [Node],
+  found: Diagnosis,
+  switch_on: NodeSet,
+  lamp: Node,
+) -> LampReply {
   proved require every node: Node { lamps.has(node) == roster.is_lamp(node) }
   claim if roster.is_lamp(lamp) { describes(result, roster, found.mesh, lamp) }
 
   blamed = lamps.filter(relay => found.blame.has(Reliance { lamp, relay }))
+  advised = lamps.filter(relay => switch_on.has(relay))
   needed = lamps.filter(relay => found.dependence[lamp].has(relay))
   LampReply {
     name: roster.name(lamp),
     status: found.status[lamp],
     stranded_by: blamed.map(relay => Text(roster.name(relay))),
+    switch_on: advised.map(relay => Text(roster.name(relay))),
     depends_on: needed.map(relay => Text(roster.name(relay))),
   }
 }
