@@ -1,6 +1,6 @@
 // A set of a network's nodes, with a bit for each.
 import masks
-import ./mesh { Node }
+import ./mesh { Node, node_count }
 
 pub type NodeSet { words: [u64; 4] }
 
@@ -18,6 +18,21 @@ pub inline fn NodeSet.full() -> NodeSet {
   claim every node: Node { result.has(node) }
 
   NodeSet { words: [u64.max_value(); 4] }
+}
+
+pub fn NodeSet.of(is_member: pure fn(Node) -> Bool) -> NodeSet {
+  var set = NodeSet.empty()
+  for node in 0..node_count {
+    if is_member(Node(node)) { set.add(Node(node)) }
+  }
+
+  set
+}
+
+pub fn NodeSet.list(self) -> List<Node> {
+  var left = copy self, nodes = List<Node>()
+  while left.pop() is some(node) { nodes.push(node) }
+  nodes
 }
 
 pub inline fn NodeSet.is_empty(self) -> Bool {
@@ -61,6 +76,20 @@ pub inline fn NodeSet.intersection(self, other: NodeSet) -> NodeSet {
   NodeSet { words: [a[0] & b[0], a[1] & b[1], a[2] & b[2], a[3] & b[3]] }
 }
 
+pub inline fn NodeSet.union(self, other: NodeSet) -> NodeSet {
+  claim every node: Node { result.has(node) == (@has(node) or other.has(node)) }
+
+  (a, b) = (@words, other.words)
+  NodeSet { words: [a[0] | b[0], a[1] | b[1], a[2] | b[2], a[3] | b[3]] }
+}
+
+pub inline fn NodeSet.difference(self, other: NodeSet) -> NodeSet {
+  claim every node: Node { result.has(node) == (@has(node) and not other.has(node)) }
+
+  (a, b) = (@words, other.words)
+  NodeSet { words: [a[0] & ~b[0], a[1] & ~b[1], a[2] & ~b[2], a[3] & ~b[3]] }
+}
+
 // Whether this set has the lowest of the nodes that only one of the two has. For sets of one size,
 // that's the order of their sorted lists.
 pub inline fn NodeSet.sorts_before(self, other: NodeSet) -> Bool {
@@ -87,4 +116,17 @@ pub inline fn NodeSet.pop(edit self) -> Node? {
   }
 
   none
+}
+
+// Removes the nodes that have the same value as the lowest, and returns them with that value.
+pub fn NodeSet.pop_alike<T: Plain + Equal>(edit self, values: [T; node_count]) -> (T, NodeSet)? {
+  var left = copy self
+  lowest = try left.pop()
+  var alike = NodeSet.empty().including(lowest)
+  while left.pop() is some(node) {
+    if values[node] == values[lowest] { alike.add(node) }
+  }
+
+  self = @difference(alike)
+  (values[lowest], alike)
 }
