@@ -2,7 +2,7 @@ import ./mesh { hub, Link }
 import ./model
 import ./tally { ByStatus }
 
-fn to_change(event: model.Event) -> Change {
+pub fn to_change(event: model.Event) -> Change {
   (lamp, link) = (Node(event.a), Link.between(Node(event.a), Node(event.b)))
   match event.kind {
     :heartbeat => :heartbeat

@@ -1,0 +1,93 @@
+import random
+import ./mesh { Node, node_count }
+import ./model
+import ./node_sets { NodeSet }
+import ./outage_model { random_switching }
+import ./timeline { Timeline, to_change }
+
+// A drawn history, the order of its lamps' names, and a period that may cut it at either end.
+data Case { events: List<model.Event>, by_name: List<Int>, period: Period, now: Second }
+
+fn draw(seed: u64) -> Case {
+  events =
+    each(model.random_events(seed, 60), model.random_outages(seed, 40), random_switching(seed, 100))
+
+  var rng = random.new(seed), by_name = List.filled_by(7, i => i + 1)
+  rng.shuffle(edit by_name)
+  from = events[rng.below(events.size / 2)].at + rng.below(2)
+  to = max(from + 1, events[events.size - 1 - rng.below(10)].at + rng.below(2))
+  now = to + [-20, -1, 0, 1][rng.below(4)]
+  Case { events: events.filter(it => it.at <= now), by_name, period: Period { from, to }, now }
+}
+
+// Gives `visit` the changes of each second from `from` up to `to`.
+fn Case.replay(self, from: Second, to: Second, visit: fn(Second, [Change])) {
+  for group in @events.filter(it => from <= it.at < to).chunks_by(it => it.at) {
+    visit(group[0].at, group.map(to_change))
+  }
+}
+
+fn Case.start(self) -> Network {
+  var network = Network()
+  @replay(0, @period.from, (second, changes) => network.apply(second, changes))
+  network
+}
+
+fn Case.search(self) -> List<Outage> {
+  var ranks: Ranks = [0; node_count]
+  for rank, lamp in @by_name { ranks[lamp] = Node(rank) }
+  var search = Search(@start(), @period, @now, ranks)
+  @replay(@period.from, @period.to + 1, (second, changes) => search.record(second, changes))
+  search.finish()
+}
+
+fn Case.sorted(self, lamps: NodeSet) -> List<Int> { @by_name.filter(it => lamps.has(Node(it))) }
+
+fn Case.as_model(self, outage: Outage) -> outage_model.Outage {
+  outage_model.Outage {
+    lamps: @sorted(outage.lamps),
+    from: outage.course.from,
+    to: outage.course.to,
+    before: outage.course.before.name,
+    after: outage.course.after.name,
+    causes: outage.course.causes.map(((cause, seconds)) => outage_model.Cause {
+      stranded_by: @sorted(cause.stranded_by),
+      switch_on: @sorted(cause.switch_on),
+      seconds,
+    }),
+    failed_commands: outage.failed_commands,
+  }
+}
+
+fn Case.worlds(self) -> List<model.World> {
+  all = model.worlds(@events, @period.to + 1)
+  List.filled_by(all.size, second => if second <= @now { all[second] } else { model.World {} })
+}
+
+test "the outages are those of a model that looks at every second" (seed: u64) {
+  set_time_limit(120s)
+  case = draw(seed)
+  Period { from, to } = case.period
+  found = case.search().map(it => case.as_model(it))
+  expect found.sorted_by(it => (-it.from, case.by_name.find(it.lamps[0]) else 0))
+    == outage_model.outages(case.events, case.worlds(), case.by_name, from, to)
+}
+
+test "each stranded second is in just one outage, so they add up to the report's" (seed: u64) {
+  set_time_limit(120s)
+  case = draw(seed)
+  Period { from, to } = case.period
+  var timeline = Timeline(case.start(), case.period, case.now)
+  case.replay(from, to, (second, changes) => timeline.record(second, changes))
+  (tally, outages, worlds) = (timeline.finish(), case.search(), case.worlds())
+  for lamp in 1..=7 {
+    own = outages.filter(it => it.lamps.has(Node(lamp))).map(it => it.course)
+    expect own.sum(it => it.to - it.from) == tally.seconds[lamp].stranded
+    for second in from..to {
+      expect own.count(it => it.from <= second < it.to)
+        == Int(worlds[second].status(lamp) == "stranded")
+    }
+  }
+
+  expect outages.sum(it => it.failed_commands) == tally.failed_commands.sum(it => it.stranded)
+}
