@@ -48,6 +48,11 @@ pub fn Household.report(self, from: Int, to: Int) -> Reply {
   @owner.get("{@path}/report?from={stamp(from)}&to={stamp(to)}")
 }
 
+// `more` is the rest of the query, as in "&lamp=attic".
+pub fn Household.outages(self, from: Int, to: Int, more: Str = "") -> Reply {
+  @owner.get("{@path}/outages?from={stamp(from)}&to={stamp(to)}{more}")
+}
+
 // Returns the invited member's id.
 pub fn Household.invite(self, name: Str) -> Text {
   @owner.post("{@path}/staff", json.object().put("name", name).finish()).text_at("id")

@@ -9,8 +9,10 @@ import server/private_rows { Private }
 import server/store
 import ./access { Hub, Viewer }
 import ./events { Event, Events, Roster }
-import ./mesh { Mesh, Node }
+import ./mesh { Mesh, Node, Ranks }
 import ./network { Network, Second }
+import ./outage_search { Search }
+import ./runs { Outage }
 import ./state { Day, State }
 import ./tally { Tally }
 import ./timeline { Period, Timeline }
@@ -330,4 +332,20 @@ fn count(
 
   proof quiet_seconds_change_nothing(table.contents(), viewer, next, max(end, next))
   timeline.finish()
+}
+
+pub fn outages(
+  state: State,
+  viewer: Viewer,
+  period: Period,
+  now: Second,
+  ranks: Ranks,
+) -> List<Outage> {
+  home = viewer.home()
+  var search = Search(network_before(state, viewer, period.from), period, now, ranks)
+  for row in state.events.all().from((home, period.from)).through((home, min(period.to, now))) {
+    search.record(row.key().1, viewer.open(row.value()).changes())
+  }
+
+  search.finish()
 }

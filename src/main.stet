@@ -15,6 +15,7 @@ import ./access
 import ./accounts
 import ./homes
 import ./hubs
+import ./outages
 import ./reports
 import ./snapshots
 import ./staff
@@ -30,6 +31,7 @@ fn add_routes(edit router: http.Router<Text>) {
   hubs.add_routes(edit router)
   snapshots.add_routes(edit router)
   reports.add_routes(edit router)
+  outages.add_routes(edit router)
   router.health("/healthz", () => true)
 }
 

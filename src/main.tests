@@ -2,11 +2,12 @@
 import json
 import random
 import tasks
+import time
 import server/access_test { Customer }
 import server/request_search
 import server/scenarios { Reply, anonymous, day, kill, start, wait }
 import server/two_worlds
-import ./clients { batch, event, Household, log_in, move_in, new_hub, sign_up }
+import ./clients { batch, event, Household, log_in, move_in, new_hub, sign_up, stamp }
 import ./model
 import ./replies as expected { Report, Snapshot }
 
@@ -558,7 +559,7 @@ test "nobody else can tell what Ann's hub has sent" with scenarios {
 
     // In Ann's home, the first would be a repeat and the second a conflict.
     _ = bo.post([event(now - 86_400, 0, "link_up hub hall"), event(now, 0, "lamp_on attic")])
-    worlds.also_get(["{ann.path}/network", "{ann.path}/report"])
+    worlds.also_get(["{ann.path}/network", "{ann.path}/report", "{ann.path}/outages"])
   })
 }
 
@@ -784,5 +785,175 @@ test "a hub that drops each event that's named loses no good one" (verdicts: Ver
 
     expect home.post(left.map(i => event_for(all[i], i))).int_at("added")
       == all.count(it => it is :new)
+  })
+}
+
+// The scenes below list outages from this time. `dusk + 150` is a midnight.
+const dusk = -2 * 86_400 - 150
+
+// A home whose links come up at `dusk`. Each step has its seconds since then.
+fn home_with(links: [Text], steps: [(Int, List<Text>)]) -> Household {
+  home = move_in(sign_up("ann"))
+  post_second(home, dusk, links.map(ends => "link_up {ends}"))
+  for (second, changes) in steps { post_second(home, dusk + second, changes) }
+  home
+}
+
+// Writes each outage on a line, with its times as seconds since `dusk`.
+fn lines(reply: Reply) -> List<Text> {
+  List.filled_by(reply.int_at("outages.size"), i => {
+    at = "outages.{i}"
+    (from, to) = (since_dusk(reply.text_at("{at}.from")), since_dusk(reply.text_at("{at}.to")))
+    expect reply.int_at("{at}.seconds") == to - from
+    causes = List.filled_by(reply.int_at("{at}.causes.size"), j => {
+      ["stranded_by", "switch_on", "seconds"]
+        .map(it => reply.json_at("{at}.causes.{j}.{it}"))
+        .join(" ")
+    })
+
+    ends = "{reply.text_at("{at}.before")} {from}..{to} {reply.text_at("{at}.after")}"
+    failed = reply.int_at("{at}.failed_commands")
+    "{reply.json_at("{at}.lamps")} {ends}, {failed} failed: {causes.join("; ")}".replace(`"`, "")
+  })
+}
+
+fn since_dusk(text: Str) -> Int {
+  (time.parse(text) else panic("it's no time")).seconds() - 1_803_859_200 - dusk
+}
+
+fn evening_outages(home: Household, more: Str = "") -> Reply {
+  home.outages(dusk, dusk + 300, more)
+}
+
+fn dark_hall() -> Household {
+  home_with(
+    ["hub hall", "hall attic", "attic bed"],
+    [
+      (100, ["lamp_off hall"]),
+      (120, ["command_failed attic"]),
+      (130, ["command_failed bed"]),
+      (140, ["command_failed hall"]),
+      (200, ["lamp_on hall"]),
+    ],
+  )
+}
+
+test "a room that drops out together is one outage, across midnight" with scenarios {
+  with_server(() => {
+    home = dark_hall()
+    reply = evening_outages(home)
+    expect since_dusk(reply.text_at("from")) == 0 and since_dusk(reply.text_at("to")) == 300
+    expect lines(reply) == ["[attic,bed] reachable 100..200 reachable, 2 failed: [hall] [hall] 100"]
+    expect lines(home.outages(dusk + 125, dusk + 150))
+      == ["[attic,bed] stranded 125..150 stranded, 1 failed: [hall] [hall] 25"]
+
+    // A period that just fits the outage doesn't cut it short, and nor does the default one.
+    expect lines(home.outages(dusk + 100, dusk + 200)) == lines(reply)
+    expect lines(home.owner.get("{home.path}/outages")) == lines(reply)
+  })
+}
+
+test "a lamp that goes off has an outage of its own" with scenarios {
+  with_server(() => {
+    home = dark_hall()
+    post_second(home, dusk + 180, ["lamp_off bed"])
+    expect lines(evening_outages(home)) == [
+      "[attic] reachable 100..200 reachable, 1 failed: [hall] [hall] 100",
+      "[bed] reachable 100..180 off, 1 failed: [hall] [hall] 80",
+    ]
+  })
+}
+
+test "an outage says what to switch on while nobody is blamed" with scenarios {
+  with_server(() => {
+    home = home_with(
+      ["hub hall", "hall stairs", "stairs attic"],
+      [
+        (100, ["lamp_off hall", "lamp_off stairs"]),
+        (220, ["lamp_on hall"]),
+        (250, ["lamp_on stairs"]),
+      ],
+    )
+
+    expect lines(evening_outages(home)) == [
+      "[attic] reachable 100..250 reachable, 0 failed: [] [hall,stairs] 120; [stairs] [stairs] 30",
+    ]
+    expect home.report(dusk, dusk + 300).json_at("culprits")
+      == `[{"name":"stairs","lamp_seconds":30,"failed_commands":0,"stranded":[{"name":"attic","seconds":30}]}]`
+  })
+}
+
+test "an outage's causes have the most seconds first" with scenarios {
+  with_server(() => {
+    home = home_with(
+      ["hub b", "b c", "c attic", "hub a", "a z", "z attic"],
+      [
+        (100, ["lamp_off a", "lamp_off b", "lamp_off c", "lamp_off z"]),
+        (200, ["lamp_on b"]),
+        (260, ["lamp_on a"]),
+      ],
+    )
+
+    expect lines(evening_outages(home))
+      == ["[attic] reachable 100..300 stranded, 0 failed: [] [a,z] 100; [c] [c] 60; [c,z] [c] 40"]
+  })
+}
+
+test "an outage with nothing to switch on has that for a cause" with scenarios {
+  with_server(() => {
+    home = home_with(["hub hall", "hall attic"], [(100, both_down), (102, ["lamp_off hall"])])
+    expect lines(evening_outages(home)) == [
+      "[attic] reachable 100..300 stranded, 0 failed: [hall] [hall] 198; [] [] 2",
+      "[hall] reachable 100..102 off, 0 failed: [] [] 2",
+    ]
+  })
+}
+
+test "a restart and a silence each end an outage" with scenarios {
+  with_server(() => {
+    home = home_with(
+      ["hub hall", "hall attic"],
+      [
+        (50, ["lamp_off hall"]),
+        (100, ["restart"]),
+        (500, ["heartbeat"]),
+        (520, ["lamp_off attic"]),
+      ],
+    )
+
+    expect lines(home.outages(dusk, dusk + 600)) == [
+      "[attic] unknown 500..520 off, 0 failed: [hall] [hall] 20",
+      "[attic] unknown 160..400 unknown, 0 failed: [hall] [hall] 240",
+      "[attic] reachable 50..100 unknown, 0 failed: [hall] [hall] 50",
+    ]
+
+    expect home.report(dusk, dusk + 600).int_at("lamps.0.seconds.stranded") == 310
+  })
+}
+
+test "an outage that's still going on ends with the present" with scenarios {
+  with_server(() => {
+    home = move_in(sign_up("ann"))
+    expect lines(home.owner.get("{home.path}/outages")).is_empty()
+    now = Clock.now().seconds() - 1_803_859_200
+    post_second(home, now - 10, ["lamp_on attic"])
+    post_second(home, now + 30, ["link_up hub attic"])
+    expect home.owner.get("{home.path}/outages").text_at("outages.0.after") == "stranded"
+
+    widest = home.owner.get("{home.path}/outages?from=1970-01-01T00:00:00Z&to=9999-12-31T23:59:59Z")
+    expect widest.int_at("outages.0.seconds") == 11
+      and widest.text_at("outages.0.after") == "unknown"
+    expect lines(home.outages(now + 20, now + 40)).is_empty()
+  })
+}
+
+test "outages are for those who may see a report, and for the same periods" with scenarios {
+  with_server(() => {
+    home = dark_hall()
+    as_sam = Household { ..home, owner: sign_up("sam") }
+    expect evening_outages(as_sam).status() == 404
+    _ = home.invite("sam")
+    expect evening_outages(as_sam).body == evening_outages(home).body
+    expect is_refused(home.outages(dusk, dusk), 400, "bad_period")
   })
 }

@@ -51,8 +51,16 @@ data Report is Json {
 
 fn show(caller: SignedIn<Text>, request: Request, home: Str, wanted: Wanted) -> Report {
   now = Clock.now()
-  to = wanted.to.map(it => it.moment()) else now
-  from = wanted.from.map(it => it.moment()) else to - default_period
+  period = requested_period(wanted.from, wanted.to, now)
+  database.read(
+    request,
+    state => report(state, access.viewer_for(state, caller, home), period, now.seconds()),
+  )
+}
+
+pub fn requested_period(wanted_from: Timestamp?, wanted_to: Timestamp?, now: Moment) -> Period {
+  to = wanted_to.map(it => it.moment()) else now
+  from = wanted_from.map(it => it.moment()) else to - default_period
   if from < Moment.epoch() or from.seconds() >= to.seconds() {
     fail error.bad_request(
       "A period starts in 1970 or later, and lasts at least a second.",
@@ -60,11 +68,7 @@ fn show(caller: SignedIn<Text>, request: Request, home: Str, wanted: Wanted) -> 
     )
   }
 
-  period = Period { from: from.seconds(), to: to.seconds() }
-  database.read(
-    request,
-    state => report(state, access.viewer_for(state, caller, home), period, now.seconds()),
-  )
+  Period { from: from.seconds(), to: to.seconds() }
 }
 
 fn report(state: State, viewer: access.Viewer, period: Period, now: Int) -> Report {

@@ -1,0 +1,78 @@
+// The route that lists a period's outages.
+import json { Json }
+import time { Timestamp }
+import server/http { Request, SignedIn }
+import server/verbs { Verbs }
+import ./access
+import ./diagnosis { Status }
+import ./events { Roster }
+import ./history
+import ./network { Second }
+import ./node_sets { NodeSet }
+import ./reports { requested_period }
+import ./runs { Outage }
+import ./state { database, State }
+import ./timeline { Period }
+
+pub fn add_routes(edit router: http.Router<Text>) { router.read("GET /homes/:home/outages", show) }
+
+data Wanted is http.Query { from: Timestamp?, to: Timestamp? }
+
+data CauseReply { stranded_by: List<Text>, switch_on: List<Text>, seconds: Int }
+
+data OutageReply {
+  lamps: List<Text>,
+  from: Timestamp,
+  to: Timestamp,
+  seconds: Int,
+  before: Status,
+  after: Status,
+  causes: List<CauseReply>,
+  failed_commands: Int,
+}
+
+data OutageList is Json { from: Timestamp, to: Timestamp, outages: List<OutageReply> }
+
+fn show(caller: SignedIn<Text>, request: Request, home: Str, wanted: Wanted) -> OutageList {
+  now = Clock.now()
+  period = requested_period(wanted.from, wanted.to, now)
+  database.read(
+    request,
+    state => list(state, access.viewer_for(state, caller, home), period, now.seconds()),
+  )
+}
+
+fn list(state: State, viewer: access.Viewer, period: Period, now: Second) -> OutageList {
+  roster = history.roster(state, viewer)
+  found = history.outages(state, viewer, period, now, roster.ranks())
+  outages = found.map(outage => outage_reply(roster, outage))
+  OutageList {
+    from: timestamp(period.from),
+    to: timestamp(period.to),
+    outages: outages.sorted_by(it => (-it.from.moment().seconds(), it.lamps[0][..])),
+  }
+}
+
+fn outage_reply(roster: Roster, outage: Outage) -> OutageReply {
+  course = outage.course
+  OutageReply {
+    lamps: names(roster, outage.lamps),
+    from: timestamp(course.from),
+    to: timestamp(course.to),
+    seconds: course.to - course.from,
+    before: course.before,
+    after: course.after,
+    causes: course.causes.map(((cause, seconds)) => CauseReply {
+      stranded_by: names(roster, cause.stranded_by),
+      switch_on: names(roster, cause.switch_on),
+      seconds,
+    }),
+    failed_commands: outage.failed_commands,
+  }
+}
+
+fn names(roster: Roster, lamps: NodeSet) -> List<Text> {
+  lamps.list().map(lamp => Text(roster.name(lamp))).sorted()
+}
+
+fn timestamp(second: Second) -> Timestamp { Timestamp.of(Moment.from_seconds(second)) }
