@@ -844,6 +844,8 @@ test "a room that drops out together is one outage, across midnight" with scenar
     reply = evening_outages(home)
     expect since_dusk(reply.text_at("from")) == 0 and since_dusk(reply.text_at("to")) == 300
     expect lines(reply) == ["[attic,bed] reachable 100..200 reachable, 2 failed: [hall] [hall] 100"]
+    expect lines(evening_outages(home, "&lamp=bed"))
+      == ["[bed] reachable 100..200 reachable, 1 failed: [hall] [hall] 100"]
     expect lines(home.outages(dusk + 125, dusk + 150))
       == ["[attic,bed] stranded 125..150 stranded, 1 failed: [hall] [hall] 25"]
 
@@ -906,6 +908,10 @@ test "an outage with nothing to switch on has that for a cause" with scenarios {
       "[attic] reachable 100..300 stranded, 0 failed: [hall] [hall] 198; [] [] 2",
       "[hall] reachable 100..102 off, 0 failed: [] [] 2",
     ]
+
+    both = lines(evening_outages(home))
+    expect lines(evening_outages(home, "&min_seconds=2")) == both
+    expect lines(evening_outages(home, "&min_seconds=3")) == both[..1]
   })
 }
 
@@ -955,5 +961,28 @@ test "outages are for those who may see a report, and for the same periods" with
     _ = home.invite("sam")
     expect evening_outages(as_sam).body == evening_outages(home).body
     expect is_refused(home.outages(dusk, dusk), 400, "bad_period")
+  })
+}
+
+test "a filter has to make sense, and tells an outsider nothing" with scenarios {
+  with_server(() => {
+    home = dark_hall()
+    for name in ["cellar", "hub", "Attic", ""] {
+      reply = evening_outages(home, "&lamp={name}")
+      expect is_refused(reply, 400, "unknown_lamp") and reply.text_at("field") == "lamp"
+    }
+
+    expect lines(evening_outages(home, "&lamp=hall")).is_empty()
+    for value in ["0", "-1", "1.5", "", "9".repeat(30)] {
+      reply = evening_outages(home, "&min_seconds={value}")
+      expect reply.status() == 400 and reply.text_at("field") == "min_seconds"
+    }
+
+    as_bo = Household { ..home, owner: sign_up("bo") }
+    nowhere = Household { ..as_bo, path: "/homes/{"0".repeat(32)}" }
+    for more in ["&lamp=attic", "&lamp=cellar"] {
+      reply = evening_outages(as_bo, more)
+      expect reply.status() == 404 and reply.body == evening_outages(nowhere, more).body
+    }
   })
 }

@@ -3,7 +3,7 @@ import ./causes { explain, Explanation }
 import ./diagnosis { diagnose }
 import ./mesh { Ranks }
 import ./network { Change, Network, Second }
-import ./runs { Outage, Runs }
+import ./runs { Filter, Outage, Runs }
 import ./timeline { Period }
 
 pub type Search {
@@ -16,8 +16,14 @@ pub type Search {
 }
 
 // `network` has had every event from before the period.
-pub fn Search.new(take network: Network, period: Period, now: Second, ranks: Ranks) -> Search {
-  runs = Runs(period.from, diagnose(network.mesh_at(period.from - 1, now)).status)
+pub fn Search.new(
+  take network: Network,
+  period: Period,
+  now: Second,
+  ranks: Ranks,
+  filter: Filter,
+) -> Search {
+  runs = Runs(period.from, diagnose(network.mesh_at(period.from - 1, now)).status, filter)
   found = explain(network.mesh(), ranks)
   Search { period, now, ranks, network, found, runs }
 }

@@ -33,10 +33,10 @@ fn Case.start(self) -> Network {
   network
 }
 
-fn Case.search(self) -> List<Outage> {
+fn Case.search(self, filter: Filter = Filter {}) -> List<Outage> {
   var ranks: Ranks = [0; node_count]
   for rank, lamp in @by_name { ranks[lamp] = Node(rank) }
-  var search = Search(@start(), @period, @now, ranks)
+  var search = Search(@start(), @period, @now, ranks, filter)
   @replay(@period.from, @period.to + 1, (second, changes) => search.record(second, changes))
   search.finish()
 }
@@ -71,6 +71,21 @@ test "the outages are those of a model that looks at every second" (seed: u64) {
   found = case.search().map(it => case.as_model(it))
   expect found.sorted_by(it => (-it.from, case.by_name.find(it.lamps[0]) else 0))
     == outage_model.outages(case.events, case.worlds(), case.by_name, from, to)
+}
+
+test "a filter leaves just one lamp's outages that are long enough" (seed: u64) {
+  set_time_limit(120s)
+  case = draw(seed)
+  Period { from, to } = case.period
+  worlds = case.worlds()
+  for lamp in 1..=7 {
+    all = outage_model.outages_of(lamp, case.events, worlds, case.by_name, from, to)
+    for min_seconds in [1, 2, 10] {
+      found = case.search(Filter { lamps: NodeSet.empty().including(Node(lamp)), min_seconds })
+      expect found.map(it => case.as_model(it)).sorted_by(it => -it.from)
+        == all.filter(it => it.to - it.from >= min_seconds)
+    }
+  }
 }
 
 test "each stranded second is in just one outage, so they add up to the report's" (seed: u64) {

@@ -1,4 +1,5 @@
 // The route that lists a period's outages.
+import error
 import json { Json }
 import time { Timestamp }
 import server/http { Request, SignedIn }
@@ -10,13 +11,21 @@ import ./history
 import ./network { Second }
 import ./node_sets { NodeSet }
 import ./reports { requested_period }
-import ./runs { Outage }
+import ./runs { Filter, Outage }
 import ./state { database, State }
 import ./timeline { Period }
 
 pub fn add_routes(edit router: http.Router<Text>) { router.read("GET /homes/:home/outages", show) }
 
-data Wanted is http.Query { from: Timestamp?, to: Timestamp? }
+type MinSeconds = Int where it >= 1
+
+// An empty `lamp` is `some(none)`. It's refused, and not taken for every lamp.
+data Wanted is http.Query {
+  from: Timestamp?,
+  to: Timestamp?,
+  lamp: Text??,
+  min_seconds: MinSeconds = 1,
+}
 
 data CauseReply { stranded_by: List<Text>, switch_on: List<Text>, seconds: Int }
 
@@ -38,19 +47,36 @@ fn show(caller: SignedIn<Text>, request: Request, home: Str, wanted: Wanted) -> 
   period = requested_period(wanted.from, wanted.to, now)
   database.read(
     request,
-    state => list(state, access.viewer_for(state, caller, home), period, now.seconds()),
+    state => list(state, access.viewer_for(state, caller, home), wanted, period, now.seconds()),
   )
 }
 
-fn list(state: State, viewer: access.Viewer, period: Period, now: Second) -> OutageList {
+fn list(
+  state: State,
+  viewer: access.Viewer,
+  wanted: Wanted,
+  period: Period,
+  now: Second,
+) -> OutageList {
   roster = history.roster(state, viewer)
-  found = history.outages(state, viewer, period, now, roster.ranks())
+  filter = Filter { lamps: wanted.lamps(roster), min_seconds: wanted.min_seconds }
+  found = history.outages(state, viewer, period, now, roster.ranks(), filter)
   outages = found.map(outage => outage_reply(roster, outage))
   OutageList {
     from: timestamp(period.from),
     to: timestamp(period.to),
     outages: outages.sorted_by(it => (-it.from.moment().seconds(), it.lamps[0][..])),
   }
+}
+
+fn Wanted.lamps(self, roster: Roster) -> NodeSet {
+  name = @lamp else return NodeSet.full()
+  lamp = roster.lamps().first_where(lamp => name == roster.name(lamp)) else {
+    refusal = error.bad_request("This home has no such lamp.", code: "unknown_lamp")
+    fail error.with_logged_field(refusal, "lamp")
+  }
+
+  NodeSet.empty().including(lamp)
 }
 
 fn outage_reply(roster: Roster, outage: Outage) -> OutageReply {

@@ -16,18 +16,21 @@ pub data Course {
 
 pub data Outage { lamps: NodeSet, course: Course, failed_commands: Size }
 
+pub data Filter { lamps: NodeSet = NodeSet.full(), min_seconds: Int = 1 }
+
 // Lamps that are still stranded, and have had the same cause in each second so far. The causes are
 // in the order that they first occurred.
 data Run { lamps: NodeSet, from: Second, before: Status, causes: Map<Cause, Size> = Map() }
 
 // The seconds up to `position` have been added.
 pub type Runs {
+  filter: Filter,
   pub readonly position: Second,
 
   // Each lamp's status in the second before `position`.
   status: [Status; node_count],
 
-  // The lamps that were stranded in that second, if it's one that was added.
+  // The filter's lamps that were stranded in that second, if it's one that was added.
   stranded: NodeSet = NodeSet.empty(),
   ongoing: List<Run> = [],
 
@@ -37,15 +40,15 @@ pub type Runs {
 }
 
 // `before` has the statuses in the second before `from`.
-pub fn Runs.new(from: Second, before: [Status; node_count]) -> Runs {
-  Runs { position: from, status: before }
+pub fn Runs.new(from: Second, before: [Status; node_count], filter: Filter) -> Runs {
+  Runs { filter, position: from, status: before }
 }
 
 // Adds seconds that are all alike.
 pub fn Runs.add(edit self, found: Explanation, span: Size) {
   require span > 0
 
-  stranded = NodeSet.of(lamp => found.status[lamp] is :stranded)
+  stranded = NodeSet.of(lamp => found.status[lamp] is :stranded).intersection(@filter.lamps)
   @end(@stranded.difference(stranded), found.status)
 
   var starting = stranded.difference(@stranded)
@@ -105,6 +108,7 @@ fn Runs.end(edit self, ending: NodeSet, status: [Status; node_count]) {
 
   @ongoing.retain(run => not run.lamps.is_empty())
   for course, lamps in ended {
+    if course.to - course.from < @filter.min_seconds { continue }
     failed_commands = lamps.list().sum(lamp => @failed_commands[lamp])
     @finished.push(Outage { lamps, course, failed_commands })
   }

@@ -13,7 +13,7 @@ fn stranded_behind(pairs: [(Node, Node)]) -> Explanation {
 
 // Each span has its seconds, and the lamps that strand lamp 1 and lamp 2.
 fn outages_of(spans: [(Size, Node, Node)]) -> List<Outage> {
-  var runs = Runs(0, [:reachable; node_count])
+  var runs = Runs(0, [:reachable; node_count], Filter {})
   for (seconds, first, second) in spans {
     runs.add(stranded_behind([(1, first), (2, second)]), seconds)
   }
@@ -37,7 +37,7 @@ test "causes that tie stay in the order that they occurred, which can keep lamps
 
 test "any other status ends an outage, and each has its own failed commands" {
   dark = stranded_behind([(1, 3), (2, 3)])
-  var runs = Runs(100, [:stranded; node_count])
+  var runs = Runs(100, [:stranded; node_count], Filter {})
   for lamp in [1, 1, 2, 3] { runs.add_failed_command(dark, Node(lamp)) }
   runs.add(dark, 10)
   runs.add_failed_command(Explanation.unknown(), 1)
