@@ -12,7 +12,7 @@ import ./events { Event, Events, Roster }
 import ./mesh { Mesh, Node, Ranks }
 import ./network { Network, Second }
 import ./outage_search { Search }
-import ./runs { Filter, Outage }
+import ./pages { Page, Query }
 import ./state { Day, State }
 import ./tally { Tally }
 import ./timeline { Period, Timeline }
@@ -340,10 +340,10 @@ pub fn outages(
   period: Period,
   now: Second,
   ranks: Ranks,
-  filter: Filter,
-) -> List<Outage> {
+  query: Query,
+) -> Page {
   home = viewer.home()
-  var search = Search(network_before(state, viewer, period.from), period, now, ranks, filter)
+  var search = Search(network_before(state, viewer, period.from), period, now, ranks, query)
   for row in state.events.all().from((home, period.from)).through((home, min(period.to, now))) {
     search.record(row.key().1, viewer.open(row.value()).changes())
   }

@@ -477,6 +477,9 @@ fn set_up_customer(name: Str) -> Customer {
 
   // As the scene starts, the restart's minute is over and the hub isn't silent yet.
   for i, words in every_kind { _ = home.post([event(9 * 3600 - 82 + 10 * i, i, words)]) }
+
+  // The access test can't make up a cursor. This one is from before every outage in the list.
+  expect owner.get("{home.path}/outages?cursor=2000000000-1").int_at("outages.size") == 1
   (helper, former) = (sign_up("{name}_helper"), sign_up("{name}_former"))
   _ = home.invite(helper.name)
   _ = move_in(sign_up("{name}_friend")).invite(name)
@@ -844,6 +847,7 @@ test "a room that drops out together is one outage, across midnight" with scenar
     reply = evening_outages(home)
     expect since_dusk(reply.text_at("from")) == 0 and since_dusk(reply.text_at("to")) == 300
     expect lines(reply) == ["[attic,bed] reachable 100..200 reachable, 2 failed: [hall] [hall] 100"]
+    expect reply.json_at("next") == "null"
     expect lines(evening_outages(home, "&lamp=bed"))
       == ["[bed] reachable 100..200 reachable, 1 failed: [hall] [hall] 100"]
     expect lines(home.outages(dusk + 125, dusk + 150))
@@ -863,6 +867,12 @@ test "a lamp that goes off has an outage of its own" with scenarios {
       "[attic] reachable 100..200 reachable, 1 failed: [hall] [hall] 100",
       "[bed] reachable 100..180 off, 1 failed: [hall] [hall] 80",
     ]
+
+    both = lines(evening_outages(home))
+    first = evening_outages(home, "&limit=1")
+    second = evening_outages(home, "&limit=1&cursor={first.text_at("next")}")
+    expect lines(first) == both[..1] and lines(second) == both[1..]
+    expect second.json_at("next") == "null"
   })
 }
 
@@ -964,7 +974,12 @@ test "outages are for those who may see a report, and for the same periods" with
   })
 }
 
-test "a filter has to make sense, and tells an outsider nothing" with scenarios {
+fn expect_bad_field(home: Household, field: Str, value: Str) {
+  reply = evening_outages(home, "&{field}={value}")
+  expect reply.status() == 400 and reply.text_at("field") == field
+}
+
+test "a filter or a page has to make sense, and tells an outsider nothing" with scenarios {
   with_server(() => {
     home = dark_hall()
     for name in ["cellar", "hub", "Attic", ""] {
@@ -974,15 +989,50 @@ test "a filter has to make sense, and tells an outsider nothing" with scenarios 
 
     expect lines(evening_outages(home, "&lamp=hall")).is_empty()
     for value in ["0", "-1", "1.5", "", "9".repeat(30)] {
-      reply = evening_outages(home, "&min_seconds={value}")
-      expect reply.status() == 400 and reply.text_at("field") == "min_seconds"
+      for field in ["min_seconds", "limit", "cursor"] { expect_bad_field(home, field, value) }
+    }
+
+    expect_bad_field(home, "limit", "501")
+    for value in ["nonsense", "5-", "5-0", "5-4", "5-256", "-5-1", "%2B5-1", "5-1-1"] {
+      expect_bad_field(home, "cursor", value)
     }
 
     as_bo = Household { ..home, owner: sign_up("bo") }
     nowhere = Household { ..as_bo, path: "/homes/{"0".repeat(32)}" }
-    for more in ["&lamp=attic", "&lamp=cellar"] {
+    for more in ["&lamp=attic", "&lamp=cellar", "&cursor=5-1", "&cursor=5-4"] {
       reply = evening_outages(as_bo, more)
       expect reply.status() == 404 and reply.body == evening_outages(nowhere, more).body
     }
   })
 }
+
+test "a page has 100 outages unless it's asked for up to 500, and a new lamp doesn't shift it"
+    with scenarios {
+  set_time_limit(120s)
+  with_server(() => {
+    home = home_with(["hub z", "z b", "hub y", "y a"], [])
+    for relay in ["y", "z"] {
+      _ = home.post(List.filled_by(602, i => {
+        event(
+          dusk + 1 + i,
+          relay[0],
+          if i % 2 == 0 { "lamp_off {relay}" } else { "lamp_on {relay}" },
+        )
+      }))
+    }
+
+    first = home.outages(dusk, dusk + 700)
+    post_second(home, dusk + 800, ["lamp_on A"])
+    second = home.outages(dusk, dusk + 700, "&limit=1&cursor={first.text_at("next")}")
+    third = home.outages(dusk, dusk + 700, "&limit=500&cursor={second.text_at("next")}")
+    last = home.outages(dusk, dusk + 700, "&cursor={third.text_at("next")}")
+    pages = [first, second, third, last].map(page => json.decode<Starts>(page.body).outages)
+    expect pages.map(it => it.size) == [100, 1, 500, 1] and last.json_at("next") == "null"
+    for i, outage in pages.flat_map(it => it) {
+      expect since_dusk(outage.from) == 601 - i / 2 * 2 and outage.lamps == [["a", "b"][i % 2]]
+    }
+  })
+}
+
+data Start { lamps: List<Text>, from: Text }
+data Starts is json.Json { outages: List<Start> }

@@ -3,7 +3,8 @@ import ./causes { explain, Explanation }
 import ./diagnosis { diagnose }
 import ./mesh { Ranks }
 import ./network { Change, Network, Second }
-import ./runs { Filter, Outage, Runs }
+import ./pages { Page, Picker, Query }
+import ./runs { Runs }
 import ./timeline { Period }
 
 pub type Search {
@@ -21,9 +22,10 @@ pub fn Search.new(
   period: Period,
   now: Second,
   ranks: Ranks,
-  filter: Filter,
+  query: Query,
 ) -> Search {
-  runs = Runs(period.from, diagnose(network.mesh_at(period.from - 1, now)).status, filter)
+  runs =
+    Runs(period.from, diagnose(network.mesh_at(period.from - 1, now)).status, Picker(query, ranks))
   found = explain(network.mesh(), ranks)
   Search { period, now, ranks, network, found, runs }
 }
@@ -43,7 +45,7 @@ pub fn Search.record(edit self, second: Second, changes: [Change]) {
   }
 }
 
-pub fn Search.finish(take self) -> List<Outage> {
+pub fn Search.finish(take self) -> Page {
   @advance(@period.to)
   after = diagnose(@network.mesh_at(@period.to, @now)).status
   (take @runs).finish(after)

@@ -3,6 +3,8 @@ import ./mesh { Node, node_count }
 import ./model
 import ./node_sets { NodeSet }
 import ./outage_model { random_switching }
+import ./pages { Cursor, PageSize }
+import ./runs { Outage }
 import ./timeline { Timeline, to_change }
 
 // A drawn history, the order of its lamps' names, and a period that may cut it at either end.
@@ -33,12 +35,31 @@ fn Case.start(self) -> Network {
   network
 }
 
-fn Case.search(self, filter: Filter = Filter {}) -> List<Outage> {
+fn Case.page(self, query: Query) -> Page {
   var ranks: Ranks = [0; node_count]
   for rank, lamp in @by_name { ranks[lamp] = Node(rank) }
-  var search = Search(@start(), @period, @now, ranks, filter)
+  var search = Search(@start(), @period, @now, ranks, query)
   @replay(@period.from, @period.to + 1, (second, changes) => search.record(second, changes))
   search.finish()
+}
+
+// Joins all of the pages, which take their limits from `limits` in turn.
+fn Case.search(
+  self,
+  lamps: NodeSet = NodeSet.full(),
+  min_seconds: Int = 1,
+  limits: [PageSize] = [2, 1, 5],
+) -> List<Outage> {
+  var outages = List<Outage>(), cursor: Cursor? = none, count = 0
+  loop {
+    limit = limits[count % limits.size]
+    page = @page(Query { lamps, min_seconds, cursor, limit })
+    expect page.outages.size == limit or (page.outages.size < limit and page.next is none)
+    expect cursor is none or not page.outages.is_empty()
+    outages += page.outages
+    cursor = page.next else return outages
+    count += 1
+  }
 }
 
 fn Case.sorted(self, lamps: NodeSet) -> List<Int> { @by_name.filter(it => lamps.has(Node(it))) }
@@ -68,9 +89,13 @@ test "the outages are those of a model that looks at every second" (seed: u64) {
   set_time_limit(120s)
   case = draw(seed)
   Period { from, to } = case.period
-  found = case.search().map(it => case.as_model(it))
-  expect found.sorted_by(it => (-it.from, case.by_name.find(it.lamps[0]) else 0))
-    == outage_model.outages(case.events, case.worlds(), case.by_name, from, to)
+  all = outage_model.outages(case.events, case.worlds(), case.by_name, from, to)
+  for limit in [1, 2, 500] {
+    for min_seconds in [1, 4] {
+      expect case.search(min_seconds: min_seconds, limits: [limit]).map(it => case.as_model(it))
+        == all.filter(it => it.to - it.from >= min_seconds)
+    }
+  }
 }
 
 test "a filter leaves just one lamp's outages that are long enough" (seed: u64) {
@@ -81,9 +106,8 @@ test "a filter leaves just one lamp's outages that are long enough" (seed: u64) 
   for lamp in 1..=7 {
     all = outage_model.outages_of(lamp, case.events, worlds, case.by_name, from, to)
     for min_seconds in [1, 2, 10] {
-      found = case.search(Filter { lamps: NodeSet.empty().including(Node(lamp)), min_seconds })
-      expect found.map(it => case.as_model(it)).sorted_by(it => -it.from)
-        == all.filter(it => it.to - it.from >= min_seconds)
+      found = case.search(NodeSet.empty().including(Node(lamp)), min_seconds)
+      expect found.map(it => case.as_model(it)) == all.filter(it => it.to - it.from >= min_seconds)
     }
   }
 }

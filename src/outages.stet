@@ -8,10 +8,12 @@ import ./access
 import ./diagnosis { Status }
 import ./events { Roster }
 import ./history
+import ./mesh { Node }
 import ./network { Second }
 import ./node_sets { NodeSet }
+import ./pages { Cursor, PageSize, Query }
 import ./reports { requested_period }
-import ./runs { Filter, Outage }
+import ./runs { Outage }
 import ./state { database, State }
 import ./timeline { Period }
 
@@ -19,12 +21,14 @@ pub fn add_routes(edit router: http.Router<Text>) { router.read("GET /homes/:hom
 
 type MinSeconds = Int where it >= 1
 
-// An empty `lamp` is `some(none)`. It's refused, and not taken for every lamp.
+// An empty `lamp` or `cursor` is `some(none)`. It's refused, and not taken as left out.
 data Wanted is http.Query {
   from: Timestamp?,
   to: Timestamp?,
   lamp: Text??,
   min_seconds: MinSeconds = 1,
+  limit: PageSize = 100,
+  cursor: Text??,
 }
 
 data CauseReply { stranded_by: List<Text>, switch_on: List<Text>, seconds: Int }
@@ -40,7 +44,8 @@ data OutageReply {
   failed_commands: Int,
 }
 
-data OutageList is Json { from: Timestamp, to: Timestamp, outages: List<OutageReply> }
+data OutageList { from: Timestamp, to: Timestamp, outages: List<OutageReply>, next: Text? }
+OutageList is Json { writes_null = true }
 
 fn show(caller: SignedIn<Text>, request: Request, home: Str, wanted: Wanted) -> OutageList {
   now = Clock.now()
@@ -59,13 +64,19 @@ fn list(
   now: Second,
 ) -> OutageList {
   roster = history.roster(state, viewer)
-  filter = Filter { lamps: wanted.lamps(roster), min_seconds: wanted.min_seconds }
-  found = history.outages(state, viewer, period, now, roster.ranks(), filter)
-  outages = found.map(outage => outage_reply(roster, outage))
+  query = Query {
+    lamps: wanted.lamps(roster),
+    min_seconds: wanted.min_seconds,
+    cursor: wanted.checked_cursor(roster),
+    limit: wanted.limit,
+  }
+
+  page = history.outages(state, viewer, period, now, roster.ranks(), query)
   OutageList {
     from: timestamp(period.from),
     to: timestamp(period.to),
-    outages: outages.sorted_by(it => (-it.from.moment().seconds(), it.lamps[0][..])),
+    outages: page.outages.map(outage => outage_reply(roster, outage)),
+    next: page.next.map(cursor_text),
   }
 }
 
@@ -77,6 +88,20 @@ fn Wanted.lamps(self, roster: Roster) -> NodeSet {
   }
 
   NodeSet.empty().including(lamp)
+}
+
+fn Wanted.checked_cursor(self, roster: Roster) -> Cursor? {
+  text = try @cursor
+  error.check_field("cursor", parse_cursor(text else "", roster), "must be a reply's `next`")
+}
+
+// It has the lamp's number, which never changes and needs no escaping.
+fn cursor_text(cursor: Cursor) -> Text { "{cursor.from}-{cursor.lamp}" }
+
+fn parse_cursor(text: Str, roster: Roster) -> Cursor? {
+  (from, lamp) = text.cut('-')
+  cursor = Cursor { from: try from.to_int(), lamp: try Node.of(try (try lamp).to_int()) }
+  if roster.lamps().has(cursor.lamp) and cursor_text(cursor) == text { cursor } else { none }
 }
 
 fn outage_reply(roster: Roster, outage: Outage) -> OutageReply {

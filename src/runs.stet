@@ -4,6 +4,7 @@ import ./diagnosis { Status }
 import ./mesh { Node, node_count }
 import ./network { Second }
 import ./node_sets { NodeSet }
+import ./pages { Page, Picker }
 
 // What the lamps of one outage have in common. The causes have their seconds, with the most first.
 pub data Course {
@@ -16,39 +17,36 @@ pub data Course {
 
 pub data Outage { lamps: NodeSet, course: Course, failed_commands: Size }
 
-pub data Filter { lamps: NodeSet = NodeSet.full(), min_seconds: Int = 1 }
-
 // Lamps that are still stranded, and have had the same cause in each second so far. The causes are
 // in the order that they first occurred.
 data Run { lamps: NodeSet, from: Second, before: Status, causes: Map<Cause, Size> = Map() }
 
 // The seconds up to `position` have been added.
 pub type Runs {
-  filter: Filter,
+  picker: Picker,
   pub readonly position: Second,
 
   // Each lamp's status in the second before `position`.
   status: [Status; node_count],
 
-  // The filter's lamps that were stranded in that second, if it's one that was added.
+  // The query's lamps that were stranded in that second, if it's one that was added.
   stranded: NodeSet = NodeSet.empty(),
   ongoing: List<Run> = [],
 
   // Each lamp's failed commands since it was last anything but stranded.
   failed_commands: [Size; node_count] = [0; node_count],
-  finished: List<Outage> = [],
 }
 
 // `before` has the statuses in the second before `from`.
-pub fn Runs.new(from: Second, before: [Status; node_count], filter: Filter) -> Runs {
-  Runs { filter, position: from, status: before }
+pub fn Runs.new(from: Second, before: [Status; node_count], take picker: Picker) -> Runs {
+  Runs { picker, position: from, status: before }
 }
 
 // Adds seconds that are all alike.
 pub fn Runs.add(edit self, found: Explanation, span: Size) {
   require span > 0
 
-  stranded = NodeSet.of(lamp => found.status[lamp] is :stranded).intersection(@filter.lamps)
+  stranded = NodeSet.of(lamp => found.status[lamp] is :stranded).intersection(@picker.query.lamps)
   @end(@stranded.difference(stranded), found.status)
 
   var starting = stranded.difference(@stranded)
@@ -56,6 +54,8 @@ pub fn Runs.add(edit self, found: Explanation, span: Size) {
     @ongoing.push(Run { lamps, from: @position, before })
   }
 
+  // A long run can gather many causes, so it's dropped as soon as it can't be shown.
+  @ongoing.retain(run => @picker.may_keep(run.from))
   @add_causes(found.causes, span)
   @position += span
   @status = found.status
@@ -68,9 +68,9 @@ pub fn Runs.add_failed_command(edit self, found: Explanation, lamp: Node) {
 }
 
 // `after` has the statuses in the first second that wasn't added.
-pub fn Runs.finish(take self, after: [Status; node_count]) -> List<Outage> {
+pub fn Runs.finish(take self, after: [Status; node_count]) -> Page {
   @end(@stranded, after)
-  take @finished
+  (take @picker).finish()
 }
 
 // A run splits when its lamps' causes differ.
@@ -108,9 +108,8 @@ fn Runs.end(edit self, ending: NodeSet, status: [Status; node_count]) {
 
   @ongoing.retain(run => not run.lamps.is_empty())
   for course, lamps in ended {
-    if course.to - course.from < @filter.min_seconds { continue }
     failed_commands = lamps.list().sum(lamp => @failed_commands[lamp])
-    @finished.push(Outage { lamps, course, failed_commands })
+    @picker.offer(Outage { lamps, course, failed_commands })
   }
 
   for lamp in ending.list() { @failed_commands[lamp] = 0 }

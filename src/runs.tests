@@ -1,5 +1,11 @@
 import ./causes { explain }
 import ./mesh { Link, Mesh, per_node }
+import ./pages { Query }
+
+fn first_page() -> Picker {
+  query = Query { lamps: NodeSet.full(), min_seconds: 1, cursor: none, limit: 100 }
+  Picker(query, per_node(node => node))
+}
 
 // Lamps 1 and 2 are on. Each pair links one of them to the hub through a lamp that's off.
 fn stranded_behind(pairs: [(Node, Node)]) -> Explanation {
@@ -13,12 +19,12 @@ fn stranded_behind(pairs: [(Node, Node)]) -> Explanation {
 
 // Each span has its seconds, and the lamps that strand lamp 1 and lamp 2.
 fn outages_of(spans: [(Size, Node, Node)]) -> List<Outage> {
-  var runs = Runs(0, [:reachable; node_count], Filter {})
+  var runs = Runs(0, [:reachable; node_count], first_page())
   for (seconds, first, second) in spans {
     runs.add(stranded_behind([(1, first), (2, second)]), seconds)
   }
 
-  runs.finish([:off; node_count])
+  runs.finish([:off; node_count]).outages
 }
 
 fn Outage.summary(self) -> (List<Node>, List<(List<Node>, Size)>) {
@@ -37,7 +43,7 @@ test "causes that tie stay in the order that they occurred, which can keep lamps
 
 test "any other status ends an outage, and each has its own failed commands" {
   dark = stranded_behind([(1, 3), (2, 3)])
-  var runs = Runs(100, [:stranded; node_count], Filter {})
+  var runs = Runs(100, [:stranded; node_count], first_page())
   for lamp in [1, 1, 2, 3] { runs.add_failed_command(dark, Node(lamp)) }
   runs.add(dark, 10)
   runs.add_failed_command(Explanation.unknown(), 1)
@@ -45,8 +51,8 @@ test "any other status ends an outage, and each has its own failed commands" {
   runs.add_failed_command(dark, 2)
   runs.add(dark, 20)
 
-  outages = runs.finish(dark.status)
+  outages = runs.finish(dark.status).outages
   expect outages.map(it => (it.course.from, it.course.to, it.course.before, it.course.after))
-    == [(100, 110, :stranded, :unknown), (111, 131, :unknown, :stranded)]
-  expect outages.map(it => it.failed_commands) == [3, 1]
+    == [(111, 131, :unknown, :stranded), (100, 110, :stranded, :unknown)]
+  expect outages.map(it => it.failed_commands) == [1, 3]
 }
