@@ -1,6 +1,6 @@
 // Which lamps are stranded at one moment, and why.
 import ./advice { find_switch_on }
-import ./diagnosis { diagnose, Status }
+import ./diagnosis { find_status_and_blame, Status }
 import ./mesh { Mesh, node_count, Ranks }
 import ./node_sets { NodeSet }
 
@@ -14,14 +14,14 @@ pub type Explanation {
 pub fn Explanation.unknown() -> Explanation { Explanation { status: [:unknown; node_count] } }
 
 pub fn explain(mesh: Mesh, ranks: Ranks) -> Explanation {
-  found = diagnose(mesh)
-  var explanation = Explanation { status: found.status }
-  if found.status.has(:stranded) and found.status.has(:off) {
+  (status, blame) = find_status_and_blame(mesh)
+  var explanation = Explanation { status }
+  if status.has(:stranded) and status.has(:off) {
     for lamp, switch_on in find_switch_on(mesh, ranks) {
       explanation.causes[lamp].switch_on = switch_on
     }
 
-    for blamed in found.blame {
+    for blamed in blame {
       explanation.causes[blamed.lamp].stranded_by.add(blamed.relay)
     }
   }

@@ -72,6 +72,16 @@ pub proof fn silence_blames_nobody(mesh: Mesh, relay: Node, lamp: Node) {
 pub fn diagnose(mesh: Mesh) -> Diagnosis {
   claim result.mesh == mesh
 
+  (status, blame) = find_status_and_blame(mesh)
+  Diagnosis { mesh: proof_only(mesh), status, blame, dependence: find_dependence(mesh, status) }
+}
+
+pub fn find_status_and_blame(mesh: Mesh) -> ([Status; node_count], Set<Reliance>) {
+  claim every lamp: Node { result.0[lamp] == status_in(mesh, lamp) }
+  claim every relay: Node, lamp: Node {
+    result.1.has(Reliance { lamp, relay }) == deserves_blame(mesh, relay, lamp)
+  }
+
   island = mesh.islands()
   status: [Status; node_count] = per_node(node => match mesh.power[node] {
     :absent => :unknown
@@ -88,7 +98,7 @@ pub fn diagnose(mesh: Mesh) -> Diagnosis {
     }
   }
 
-  Diagnosis { mesh: proof_only(mesh), status, blame, dependence: find_dependence(mesh, status) }
+  (status, blame)
 }
 
 fn find_dependence(mesh: Mesh, status: [Status; node_count]) -> [NodeSet; node_count] {
