@@ -63,11 +63,20 @@ pub spec fn Mesh.switched(self, lamp: Node, to: Power) -> Mesh {
   Mesh { ..self, power: per_node(node => if node == lamp { to } else { @power[node] }) }
 }
 
-// The mesh as it would be if those of `lamps` that are off were switched on together.
-pub fn Mesh.with_on(self, lamps: NodeSet) -> Mesh {
-  power =
-    per_node(node => if @power[node] is :off and lamps.has(node) { :on } else { @power[node] })
-  Mesh { ..self, power }
+// The same if those of `lamps` that are off were switched on together.
+pub spec fn Mesh.switched_on(self, lamps: NodeSet) -> Mesh {
+  Mesh {
+    ..self,
+    power: per_node(node => if @power[node] is :off and lamps.has(node) {
+      :on
+    } else {
+      @power[node]
+    }),
+  }
+}
+
+pub fn Mesh.all_on(self) -> Mesh {
+  Mesh { ..self, power: per_node(node => if @power[node] is :absent { :absent } else { :on }) }
 }
 
 // Whether `side` splits the nodes into two groups with no working link between them.

@@ -8,6 +8,16 @@ pub inline fn NodeSet.has(self, node: Node) -> Bool {
   ((@words[node / 64] >> (node % 64)) & 1) == 1
 }
 
+pub spec fn NodeSet.members(self) -> [Int] {
+  range_list(0, node_count).filter(it => @has_number(it))
+}
+
+spec fn NodeSet.has_number(self, number: Int) -> Bool {
+  0 <= number < node_count and @has(Node(number))
+}
+
+pub spec fn NodeSet.count(self) -> Int { @members().size }
+
 pub inline fn NodeSet.empty() -> NodeSet {
   claim every node: Node { not result.has(node) }
 
@@ -129,4 +139,16 @@ pub fn NodeSet.pop_alike<T: Plain + Equal>(edit self, values: [T; node_count]) -
 
   self = @difference(alike)
   (values[lowest], alike)
+}
+
+pub proof fn including_adds_at_most_one(set: NodeSet, added: Node) {
+  claim set.including(added).count() <= set.count() + 1
+
+  spec more = set.including(added)
+  count_differs_at(
+    range_list(0, node_count),
+    added,
+    it => set.has_number(it),
+    it => more.has_number(it),
+  )
 }

@@ -4,7 +4,7 @@ import time { Timestamp }
 import server/http { Request, SignedIn }
 import server/verbs { Verbs }
 import ./access
-import ./advice { find_switch_on }
+import ./advice { find_switch_on, is_best_advice }
 import ./diagnosis { depends_on, deserves_blame, diagnose, Diagnosis, Reliance, Status, status_in }
 import ./events { Roster }
 import ./history
@@ -87,16 +87,19 @@ fn lamp_reply(
   lamp: Node,
 ) -> LampReply {
   proved require every node: Node { lamps.has(node) == roster.is_lamp(node) }
+  proved require is_best_advice(switch_on, found.mesh, lamp)
   claim if roster.is_lamp(lamp) { describes(result, roster, found.mesh, lamp) }
 
   blamed = lamps.filter(relay => found.blame.has(Reliance { lamp, relay }))
-  advised = lamps.filter(relay => switch_on.has(relay))
   needed = lamps.filter(relay => found.dependence[lamp].has(relay))
+  advised = lamps.filter(relay => switch_on.has(relay)).map(relay => Text(roster.name(relay)))
+  prove names_just(advised, roster, relay => switch_on.has(relay))
+  prove is_advice(advised, roster, found.mesh, lamp)
   LampReply {
     name: roster.name(lamp),
     status: found.status[lamp],
     stranded_by: blamed.map(relay => Text(roster.name(relay))),
-    switch_on: advised.map(relay => Text(roster.name(relay))),
+    switch_on: advised,
     depends_on: needed.map(relay => Text(roster.name(relay))),
   }
 }
@@ -117,6 +120,13 @@ spec fn describes(entry: LampReply, roster: Roster, mesh: Mesh, lamp: Node) -> B
     and entry.status == status_in(mesh, lamp)
     and names_just(entry.stranded_by, roster, relay => deserves_blame(mesh, relay, lamp))
     and names_just(entry.depends_on, roster, relay => depends_on(mesh, relay, lamp))
+    and is_advice(entry.switch_on, roster, mesh, lamp)
+}
+
+spec fn is_advice(names: [Text], roster: Roster, mesh: Mesh, lamp: Node) -> Bool {
+  any lamps: NodeSet {
+    is_best_advice(lamps, mesh, lamp) and names_just(names, roster, relay => lamps.has(relay))
+  }
 }
 
 spec fn names_just(names: [Text], roster: Roster, is_wanted: fn(Node) -> Bool) -> Bool {
