@@ -1,21 +1,29 @@
 // Which lamps are stranded at one moment, and why.
 import ./advice { find_switch_on }
-import ./diagnosis { find_status_and_blame, Status }
-import ./mesh { Mesh, node_count, Ranks }
+import ./diagnosis { find_status_and_blame, Status, status_in }
+import ./mesh { Mesh, Node, node_count, Ranks }
 import ./node_sets { NodeSet }
 
 pub data Cause { stranded_by: NodeSet = NodeSet.empty(), switch_on: NodeSet = NodeSet.empty() }
 
 pub type Explanation {
+  pub readonly mesh: ProofOnly<Mesh>,
   pub readonly status: [Status; node_count],
   pub readonly causes: [Cause; node_count] = [Cause {}; node_count],
 }
+  claim every lamp: Node { @status[lamp] == status_in(@mesh, lamp) }
 
-pub fn Explanation.unknown() -> Explanation { Explanation { status: [:unknown; node_count] } }
+pub fn Explanation.unknown() -> Explanation {
+  claim result.mesh.is_blank()
+
+  Explanation { mesh: proof_only(Mesh.blank()), status: [:unknown; node_count] }
+}
 
 pub fn explain(mesh: Mesh, ranks: Ranks) -> Explanation {
+  claim result.mesh == mesh
+
   (status, blame) = find_status_and_blame(mesh)
-  var explanation = Explanation { status }
+  var explanation = Explanation { mesh: proof_only(mesh), status }
   if status.has(:stranded) and status.has(:off) {
     for lamp, switch_on in find_switch_on(mesh, ranks) {
       explanation.causes[lamp].switch_on = switch_on

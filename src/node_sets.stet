@@ -31,8 +31,12 @@ pub inline fn NodeSet.full() -> NodeSet {
 }
 
 pub fn NodeSet.of(is_member: pure fn(Node) -> Bool) -> NodeSet {
+  claim every node: Node { result.has(node) == is_member(node) }
+
   var set = NodeSet.empty()
   for node in 0..node_count {
+    invariant every other: Node { set.has(other) == (other < node and is_member(other)) }
+
     if is_member(Node(node)) { set.add(Node(node)) }
   }
 
@@ -130,10 +134,25 @@ pub inline fn NodeSet.pop(edit self) -> Node? {
 
 // Removes the nodes that have the same value as the lowest, and returns them with that value.
 pub fn NodeSet.pop_alike<T: Plain + Equal>(edit self, values: [T; node_count]) -> (T, NodeSet)? {
+  claim if result is some((value, popped)) {
+    every node: Node {
+      popped.has(node) == ((old self).has(node) and values[node] == value)
+        and @has(node) == ((old self).has(node) and not popped.has(node))
+    }
+  } else {
+    every node: Node { not @has(node) and not (old self).has(node) }
+  }
+
   var left = copy self
   lowest = try left.pop()
   var alike = NodeSet.empty().including(lowest)
   while left.pop() is some(node) {
+    invariant every other: Node {
+      (@has(other) or not left.has(other))
+        and alike.has(other)
+          == (@has(other) and not left.has(other) and values[other] == values[lowest])
+    }
+
     if values[node] == values[lowest] { alike.add(node) }
   }
 

@@ -1,9 +1,8 @@
 // Follows a network through a period, and finds its outages.
 import ./causes { explain, Explanation }
-import ./diagnosis { diagnose }
 import ./mesh { Ranks }
 import ./network { Change, Network, Second }
-import ./pages { Page, Picker, Query }
+import ./pages { Page, Query }
 import ./runs { Runs }
 import ./timeline { Period }
 
@@ -24,8 +23,7 @@ pub fn Search.new(
   ranks: Ranks,
   query: Query,
 ) -> Search {
-  runs =
-    Runs(period.from, diagnose(network.mesh_at(period.from - 1, now)).status, Picker(query, ranks))
+  runs = Runs(period.from, explain(network.mesh_at(period.from - 1, now), ranks), query, ranks)
   found = explain(network.mesh(), ranks)
   Search { period, now, ranks, network, found, runs }
 }
@@ -47,7 +45,7 @@ pub fn Search.record(edit self, second: Second, changes: [Change]) {
 
 pub fn Search.finish(take self) -> Page {
   @advance(@period.to)
-  after = diagnose(@network.mesh_at(@period.to, @now)).status
+  after = explain(@network.mesh_at(@period.to, @now), @ranks)
   (take @runs).finish(after)
 }
 

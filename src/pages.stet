@@ -2,6 +2,7 @@
 import ./mesh { Node, Ranks }
 import ./node_sets { NodeSet }
 import ./runs { Outage }
+import ./stretches { Stretch }
 
 pub type PageSize = Int where 1 <= it <= 500
 
@@ -11,6 +12,13 @@ pub data Cursor { from: Int, lamp: Node }
 pub data Query { lamps: NodeSet, min_seconds: Int, cursor: Cursor?, limit: PageSize }
 
 pub data Page { outages: List<Outage>, next: Cursor? }
+
+pub spec fn Page.has(self, stretch: Stretch) -> Bool {
+  any outage in @outages { outage.has(stretch) }
+}
+
+// Whether it asks for a first page, with outages of any length.
+pub spec fn Query.skips_none(self) -> Bool { @cursor is none and @min_seconds <= 1 }
 
 data Entry { cursor: Cursor, outage: Outage }
 
@@ -22,7 +30,18 @@ pub type Picker {
   kept: Heap<Entry> = Heap(),
 }
 
-pub fn Picker.new(query: Query, ranks: Ranks) -> Picker { Picker { query, ranks } }
+pub spec fn Picker.has(self, stretch: Stretch) -> Bool {
+  any entry in @kept.items() { entry.outage.has(stretch) }
+}
+
+// Whether all of the outages so far belong on the page.
+pub spec fn Picker.is_whole(self) -> Bool { @query.skips_none() and @kept.size <= @query.limit }
+
+pub fn Picker.new(query: Query, ranks: Ranks) -> Picker {
+  claim result.query == query and every stretch: Stretch { not result.has(stretch) }
+
+  Picker { query, ranks }
+}
 
 // The latest outage comes first, and ties go by name.
 fn comes_after(a: Cursor, b: Cursor, ranks: Ranks) -> Bool {
@@ -31,11 +50,23 @@ fn comes_after(a: Cursor, b: Cursor, ranks: Ranks) -> Bool {
 
 // Whether an outage that began at `from` could still get on the page.
 pub fn Picker.may_keep(self, from: Int) -> Bool {
+  claim if @is_whole() { result }
+
   if @query.cursor is some(cursor) and from > cursor.from { return false }
   not (@kept.size > @query.limit and @kept.peek() is some(last) and from < last.cursor.from)
 }
 
 pub fn Picker.offer(edit self, take outage: Outage) {
+  claim @query == old @query and ((old self).is_whole() or not @is_whole())
+  claim every stretch: Stretch {
+    is_offered = (old self).has(stretch) or (old outage).has(stretch)
+    if @has(stretch) {
+      is_offered
+    } else {
+      not (is_offered and @is_whole() and stretch.start.from < stretch.to)
+    }
+  }
+
   lamp = outage.lamps.list().min_by(it => @ranks[it]) else panic("an outage has a lamp")
   cursor = Cursor { from: outage.course.from, lamp }
   if outage.course.to - outage.course.from < @query.min_seconds { return }
@@ -46,15 +77,38 @@ pub fn Picker.offer(edit self, take outage: Outage) {
 }
 
 pub fn Picker.finish(take self) -> Page {
+  claim every stretch: Stretch {
+    if result.has(stretch) { (old self).has(stretch) }
+  }
+
+  claim if result.next is none and (old @query).skips_none() {
+    (old self).is_whole()
+      and every stretch: Stretch { result.has(stretch) == (old self).has(stretch) }
+  }
+
   has_more = @kept.size > @query.limit
   if has_more { _ = @pop_last() }
   next = if has_more { @kept.peek()?.cursor } else { none }
   var outages = List<Outage>()
-  while @pop_last() is some(entry) { outages.push(entry.outage) }
+  while @pop_last() is some(entry) {
+    invariant every stretch: Stretch {
+      is_kept = @has(stretch) or any outage in outages { outage.has(stretch) }
+      if is_kept { (old self).has(stretch) } else { has_more or not (old self).has(stretch) }
+    }
+
+    outages.push(entry.outage)
+  }
+
   outages.reverse()
   Page { outages, next }
 }
 
 fn Picker.pop_last(edit self) -> Entry? {
+  claim @kept.size == max(old @kept.size - 1, 0) and (result is none) == (old @kept.size == 0)
+  claim every stretch: Stretch {
+    (old self).has(stretch)
+      == (@has(stretch) or (result is some(entry) and entry.outage.has(stretch)))
+  }
+
   @kept.pop((a, b) => comes_after(a.cursor, b.cursor, @ranks))
 }

@@ -1,10 +1,13 @@
 // Turns the seconds in which lamps are stranded into outages.
+part run_rules
+
 import ./causes { Cause, Explanation }
 import ./diagnosis { Status }
-import ./mesh { Node, node_count }
+import ./mesh { Node, node_count, Ranks }
 import ./network { Second }
 import ./node_sets { NodeSet }
-import ./pages { Page, Picker }
+import ./pages { Page, Picker, Query }
+import ./stretches { Start, Stretch, Trace }
 
 // What the lamps of one outage have in common. The causes have their seconds, with the most first.
 pub data Course {
@@ -23,7 +26,8 @@ data Run { lamps: NodeSet, from: Second, before: Status, causes: Map<Cause, Size
 
 // The seconds up to `position` have been added.
 pub type Runs {
-  picker: Picker,
+  pub readonly trace: ProofOnly<Trace>,
+  pub readonly picker: Picker,
   pub readonly position: Second,
 
   // Each lamp's status in the second before `position`.
@@ -37,80 +41,247 @@ pub type Runs {
   failed_commands: [Size; node_count] = [0; node_count],
 }
 
-// `before` has the statuses in the second before `from`.
-pub fn Runs.new(from: Second, before: [Status; node_count], take picker: Picker) -> Runs {
-  Runs { picker, position: from, status: before }
+// `before` is about the second before `from`.
+pub fn Runs.new(from: Second, before: Explanation, query: Query, ranks: Ranks) -> Runs {
+  claim result.is_faithful() and result.picker.query == query and result.position == from
+  claim result.trace.from == from and result.trace.meshes == [before.mesh]
+
+  spec trace = Trace { from, meshes: [before.mesh] }
+  Runs {
+    trace: proof_only(trace),
+    picker: Picker(query, ranks),
+    position: from,
+    status: before.status,
+  }
 }
 
 // Adds seconds that are all alike.
 pub fn Runs.add(edit self, found: Explanation, span: Size) {
   require span > 0
+  claim @position == old @position + span and @picker.query == old @picker.query
+  claim @trace.extends(old @trace, found.mesh, span)
+  claim if (old self).is_faithful() { @is_faithful() }
 
   stranded = NodeSet.of(lamp => found.status[lamp] is :stranded).intersection(@picker.query.lamps)
   @end(@stranded.difference(stranded), found.status)
 
-  var starting = stranded.difference(@stranded)
-  while starting.pop_alike(@status) is some((before, lamps)) {
-    @ongoing.push(Run { lamps, from: @position, before })
-  }
+  @begin(stranded.difference(@stranded))
 
   // A long run can gather many causes, so it's dropped as soon as it can't be shown.
+  spec all = @ongoing
   @ongoing.retain(run => @picker.may_keep(run.from))
+  prove every start: Start {
+    if has_start(@ongoing, start) {
+      has_start(all, start)
+    } else {
+      not (has_start(all, start) and @picker.is_whole())
+    }
+  }
+
   @add_causes(found.causes, span)
   @position += span
   @status = found.status
   @stranded = stranded
+  @trace = proof_only(@trace.plus(found.mesh, span))
+  prove @trace.extends(old @trace, found.mesh, span)
+  proof stretches.extending_keeps_the_past(old @trace, @trace, found.mesh, span)
 }
 
 // The command failed in the next second to be added.
 pub fn Runs.add_failed_command(edit self, found: Explanation, lamp: Node) {
+  claim if (old self).is_faithful() { @is_faithful() }
+
   if found.status[lamp] is :stranded { @failed_commands[lamp] += 1 }
 }
 
-// `after` has the statuses in the first second that wasn't added.
-pub fn Runs.finish(take self, after: [Status; node_count]) -> Page {
-  @end(@stranded, after)
+// `after` is about the first second that wasn't added.
+pub fn Runs.finish(take self, after: Explanation) -> Page {
+  claim if (old self).is_faithful() {
+    lists_outages(result, old @picker.query, (old @trace).plus(after.mesh, 1), old @position)
+  }
+
+  proof stretches.extending_keeps_the_past(@trace, @trace.plus(after.mesh, 1), after.mesh, 1)
+  @end(@stranded, after.status)
   (take @picker).finish()
 }
 
-// A run splits when its lamps' causes differ.
-fn Runs.add_causes(edit self, causes: [Cause; node_count], span: Size) {
-  var parts = List<Run>()
-  for edit run in @ongoing {
-    var others = copy run.lamps
-    (first_cause, first_lamps) = others.pop_alike(causes) else panic("a run has a lamp")
-    while others.pop_alike(causes) is some((cause, lamps)) {
-      var part = Run { ..run, lamps }
-      part.causes.get_or_insert(cause, 0) += span
-      parts.push(part)
+fn Runs.begin(edit self, starting: NodeSet) {
+  claim every start: Start {
+    has_start(@ongoing, start)
+      == (has_start(old @ongoing, start)
+        or (starting.has(start.lamp)
+          and start.from == @position
+          and start.before == @status[start.lamp]))
+  }
+
+  var left = copy starting
+  while left.pop_alike(@status) is some((before, lamps)) {
+    invariant every lamp: Node { starting.has(lamp) or not left.has(lamp) }
+    invariant every start: Start {
+      has_start(@ongoing, start)
+        == (has_start(old @ongoing, start)
+          or (starting.has(start.lamp)
+            and not left.has(start.lamp)
+            and start.from == @position
+            and start.before == @status[start.lamp]))
     }
 
-    run.lamps = first_lamps
-    run.causes.get_or_insert(first_cause, 0) += span
+    @ongoing.push(Run { lamps, from: @position, before })
+  }
+}
+
+fn Runs.add_causes(edit self, causes: [Cause; node_count], span: Size) {
+  claim every start: Start { has_start(@ongoing, start) == has_start(old @ongoing, start) }
+
+  var parts = List<Run>()
+  for i in 0..@ongoing.size {
+    invariant @ongoing.size == old @ongoing.size
+    invariant every start: Start {
+      (has_start(@ongoing, start) or has_start(parts, start)) == has_start(old @ongoing, start)
+    }
+
+    @ongoing[i].add_causes(causes, span, edit parts)
   }
 
   @ongoing.append(parts)
 }
 
-// Runs that split may end with the same totals after all, and then they're one outage.
+// The lamps whose cause isn't the first one's split off into `parts`.
+fn Run.add_causes(edit self, causes: [Cause; node_count], span: Size, edit parts: List<Run>) {
+  claim every start: Start {
+    (@has(start) or has_start(parts, start))
+      == ((old self).has(start) or has_start(old parts, start))
+  }
+
+  var others = copy @lamps
+  (first_cause, first_lamps) = others.pop_alike(causes) else panic("a run has a lamp")
+  while others.pop_alike(causes) is some((cause, lamps)) {
+    invariant every lamp: Node {
+      if others.has(lamp) { @lamps.has(lamp) and not first_lamps.has(lamp) }
+    }
+
+    invariant every start: Start {
+      has_start(parts, start)
+        == (has_start(old parts, start)
+          or (@has(start) and not first_lamps.has(start.lamp) and not others.has(start.lamp)))
+    }
+
+    var part = Run { ..self, lamps }
+    part.causes.get_or_insert(cause, 0) += span
+    parts.push(part)
+  }
+
+  @lamps = first_lamps
+  @causes.get_or_insert(first_cause, 0) += span
+}
+
 fn Runs.end(edit self, ending: NodeSet, status: [Status; node_count]) {
-  var ended = Map<Course, NodeSet>()
-  for edit run in @ongoing {
-    var leaving = run.lamps.intersection(ending)
-    run.lamps = run.lamps.difference(ending)
-    while leaving.pop_alike(status) is some((after, lamps)) {
-      causes = run.causes.map((cause, seconds) => (cause, seconds)).sorted_by(it => -it.1)
-      course = Course { from: run.from, to: @position, before: run.before, after, causes }
-      edit sharing = ended.get_or_insert(course, NodeSet.empty())
-      sharing = sharing.union(lamps)
+  claim @picker.query == old @picker.query and ((old @picker).is_whole() or not @picker.is_whole())
+  claim every start: Start {
+    has_start(@ongoing, start) == (has_start(old @ongoing, start) and not ending.has(start.lamp))
+  }
+
+  claim every stretch: Stretch {
+    is_offered = (old @picker).has(stretch)
+      or (has_start(old @ongoing, stretch.start) and is_ending(stretch, ending, @position, status))
+    if @picker.has(stretch) {
+      is_offered
+    } else {
+      not (is_offered and @picker.is_whole() and stretch.start.from < stretch.to)
     }
   }
 
+  // Runs that split may end with the same totals after all, and then they're one outage.
+  var ended = Map<Course, NodeSet>()
+  for done, run in @ongoing {
+    invariant every stretch: Stretch {
+      has_stretch(ended, stretch)
+        == (has_start(@ongoing[..done], stretch.start)
+          and is_ending(stretch, ending, @position, status))
+    }
+
+    run.add_endings(ending, @position, status, edit ended)
+  }
+
+  @offer(ended)
+  for edit run in @ongoing { run.lamps = run.lamps.difference(ending) }
   @ongoing.retain(run => not run.lamps.is_empty())
+  for lamp in ending.list() { @failed_commands[lamp] = 0 }
+}
+
+fn Run.add_endings(
+  self,
+  ending: NodeSet,
+  to: Second,
+  status: [Status; node_count],
+  edit ended: Map<Course, NodeSet>,
+) {
+  claim every stretch: Stretch {
+    has_stretch(ended, stretch)
+      == (has_stretch(old ended, stretch)
+        or (@has(stretch.start) and is_ending(stretch, ending, to, status)))
+  }
+
+  var left = @lamps.intersection(ending)
+  while left.pop_alike(status) is some((after, lamps)) {
+    invariant every lamp: Node {
+      if left.has(lamp) { @lamps.has(lamp) and ending.has(lamp) }
+    }
+
+    invariant every stretch: Stretch {
+      has_stretch(ended, stretch)
+        == (has_stretch(old ended, stretch)
+          or (@has(stretch.start)
+            and is_ending(stretch, ending, to, status)
+            and not left.has(stretch.start.lamp)))
+    }
+
+    causes = @causes.map((cause, seconds) => (cause, seconds)).sorted_by(it => -it.1)
+    share(edit ended, Course { from: @from, to, before: @before, after, causes }, lamps)
+  }
+}
+
+fn share(edit outages: Map<Course, NodeSet>, take course: Course, lamps: NodeSet) {
+  claim every stretch: Stretch {
+    has_stretch(outages, stretch)
+      == (has_stretch(old outages, stretch)
+        or (lamps.has(stretch.start.lamp) and (old course).fits(stretch)))
+  }
+
+  edit sharing = outages.get_or_insert(course, NodeSet.empty())
+  sharing = sharing.union(lamps)
+}
+
+fn Runs.offer(edit self, ended: Map<Course, NodeSet>) {
+  claim @picker.query == old @picker.query and ((old @picker).is_whole() or not @picker.is_whole())
+  claim every stretch: Stretch {
+    is_offered = (old @picker).has(stretch) or has_stretch(ended, stretch)
+    if @picker.has(stretch) {
+      is_offered
+    } else {
+      not (is_offered and @picker.is_whole() and stretch.start.from < stretch.to)
+    }
+  }
+
   for course, lamps in ended {
+    invariant @picker.query == old @picker.query
+      and ((old @picker).is_whole() or not @picker.is_whole())
+    invariant every stretch: Stretch {
+      is_offered = (old @picker).has(stretch) or any done: Course {
+        ended.get(done) is some(its)
+          and not _rest.has(done)
+          and its.has(stretch.start.lamp)
+          and done.fits(stretch)
+      }
+
+      if @picker.has(stretch) {
+        is_offered
+      } else {
+        not (is_offered and @picker.is_whole() and stretch.start.from < stretch.to)
+      }
+    }
+
     failed_commands = lamps.list().sum(lamp => @failed_commands[lamp])
     @picker.offer(Outage { lamps, course, failed_commands })
   }
-
-  for lamp in ending.list() { @failed_commands[lamp] = 0 }
 }

@@ -1,10 +1,9 @@
 import ./causes { explain }
 import ./mesh { Link, Mesh, per_node }
-import ./pages { Query }
 
-fn first_page() -> Picker {
+fn start(from: Second, before: Explanation) -> Runs {
   query = Query { lamps: NodeSet.full(), min_seconds: 1, cursor: none, limit: 100 }
-  Picker(query, per_node(node => node))
+  Runs(from, before, query, per_node(node => node))
 }
 
 // Lamps 1 and 2 are on. Each pair links one of them to the hub through a lamp that's off.
@@ -19,12 +18,12 @@ fn stranded_behind(pairs: [(Node, Node)]) -> Explanation {
 
 // Each span has its seconds, and the lamps that strand lamp 1 and lamp 2.
 fn outages_of(spans: [(Size, Node, Node)]) -> List<Outage> {
-  var runs = Runs(0, [:reachable; node_count], first_page())
+  var runs = start(0, Explanation.unknown())
   for (seconds, first, second) in spans {
     runs.add(stranded_behind([(1, first), (2, second)]), seconds)
   }
 
-  runs.finish([:off; node_count]).outages
+  runs.finish(Explanation.unknown()).outages
 }
 
 fn Outage.summary(self) -> (List<Node>, List<(List<Node>, Size)>) {
@@ -43,7 +42,7 @@ test "causes that tie stay in the order that they occurred, which can keep lamps
 
 test "any other status ends an outage, and each has its own failed commands" {
   dark = stranded_behind([(1, 3), (2, 3)])
-  var runs = Runs(100, [:stranded; node_count], first_page())
+  var runs = start(100, dark)
   for lamp in [1, 1, 2, 3] { runs.add_failed_command(dark, Node(lamp)) }
   runs.add(dark, 10)
   runs.add_failed_command(Explanation.unknown(), 1)
@@ -51,7 +50,7 @@ test "any other status ends an outage, and each has its own failed commands" {
   runs.add_failed_command(dark, 2)
   runs.add(dark, 20)
 
-  outages = runs.finish(dark.status).outages
+  outages = runs.finish(dark).outages
   expect outages.map(it => (it.course.from, it.course.to, it.course.before, it.course.after))
     == [(111, 131, :unknown, :stranded), (100, 110, :stranded, :unknown)]
   expect outages.map(it => it.failed_commands) == [1, 3]
