@@ -13,7 +13,9 @@ import ./mesh { Mesh, Node, Ranks }
 import ./network { Network, Second }
 import ./outage_search { Search }
 import ./pages { Page, Query }
+import ./runs { lists_outages }
 import ./state { Day, State }
+import ./stretches { Trace }
 import ./tally { Tally }
 import ./timeline { Period, Timeline }
 
@@ -342,11 +344,68 @@ pub fn outages(
   ranks: Ranks,
   query: Query,
 ) -> Page {
-  home = viewer.home()
-  var search = Search(network_before(state, viewer, period.from), period, now, ranks, query)
-  for row in state.events.all().from((home, period.from)).through((home, min(period.to, now))) {
-    search.record(row.key().1, viewer.open(row.value()).changes())
+  // Its outages are those of the networks that the home's stored events give for each second.
+  claim if succeeds and has_true_checkpoints(state.past(), viewer) {
+    any trace: Trace {
+      trace.from == period.from
+        and trace.end() == period.to + 1
+        and traces_history(trace, state.events.contents(), viewer, now)
+        and lists_outages(result, query, trace, period.to)
+    }
   }
 
+  var search = Search(network_before(state, viewer, period.from), period, now, ranks, query)
+  end = min(period.to, now) + 1
+  follow(state.events, viewer, edit search, end)
   search.finish()
+}
+
+// Gives a new search the events from the start of its period up to `end`.
+fn follow(table: EventTable, viewer: Viewer, edit search: Search, end: Second) {
+  proved require search.runs.position == search.period.from
+  proved require end == min(search.period.to, search.now) + 1
+  claim search.period == old search.period and search.now == old search.now
+  claim search.runs.picker.query == old search.runs.picker.query
+  claim if succeeds
+      and is_replayed(old search.network, table.contents(), viewer, search.period.from)
+      and traces_history(old search.runs.trace, table.contents(), viewer, search.now) {
+    traces_history(search.runs.trace, table.contents(), viewer, search.now)
+      and every second in search.runs.position..end {
+        is_replayed(search.network, table.contents(), viewer, second + 1)
+      }
+  }
+
+  (home, from) = (viewer.home(), search.period.from)
+  spec starts_right = is_replayed(search.network, table.contents(), viewer, from)
+    and traces_history(search.runs.trace, table.contents(), viewer, search.now)
+  spec var next = from
+  for row in table.all().from((home, from)).before((home, end)) {
+    invariant search.period == old search.period and search.now == old search.now
+    invariant search.runs.picker.query == old search.runs.picker.query
+    invariant search.runs.position <= next <= search.runs.position + 1 and next <= max(end, from)
+    invariant every key: (Text, Second) {
+      _rest.rows_left().has(key)
+        == (key.0 == home and next <= key.1 < end and table.row(key) is not none)
+    }
+
+    invariant if starts_right {
+      is_replayed(search.network, table.contents(), viewer, next)
+        and traces_history(search.runs.trace, table.contents(), viewer, search.now)
+    }
+
+    second = row.key().1
+    prove row.key().0 == home and next <= second < end
+    proof quiet_seconds_change_nothing(table.contents(), viewer, next, second)
+    events = viewer.open(row.value())
+    prove identical(events_at(table.contents(), viewer, second), some(events))
+    spec earlier = search
+    search.record(second, events.changes())
+    prove if starts_right {
+      search.network.follows(earlier.network, second, events.list.map(it => it.change))
+    }
+
+    spec next = second + 1
+  }
+
+  proof quiet_seconds_change_nothing(table.contents(), viewer, next, max(end, next))
 }

@@ -86,6 +86,11 @@ pub spec fn follows_history(
   every i, mesh in tally.meshes { is_mesh_at(mesh, rows, viewer, from + i, now) }
 }
 
+// Whether each second of `trace` has the right mesh.
+pub spec fn traces_history(trace: Trace, rows: EventRows, viewer: Viewer, now: Int) -> Bool {
+  every i, mesh in trace.meshes { is_mesh_at(mesh, rows, viewer, trace.from - 1 + i, now) }
+}
+
 // Nothing else that a hub sends, before a restart or after it, can cut its minute short.
 pub proof fn a_restart_hides_a_minute(rows: EventRows, viewer: Viewer, at: Second, event: Event) {
   require Int.min_value() <= at <= Int.max_value() - 60

@@ -3,17 +3,22 @@ import ./causes { explain, Explanation }
 import ./mesh { Ranks }
 import ./network { Change, Network, Second }
 import ./pages { Page, Query }
-import ./runs { Runs }
+import ./runs { lists_outages, Runs }
+import ./stretches { Trace }
 import ./timeline { Period }
 
 pub type Search {
-  period: Period,
-  now: Second,
+  pub readonly period: Period,
+  pub readonly now: Second,
   ranks: Ranks,
-  network: Network,
+  pub readonly network: Network,
   found: Explanation,
-  runs: Runs,
+  pub readonly runs: Runs,
 }
+  claim @runs.is_faithful() and @runs.trace.from == @period.from and @runs.position <= @period.to
+
+  // The explanation is never stale.
+  claim @network.has_mesh(@found.mesh)
 
 // `network` has had every event from before the period.
 pub fn Search.new(
@@ -23,6 +28,10 @@ pub fn Search.new(
   ranks: Ranks,
   query: Query,
 ) -> Search {
+  claim result.period == period and result.now == now and result.runs.picker.query == query
+  claim identical(result.network, old network) and result.runs.position == period.from
+  claim every mesh in result.runs.trace.meshes { result.network.shows(mesh, period.from - 1, now) }
+
   runs = Runs(period.from, explain(network.mesh_at(period.from - 1, now), ranks), query, ranks)
   found = explain(network.mesh(), ranks)
   Search { period, now, ranks, network, found, runs }
@@ -32,6 +41,9 @@ pub fn Search.new(
 // period, which says how the last outages end.
 pub fn Search.record(edit self, second: Second, changes: [Change]) {
   require @runs.position <= second <= @period.to
+  claim @period == old @period and @now == old @now and @runs.picker.query == old @runs.picker.query
+  claim if (old @network).is_tidy(second) { @network.follows(old @network, second, changes) }
+  claim @runs.position == second and adds_network(old self, @runs.trace, second)
 
   @advance(second)
   @network.apply(second, changes)
@@ -39,21 +51,46 @@ pub fn Search.record(edit self, second: Second, changes: [Change]) {
 
   if second == @period.to or @network.is_restarting(second) { return }
   for change in changes {
+    invariant @runs.is_faithful()
+
     if change is :command_failed(lamp) { @runs.add_failed_command(@found, lamp) }
   }
 }
 
 pub fn Search.finish(take self) -> Page {
+  claim any trace: Trace {
+    adds_network(old self, trace, (old @period).to + 1)
+      and lists_outages(result, old @runs.picker.query, trace, (old @period).to)
+  }
+
   @advance(@period.to)
   after = explain(@network.mesh_at(@period.to, @now), @ranks)
+  prove adds_network(old self, @runs.trace.plus(after.mesh, 1), @period.to + 1)
   (take @runs).finish(after)
 }
 
 // Adds the seconds up to `end`, in which the hub sent nothing new.
 fn Search.advance(edit self, end: Second) {
+  require @runs.position <= end <= @period.to
+  claim @runs.position == end and @runs.picker.query == old @runs.picker.query
+  claim adds_network(old self, @runs.trace, end)
+
   restarting = @network.restarting_seconds(@runs.position, end)
   known = @network.known_seconds(@runs.position + restarting, end, @now)
   if restarting > 0 { @runs.add(Explanation.unknown(), restarting) }
   if known > 0 { @runs.add(@found, known) }
   if @runs.position < end { @runs.add(Explanation.unknown(), end - @runs.position) }
+}
+
+// Whether `after` adds each second up to `end`, with the mesh that the network shows in that
+// second.
+pub spec fn adds_network(before: Search, after: Trace, end: Int) -> Bool {
+  earlier = before.runs.trace
+  after.from == earlier.from and after.end() == end and every i, mesh in after.meshes {
+    if i < earlier.meshes.size {
+      mesh == earlier.meshes[i]
+    } else {
+      before.network.shows(mesh, after.from - 1 + i, before.now)
+    }
+  }
 }
