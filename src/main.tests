@@ -876,6 +876,17 @@ test "a lamp that goes off has an outage of its own" with scenarios {
   })
 }
 
+test "outages that start together go by their first names" with scenarios {
+  with_server(() => {
+    links: List<Text> = ["hub left", "left m", "hub right", "right z", "right a"]
+    home = home_with(links, [(100, ["lamp_off left", "lamp_off right"])])
+    expect lines(evening_outages(home)) == [
+      "[a,z] reachable 100..300 stranded, 0 failed: [right] [right] 200",
+      "[m] reachable 100..300 stranded, 0 failed: [left] [left] 200",
+    ]
+  })
+}
+
 test "an outage says what to switch on while nobody is blamed" with scenarios {
   with_server(() => {
     home = home_with(

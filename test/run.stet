@@ -1,14 +1,19 @@
 // Runs the built server with the most lamps, the longest names and three full days, and checks
-// its report after a kill.
+// its report and its outages after a kill.
 import exec
 import json { Json }
+import time
 import unix
-import ./harness { move_in, start }
+import web
+import ./harness { Household, move_in, start }
 
 data Seconds is Json { reachable: Int, stranded: Int, off: Int, unknown: Int }
 data Lamp is Json { seconds: Seconds }
 data Culprit is Json { name: Text, lamp_seconds: Int }
 data Report is Json { culprits: List<Culprit>, lamps: List<Lamp> }
+data Cause is Json { switch_on: List<Text>, seconds: Int }
+data Outage is Json { lamps: List<Text>, from: time.Timestamp, causes: List<Cause> }
+data Page is Json { outages: List<Outage>, next: Text? }
 
 const lamp_count = 255
 const days = 3
@@ -29,6 +34,21 @@ fn event(first_day: Moment, seq: Int) -> Text {
   at = first_day + 24h * (seq / events_per_day) + 8s * (seq % events_per_day)
   kind = if seq % 2 == 0 { "lamp_off" } else { "lamp_on" }
   json.object().put("at", "{at}").put("seq", seq).put("type", kind).put("lamp", name(1)).finish()
+}
+
+// Each outage has every lamp but the first. Returns where the next page starts.
+fn check_outages(ann: Household, path: Url, latest: Moment, count: Int) -> Text? {
+  request = web.Request { max_body: 40_000_000 }
+  reply = ann.owner.request(path, request)
+  page = json.decode<Page>(reply.body)
+  expected = List.filled_by(count, i => Outage {
+    lamps: List.filled_by(lamp_count - 1, lamp => name(lamp + 2)),
+    from: time.Timestamp.of(latest - 16s * i),
+    causes: [Cause { switch_on: [name(1)], seconds: 8 }],
+  })
+
+  if page.outages != expected { panic("the outages are wrong") }
+  page.next
 }
 
 fn main() {
@@ -55,6 +75,12 @@ fn main() {
   if report.culprits != [Culprit { name: name(1), lamp_seconds: stranded * (lamp_count - 1) }] {
     panic("the blame is wrong")
   }
+
+  latest = to - 24h + 8s * (events_per_day - 2)
+  first: Url = "/homes/{ann.home}/outages?from={from}&to={to}&limit=500"
+  cursor = check_outages(ann, first, latest, 500) else panic("there's no second page")
+  second: Url = "/homes/{ann.home}/outages?from={from}&to={to}&cursor={cursor}"
+  _ = check_outages(ann, second, latest - 16s * 500, 100)
 
   // On Windows, :term is a kill.
   stopped = exec.stop(server, :term, 10s)
