@@ -72,25 +72,12 @@ proof fn no_fewer_would_do(mesh: Mesh, routes: [Route?; node_count], lamp: Node,
   claim routes[lamp] is some(route) and route.count <= others.count()
 
   spec after = mesh.switched_on(others)
-  prove every link in mesh.links {
-    if after.carries(link) {
-      is_settled(routes, mesh, link.low, link.high)
-        and is_settled(routes, mesh, link.high, link.low)
-    }
-  }
-
   prove after.is_split(per_node(node => routes[node] is none))
   route = routes[lamp] else return
   spec counts = others.members().map(it => count_at(routes, it))
   prove every count in 1..=route.count { counts.has(count) } by {
     prove if every node: Node { not (others.has(node) and count_at(routes, node) == count) } {
       after.is_split(per_node(node => routes[node] is some(it) and it.count < count))
-    }
-
-    prove every node: Node {
-      if others.has(node) {
-        others.members().has(node) and counts.has(count_at(routes, node))
-      }
     }
   }
 

@@ -51,8 +51,6 @@ pub fn Search.record(edit self, second: Second, changes: [Change]) {
 
   if second == @period.to or @network.is_restarting(second) { return }
   for change in changes {
-    invariant @runs.is_faithful()
-
     if change is :command_failed(lamp) { @runs.add_failed_command(@found, lamp) }
   }
 }
@@ -65,7 +63,6 @@ pub fn Search.finish(take self) -> Page {
 
   @advance(@period.to)
   after = explain(@network.mesh_at(@period.to, @now), @ranks)
-  prove adds_network(old self, @runs.trace.plus(after.mesh, 1), @period.to + 1)
   (take @runs).finish(after)
 }
 

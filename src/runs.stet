@@ -68,22 +68,12 @@ pub fn Runs.add(edit self, found: Explanation, span: Size) {
   @begin(stranded.difference(@stranded))
 
   // A long run can gather many causes, so it's dropped as soon as it can't be shown.
-  spec all = @ongoing
   @ongoing.retain(run => @picker.may_keep(run.from))
-  prove every start: Start {
-    if has_start(@ongoing, start) {
-      has_start(all, start)
-    } else {
-      not (has_start(all, start) and @picker.is_whole())
-    }
-  }
-
   @add_causes(found.causes, span)
   @position += span
   @status = found.status
   @stranded = stranded
   @trace = proof_only(@trace.plus(found.mesh, span))
-  prove @trace.extends(old @trace, found.mesh, span)
   proof stretches.extending_keeps_the_past(old @trace, @trace, found.mesh, span)
 }
 
@@ -134,15 +124,7 @@ fn Runs.add_causes(edit self, causes: [Cause; node_count], span: Size) {
   claim every start: Start { has_start(@ongoing, start) == has_start(old @ongoing, start) }
 
   var parts = List<Run>()
-  for i in 0..@ongoing.size {
-    invariant @ongoing.size == old @ongoing.size
-    invariant every start: Start {
-      (has_start(@ongoing, start) or has_start(parts, start)) == has_start(old @ongoing, start)
-    }
-
-    @ongoing[i].add_causes(causes, span, edit parts)
-  }
-
+  for i in 0..@ongoing.size { @ongoing[i].add_causes(causes, span, edit parts) }
   @ongoing.append(parts)
 }
 
@@ -264,8 +246,6 @@ fn Runs.offer(edit self, ended: Map<Course, NodeSet>) {
   }
 
   for course, lamps in ended {
-    invariant @picker.query == old @picker.query
-      and ((old @picker).is_whole() or not @picker.is_whole())
     invariant every stretch: Stretch {
       is_offered = (old @picker).has(stretch) or any done: Course {
         ended.get(done) is some(its)

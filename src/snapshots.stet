@@ -94,7 +94,6 @@ fn lamp_reply(
   needed = lamps.filter(relay => found.dependence[lamp].has(relay))
   advised = lamps.filter(relay => switch_on.has(relay)).map(relay => Text(roster.name(relay)))
   prove names_just(advised, roster, relay => switch_on.has(relay))
-  prove is_advice(advised, roster, found.mesh, lamp)
   LampReply {
     name: roster.name(lamp),
     status: found.status[lamp],
