@@ -1,6 +1,6 @@
 # Weak Links Between Lamps
 
-An HTTP service that rebuilds a home's wireless lighting network over time, and finds the lamps whose loss cuts other lamps off. A home's hub posts what changes. Its owner, and the support staff they invite, can see the network at any moment, which lamps caused the most stranding, and which need another neighbor.
+An HTTP service that rebuilds a home's wireless lighting network over time, and finds the lamps whose loss cuts other lamps off. A home's hub posts what changes. Its owner, and the support staff they invite, can see the network at any moment, which lamps caused the most stranding, which need another neighbor, and each outage with its causes.
 
 ## Running it
 
@@ -28,6 +28,7 @@ curl -s $api/hub/events -H "$hub" --json '{"events":[
 
 curl -s "$home/network?at=$(ago 50)" -H "$owner"
 curl -s "$home/report?from=$(ago 300)&to=$(ago 0)" -H "$owner"
+curl -s "$home/outages?from=$(ago 300)&to=$(ago 0)&lamp=attic" -H "$owner"
 ```
 
 ## Routes
@@ -47,6 +48,7 @@ Bodies are JSON, and times are RFC 3339. A refusal is `{"error": code, "message"
 | `POST /hub/events` | hub | Stores a batch of `events`, and says how many were `added` and `repeated` |
 | `GET /homes/:home/network?at=` | owner, staff | The network at that moment, or now |
 | `GET /homes/:home/report?from=&to=` | owner, staff | Totals from `from` up to `to`, or for the last seven days |
+| `GET /homes/:home/outages?from=&to=&lamp=&min_seconds=&limit=&cursor=` | owner, staff | A page of the `outages` in such a period, with the latest first |
 | `GET /healthz` | anyone | Says whether the server is ready |
 
 Ten minutes after logging in, making a hub key or deleting the account needs the `password` too.
@@ -79,6 +81,18 @@ A report has three lists:
 - `needs_neighbor`: the lamps that were stranded or depended on a single relay, with the most time first, and the relays that each `depended_on`.
 - `lamps`: each lamp's `seconds` and `failed_commands` by status, and `single_relay_seconds`, the part of its reachable time in which losing one relay would have stranded it.
 
+### Outages
+An outage is an unbroken run of seconds in which a lamp is stranded, as long as it can be within the period. Any other status ends it, but a change of cause doesn't. The reply has the period's `from` and `to`, `outages` and `next`. Each outage has:
+- `lamps`, sorted by name. Lamps share an outage when their `from`, `to`, `before`, `after` and `causes` are all the same, and its seconds are those of each lamp.
+- `from`, its first second, `to`, the second after its last, and its length in `seconds`.
+- `before` and `after`: the status in the second before `from`, and in the second `to`. So `stranded` shows that the period cut it short.
+- `causes`: each pair of `stranded_by` and `switch_on` that the network gives meanwhile, with its `seconds`. The most seconds come first, and in a tie the pair that occurred first.
+- `failed_commands`: how many commands to its lamps failed during it.
+
+The latest `from` comes first, and ties go by the first name in `lamps`. `lamp` gives just that lamp's outages and failed commands, and a name that isn't one of the home's lamps gets 400 `unknown_lamp`. `min_seconds`, which is at least 1, leaves out shorter outages.
+
+A page has at most `limit` outages, from 1 to 500, and by default 100. If `next` isn't null, pass it as `cursor`, with the reply's `from` and `to` and the same filters. `limit` may change between pages. The pages together are the whole list, unless the history of the period, or of the second on either side of it, changes meanwhile. It does as time passes if the period reaches into the future. A bad `limit`, `min_seconds` or `cursor` gets 400 with that `field`.
+
 ### Limits
 **A lost link is remembered for 60 seconds.** A link is lost when it goes down with both ends on, by `link_down` or `restart`, or when it's still down once both ends are on again. If either end is off at most 60 seconds later, the link is among the last known links again from that second. Earlier seconds keep their answers, and repeating `link_down` doesn't start the 60 seconds again. No event says why a link went, so one that really failed within that time may earn a lamp blame.
 
@@ -88,13 +102,15 @@ A member may own 100 homes. A home has one hub, so a second hub needs a second h
 
 A report that takes over 30 seconds gets 504, so ask for a shorter period. While many long reports are running, one may get 429 or 503 sooner. With 50 lamps, 100,000 changes take about two seconds. With 255 lamps that all hear each other, 10,000 take about five.
 
+Each page of outages replays the whole period, so it has a report's time limit and takes about as long, or up to about twice as long if most lamps are off. A smaller `limit` doesn't make that quicker. A request also has 256 MiB of memory, and gets 507 beyond it. That's enough for 500 outages of 254 lamps with the longest names, which is a 32 MB reply. But an outage may have any number of causes, and each can name over 250 lamps. If a page gets 507, ask for a smaller `limit`, one `lamp` or a shorter period.
+
 ### Upgrading
 Events that an earlier release stored get today's answers. The first start drops that release's checkpoints, so going back needs a backup. Each of a hub's batches then makes up to about 10,000 events' worth of new ones. Until it has caught up, reading its home replays the rest, which takes about a second for each million events.
 
 ## What's proved, and what's tested
 The numbers are those of the rules in NOTES.md.
 
-The proofs run from a home's stored events to what the two reading routes say. Each second has the network that replaying all of the events up to then would give, whichever checkpoint was used. That covers each lamp's power and its last known links.
+The proofs run from a home's stored events to what the network and a report say, and to the outages that a page is written from. Each second has the network that replaying all of the events up to then would give, whichever checkpoint was used. That covers each lamp's power and its last known links.
 
 | Rule | Proved | Only tested |
 |-|-|-|
@@ -107,6 +123,8 @@ The proofs run from a home's stored events to what the two reading routes say. E
 | 7. Lost links | A lost link is a last known link again exactly when an end is off within 60 seconds, unless it was reported up or an end was removed first. After those 60 seconds, only `link_up` brings it back | |
 | 8. Restarts | In the minute from a stored `restart`, whatever else was sent, every lamp is unknown, and none is blamed or depended on. Rule 2 covers the sums | The failed commands in that minute, and the `links` and `is_hub_silent` in a reply |
 | 9. Same answers | Each second's network follows from the stored events alone, whenever they came and whichever checkpoint was used | Opening the first release's data, and that its checkpoints aren't used |
+| 10. Outages | For each of its lamps, an outage on any page is a whole run of stranded seconds within the period, with the right `before` and `after`. Each stranded second is in exactly one such run. A list that fits on one page, with no `min_seconds`, has every such run of the lamps that were asked for | That several pages together miss none, and that none is listed twice, so also that they add up to the report's seconds. Which lamps share an outage, its `causes` and `failed_commands`, the order, `min_seconds`, and turning lamps' numbers into names and back |
+| 11. What to switch on | The lamps in the network's `switch_on` are off, switching them on would reconnect that lamp, and no fewer would. It's empty exactly when the lamp isn't stranded or no lamps would reconnect it | Its order, which of equally short lists it is, and the `switch_on` in an outage's causes, which comes from the same proved search |
 
 Where the proofs stop:
 - They're about the reads and writes that succeed. That a valid request gets an answer is only tested.
@@ -117,9 +135,9 @@ Where the proofs stop:
 
 These are checked at run time, on every change, and not proved: that only its hub changes a home's events, names, daily counts and checkpoints, and the limits on homes and staff.
 
-Tests also compare the whole of both routes' replies with a slow model that looks at every second, after events that come late, twice and out of order.
+Tests also compare the whole of the network's and the report's replies with a slow model that looks at every second, after events that come late, twice and out of order. They compare the outages with it too, across pages and with each filter, and the model finds `switch_on` by trying every set of lamps.
 
 The access test notes that one case of `POST /hub/events` isn't tested. It tries each type of event by editing a request that worked, but it can't make up the event's time, and it would reuse one second and `seq`, which is refused as a conflict. Another test sends each of the eight types as another home's hub, and as each kind of member.
 
 ## Layout
-In src/, `mesh`, `relays` and `diagnosis` analyze one moment, with the help of `node_sets`. `network` applies events, and `timeline` and `tally` total a period. `events`, `history` and `state` store the data, and `access` says who may do what. The files that end in `_rules` define the terms of their modules' claims, and the other modules are routes.
+In src/, `mesh`, `relays`, `diagnosis`, `advice` and `causes` analyze one moment, with the help of `node_sets`. `network` applies events, and `timeline` and `tally` total a period. `outage_search`, `runs` and `pages` find a page of its outages. `events`, `history` and `state` store the data, and `access` says who may do what. `stretches` and the files that end in `_rules` define the terms of the claims, and the other modules are routes.
