@@ -1,7 +1,7 @@
 # Notes
 
 ## Open questions
-None.
+- May an outage's `culprit` be a lamp that would never have reconnected it alone? The ticket "Name one culprit for each outage" takes the lamp with the most seconds in `switch_on`. But if the hall and the stairs are both off, and the attic needs both, that blames the hall, which rule 1 and SPEC.md forbid. So rule 1 stands: such a lamp is passed over for the next, and that attic's `culprit` is null. Every other outage gets the ticket's answer. To name the hall there, the owner would have to change rule 1 and SPEC.md.
 
 ## Rules that must always hold
 1. My lamp is blamed for stranding another only if switching it back on, with the links that it last had, would reconnect that lamp.
@@ -15,6 +15,8 @@ None.
 9. The same events give the same answers, however late they come, across midnight, and whichever release stored them.
 10. Across all pages, unfiltered, every second in which my lamp is stranded is in exactly one of its outages, and no other second is. So they add up to the report's stranded seconds.
 11. Switching on all the lamps in a `switch_on` that isn't empty would reconnect that lamp, and no fewer would.
+12. For a given period, an outage has the same `culprit` on whichever page it comes, and with whichever filters.
+13. Across all pages, `culprit=NAME` gives exactly the outages that have that culprit without the filter, in the same order.
 
 ## Other rules
 - Times count in whole seconds, and a fraction is dropped. All of a second's events take effect at its start, in the order of their `seq`.
@@ -26,7 +28,8 @@ None.
 - A failed command changes no lamp's status. It's counted under the status that its lamp has in that second.
 - A lamp that hears the hub directly never depends on a single relay, since the hub isn't one.
 - An outage that's still going on ends with the present second, so if the period goes further, its `after` is `unknown`.
-- An empty `lamp` is an unknown lamp, and an empty `cursor` is malformed. Neither is taken as left out.
+- An outage's `culprit` has to be in the `stranded_by` of one of its causes. Of those lamps, it's the one with the most seconds in `switch_on`, alone or with others, and a tie goes by name.
+- An empty `lamp` or `culprit` is an unknown lamp, and an empty `cursor` is malformed. None is taken as left out. If several are bad, the refusal names the first in that order.
 - Of two events in a batch that conflict with each other, the refusal names the later.
 - Lamp names are case-sensitive. Members' names aren't, and can't be email addresses.
 - An invitation takes effect at once, and lasts until the owner or the invited member ends it.
