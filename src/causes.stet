@@ -1,4 +1,4 @@
-// Which lamps are stranded at one moment, and why.
+// Which lamps are stranded at one moment and why, and which lamp to blame for a whole outage.
 import ./advice { find_switch_on }
 import ./diagnosis { find_status_and_blame, Status, status_in }
 import ./mesh { Mesh, Node, node_count, Ranks }
@@ -35,4 +35,16 @@ pub fn explain(mesh: Mesh, ranks: Ranks) -> Explanation {
   }
 
   explanation
+}
+
+// The lamp that an outage's causes say to switch on for the longest, with ties going by name. One
+// that's never in `stranded_by` is passed over, since switching it on alone wouldn't have helped.
+pub fn find_culprit(causes: [(Cause, Size)], ranks: Ranks) -> Node? {
+  var blamed = NodeSet.empty()
+  for (cause, _) in causes { blamed = blamed.union(cause.stranded_by) }
+  blamed.list().min_by(lamp => (-seconds_advised(causes, lamp), ranks[lamp]))
+}
+
+fn seconds_advised(causes: [(Cause, Size)], lamp: Node) -> Int {
+  causes.sum(((cause, seconds)) => if cause.switch_on.has(lamp) { seconds } else { 0 })
 }

@@ -580,8 +580,8 @@ fn home_after(steps: [(Int, List<Text>)]) -> Household {
   home
 }
 
-fn culprits(home: Household) -> List<(Text, Int)> {
-  report = home.report(t, t + 300)
+fn culprits(home: Household, from: Int = t) -> List<(Text, Int)> {
+  report = home.report(from, from + 300)
   List.filled_by(
     report.int_at("culprits.size"),
     i => (report.text_at("culprits.{i}.name"), report.int_at("culprits.{i}.lamp_seconds")),
@@ -889,15 +889,7 @@ test "outages that start together go by their first names" with scenarios {
 
 test "an outage says what to switch on while nobody is blamed" with scenarios {
   with_server(() => {
-    home = home_with(
-      ["hub hall", "hall stairs", "stairs attic"],
-      [
-        (100, ["lamp_off hall", "lamp_off stairs"]),
-        (220, ["lamp_on hall"]),
-        (250, ["lamp_on stairs"]),
-      ],
-    )
-
+    home = two_dark_in_a_row()
     expect lines(evening_outages(home)) == [
       "[attic] reachable 100..250 reachable, 0 failed: [] [hall,stairs] 120; [stairs] [stairs] 30",
     ]
@@ -1047,3 +1039,129 @@ test "a page has 100 outages unless it's asked for up to 500, and a new lamp doe
 
 data Start { lamps: List<Text>, from: Text }
 data Starts is json.Json { outages: List<Start> }
+
+// Writes each outage's lamps, its first second since `dusk` and its culprit on a line.
+fn blame(reply: Reply) -> List<Text> {
+  List.filled_by(reply.int_at("outages.size"), i => {
+    at = "outages.{i}"
+    from = since_dusk(reply.text_at("{at}.from"))
+    "{reply.json_at("{at}.lamps")} {from}: {reply.json_at("{at}.culprit")}".replace(`"`, "")
+  })
+}
+
+test "an outage names its culprit, whichever of its lamps is asked for" with scenarios {
+  with_server(() => {
+    home = dark_hall()
+    expect blame(evening_outages(home)) == ["[attic,bed] 100: hall"]
+    expect blame(evening_outages(home, "&lamp=bed")) == ["[bed] 100: hall"]
+  })
+}
+
+fn two_dark_ways() -> Household {
+  home_with(
+    ["hub porch", "porch attic", "hub hall", "hall attic"],
+    [(100, ["lamp_off hall", "lamp_off porch"]), (200, ["lamp_on porch"])],
+  )
+}
+
+test "of two lamps that would each do, the culprit is the one to switch on" with scenarios {
+  with_server(() => {
+    home = two_dark_ways()
+    expect blame(evening_outages(home)) == ["[attic] 100: hall"]
+    expect culprits(home, dusk) == [("hall", 100), ("porch", 100)]
+  })
+}
+
+// The stairs have the lower number, so that a tie can't go by that.
+fn dark_stairs_then_hall() -> Household {
+  home_with(
+    ["stairs attic", "hall stairs", "hub hall"],
+    [
+      (100, ["lamp_off stairs"]),
+      (140, ["lamp_on stairs", "lamp_off hall"]),
+      (200, ["lamp_on hall"]),
+    ],
+  )
+}
+
+test "the culprit has the most seconds within the period, and a tie goes by name" with scenarios {
+  with_server(() => {
+    home = dark_stairs_then_hall()
+    expect blame(evening_outages(home)) == ["[stairs] 140: hall", "[attic] 100: hall"]
+    expect blame(home.outages(dusk, dusk + 160)) == ["[stairs] 140: hall", "[attic] 100: stairs"]
+    expect blame(home.outages(dusk, dusk + 180)) == ["[stairs] 140: hall", "[attic] 100: hall"]
+    expect blame(home.outages(dusk + 121, dusk + 160))
+      == ["[stairs] 140: hall", "[attic] 121: hall"]
+  })
+}
+
+test "a culprit's seconds are added up over the outage's causes" with scenarios {
+  with_server(() => {
+    home = home_with(
+      ["hub hall", "hall desk", "desk attic"],
+      [
+        (100, ["lamp_off desk"]),
+        (130, ["link_up hall porch", "link_up porch attic", "lamp_off porch"]),
+        (160, ["lamp_on desk", "lamp_off hall"]),
+        (200, ["lamp_on hall"]),
+      ],
+    )
+
+    reply = evening_outages(home)
+    expect lines(reply)[1].ends_with("[hall] [hall] 40; [desk] [desk] 30; [desk,porch] [desk] 30")
+    expect blame(reply) == ["[desk] 160: hall", "[attic] 100: desk"]
+  })
+}
+
+test "seconds with nothing to switch on count for nobody" with scenarios {
+  with_server(() => {
+    home = home_with(["hub hall", "hall attic"], [(100, both_down), (150, ["lamp_off hall"])])
+    reply = home.outages(dusk, dusk + 170)
+    expect lines(reply) == [
+      "[attic] reachable 100..170 stranded, 0 failed: [] [] 50; [hall] [hall] 20",
+      "[hall] reachable 100..150 off, 0 failed: [] [] 50",
+    ]
+
+    expect blame(reply) == ["[attic] 100: hall", "[hall] 100: null"]
+  })
+}
+
+// The attic needs both the hall and the stairs, and from 220 just the stairs.
+fn two_dark_in_a_row() -> Household {
+  home_with(
+    ["hub hall", "hall stairs", "stairs attic"],
+    [
+      (100, ["lamp_off hall", "lamp_off stairs"]),
+      (220, ["lamp_on hall"]),
+      (250, ["lamp_on stairs"]),
+    ],
+  )
+}
+
+test "there's no culprit while it would take two lamps together" with scenarios {
+  with_server(() => {
+    home = two_dark_in_a_row()
+    expect blame(home.outages(dusk, dusk + 220)) == ["[attic] 100: null"]
+    expect blame(home.outages(dusk, dusk + 221)) == ["[attic] 100: stairs"]
+  })
+}
+
+test "a lamp that would never do alone is passed over, but shared seconds count for one that would"
+    with scenarios {
+  with_server(() => {
+    home = home_with(
+      ["hub a", "a b", "b c", "c attic"],
+      [
+        (100, ["lamp_off a", "lamp_off b"]),
+        (200, ["lamp_on a", "lamp_on b", "lamp_off c"]),
+        (250, ["lamp_on c", "lamp_off b"]),
+      ],
+    )
+
+    // The lamps a and b have 100 seconds each, but only c has been to blame.
+    expect blame(home.outages(dusk, dusk + 250, "&lamp=attic")) == ["[attic] 100: c"]
+
+    // Now b has been too, and has 101 seconds to c's 50.
+    expect blame(home.outages(dusk, dusk + 251, "&lamp=attic")) == ["[attic] 100: b"]
+  })
+}

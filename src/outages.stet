@@ -5,10 +5,11 @@ import time { Timestamp }
 import server/http { Request, SignedIn }
 import server/verbs { Verbs }
 import ./access
+import ./causes { find_culprit }
 import ./diagnosis { Status }
 import ./events { Roster }
 import ./history
-import ./mesh { Node }
+import ./mesh { Node, Ranks }
 import ./network { Second }
 import ./node_sets { NodeSet }
 import ./pages { Cursor, PageSize, Query }
@@ -41,8 +42,11 @@ data OutageReply {
   before: Status,
   after: Status,
   causes: List<CauseReply>,
+  culprit: Text?,
   failed_commands: Int,
 }
+
+OutageReply is Json { writes_null = true }
 
 data OutageList { from: Timestamp, to: Timestamp, outages: List<OutageReply>, next: Text? }
 OutageList is Json { writes_null = true }
@@ -71,11 +75,12 @@ fn list(
     limit: wanted.limit,
   }
 
-  page = history.outages(state, viewer, period, now, roster.ranks(), query)
+  ranks = roster.ranks()
+  page = history.outages(state, viewer, period, now, ranks, query)
   OutageList {
     from: timestamp(period.from),
     to: timestamp(period.to),
-    outages: page.outages.map(outage => outage_reply(roster, outage)),
+    outages: page.outages.map(outage => outage_reply(roster, ranks, outage)),
     next: page.next.map(cursor_text),
   }
 }
@@ -104,7 +109,7 @@ fn parse_cursor(text: Str, roster: Roster) -> Cursor? {
   if roster.lamps().has(cursor.lamp) and cursor_text(cursor) == text { cursor } else { none }
 }
 
-fn outage_reply(roster: Roster, outage: Outage) -> OutageReply {
+fn outage_reply(roster: Roster, ranks: Ranks, outage: Outage) -> OutageReply {
   course = outage.course
   OutageReply {
     lamps: names(roster, outage.lamps),
@@ -118,6 +123,7 @@ fn outage_reply(roster: Roster, outage: Outage) -> OutageReply {
       switch_on: names(roster, cause.switch_on),
       seconds,
     }),
+    culprit: find_culprit(course.causes, ranks).map(lamp => Text(roster.name(lamp))),
     failed_commands: outage.failed_commands,
   }
 }
