@@ -11,6 +11,7 @@ pub data Outage {
   before: Text,
   after: Text,
   causes: List<Cause>,
+  culprit: Int?,
   failed_commands: Int,
 }
 
@@ -58,6 +59,7 @@ pub fn outages_of(
       before: if first == 0 { "unknown" } else { worlds[first - 1].status(lamp) },
       after: worlds[end].status(lamp),
       causes: causes(lamp, worlds[first..end], by_name),
+      culprit: culprit(lamp, worlds[first..end], by_name),
       failed_commands: events.count(it => {
         it.kind is :command_failed and it.a == lamp and first <= it.at < end
       }),
@@ -79,6 +81,15 @@ fn causes(lamp: Int, worlds: [World], by_name: [Int]) -> List<Cause> {
       seconds: pairs.count(it => it == pair),
     })
     .sorted_by(it => -it.seconds)
+}
+
+// The lamp that it's told to switch on in the most seconds, of those that rule 1 lets it blame.
+fn culprit(lamp: Int, worlds: [World], by_name: [Int]) -> Int? {
+  advised = worlds.flat_map(world => world.switch_on(lamp, by_name))
+  by_name
+    .filter(relay => advised.has(relay))
+    .sorted_by(relay => -advised.count(it => it == relay))
+    .first_where(relay => worlds.any(world => world.blames(relay, lamp)))
 }
 
 // A history of seven lamps that are mostly being switched, and whose links only join nodes with

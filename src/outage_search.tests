@@ -1,4 +1,5 @@
 import random
+import ./causes { find_culprit }
 import ./mesh { Node, node_count }
 import ./model
 import ./node_sets { NodeSet }
@@ -35,10 +36,14 @@ fn Case.start(self) -> Network {
   network
 }
 
-fn Case.page(self, query: Query) -> Page {
+fn Case.ranks(self) -> Ranks {
   var ranks: Ranks = [0; node_count]
   for rank, lamp in @by_name { ranks[lamp] = Node(rank) }
-  var search = Search(@start(), @period, @now, ranks, query)
+  ranks
+}
+
+fn Case.page(self, query: Query) -> Page {
+  var search = Search(@start(), @period, @now, @ranks(), query)
   @replay(@period.from, @period.to + 1, (second, changes) => search.record(second, changes))
   search.finish()
 }
@@ -64,6 +69,10 @@ fn Case.search(
 
 fn Case.sorted(self, lamps: NodeSet) -> List<Int> { @by_name.filter(it => lamps.has(Node(it))) }
 
+fn Case.culprit(self, outage: Outage) -> Int? {
+  find_culprit(outage.course.causes, @ranks()).map(it => Int(it))
+}
+
 fn Case.as_model(self, outage: Outage) -> outage_model.Outage {
   outage_model.Outage {
     lamps: @sorted(outage.lamps),
@@ -76,6 +85,7 @@ fn Case.as_model(self, outage: Outage) -> outage_model.Outage {
       switch_on: @sorted(cause.switch_on),
       seconds,
     }),
+    culprit: @culprit(outage),
     failed_commands: outage.failed_commands,
   }
 }
@@ -129,4 +139,23 @@ test "each stranded second is in just one outage, so they add up to the report's
   }
 
   expect outages.sum(it => it.failed_commands) == tally.failed_commands.sum(it => it.stranded)
+}
+
+test "switching a culprit on would have helped each lamp, and with no culprit no one lamp would" (
+  seed: u64,
+) {
+  set_time_limit(120s)
+  case = draw(seed)
+  worlds = case.worlds()
+  for outage in case.search(limits: [500]) {
+    during = worlds[outage.course.from..outage.course.to]
+    for lamp in case.sorted(outage.lamps) {
+      helpful = case.by_name.filter(relay => during.any(world => world.blames(relay, lamp)))
+      expect if case.culprit(outage) is some(relay) {
+        helpful.has(relay)
+      } else {
+        helpful.is_empty()
+      }
+    }
+  }
 }
