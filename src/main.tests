@@ -1002,9 +1002,11 @@ test "a filter or a page has to make sense, and tells an outsider nothing" with 
 
     as_bo = Household { ..home, owner: sign_up("bo") }
     nowhere = Household { ..as_bo, path: "/homes/{"0".repeat(32)}" }
-    for more in ["&lamp=attic", "&lamp=cellar", "&cursor=5-1", "&cursor=5-4"] {
-      reply = evening_outages(as_bo, more)
-      expect reply.status() == 404 and reply.body == evening_outages(nowhere, more).body
+    for more in [
+      "lamp=attic", "lamp=cellar", "culprit=hall", "culprit=x", "cursor=5-1", "cursor=5-4",
+    ] {
+      reply = evening_outages(as_bo, "&{more}")
+      expect reply.status() == 404 and reply.body == evening_outages(nowhere, "&{more}").body
     }
   })
 }
@@ -1068,6 +1070,7 @@ test "of two lamps that would each do, the culprit is the one to switch on" with
   with_server(() => {
     home = two_dark_ways()
     expect blame(evening_outages(home)) == ["[attic] 100: hall"]
+    expect blame(evening_outages(home, "&culprit=porch")).is_empty()
     expect culprits(home, dusk) == [("hall", 100), ("porch", 100)]
   })
 }
@@ -1142,6 +1145,7 @@ test "there's no culprit while it would take two lamps together" with scenarios 
   with_server(() => {
     home = two_dark_in_a_row()
     expect blame(home.outages(dusk, dusk + 220)) == ["[attic] 100: null"]
+    expect blame(home.outages(dusk, dusk + 220, "&culprit=hall")).is_empty()
     expect blame(home.outages(dusk, dusk + 221)) == ["[attic] 100: stairs"]
   })
 }
@@ -1163,5 +1167,45 @@ test "a lamp that would never do alone is passed over, but shared seconds count 
 
     // Now b has been too, and has 101 seconds to c's 50.
     expect blame(home.outages(dusk, dusk + 251, "&lamp=attic")) == ["[attic] 100: b"]
+  })
+}
+
+test "a page counts only the outages that have its culprit and pass the other filters"
+    with scenarios {
+  with_server(() => {
+    home = dark_stairs_then_hall()
+    for (name, line) in [("stairs", "[attic] 100: stairs"), ("hall", "[stairs] 140: hall")] {
+      reply = home.outages(dusk, dusk + 160, "&culprit={name}&limit=1")
+      expect blame(reply) == [line] and reply.json_at("next") == "null"
+    }
+
+    first = evening_outages(home, "&culprit=hall&limit=1")
+    second = evening_outages(home, "&culprit=hall&limit=1&cursor={first.text_at("next")}")
+    expect blame(first) == ["[stairs] 140: hall"] and blame(second) == ["[attic] 100: hall"]
+    expect second.json_at("next") == "null"
+    for more in ["lamp=attic", "min_seconds=61"] {
+      expect blame(evening_outages(home, "&culprit=hall&{more}")) == ["[attic] 100: hall"]
+    }
+  })
+}
+
+test "a culprit has to be one of the home's lamps, for the owner and staff alike" with scenarios {
+  with_server(() => {
+    home = dark_hall()
+    as_sam = Household { ..home, owner: sign_up("sam") }
+    _ = home.invite("sam")
+    for viewer in [home, as_sam] {
+      expect evening_outages(viewer, "&culprit=hall").body == evening_outages(home).body
+      for name in ["cellar", "hub", "Hall", ""] {
+        reply = evening_outages(viewer, "&culprit={name}")
+        expect is_refused(reply, 400, "unknown_lamp") and reply.text_at("field") == "culprit"
+      }
+
+      blameless = evening_outages(viewer, "&culprit=bed")
+      expect blameless.json_at("outages") == "[]" and blameless.json_at("next") == "null"
+    }
+
+    expect evening_outages(home, "&cursor=&culprit=&lamp=").text_at("field") == "lamp"
+    expect evening_outages(home, "&cursor=&culprit=").text_at("field") == "culprit"
   })
 }

@@ -54,11 +54,12 @@ fn Case.search(
   lamps: NodeSet = NodeSet.full(),
   min_seconds: Int = 1,
   limits: [PageSize] = [2, 1, 5],
+  culprit: Node? = none,
 ) -> List<Outage> {
   var outages = List<Outage>(), cursor: Cursor? = none, count = 0
   loop {
     limit = limits[count % limits.size]
-    page = @page(Query { lamps, min_seconds, cursor, limit })
+    page = @page(Query { lamps, culprit, min_seconds, cursor, limit })
     expect page.outages.size == limit or (page.outages.size < limit and page.next is none)
     expect cursor is none or not page.outages.is_empty()
     outages += page.outages
@@ -118,6 +119,23 @@ test "a filter leaves just one lamp's outages that are long enough" (seed: u64) 
     for min_seconds in [1, 2, 10] {
       found = case.search(NodeSet.empty().including(Node(lamp)), min_seconds)
       expect found.map(it => case.as_model(it)) == all.filter(it => it.to - it.from >= min_seconds)
+    }
+  }
+}
+
+test "a culprit's pages have just its outages, with or without the other filters" (seed: u64) {
+  set_time_limit(120s)
+  case = draw(seed)
+  Period { from, to } = case.period
+  (worlds, lamp) = (case.worlds(), case.by_name[0])
+  all = outage_model.outages(case.events, worlds, case.by_name, from, to)
+  own = outage_model.outages_of(lamp, case.events, worlds, case.by_name, from, to)
+  for (lamps, unfiltered) in [(NodeSet.full(), all), (NodeSet.empty().including(Node(lamp)), own)] {
+    for culprit in 1..=7 {
+      for min_seconds in [1, 4] {
+        expect case.search(lamps, min_seconds, culprit: Node(culprit)).map(it => case.as_model(it))
+          == unfiltered.filter(it => it.culprit == culprit and it.to - it.from >= min_seconds)
+      }
     }
   }
 }

@@ -22,11 +22,12 @@ pub fn add_routes(edit router: http.Router<Text>) { router.read("GET /homes/:hom
 
 type MinSeconds = Int where it >= 1
 
-// An empty `lamp` or `cursor` is `some(none)`. It's refused, and not taken as left out.
+// An empty `lamp`, `culprit` or `cursor` is `some(none)`. It's refused, and not taken as left out.
 data Wanted is http.Query {
   from: Timestamp?,
   to: Timestamp?,
   lamp: Text??,
+  culprit: Text??,
   min_seconds: MinSeconds = 1,
   limit: PageSize = 100,
   cursor: Text??,
@@ -70,6 +71,7 @@ fn list(
   roster = history.roster(state, viewer)
   query = Query {
     lamps: wanted.lamps(roster),
+    culprit: wanted.checked_culprit(roster),
     min_seconds: wanted.min_seconds,
     cursor: wanted.checked_cursor(roster),
     limit: wanted.limit,
@@ -87,12 +89,19 @@ fn list(
 
 fn Wanted.lamps(self, roster: Roster) -> NodeSet {
   name = @lamp else return NodeSet.full()
-  lamp = roster.lamps().first_where(lamp => name == roster.name(lamp)) else {
-    refusal = error.bad_request("This home has no such lamp.", code: "unknown_lamp")
-    fail error.with_logged_field(refusal, "lamp")
-  }
+  NodeSet.empty().including(known_lamp(roster, name, "lamp"))
+}
 
-  NodeSet.empty().including(lamp)
+fn Wanted.checked_culprit(self, roster: Roster) -> Node? {
+  name = try @culprit
+  known_lamp(roster, name, "culprit")
+}
+
+fn known_lamp(roster: Roster, name: Text?, field: LogLine) -> Node {
+  roster.lamps().first_where(lamp => name == roster.name(lamp)) else {
+    refusal = error.bad_request("This home has no such lamp.", code: "unknown_lamp")
+    fail error.with_logged_field(refusal, field)
+  }
 }
 
 fn Wanted.checked_cursor(self, roster: Roster) -> Cursor? {

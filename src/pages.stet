@@ -1,4 +1,5 @@
 // Picks one page of outages as they're found, so that a long period needs no room for the rest.
+import ./causes { find_culprit }
 import ./mesh { Node, Ranks }
 import ./node_sets { NodeSet }
 import ./runs { Outage }
@@ -9,7 +10,13 @@ pub type PageSize = Int where 1 <= it <= 500
 // An outage's first second and its first lamp by name, which no other outage has both of.
 pub data Cursor { from: Int, lamp: Node }
 
-pub data Query { lamps: NodeSet, min_seconds: Int, cursor: Cursor?, limit: PageSize }
+pub data Query {
+  lamps: NodeSet,
+  culprit: Node?,
+  min_seconds: Int,
+  cursor: Cursor?,
+  limit: PageSize,
+}
 
 pub data Page { outages: List<Outage>, next: Cursor? }
 
@@ -17,8 +24,10 @@ pub spec fn Page.has(self, stretch: Stretch) -> Bool {
   any outage in @outages { outage.has(stretch) }
 }
 
-// Whether it asks for a first page, with outages of any length.
-pub spec fn Query.skips_none(self) -> Bool { @cursor is none and @min_seconds <= 1 }
+// Whether it asks for a first page, with outages of any length and any culprit.
+pub spec fn Query.skips_none(self) -> Bool {
+  @cursor is none and @min_seconds <= 1 and @culprit is none
+}
 
 data Entry { cursor: Cursor, outage: Outage }
 
@@ -71,6 +80,9 @@ pub fn Picker.offer(edit self, take outage: Outage) {
   cursor = Cursor { from: outage.course.from, lamp }
   if outage.course.to - outage.course.from < @query.min_seconds { return }
   if @query.cursor is some(shown) and not comes_after(cursor, shown, @ranks) { return }
+  if @query.culprit is some(wanted) and find_culprit(outage.course.causes, @ranks) != wanted {
+    return
+  }
 
   @kept.push(Entry { cursor, outage }, (a, b) => comes_after(a.cursor, b.cursor, @ranks))
   if @kept.size > @query.limit + 1 { _ = @pop_last() }

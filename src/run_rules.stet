@@ -61,7 +61,7 @@ pub spec fn Runs.is_faithful(self) -> Bool {
 }
 
 // Whether each of the page's outages is real, and it has them all if it's the only page and the
-// query takes any length.
+// query takes any length and any culprit.
 pub spec fn lists_outages(page: Page, query: Query, trace: Trace, to: Int) -> Bool {
   every stretch: Stretch {
     is_real = query.lamps.has(stretch.start.lamp) and trace.has(stretch, to)

@@ -2,7 +2,7 @@ import ./causes { explain }
 import ./mesh { Link, Mesh, per_node }
 
 fn start(from: Second, before: Explanation) -> Runs {
-  query = Query { lamps: NodeSet.full(), min_seconds: 1, cursor: none, limit: 100 }
+  query = Query { lamps: NodeSet.full(), culprit: none, min_seconds: 1, cursor: none, limit: 100 }
   Runs(from, before, query, per_node(node => node))
 }
 
