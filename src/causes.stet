@@ -40,11 +40,40 @@ pub fn explain(mesh: Mesh, ranks: Ranks) -> Explanation {
 // The lamp that an outage's causes say to switch on for the longest, with ties going by name. One
 // that's never in `stranded_by` is passed over, since switching it on alone wouldn't have helped.
 pub fn find_culprit(causes: [(Cause, Size)], ranks: Ranks) -> Node? {
+  // It's a lamp that was to blame, and there is one if any was.
+  claim if result is some(culprit) {
+    is_blamed(causes, culprit)
+  } else {
+    every lamp: Node { not is_blamed(causes, lamp) }
+  }
+
+  claim every lamp: Node {
+    if result is some(culprit) and is_blamed(causes, lamp) {
+      lead = time_in_switch_on(causes, culprit) - time_in_switch_on(causes, lamp)
+      lead > 0 or (lead == 0 and ranks[culprit] <= ranks[lamp])
+    }
+  }
+
   var blamed = NodeSet.empty()
-  for (cause, _) in causes { blamed = blamed.union(cause.stranded_by) }
+  for done, (cause, _) in causes {
+    invariant every lamp: Node { blamed.has(lamp) == is_blamed(causes[..done], lamp) }
+
+    blamed = blamed.union(cause.stranded_by)
+  }
+
   blamed.list().min_by(lamp => (-seconds_advised(causes, lamp), ranks[lamp]))
 }
 
 fn seconds_advised(causes: [(Cause, Size)], lamp: Node) -> Int {
+  claim result == time_in_switch_on(causes, lamp)
+
   causes.sum(((cause, seconds)) => if cause.switch_on.has(lamp) { seconds } else { 0 })
+}
+
+spec fn is_blamed(causes: [(Cause, Size)], lamp: Node) -> Bool {
+  any it in causes { it.0.stranded_by.has(lamp) }
+}
+
+spec fn time_in_switch_on(causes: [(Cause, Size)], lamp: Node) -> Int {
+  causes.filter(it => it.0.switch_on.has(lamp)).sum(it => it.1)
 }

@@ -44,8 +44,15 @@ pub fn NodeSet.of(is_member: pure fn(Node) -> Bool) -> NodeSet {
 }
 
 pub fn NodeSet.list(self) -> List<Node> {
+  claim every node: Node { result.has(node) == @has(node) }
+
   var left = copy self, nodes = List<Node>()
-  while left.pop() is some(node) { nodes.push(node) }
+  while left.pop() is some(node) {
+    invariant every other: Node { @has(other) == (nodes.has(other) or left.has(other)) }
+
+    nodes.push(node)
+  }
+
   nodes
 }
 
