@@ -12,7 +12,7 @@ data Lamp is Json { seconds: Seconds }
 data Culprit is Json { name: Text, lamp_seconds: Int }
 data Report is Json { culprits: List<Culprit>, lamps: List<Lamp> }
 data Cause is Json { switch_on: List<Text>, seconds: Int }
-data Outage is Json { lamps: List<Text>, from: time.Timestamp, causes: List<Cause> }
+data Outage is Json { lamps: List<Text>, from: time.Timestamp, causes: List<Cause>, culprit: Text }
 data Page is Json { outages: List<Outage>, next: Text? }
 
 const lamp_count = 255
@@ -45,6 +45,7 @@ fn check_outages(ann: Household, path: Url, latest: Moment, count: Int) -> Text?
     lamps: List.filled_by(lamp_count - 1, lamp => name(lamp + 2)),
     from: time.Timestamp.of(latest - 16s * i),
     causes: [Cause { switch_on: [name(1)], seconds: 8 }],
+    culprit: name(1),
   })
 
   if page.outages != expected { panic("the outages are wrong") }
@@ -81,6 +82,10 @@ fn main() {
   cursor = check_outages(ann, first, latest, 500) else panic("there's no second page")
   second: Url = "/homes/{ann.home}/outages?from={from}&to={to}&cursor={cursor}"
   _ = check_outages(ann, second, latest - 16s * 500, 100)
+  for (lamp, count) in [(1, 500), (2, 0)] {
+    path: Url = "/homes/{ann.home}/outages?from={from}&to={to}&limit=500&culprit={name(lamp)}"
+    _ = check_outages(ann, path, latest, count)
+  }
 
   // On Windows, :term is a kill.
   stopped = exec.stop(server, :term, 10s)
