@@ -1,6 +1,6 @@
 # Weak Links Between Lamps
 
-An HTTP service that rebuilds a home's wireless lighting network over time, and finds the lamps whose loss cuts other lamps off. A home's hub posts what changes. Its owner, and the support staff they invite, can see the network at any moment, which lamps caused the most stranding, which need another neighbor, and each outage with its causes.
+An HTTP service that rebuilds a home's wireless lighting network over time, and finds the lamps whose loss cuts other lamps off. A home's hub posts what changes. Its owner, and the support staff they invite, can see the network at any moment, which lamps caused the most stranding, which need another neighbor, and each outage with its causes and its culprit.
 
 ## Running it
 
@@ -48,7 +48,7 @@ Bodies are JSON, and times are RFC 3339. A refusal is `{"error": code, "message"
 | `POST /hub/events` | hub | Stores a batch of `events`, and says how many were `added` and `repeated` |
 | `GET /homes/:home/network?at=` | owner, staff | The network at that moment, or now |
 | `GET /homes/:home/report?from=&to=` | owner, staff | Totals from `from` up to `to`, or for the last seven days |
-| `GET /homes/:home/outages?from=&to=&lamp=&min_seconds=&limit=&cursor=` | owner, staff | A page of the `outages` in such a period, with the latest first |
+| `GET /homes/:home/outages?from=&to=&lamp=&culprit=&min_seconds=&limit=&cursor=` | owner, staff | A page of the `outages` in such a period, with the latest first |
 | `GET /healthz` | anyone | Says whether the server is ready |
 
 Ten minutes after logging in, making a hub key or deleting the account needs the `password` too.
@@ -87,11 +87,19 @@ An outage is an unbroken run of seconds in which a lamp is stranded, as long as 
 - `from`, its first second, `to`, the second after its last, and its length in `seconds`.
 - `before` and `after`: the status in the second before `from`, and in the second `to`. So `stranded` shows that the period cut it short.
 - `causes`: each pair of `stranded_by` and `switch_on` that the network gives meanwhile, with its `seconds`. The most seconds come first, and in a tie the pair that occurred first.
+- `culprit`: the lamp that's to blame, or null if no cause has any in `stranded_by`. Of the lamps that are in a cause's `stranded_by`, it's the one with the most `seconds` in the causes that have it in `switch_on`, alone or with others. A tie goes to the name that sorts first. Only the period's seconds count, so another period may give another culprit.
 - `failed_commands`: how many commands to its lamps failed during it.
 
-The latest `from` comes first, and ties go by the first name in `lamps`. `lamp` gives just that lamp's outages and failed commands, and a name that isn't one of the home's lamps gets 400 `unknown_lamp`. `min_seconds`, which is at least 1, leaves out shorter outages.
+So an outage that always needed two lamps together has a null `culprit`, since neither is blamed, and its `switch_on` still names both. A report's `culprits` count differently: there, each lamp that would do by itself gets the whole blame.
 
-A page has at most `limit` outages, from 1 to 500, and by default 100. If `next` isn't null, pass it as `cursor`, with the reply's `from` and `to` and the same filters. `limit` may change between pages. The pages together are the whole list, unless the history of the period, or of the second on either side of it, changes meanwhile. It does as time passes if the period reaches into the future. A bad `limit`, `min_seconds` or `cursor` gets 400 with that `field`.
+The latest `from` comes first, and ties go by the first name in `lamps`. An outage has to pass each filter that's given:
+- `lamp` gives just that lamp's outages and failed commands.
+- `culprit` gives just the outages with that `culprit`, so none for a lamp that's the culprit of none.
+- `min_seconds`, which is at least 1, leaves out shorter outages.
+
+A `lamp` or `culprit` that's empty, or isn't one of the home's lamps, gets 400 `unknown_lamp` with that `field`.
+
+A page has at most `limit` of the outages that pass, from 1 to 500, and by default 100. If `next` isn't null, pass it as `cursor`, with the reply's `from` and `to` and the same filters. `limit` may change between pages. The pages together are the whole list, unless the history of the period, or of the second on either side of it, changes meanwhile. It does as time passes if the period reaches into the future. A bad `limit`, `min_seconds` or `cursor` gets 400 with that `field`.
 
 ### Limits
 **A lost link is remembered for 60 seconds.** A link is lost when it goes down with both ends on, by `link_down` or `restart`, or when it's still down once both ends are on again. If either end is off at most 60 seconds later, the link is among the last known links again from that second. Earlier seconds keep their answers, and repeating `link_down` doesn't start the 60 seconds again. No event says why a link went, so one that really failed within that time may earn a lamp blame.
@@ -114,7 +122,7 @@ The proofs run from a home's stored events to what the network and a report say,
 
 | Rule | Proved | Only tested |
 |-|-|-|
-| 1. Blame | A lamp is blamed exactly when it's off, and switching it on would reconnect a stranded one. `stranded_by` names all such lamps, and no others. A report gives each culprit just the seconds in which that was so, and lists the culprits and the lamps that each `stranded` with the most first. A link that was never reported up is never among the last known links | The counts of failed commands, and the `links` in a reply |
+| 1. Blame | In each second, a lamp is blamed exactly when it's off, and switching it on would reconnect a stranded one. `stranded_by` names all such lamps, and no others. A report gives each culprit just the seconds in which that was so, and lists the culprits and the lamps that each `stranded` with the most first. A link that was never reported up is never among the last known links. Given an outage's causes, the culprit that's picked is in a `stranded_by`, and there's one unless those are all empty. No other lamp in them has more seconds in `switch_on`, or as many and an earlier place in the order of names | The counts of failed commands, and the `links` in a reply. The causes and the order of names that a culprit is picked from, so also that switching it on would have helped, and naming it in a reply |
 | 2. Sums | Each of a lamp's four totals is the number of seconds in which it had that status, and they add up to the period | |
 | 3. Silence | Before the hub's first event, from five minutes after its latest, and in the future, every lamp is unknown, and none is blamed or depended on | `is_hub_silent` |
 | 4. Single relays | A reachable lamp depends on a relay exactly when switching that off would strand it. `depends_on` names all such relays, and no others. A report's `single_relay_seconds` and `depended_on` count just those seconds. `needs_neighbor` has each lamp that was stranded or had a single relay, and no other. Both lists have the most first | |
@@ -123,8 +131,10 @@ The proofs run from a home's stored events to what the network and a report say,
 | 7. Lost links | A lost link is a last known link again exactly when an end is off within 60 seconds, unless it was reported up or an end was removed first. After those 60 seconds, only `link_up` brings it back | |
 | 8. Restarts | In the minute from a stored `restart`, whatever else was sent, every lamp is unknown, and none is blamed or depended on. Rule 2 covers the sums | The failed commands in that minute, and the `links` and `is_hub_silent` in a reply |
 | 9. Same answers | Each second's network follows from the stored events alone, whenever they came and whichever checkpoint was used | Opening the first release's data, and that its checkpoints aren't used |
-| 10. Outages | For each of its lamps, an outage on any page is a whole run of stranded seconds within the period, with the right `before` and `after`. Each stranded second is in exactly one such run. A list that fits on one page, with no `min_seconds`, has every such run of the lamps that were asked for | That several pages together miss none, and that none is listed twice, so also that they add up to the report's seconds. Which lamps share an outage, its `causes` and `failed_commands`, the order, `min_seconds`, and turning lamps' numbers into names and back |
+| 10. Outages | For each of its lamps, an outage on any page is a whole run of stranded seconds within the period, with the right `before` and `after`. Each stranded second is in exactly one such run. A list that fits on one page, with no `min_seconds` or `culprit`, has every such run of the lamps that were asked for | That several pages together miss none, and that none is listed twice, so also that they add up to the report's seconds. Which lamps share an outage, its `causes` and `failed_commands`, the order, `min_seconds`, and turning lamps' numbers into names and back |
 | 11. What to switch on | The lamps in the network's `switch_on` are off, switching them on would reconnect that lamp, and no fewer would. It's empty exactly when the lamp isn't stranded or no lamps would reconnect it | Its order, which of equally short lists it is, and the `switch_on` in an outage's causes, which comes from the same proved search |
+| 12. One culprit | | That pages and filters don't change an outage's `culprit` |
+| 13. A culprit's outages | Rule 10's proof that each outage is a whole run covers these pages too | That the pages have exactly that culprit's outages, in order |
 
 Where the proofs stop:
 - They're about the reads and writes that succeed. That a valid request gets an answer is only tested.
@@ -140,4 +150,4 @@ Tests also compare the whole of the network's and the report's replies with a sl
 The access test notes that one case of `POST /hub/events` isn't tested. It tries each type of event by editing a request that worked, but it can't make up the event's time, and it would reuse one second and `seq`, which is refused as a conflict. Another test sends each of the eight types as another home's hub, and as each kind of member.
 
 ## Layout
-In src/, `mesh`, `relays`, `diagnosis`, `advice` and `causes` analyze one moment, with the help of `node_sets`. `network` applies events, and `timeline` and `tally` total a period. `outage_search`, `runs` and `pages` find a page of its outages. `events`, `history` and `state` store the data, and `access` says who may do what. `stretches` and the files that end in `_rules` define the terms of the claims, and the other modules are routes.
+In src/, `mesh`, `relays`, `diagnosis`, `advice` and `causes` analyze one moment, with the help of `node_sets`, and `causes` also picks an outage's culprit. `network` applies events, and `timeline` and `tally` total a period. `outage_search`, `runs` and `pages` find a page of its outages. `events`, `history` and `state` store the data, and `access` says who may do what. `stretches` and the files that end in `_rules` define the terms of the claims, and the other modules are routes.
