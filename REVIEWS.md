@@ -1,0 +1,21 @@
+# Reviews
+
+## 2027-01-09, at dd9f010
+**I found no bug.**
+
+### What I tried, on the built server
+- 2,164 random homes against a separate model, written from README.md and NOTES.md. Their events came shuffled and repeated, around midnight, with gaps at the 60 and 300 second edges and with odd lamp names. The network, the report and 34,212 paged lists of outages, with each mix of filters, all matched.
+- Times from the year 0 to 9999, offsets, fractions and the present second. Malformed events, filters and cursors, and a 256th lamp.
+- A home's routes as a stranger, as staff, as its hub and as another hub. Replaced hub keys, repeated idempotency keys and a deleted account.
+- Eight callers sending overlapping batches, with three kills in the middle. Every acknowledged event was kept once, and no batch was half saved. Long reports stayed right while their home was deleted.
+- A second server on the same data, data reached through a link, and each data file cut short. One such cut lost events (4 below).
+- Up to 290,000 events, and 255 lamps as a chain, a sparse mesh and a full one. No batch took over 0.1 s, and reads took about what README.md says. The one that needed over 30 s got its 504. I couldn't provoke a 507.
+
+### For the owner to decide
+These could hurt a user, but each is documented or could fairly be wanted. T is a whole second in the past.
+
+1. **Whether an outage has a culprit can turn on one second.** This is the open question in NOTES.md. The links are hub–hall, hall–stairs and stairs–attic, and the period is T to T+300. If the stairs and the hall both go off at T+100, the attic's 200 second outage has a null `culprit`, and no `culprit=` filter finds it. The ticket's sum gives the hall. If the hall goes off at T+101 instead, the culprit is the stairs, though switching it on alone would have helped for just 1 of the 200 seconds.
+2. **A full day can leave a lamp wrongly blamed on later days, with no warning in a report.** The hall goes off, and failed commands to the attic behind it fill the day's 10,000 events. The hall's `lamp_on` then gets 409 `day_full`, as do a `restart` and a heartbeat on that day. With only heartbeats on the next day, the hall is blamed for all 86,400 seconds of it. The owner has kept this limit, and the hub is meant to send `restart` and report everything again. It has to date that after midnight UTC, which README.md doesn't say.
+3. **Two settled rules can blame the wrong lamp, as README.md warns.** A link that really fails 60 seconds before its lamp goes off gets that lamp blamed for as long as it's off. And after a day's silence, one heartbeat brings back the old network and its blame.
+4. **After a kill, a journal that's then cut short is taken for an unfinished write.** I stored 200 events, killed the server and cut data/state.1 to half of what it held. The server started with 73 of them, and logged only that it had dropped 11 bytes. After a clean stop, it refuses to start on such a file. This is how the store works, and it takes damage from outside, such as a bad copy. But README.md says nothing on how to take a backup.
+5. **The order of `links`, and which end is `a`, depend on the order in which events came.** Post `link_up` for hub–hall, hall–stairs and stairs–attic, one to a batch. The network lists them that way. Post the same three in reverse, and it lists hub–hall, stairs–attic and stairs–hall. They're the same links, and no order is promised. But rule 9 says "the same answers", and a client that compares replies would see a difference.
