@@ -1209,3 +1209,54 @@ test "a culprit has to be one of the home's lamps, for the owner and staff alike
     expect evening_outages(home, "&cursor=&culprit=").text_at("field") == "culprit"
   })
 }
+
+// The scenes below fill the day that starts at this midnight.
+const day_start = -3 * 86_400
+
+// Posts one event in each of the 10,000 seconds from `first`.
+fn post_ten_thousand(home: Household, first: Int, words: Str) {
+  for part in List.filled_by(10_000, i => event(first + i, 10, words)).chunks(1000) {
+    expect home.post(part).int_at("added") == 1000
+  }
+}
+
+fn expect_day_full(reply: Reply, field: Str) {
+  expect is_refused(reply, 409, "day_full") and reply.text_at("field") == field
+}
+
+test "failed commands don't crowd out the event that ends an outage" with scenarios {
+  set_time_limit(120s)
+  with_server(() => {
+    home = move_in(sign_up("ann"))
+    post_second(home, day_start, both_up)
+    post_second(home, day_start + 100, ["lamp_off hall"])
+    post_ten_thousand(home, day_start + 100, "command_failed attic")
+    post_second(home, day_start + 10_100, ["lamp_on hall"])
+    report = home.report(day_start, day_start + 10_200)
+    expect report.json_at("lamps.0.seconds")
+      == `{"reachable":200,"stranded":10000,"off":0,"unknown":0}`
+    expect culprits(home, day_start + 10_100).is_empty()
+    expect report.int_at("culprits.0.lamp_seconds") == 10_000
+    expect report.int_at("culprits.0.failed_commands") == 10_000
+
+    kill()
+    start([])
+    heartbeat = event(day_start + 10_150, 0, "heartbeat")
+    one_more = event(day_start + 10_150, 1, "command_failed attic")
+    expect_day_full(home.post([heartbeat, one_more]), "events[1]")
+    expect home.post([heartbeat]).int_at("added") == 1
+    expect home.post([event(day_start + 100, 10, "command_failed attic")]).int_at("repeated") == 1
+    expect home.post([event(day_start + 86_400, 0, "command_failed attic")]).int_at("added") == 1
+  })
+}
+
+test "a day that's full of other events still has room for failed commands" with scenarios {
+  set_time_limit(120s)
+  with_server(() => {
+    home = move_in(sign_up("ann"))
+    post_ten_thousand(home, day_start, "heartbeat")
+    failed = event(day_start, 0, "command_failed hall")
+    expect_day_full(home.post([failed, event(day_start, 1, "lamp_on hall")]), "events[1]")
+    expect home.post([failed]).int_at("added") == 1
+  })
+}
