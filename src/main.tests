@@ -770,6 +770,12 @@ fn event_for(verdict: Verdict, i: Int) -> Text {
   }
 }
 
+// The position of the event that a refusal names, in a batch of `size`.
+fn named_event(reply: Reply, size: Int) -> Int {
+  fields = List.filled_by(size, at => "events[{at}]")
+  fields.find(reply.text_at("field")) else panic("it's no event")
+}
+
 test "a hub that drops each event that's named loses no good one" (verdicts: Verdicts)
     with scenarios {
   set_time_limit(120s)
@@ -781,8 +787,7 @@ test "a hub that drops each event that's named loses no good one" (verdicts: Ver
     var left = List.filled_by(all.size, i => i)
     while left.any(i => all[i].status != 200) {
       reply = home.post(left.map(i => event_for(all[i], i)))
-      fields = List.filled_by(left.size, at => "events[{at}]")
-      named = all[left.remove(fields.find(reply.text_at("field")) else panic("it's no event"))]
+      named = all[left.remove(named_event(reply, left.size))]
       expect reply.status() == named.status and reply.text_at("error") == named.name
     }
 
@@ -1213,10 +1218,10 @@ test "a culprit has to be one of the home's lamps, for the owner and staff alike
 // The scenes below fill the day that starts at this midnight.
 const day_start = -3 * 86_400
 
-// Posts one event in each of the 10,000 seconds from `first`.
-fn post_ten_thousand(home: Household, first: Int, words: Str) {
-  for part in List.filled_by(10_000, i => event(first + i, 10, words)).chunks(1000) {
-    expect home.post(part).int_at("added") == 1000
+// Posts one event in each of `count` seconds from `first`.
+fn post_series(home: Household, first: Int, count: Int, words: Str, seq: Int = 10) {
+  for part in List.filled_by(count, i => event(first + i, seq, words)).chunks(1000) {
+    expect home.post(part).int_at("added") == part.size
   }
 }
 
@@ -1230,7 +1235,7 @@ test "failed commands don't crowd out the event that ends an outage" with scenar
     home = move_in(sign_up("ann"))
     post_second(home, day_start, both_up)
     post_second(home, day_start + 100, ["lamp_off hall"])
-    post_ten_thousand(home, day_start + 100, "command_failed attic")
+    post_series(home, day_start + 100, 10_000, "command_failed attic")
     post_second(home, day_start + 10_100, ["lamp_on hall"])
     report = home.report(day_start, day_start + 10_200)
     expect report.json_at("lamps.0.seconds")
@@ -1254,9 +1259,68 @@ test "a day that's full of other events still has room for failed commands" with
   set_time_limit(120s)
   with_server(() => {
     home = move_in(sign_up("ann"))
-    post_ten_thousand(home, day_start, "heartbeat")
+    post_series(home, day_start, 10_000, "heartbeat")
     failed = event(day_start, 0, "command_failed hall")
     expect_day_full(home.post([failed, event(day_start, 1, "lamp_on hall")]), "events[1]")
     expect home.post([failed]).int_at("added") == 1
+  })
+}
+
+type Few = Int where 0 <= it <= 3
+
+// Two of these are the same event just when they're equal, so repeats are common.
+data Drawn { kind: model.Kind, is_next_day: Bool, number: Few }
+type DrawnBatches = List<List<Drawn>> where it.size <= 8
+
+// It's in one of the first day's last two seconds, or the next day's first two.
+fn Drawn.text(self) -> Text {
+  second = day_start + 86_400 + @number % 2 - if @is_next_day { 0 } else { 2 }
+  words = to_words(model.Event { at: 0, kind: @kind, a: 1, b: 0 })
+  event(second, 4 * Int(@kind) + @number, words)
+}
+
+fn Drawn.shares_room_with(self, other: Drawn) -> Bool {
+  @is_next_day == other.is_next_day
+    and (@kind is :command_failed) == (other.kind is :command_failed)
+}
+
+test "a batch is refused just when its own day and kind have no room, and names such an event" (
+  failures_left: Few,
+  others_left: Few,
+  batches: DrawnBatches,
+) with scenarios {
+  set_time_limit(120s)
+  with_server(() => {
+    home = move_in(sign_up("ann"))
+    post_series(home, day_start, 10_000 - failures_left, "command_failed 1")
+    post_series(home, day_start, 10_000 - others_left, "heartbeat", seq: 11)
+
+    // The last batch has more of each kind than there's room for.
+    last = model.Kind.all.flat_map(kind => {
+      List.filled_by(4, i => Drawn { kind, is_next_day: false, number: Few(i) })
+    })
+
+    var stored = Set<Drawn>()
+    for drawn in batches + [last] {
+      var left = copy drawn
+      while not left.is_empty() {
+        together = stored.union(Set.of(left))
+        over = left.filter(it => {
+          room = if it.kind is :command_failed { failures_left } else { others_left }
+          not (stored.has(it) or it.is_next_day)
+            and together.count(other => it.shares_room_with(other)) > room
+        })
+
+        reply = home.post(left.map(it => it.text()))
+        if over.is_empty() {
+          expect reply.int_at("added") == together.size - stored.size
+          stored = together
+          break
+        }
+
+        expect is_refused(reply, 409, "day_full")
+        expect over.has(left.remove(named_event(reply, left.size)))
+      }
+    }
   })
 }
