@@ -2,6 +2,7 @@
 
 ## Open questions
 - May an outage's `culprit` be a lamp that would never have reconnected it alone? The ticket "Name one culprit for each outage" takes the lamp with the most seconds in `switch_on`. But if the hall and the stairs are both off, and the attic needs both, that blames the hall, which rule 1 and SPEC.md forbid. So rule 1 stands: such a lamp is passed over for the next, and that attic's `culprit` is null. Every other outage gets the ticket's answer. To name the hall there, the owner would have to change rule 1 and SPEC.md.
+- Should a failed command use up a lamp name? Today a `command_failed` for a name that the home has never had takes one of its 255. So failed commands to enough made-up names get a real new lamp's events refused with `too_many_lamps`, which goes against rule 14. The second review reported that, and the ticket "Four faults" keeps the reviews' other points as they are, so it stays. To end it, such a command would have to be refused or dropped, even when it only came before its lamp's first event, against rules 5 and 9.
 
 ## Rules that must always hold
 1. My lamp is blamed for stranding another only if switching it back on, with the links that it last had, would reconnect that lamp.
@@ -17,6 +18,7 @@
 11. Switching on all the lamps in a `switch_on` that isn't empty would reconnect that lamp, and no fewer would.
 12. For a given period, an outage has the same `culprit` on whichever page it comes, and with whichever filters.
 13. Across all pages, `culprit=NAME` gives exactly the outages that have that culprit without the filter, in the same order.
+14. However many commands fail, they never get another kind of event refused when it's sent without them. The one exception is the open question above.
 
 ## Other rules
 - Times count in whole seconds, and a fraction is dropped. All of a second's events take effect at its start, in the order of their `seq`.

@@ -67,7 +67,7 @@ Each event has a time `at`, a number `seq` and a `type`. The second and `seq` id
 | `heartbeat` | | Nothing changed |
 | `restart` | | The hub lost track, so every link is down until it's reported again |
 
-A batch is saved whole or not at all. If it's refused with `too_old`, `too_new`, `self_link`, `not_a_lamp`, `conflicting_event` or `too_many_lamps`, the `field` names an event at fault, as in `"events[1]"`, counting from 0. The hub can send the others again without it. A malformed event's `field` begins the same way, and `day_full` has none.
+A batch is saved whole or not at all. If it's refused with `too_old`, `too_new`, `self_link`, `not_a_lamp`, `conflicting_event`, `too_many_lamps` or `day_full`, the `field` names an event at fault, as in `"events[1]"`, counting from 0. The hub can send the others again without it. A malformed event's `field` begins the same way.
 
 A hub has to send something at least every five minutes, or it's silent, and its lamps are unknown. After a silence the network is as it was, so a hub that has lost or dropped events should send `restart` and report everything again, including which lamps are off.
 
@@ -106,7 +106,7 @@ A page has at most `limit` of the outages that pass, from 1 to 500, and by defau
 
 **A hub that restarts has a minute to report its links.** In the second of a `restart` and the next 59, every lamp is unknown, none is blamed or depended on, and `links` is empty. That doesn't make `is_hub_silent` true. Another restart starts the minute again, and events in it count toward the network that follows.
 
-A member may own 100 homes. A home has one hub, so a second hub needs a second home. It may have 100 staff, 255 lamp names over its life, of up to 64 characters, and 10,000 events in a UTC day. A batch may have 1,000 events, dated from 30 days ago to a minute ahead. Nothing else limits how much an account sends or stores.
+A member may own 100 homes. A home has one hub, so a second hub needs a second home. It may have 100 staff, and 255 lamp names over its life, of up to 64 characters. A UTC day has room for 10,000 failed commands and, apart from those, 10,000 other events. `day_full` names a new event whose day has no room left for its kind. A batch may have 1,000 events, dated from 30 days ago to a minute ahead. Nothing else limits how much an account sends or stores.
 
 A report that takes over 30 seconds gets 504, so ask for a shorter period. While many long reports are running, one may get 429 or 503 sooner. With 50 lamps, 100,000 changes take about two seconds. With 255 lamps that all hear each other, 10,000 take about five.
 
@@ -114,6 +114,8 @@ Each page of outages replays the whole period, so it has a report's time limit a
 
 ### Upgrading
 Events that an earlier release stored get today's answers. The first start drops that release's checkpoints, so going back needs a backup. Each of a hub's batches then makes up to about 10,000 events' worth of new ones. Until it has caught up, reading its home replays the rest, which takes about a second for each million events.
+
+Failed commands that were stored before they had room of their own still count among their day's other events.
 
 ## What's proved, and what's tested
 The numbers are those of the rules in NOTES.md.

@@ -4,7 +4,6 @@
 // latest one that it can use, and gives the same answer whichever of them are missing.
 part history_rules
 
-import error
 import server/private_rows { Private }
 import server/store
 import ./access { Hub, Viewer }
@@ -20,7 +19,12 @@ import ./tally { Tally }
 import ./timeline { Period, Timeline }
 
 const seconds_per_day = 86_400
-const max_events_per_day = 10_000
+
+// A day has room for this many failed commands and, apart from those, this many other events.
+const room_per_kind = 10_000
+
+// In events replayed and links saved.
+const checkpoint_work_per_batch = 10_000
 
 pub fn day_of(second: Second) -> Day { second.floor_div(seconds_per_day) }
 
@@ -32,6 +36,9 @@ pub data TimedEvent { second: Second, event: Event }
 
 // A different event, stored or earlier in the batch, has this one's second and seq.
 pub data Conflict { refused: TimedEvent }
+
+// This event is new, and its day has no more room for its kind.
+pub data DayFull { refused: TimedEvent }
 
 // Returns how many of the events are new. They may come in any order.
 pub fn add(edit state: State, hub: Hub, posted: [TimedEvent]) -> Int {
@@ -126,7 +133,7 @@ fn add_to_second(edit state: State, viewer: Viewer, second: Second, group: [Time
     Events()
   }
 
-  var added = 0
+  var added = List<TimedEvent>()
   for done, timed in group {
     invariant every event: Event {
       row.list.has(event)
@@ -134,36 +141,38 @@ fn add_to_second(edit state: State, viewer: Viewer, second: Second, group: [Time
           or group[..done].any(it => it.event == event))
     }
 
-    invariant added >= 0
-      and if added == 0 {
-        every event: Event {
-          row.list.has(event) == is_stored(state.events.contents(), viewer, second, event)
-        }
+    invariant if added.is_empty() {
+      every event: Event {
+        row.list.has(event) == is_stored(state.events.contents(), viewer, second, event)
       }
+    }
 
     is_new = row.add(timed.event) catch _ { fail Conflict { refused: timed } }
-    if is_new { added += 1 }
+    if is_new { added.push(timed) }
   }
 
-  if added == 0 { return 0 }
+  if added.is_empty() { return 0 }
 
   state.events.put((home, second), Private(home, row))
   charge_quota(edit state, home, day_of(second), added)
-  added
+  added.size
 }
 
-fn charge_quota(edit state: State, home: Str, day: Day, added: Int) {
-  count = (state.event_counts.get((home, day)) else 0) + added
-  if count > max_events_per_day {
-    fail error.conflict("A day can have at most {max_events_per_day} events.", code: "day_full")
+fn charge_quota(edit state: State, home: Str, day: Day, added: [TimedEvent]) {
+  var failures = state.failure_counts.get((home, day)) else 0
+  var others = (state.event_counts.get((home, day)) else 0) - failures
+  for timed in added {
+    edit count = if timed.event.change is :command_failed(_) { failures } else { others }
+    if count >= room_per_kind { fail DayFull { refused: timed } }
+    count += 1
   }
 
-  state.event_counts.put((home, day), count)
+  state.event_counts.put((home, day), failures + others)
+  if failures > 0 { state.failure_counts.put((home, day), failures) }
 }
 
 // Gives a checkpoint to each day that has events, after the first. Other writers are waiting, so
-// this stops once the events that it has replayed and the links that it has saved come to about a
-// full day's events. The hub's next batch carries on.
+// this stops once it has done a batch's share of the work. The hub's next batch carries on.
 fn add_checkpoints(edit state: State, viewer: Viewer) {
   claim identical(state.events, (old state).events)
   claim if succeeds {
@@ -188,7 +197,7 @@ fn add_checkpoints(edit state: State, viewer: Viewer) {
       has_true_checkpoints(state.past(), viewer)
     }
 
-    if work >= max_events_per_day { return }
+    if work >= checkpoint_work_per_batch { return }
     day = days[i].0.1
     network = network_before(state, viewer, start_of(day))
     work += days[i - 1].1 + network.link_count()

@@ -33,7 +33,7 @@ test "a late heartbeat doesn't rebuild a month of large checkpoints at once" {
 }
 
 // Other writers wait for this work. It's the events that are replayed and the links that are saved.
-test "each batch rebuilds a checkpoint, and starts no more after a full day's work" {
+test "each batch rebuilds a checkpoint, and starts no more after 10,000 events' work" {
   set_time_limit(120s)
   hub = access.hub_of("villa")
   (nodes, events_per_day) = (each(2, 50, 140), each(1, 400, 4000))

@@ -11,7 +11,7 @@ import server/private_rows { Private }
 import server/verbs { Verbs }
 import ./access
 import ./events { Event, NodeName, Roster, Sequence, TooManyLamps }
-import ./history { Conflict, TimedEvent }
+import ./history { Conflict, DayFull, TimedEvent }
 import ./mesh { Link }
 import ./network { Change, Lamp, Second }
 import ./state { database }
@@ -84,16 +84,29 @@ fn post_events(caller: SignedIn<Text>, request: Request, batch: Batch) -> Respon
       timed.push(posted.to_timed(tx.now, edit roster) catch e { fail about_event(index, e) })
     }
 
-    added = history.add(edit state, hub, timed) catch Conflict(conflict) {
-      fail about_event(
-        timed.find(conflict.refused) else panic("only the batch's own events are refused"),
-        error.conflict("Another event has the same second and seq.", code: "conflicting_event"),
-      )
+    added = history.add(edit state, hub, timed) catch e {
+      fail match e {
+        Conflict(conflict) => about_event(
+          position(timed, conflict.refused),
+          error.conflict("Another event has the same second and seq.", code: "conflicting_event"),
+        )
+        DayFull(full) => about_event(
+          position(timed, full.refused),
+          error.conflict(
+            "A day can have at most 10,000 failed commands and 10,000 other events.",
+            code: "day_full",
+          ),
+        )
+      }
     }
 
     if roster != known { state.rosters.put(home, Private(home, roster)) }
     http.json_of(200, Receipt { added, repeated: batch.events.size - added })
   })
+}
+
+fn position(batch: [TimedEvent], refused: TimedEvent) -> Int {
+  batch.find(refused) else panic("only the batch's own events are refused")
 }
 
 // Names the event that got its batch refused, so that the hub can send the others without it.

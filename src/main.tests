@@ -78,7 +78,8 @@ test "an event that makes no sense is refused" with scenarios {
   })
 }
 
-test "a home has at most 255 lamps, and 10,000 events in a day" with scenarios {
+test "a home has at most 255 lamps, and 10,000 events in a day besides failed commands"
+    with scenarios {
   with_server(() => {
     home = move_in(sign_up("ann"))
     expect home.post(List.filled_by(1000, i => event(0, i, "lamp_on lamp{i % 255}"))).status()

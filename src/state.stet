@@ -50,8 +50,12 @@ pub type State {
   pub staff: store.Table<(Text, Text), Invitation, store.InMemory, StaffIndexes> = store.Table(),
   pub rosters: store.Table<Text, Private<Roster>, store.OnDisk> = store.Table(),
   pub events: store.Table<(Text, Second), Private<Events>, store.OnDisk> = store.Table(),
-  pub event_counts: store.Table<(Text, Day), Int, store.OnDisk> = store.Table(),
   pub checkpoints: store.Table<(Text, Day), Private<Network>, store.OnDisk> = store.Table(),
+
+  // How many events a day has, and how many of those are failed commands. The second leaves out any
+  // that were stored before there was such a table.
+  pub event_counts: store.Table<(Text, Day), Int, store.OnDisk> = store.Table(),
+  pub failure_counts: store.Table<(Text, Day), Int, store.OnDisk> = store.Table(),
 }
 
 // Checkpoints follow the rules of the release that made them. So when `Network.apply` changes its
@@ -102,6 +106,7 @@ pub fn State.sweep(edit self, edit _tx: Tx, id: Str) {
     rosters: _,
     events: _,
     event_counts: _,
+    failure_counts: _,
     checkpoints: _,
   } = self
 
@@ -111,11 +116,13 @@ pub fn State.sweep(edit self, edit _tx: Tx, id: Str) {
     end = history.start_of(day + 1)
     _ = @events.remove_range(:between((id, first), (id, end)), limit: rows_per_sweep)
     @event_counts.remove((id, day))
+    @failure_counts.remove((id, day))
     @checkpoints.remove((id, day))
     _ = @leftovers.update(id, leftovers => { leftovers.next_sweep += 1ms })
   } else {
     // These went with their days' events, but nothing may be left behind.
     _ = @event_counts.remove_range(:under(id))
+    _ = @failure_counts.remove_range(:under(id))
     _ = @checkpoints.remove_range(:under(id))
     @leftovers.remove(id)
   }
@@ -128,7 +135,8 @@ pub State is saved_state.Stored {
 
   fn rules(before: State, after: State, edit tx: Tx) {
     // A new table won't compile until it's listed here.
-    State { homes, leftovers, staff, rosters, events, event_counts, checkpoints } = after
+    State { homes, leftovers, staff, rosters, events, event_counts, failure_counts, checkpoints } =
+      after
 
     by_owner = homes.all_old_rows(before.homes, home => home.owner_id == tx.user_id)
       and homes.all_new_values(before.homes, home => home.owner_id, id => id == tx.user_id)
@@ -185,12 +193,17 @@ pub State is saved_state.Stored {
       after.may_save(tx, home, count.map(_ => home))
     })
 
+    failures_by_hub = failure_counts.all_changes(before.failure_counts, ((home, _), _, count) => {
+      after.may_save(tx, home, count.map(_ => home))
+    })
+
     // A hub also removes the checkpoints that a late event has made stale.
     checkpoints_by_hub = checkpoints.all_changes(before.checkpoints, ((home, _), _, row) => {
       after.may_save(tx, home, row?.owner) or (row is none and after.may_save(tx, home, home))
     })
 
-    by_hub = rosters_by_hub and events_by_hub and counts_by_hub and checkpoints_by_hub
+    by_hub =
+      rosters_by_hub and events_by_hub and counts_by_hub and failures_by_hub and checkpoints_by_hub
     tx.guard_rule("only its hub adds to a home's history, which lasts as long as the home", by_hub)
 
     only_deleted = leftovers.all_changes(before.leftovers, (id, was, now) => {

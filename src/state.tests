@@ -9,6 +9,7 @@ fn is_allowed(user_id: Str, make_edit: fn(edit State)) -> Bool {
   invite(edit before, "sam")
   before.events.put(("villa", 0), Private("villa", Events()))
   before.event_counts.put(("villa", 0), 1)
+  before.failure_counts.put(("villa", 0), 1)
   before.checkpoints.put(("villa", 1), Private("villa", Network()))
   var after = copy before, tx = saved_state.fake_tx(user_id, Moment.epoch())
   make_edit(edit after)
@@ -78,12 +79,15 @@ test "only its hub changes a home's checkpoints and counts" {
     expect not is_allowed(user_id, state => state.checkpoints.remove(("villa", 1)))
     expect not is_allowed(user_id, state => state.event_counts.put(("villa", 0), 0))
     expect not is_allowed(user_id, state => state.event_counts.remove(("villa", 0)))
+    expect not is_allowed(user_id, state => state.failure_counts.put(("villa", 0), 0))
+    expect not is_allowed(user_id, state => state.failure_counts.remove(("villa", 0)))
   }
 
   expect is_allowed("ann", state => {
     remove_villa(edit state)
     state.checkpoints.remove(("villa", 1))
     state.event_counts.remove(("villa", 0))
+    state.failure_counts.remove(("villa", 0))
   })
 }
 
@@ -115,6 +119,7 @@ test "sweeps remove all of a deleted home's history, and no other home's" {
     put_home(edit state, id, "ann")
     state.rosters.put(id, Private(id, Roster()))
     state.event_counts.put((id, 0), 4500)
+    state.failure_counts.put((id, 0), 1)
     state.checkpoints.put((id, 1), Private(id, Network()))
     for second in 0..4500 { state.events.put((id, second), Private(id, Events())) }
   }
@@ -128,6 +133,7 @@ test "sweeps remove all of a deleted home's history, and no other home's" {
   expect state.leftovers.size() == 0 and state.rosters.all().keys() == ["villa2"]
   expect state.events.size() == 4500 and state.events.count_under("villa2") == 4500
   expect state.event_counts.size() == 1 and state.checkpoints.size() == 1
+  expect state.failure_counts.all().keys() == [("villa2", 0)]
 }
 
 // Gives a home the rows that `history.add` would, for `seconds` seconds of `size` events each.
@@ -139,6 +145,7 @@ fn put_day(edit state: State, id: Str, day: Day, seconds: Int, size: Int) {
   }
 
   state.event_counts.put((id, day), seconds * size)
+  state.failure_counts.put((id, day), 1)
   state.checkpoints.put((id, day), Private(id, Network()))
 }
 
@@ -156,7 +163,7 @@ data StoredDay { gap: u8, shape: u8 }
 type StoredDays = List<StoredDay> where it.size <= 6
 
 // How many seconds have events, and how many each has.
-const day_shapes: List<(Int, Int)> = [(1, 1), (288, 1), (2500, 1), (10, 1000), (1, 10_000)]
+const day_shapes: List<(Int, Int)> = [(1, 1), (288, 1), (2500, 1), (10, 1000), (1, 20_000)]
 
 fn event_total(state: State) -> Int {
   viewer = access.hub_of("villa").viewer
@@ -170,11 +177,13 @@ test "no sweep removes more than a day can hold, and together they remove it all
   set_time_limit(120s)
   var state = State {}, tx = saved_state.fake_tx("ann", Moment.epoch()), day = 0
   put_home(edit state, "villa", "ann")
+  var fullest_day = 0
   for stored in days {
     day += 1 + stored.gap % 3
     (seconds, size) = day_shapes[stored.shape % day_shapes.size]
     put_day(edit state, "villa", day, seconds, size)
     put_day(edit state, "villa2", day, seconds: 1, size: 1)
+    fullest_day = max(fullest_day, seconds * size)
   }
 
   state.remove_home(edit tx, "villa")
@@ -182,12 +191,18 @@ test "no sweep removes more than a day can hold, and together they remove it all
     before = copy state
     state.sweep(edit tx, "villa")
     expect before.checkpoints.size() - state.checkpoints.size() <= 1
+    expect before.failure_counts.size() - state.failure_counts.size() <= 1
     expect before.events.size() - state.events.size() <= 2000
-    expect event_total(before) - event_total(state) <= 10_000
+    expect event_total(before) - event_total(state) <= fullest_day
   }
 
   expect state.leftovers.size() == 0
-  sizes = [state.events.size(), state.event_counts.size(), state.checkpoints.size()]
+  sizes = [
+    state.events.size(),
+    state.event_counts.size(),
+    state.failure_counts.size(),
+    state.checkpoints.size(),
+  ]
   expect sizes.all(size => size == days.size) and state.events.count_under("villa") == 0
 }
 
