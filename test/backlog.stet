@@ -3,7 +3,7 @@
 // it needs more, however often the hub tries again.
 import exec
 import json
-import ./harness { move_in, start }
+import ./harness { add_home, Household, move_in, start }
 
 const node_count = 256
 const days = 28
@@ -56,6 +56,24 @@ fn series(kind: Str, first: Moment, gap: Duration, count: Int, first_seq: Int) -
   })
 }
 
+// Each day is nearly full of both kinds, in just a few seconds. The last batch then has an event in
+// each of those seconds, so it rewrites the whole month.
+fn post_into_full_days(ann: Household, first_day: Moment) {
+  seconds = 10
+  var last = List<Text>()
+  for day in 0..days {
+    midnight = first_day + 24h * day
+    for second in 0..seconds {
+      ann.post(series("command_failed", midnight + 1s * second, 0s, 1000, 1))
+      ann.post(series("lamp_on", midnight + 1s * second, 0s, 999, 2000))
+    }
+
+    last += series("heartbeat", midnight, 1s, seconds, 3000)
+  }
+
+  ann.post(last)
+}
+
 fn main() {
   server = start()
   ann = move_in()
@@ -77,5 +95,6 @@ fn main() {
     ann.post(series(kind, first_day + 24h * (days - 7), 10m, 1000, seq + 40_000).reversed())
   }
 
+  post_into_full_days(add_home(ann.owner), first_day)
   _ = exec.stop(server, :kill, 0s)
 }

@@ -23,7 +23,10 @@ pub data Household { owner: web.Client, hub: web.Client, home: Text }
 const ann = `{"name":"ann","password":"a long password"}`
 
 pub fn move_in() -> Household {
-  owner = client(client(none).post_json<Joined>("/join", ann).token)
+  add_home(client(client(none).post_json<Joined>("/join", ann).token))
+}
+
+pub fn add_home(take owner: web.Client) -> Household {
   with_hub(owner, owner.post_json<Home>("/homes", `{"name":"Villa"}`).id)
 }
 
