@@ -1325,3 +1325,58 @@ test "a batch is refused just when its own day and kind have no room, and names 
     }
   })
 }
+
+// A body with the `name`, the `password` and the `new_password` that aren't none.
+fn body_with(name: Str? = none, password: Str? = none, new_password: Str? = none) -> Text {
+  json.encode(Credentials { name, password, new_password })
+}
+
+data Credentials is json.Json { name: Str?, password: Str?, new_password: Str? }
+
+test "an old session needs the password to invite someone or delete a home" with scenarios {
+  with_server(() => {
+    (ann, bob, eve) = (sign_up("ann"), sign_up("bob"), sign_up("eve"))
+    (home, other) = (move_in(ann), move_in(ann))
+    (staff, bob_id) = ("{home.path}/staff", home.invite("bob"))
+    wait(11m)
+    for password in [none, some("a wrong password")] {
+      expect is_refused(ann.post(staff, body_with("eve", password)), 403, "bad_password")
+      expect is_refused(
+        ann.call("DELETE", home.path, body_with(password: password)),
+        403,
+        "bad_password",
+      )
+    }
+
+    expect is_refused(ann.delete(home.path), 403, "bad_password")
+    expect ann.get(staff).int_at("staff.size") == 1
+      and eve.get("{home.path}/report").status() == 404
+    expect ann.delete("{staff}/{bob_id}").status() == 204
+    expect bob.get("{home.path}/report").status() == 404
+
+    expect ann.post(staff, body_with("eve", "ann password")).status() == 201
+    expect ann.call("DELETE", home.path, body_with(password: "ann password")).status() == 204
+
+    fresh = log_in("ann")
+    expect fresh.post("{other.path}/staff", body_with("eve")).status() == 201
+    expect fresh.delete(other.path).status() == 204
+  })
+}
+
+test "only an owner's password is looked at" with scenarios {
+  with_server(() => {
+    (home, bob, eve) = (move_in(sign_up("ann")), sign_up("bob"), sign_up("eve"))
+    _ = home.invite("bob")
+    wait(11m)
+    sent: List<Text> = [`"ann password"`, `"bob password"`, `"eve password"`, `""`, "null", "5"]
+    for password in [Text("")] + sent.map(it => `,"password":` + it) {
+      body = `{"name":"eve"` + password + "}"
+      for (method, path) in [("POST", "{home.path}/staff"), ("DELETE", home.path)] {
+        refusal = bob.call(method, path, body)
+        expect is_refused(refusal, 403, "owner_only")
+        expect refusal.text_at("message") == "Only the home's owner can do this."
+        expect eve.call(method, path, body).status() == 404
+      }
+    }
+  })
+}
