@@ -4,6 +4,7 @@
 import cores
 import settings
 import system
+import server/api_keys
 import server/auth
 import server/config
 import server/http
@@ -11,6 +12,7 @@ import server/members
 import server/private_rows
 import server/saved_state
 import server/saved_state_disk
+import server/store { InMemory }
 import ./access
 import ./accounts
 import ./homes
@@ -19,10 +21,31 @@ import ./outages
 import ./reports
 import ./snapshots
 import ./staff
-import ./state { database }
+import ./state { database, Home, HomeIndexes, Invitation, StaffIndexes }
 
 // A home's rows can only be read for its owner, its invited staff or its hub.
 claim never uses private_rows.read_as except [access.viewer_for, access.hub_for]
+
+// A session alone isn't enough to remove a home, invite someone, make a hub key or delete an
+// account. The clean-up after a deleted account removes its homes, and only it acts for a member.
+claim before store.Table<Text, Home, InMemory, HomeIndexes>.remove(_, _) inside http.run_route,
+    members.clean_up_removed {
+  is_confirmed() or saved_state.Tx.act_for returned _
+}
+
+claim before store.Table<(Text, Text), Invitation, InMemory, StaffIndexes>.put(
+  _, _, _,
+) inside http.run_route {
+  is_confirmed()
+}
+
+claim before api_keys.create(password_grace: grace) inside http.run_route { grace <= 10m }
+claim before members.delete_account(password_grace: grace) inside http.run_route { grace <= 10m }
+
+// Whether the caller gave their password, or logged in during the last ten minutes.
+spec fn is_confirmed() -> Bool {
+  any members.confirm_caller(grace: grace) returned _ { grace <= 10m }
+}
 
 fn add_routes(edit router: http.Router<Text>) {
   accounts.add_routes(edit router)
