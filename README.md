@@ -51,7 +51,7 @@ Bodies are JSON, and times are RFC 3339. A refusal is `{"error": code, "message"
 | `GET /homes/:home/outages?from=&to=&lamp=&culprit=&min_seconds=&limit=&cursor=` | owner, staff | A page of the `outages` in such a period, with the latest first |
 | `GET /healthz` | anyone | Says whether the server is ready |
 
-Ten minutes after logging in, making a hub key or deleting the account needs the `password` too.
+Ten minutes after logging in, making a hub key, inviting staff, and deleting a home or the account each need the `password` in the body too. Without the right one, they get 403 `bad_password`. On the owner's routes, staff get 403 `owner_only` and anyone else gets 404, whatever password they send.
 
 Staff are whichever members an owner names. Anyone can join as "support", so a name proves nothing: get it from someone you trust.
 

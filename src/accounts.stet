@@ -4,6 +4,7 @@ import server/account
 import server/http { Anyone, NoLimit, Request, Response, SignedIn }
 import server/members
 import server/verbs { Verbs }
+import ./access
 import ./state { database }
 
 pub fn add_routes(edit router: http.Router<Text>) {
@@ -45,5 +46,5 @@ fn log_out(caller: SignedIn<Text>, request: Request) -> Response {
 // Ten minutes after logging in, a member has to send their password to do this.
 fn leave(caller: SignedIn<Text>, request: Request) -> Response {
   password = account.password_if_sent(request)
-  members.delete_account(request, caller, password, database, password_grace: 600s)
+  members.delete_account(request, caller, password, database, password_grace: access.password_grace)
 }

@@ -10,7 +10,7 @@ import ./state { database, Details, Home, HomeName, State }
 pub fn add_routes(edit router: http.Router<Text>) {
   router.write("POST /homes", create)
   router.read("GET /homes", list)
-  router.write("DELETE /homes/:home", delete)
+  router.with(access.may_hash, group => group.write("DELETE /homes/:home", delete))
   router.background(
     () => jobs.when_due(database, state => state.leftovers.times(it => it.sweep), State.sweep)
   )
@@ -43,7 +43,7 @@ fn list(caller: SignedIn<Text>, request: Request) -> HomesReply {
 }
 
 fn delete(caller: SignedIn<Text>, request: Request, home: Str) -> Response {
-  database.write(request, caller, (state, tx) => {
+  access.write_confirmed(request, caller, home, (state, tx) => {
     access.check_owner(state, tx.user_id, home)
     state.remove_home(edit tx, home)
     http.empty(204)

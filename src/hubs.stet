@@ -38,7 +38,7 @@ fn replace_key(caller: SignedIn<Text>, request: Request, home: Str) -> Response 
     password,
     "hub",
     database,
-    password_grace: 10m,
+    password_grace: access.password_grace,
     rights: :team(home),
     prefix: "hub_",
     respond: (state, tx, key) => {

@@ -1380,3 +1380,28 @@ test "only an owner's password is looked at" with scenarios {
     }
   })
 }
+
+test "an invitation or a deletion that needed no password can still be repeated" with scenarios {
+  with_server(() => {
+    (home, _) = (move_in(sign_up("ann")), sign_up("bob"))
+    for _ in 0..2 {
+      ann = home.owner.with_header("idempotency-key", "invite")
+      expect ann.post("{home.path}/staff", body_with("bob")).status() == 201
+    }
+
+    for _ in 0..2 {
+      expect home.owner.with_header("idempotency-key", "delete").delete(home.path).status() == 204
+    }
+  })
+}
+
+test "a session needs no password until it's ten minutes old, however busy it is" with scenarios {
+  with_server(() => {
+    (home, _) = (move_in(sign_up("ann")), sign_up("bob"))
+    wait(595s)
+    _ = home.invite("bob")
+    wait(6s)
+    expect is_refused(home.owner.post("{home.path}/staff", body_with("bob")), 403, "bad_password")
+    expect is_refused(home.owner.delete(home.path), 403, "bad_password")
+  })
+}

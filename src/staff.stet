@@ -8,19 +8,21 @@ import ./access
 import ./state { database, Invitation, State }
 
 pub fn add_routes(edit router: http.Router<Text>) {
-  router.write("POST /homes/:home/staff", invite)
+  router.with(access.may_hash, group => group.write("POST /homes/:home/staff", invite))
   router.read("GET /homes/:home/staff", list_staff)
   router.write("DELETE /homes/:home/staff/:member", dismiss)
   router.read("GET /invitations", list_invitations)
   router.write("DELETE /invitations/:home", resign)
 }
 
-data Invitee is Json { name: Text }
+// Any `password` gets through here, since it's only read once the caller is known to be the owner.
+data Invitee is Json { name: Text, password: json.RawJson? }
+
 data StaffReply is Json { id: Text, name: Text, invited_at: Moment }
 
 // Inviting someone twice changes nothing, so one dismissal always ends their access.
 fn invite(caller: SignedIn<Text>, request: Request, home: Str, invitee: Invitee) -> Response {
-  database.write(request, caller, (state, tx) => {
+  access.write_confirmed(request, caller, home, (state, tx) => {
     access.check_owner(state, tx.user_id, home)
     member = tx.members.by_name(invitee.name)
       else fail error.new(422, "Nobody has that name.", code: "no_such_member")
