@@ -19,7 +19,7 @@
 12. For a given period, an outage has the same `culprit` on whichever page it comes, and with whichever filters.
 13. Across all pages, `culprit=NAME` gives exactly the outages that have that culprit without the filter, in the same order.
 14. However many commands fail, they never get another kind of event refused when it's sent without them. The one exception is the open question above.
-15. A session over ten minutes old can't delete a home, or let anyone new into one, without my password.
+15. A session over ten minutes old can't delete a home, or let anyone new into one, without my password. No session outlasts a change of password.
 
 ## Other rules
 - Times count in whole seconds, and a fraction is dropped. All of a second's events take effect at its start, in the order of their `seq`.
@@ -37,4 +37,5 @@
 - Lamp names are case-sensitive. Members' names aren't, and can't be email addresses.
 - An invitation takes effect at once, and lasts until the owner or the invited member ends it.
 - A request that's repeated with its `idempotency-key` gets its first response, unless it has a password. Then it gets 409 `already_done`.
+- `POST /password` with no `password` gets 403 `bad_password`, as with a wrong one. With no `new_password` it gets 400.
 - History is kept until its home is deleted. Deleting an account deletes its homes and invitations a moment later.

@@ -38,6 +38,7 @@ Bodies are JSON, and times are RFC 3339. A refusal is `{"error": code, "message"
 |-|-|-|
 | `POST /join`, `POST /login` | anyone | Takes `name` and `password`, and returns a `token` |
 | `POST /logout`, `DELETE /me` | a member | Ends the session, or deletes the account |
+| `POST /password` | a member | Takes `password` and `new_password`, ends all of their sessions, and returns a new `token` |
 | `POST /homes`, `GET /homes` | a member | Adds a home with a `name`, or lists their own |
 | `DELETE /homes/:home` | owner | Deletes the home and its history |
 | `POST /homes/:home/hub-key` | owner | Returns a new `key` for the hub, and revokes the old one |
@@ -52,6 +53,8 @@ Bodies are JSON, and times are RFC 3339. A refusal is `{"error": code, "message"
 | `GET /healthz` | anyone | Says whether the server is ready |
 
 Ten minutes after logging in, making a hub key, inviting staff, and deleting a home or the account each need the `password` in the body too. Without the right one, they get 403 `bad_password`. On the owner's routes, staff get 403 `owner_only` and anyone else gets 404, whatever password they send.
+
+If a session may have been stolen, change the password. That always needs the present one, and the new one has to pass the rules for joining. Hub keys and invitations stay, so look at each home's staff, and replace its hub key if the thief may have made one.
 
 Staff are whichever members an owner names. Anyone can join as "support", so a name proves nothing: get it from someone you trust.
 

@@ -1,5 +1,6 @@
-// Signing up, logging in and leaving.
+// Signing up, logging in, changing a password and leaving.
 import error
+import json { Json }
 import server/account
 import server/http { Anyone, NoLimit, Request, Response, SignedIn }
 import server/members
@@ -14,6 +15,7 @@ pub fn add_routes(edit router: http.Router<Text>) {
   router.with(members.slow, group => {
     group.write("POST /join", join)
     group.write("POST /login", log_in)
+    group.write("POST /password", change_password)
     group.write("DELETE /me", leave)
   })
 
@@ -41,6 +43,15 @@ fn log_in(_: Anyone<NoLimit>, request: Request) -> Response {
 
 fn log_out(caller: SignedIn<Text>, request: Request) -> Response {
   members.log_out(request, caller, database)
+}
+
+data PasswordChange is Json { password: account.Password?, new_password: account.Password }
+
+// This ends all of the member's sessions, and responds as a login does.
+fn change_password(caller: SignedIn<Text>, request: Request, sent: PasswordChange) -> Response {
+  members.new_password(request, caller, sent.password, sent.new_password, database, (_, member) => {
+    member.to_response()
+  })
 }
 
 // Ten minutes after logging in, a member has to send their password to do this.

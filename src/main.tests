@@ -5,7 +5,7 @@ import tasks
 import time
 import server/access_test { Customer }
 import server/request_search
-import server/scenarios { Reply, anonymous, day, kill, start, wait }
+import server/scenarios { Reply, TestClient, anonymous, as_user, day, kill, start, wait }
 import server/two_worlds
 import ./clients { batch, event, Household, log_in, move_in, new_hub, sign_up, stamp }
 import ./model
@@ -461,7 +461,9 @@ test "deleting a home or its owner's account ends all access to it" with scenari
 
 // The next three tests find each route by themselves, starting from this customer.
 fn set_up_customer(name: Str) -> Customer {
-  (owner, spare) = (sign_up(name), log_in(name))
+  // This keeps the password as it was, and comes first since it ends the member's sessions.
+  expect change_password(sign_up(name), "{name} password", to: "{name} password").status() == 200
+  (owner, spare) = (log_in(name), log_in(name))
   home = move_in(owner)
   (hall, attic) = ("{name}-hall", "{name}-attic")
   every_kind: List<Text> = [
@@ -1403,5 +1405,73 @@ test "a session needs no password until it's ten minutes old, however busy it is
     wait(6s)
     expect is_refused(home.owner.post("{home.path}/staff", body_with("bob")), 403, "bad_password")
     expect is_refused(home.owner.delete(home.path), 403, "bad_password")
+  })
+}
+
+const next_password = "a new password"
+
+fn change_password(member: TestClient, password: Str?, to: Str? = next_password) -> Reply {
+  member.post("/password", body_with(password: password, new_password: to))
+}
+
+fn try_log_in(password: Str) -> Reply { anonymous().post("/login", body_with("ann", password)) }
+
+test "a new password ends every session, and keeps hub keys and invitations" with scenarios {
+  with_server(() => {
+    (home, bob) = (move_in(sign_up("ann")), sign_up("bob"))
+    _ = home.invite("bob")
+    earlier = [home.owner, log_in("ann")]
+    expect is_refused(change_password(home.owner, "a wrong password"), 403, "bad_password")
+    for session in earlier { expect session.get("/homes").status() == 200 }
+
+    reply = change_password(home.owner, "ann password")
+    expect reply.status() == 200
+    ann = as_user("ann").with_header("authorization", "Bearer {reply.text_at("token")}")
+    for _ in 0..2 {
+      expect ann.get("/homes").int_at("homes.size") == 1
+      for session in earlier { expect session.get("/homes").status() == 401 }
+      expect try_log_in(next_password).status() == 200
+        and try_log_in("ann password").status() == 401
+      expect home.post([event(0, 0, "heartbeat")]).status() == 200
+      expect bob.get("{home.path}/report").status() == 200
+      kill()
+      start([])
+    }
+  })
+}
+
+test "a change of password always needs the old one, and a new one that could join" with scenarios {
+  with_server(() => {
+    home = move_in(sign_up("ann"))
+    expect is_refused(change_password(home.owner, none), 403, "bad_password")
+    expect change_password(home.owner, "ann password", to: none).status() == 400
+    for weak in ["", "short", "password", "x".repeat(5000)] {
+      refusal = change_password(home.owner, "ann password", to: weak)
+      expect refusal.status() == 400
+      expect refusal.body == anonymous().post("/join", body_with("bob", weak)).body
+    }
+
+    for other in [home.hub, anonymous()] {
+      expect change_password(other, "ann password").status() == 401
+    }
+
+    expect home.owner.get("/homes").status() == 200 and try_log_in("ann password").status() == 200
+  })
+}
+
+test "whatever fails, no login with the old password outlasts a change that it races with"
+    with scenarios {
+  with_server(() => {
+    ann = sign_up("ann")
+    replies = simulate(() => tasks.map_index(3, i => {
+      if i == 0 { change_password(ann, "ann password") } else { try_log_in("ann password") }
+    }))
+
+    is_changed = try_log_in(next_password).status() == 200
+    if replies[0].end is :status(200) { expect is_changed }
+    logins = replies[1..].filter(reply => reply.end is :status(200))
+    for session in logins.map(reply => as_user("thief").with_login(reply)) + [ann] {
+      expect session.get("/homes").status() == if is_changed { 401 } else { 200 }
+    }
   })
 }
