@@ -1475,3 +1475,35 @@ test "whatever fails, no login with the old password outlasts a change that it r
     }
   })
 }
+
+fn expect_refusal(reply: Reply, code: Str, field: Str) {
+  expect reply.status() == 400
+    and reply.text_at("error") == code
+    and reply.text_at("field") == field
+}
+
+test "a misspelled or empty question doesn't get another question's answer" with scenarios {
+  with_server(() => {
+    home = dark_hall()
+    for (target, code, field) in [
+      ("{home.path}/outages?culprits=attic", "unknown_name", "culprits"),
+      ("{home.path}/report?lamp=hall", "unknown_name", "lamp"),
+      ("{home.path}/network?time=2027-01-01T00:00:00Z", "unknown_name", "time"),
+      ("/invitations?limt=1", "unknown_name", "limt"),
+      ("{home.path}/network?at=", "bad_request", "at"),
+      ("{home.path}/report?from=", "bad_request", "from"),
+      ("{home.path}/outages?to=", "bad_request", "to"),
+    ] {
+      expect_refusal(home.owner.get(target), code, field)
+    }
+
+    for route in ["network", "report", "outages"] {
+      expect home.owner.get("{home.path}/{route}").status() == 200
+    }
+
+    _ = move_in(sign_up("bo")).invite("ann")
+    for target in ["/invitations", "/invitations?from="] {
+      expect home.owner.get(target).int_at("homes.size") == 1
+    }
+  })
+}
