@@ -1507,3 +1507,53 @@ test "a misspelled or empty question doesn't get another question's answer" with
     }
   })
 }
+
+// Each route that takes a query, and the parameters that README.md lists for it.
+table Question | path: Str      | takes: Str {
+  network      | "HOME/network" | "at"
+  report       | "HOME/report"  | "from to"
+  outages      | "HOME/outages" | "from to lamp culprit min_seconds limit cursor"
+  invitations  | "/invitations" | "from limit"
+}
+
+fn good_value(name: Str) -> Text {
+  match name {
+    "at" | "from" => stamp(dusk)
+    "to" => stamp(dusk + 300)
+    "lamp" | "culprit" => "hall"
+    "cursor" => "5-1"
+    else => "1"
+  }
+}
+
+// Each route is asked with every route's parameters, and with slips of them. The others that are
+// sent with it are drawn, and are all good.
+test "no query parameter is ever ignored" (seed: u64) with scenarios {
+  set_time_limit(120s)
+  var rng = random.new(seed)
+  spellings = Question.all.flat_map(it => it.takes.words().list()).flat_map(name => {
+    [Text(name), "{name}s", name.upper_ascii(), Text(name[..name.size - 1]), "{name}.x"]
+  })
+
+  with_server(() => {
+    home = dark_hall()
+    for question in Question.all {
+      takes = question.takes.words().list()
+      for name in Set.of(spellings) {
+        ending = ["={good_value(name)}", "=", ""][rng.below(3)]
+        others = takes.filter(it => it != name).filter(_ => rng.below(2) == 0)
+        var pairs = others.map(it => "{it}={good_value(it)}") + ["{name}{ending}"]
+        rng.shuffle(edit pairs)
+        reply = home.owner.get("{question.path.replace("HOME", home.path)}?{pairs.join("&")}")
+        if not takes.has(name) {
+          expect_refusal(reply, "unknown_name", name)
+        } else if ending.size > 1 or (question is :invitations and name == "from") {
+          expect reply.status() == 200
+        } else {
+          code = if name is "lamp" | "culprit" { "unknown_lamp" } else { "bad_request" }
+          expect_refusal(reply, code, name)
+        }
+      }
+    }
+  })
+}
