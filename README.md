@@ -52,6 +52,8 @@ Bodies are JSON, and times are RFC 3339. A refusal is `{"error": code, "message"
 | `GET /homes/:home/outages?from=&to=&lamp=&culprit=&min_seconds=&limit=&cursor=` | owner, staff | A page of the `outages` in such a period, with the latest first |
 | `GET /healthz` | anyone | Says whether the server is ready |
 
+On the four routes that take a query, a parameter that isn't listed above gets 400 `unknown_name`, with its name as the `field`. An empty `at`, `from` or `to` gets 400 `bad_request` with that `field`, so leave it out for the default. Only `/invitations` takes an empty `from`, for its first page.
+
 Ten minutes after logging in, making a hub key, inviting staff, and deleting a home or the account each need the `password` in the body too. Without the right one, they get 403 `bad_password`. On the owner's routes, staff get 403 `owner_only` and anyone else gets 404, whatever password they send.
 
 If a session may have been stolen, change the password. That always needs the present one, and the new one has to pass the rules for joining. Hub keys and invitations stay, so look at each home's staff, and replace its hub key if the thief may have made one.
@@ -157,4 +159,4 @@ Tests also compare the whole of the network's and the report's replies with a sl
 The access test notes that one case of `POST /hub/events` isn't tested. It tries each type of event by editing a request that worked, but it can't make up the event's time, and it would reuse one second and `seq`, which is refused as a conflict. Another test sends each of the eight types as another home's hub, and as each kind of member.
 
 ## Layout
-In src/, `mesh`, `relays`, `diagnosis`, `advice` and `causes` analyze one moment, with the help of `node_sets`, and `causes` also picks an outage's culprit. `network` applies events, and `timeline` and `tally` total a period. `outage_search`, `runs` and `pages` find a page of its outages. `events`, `history` and `state` store the data, and `access` says who may do what. `stretches` and the files that end in `_rules` define the terms of the claims, and the other modules are routes.
+In src/, `mesh`, `relays`, `diagnosis`, `advice` and `causes` analyze one moment, with the help of `node_sets`, and `causes` also picks an outage's culprit. `network` applies events, and `timeline` and `tally` total a period. `outage_search`, `runs` and `pages` find a page of its outages. `events`, `history` and `state` store the data, `access` says who may do what, and `queries` refuses unknown parameters. `stretches` and the files that end in `_rules` define the terms of the claims, and the other modules are routes.

@@ -13,6 +13,7 @@ import ./mesh { Node, Ranks }
 import ./network { Second }
 import ./node_sets { NodeSet }
 import ./pages { Cursor, PageSize, Query }
+import ./queries
 import ./reports { requested_period }
 import ./runs { Outage }
 import ./state { database, State }
@@ -22,16 +23,18 @@ pub fn add_routes(edit router: http.Router<Text>) { router.read("GET /homes/:hom
 
 type MinSeconds = Int where it >= 1
 
-// An empty `lamp`, `culprit` or `cursor` is `some(none)`. It's refused, and not taken as left out.
-data Wanted is http.Query {
+data Wanted {
   from: Timestamp?,
   to: Timestamp?,
-  lamp: Text??,
-  culprit: Text??,
+  lamp: Text?,
+  culprit: Text?,
   min_seconds: MinSeconds = 1,
   limit: PageSize = 100,
-  cursor: Text??,
+  cursor: Text?,
 }
+
+// An empty value is refused, and not taken as left out.
+Wanted is http.Query { null_is_none = false }
 
 data CauseReply { stranded_by: List<Text>, switch_on: List<Text>, seconds: Int }
 
@@ -53,6 +56,7 @@ data OutageList { from: Timestamp, to: Timestamp, outages: List<OutageReply>, ne
 OutageList is Json { writes_null = true }
 
 fn show(caller: SignedIn<Text>, request: Request, home: Str, wanted: Wanted) -> OutageList {
+  queries.refuse_unknown<Wanted>(request)
   now = Clock.now()
   period = requested_period(wanted.from, wanted.to, now)
   database.read(
@@ -97,7 +101,7 @@ fn Wanted.checked_culprit(self, roster: Roster) -> Node? {
   known_lamp(roster, name, "culprit")
 }
 
-fn known_lamp(roster: Roster, name: Text?, field: LogLine) -> Node {
+fn known_lamp(roster: Roster, name: Str, field: LogLine) -> Node {
   roster.lamps().first_where(lamp => name == roster.name(lamp)) else {
     refusal = error.bad_request("This home has no such lamp.", code: "unknown_lamp")
     fail error.with_logged_field(refusal, field)
@@ -106,7 +110,7 @@ fn known_lamp(roster: Roster, name: Text?, field: LogLine) -> Node {
 
 fn Wanted.checked_cursor(self, roster: Roster) -> Cursor? {
   text = try @cursor
-  error.check_field("cursor", parse_cursor(text else "", roster), "must be a reply's `next`")
+  error.check_field("cursor", parse_cursor(text, roster), "must be a reply's `next`")
 }
 
 // It has the lamp's number, which never changes and needs no escaping.

@@ -10,6 +10,7 @@ import ./access
 import ./events { Roster }
 import ./history
 import ./mesh { Node }
+import ./queries
 import ./state { database, State }
 import ./tally { ByStatus, Tally }
 import ./timeline { Period }
@@ -18,7 +19,8 @@ pub fn add_routes(edit router: http.Router<Text>) { router.read("GET /homes/:hom
 
 const default_period = 168h
 
-data Wanted is http.Query { from: Timestamp?, to: Timestamp? }
+data Wanted { from: Timestamp?, to: Timestamp? }
+Wanted is http.Query { null_is_none = false }
 
 data LampTotals {
   name: Text,
@@ -50,6 +52,7 @@ data Report is Json {
 }
 
 fn show(caller: SignedIn<Text>, request: Request, home: Str, wanted: Wanted) -> Report {
+  queries.refuse_unknown<Wanted>(request)
   now = Clock.now()
   period = requested_period(wanted.from, wanted.to, now)
   database.read(

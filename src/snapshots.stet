@@ -11,11 +11,13 @@ import ./history
 import ./mesh { Mesh, Node }
 import ./network { Second }
 import ./node_sets { NodeSet }
+import ./queries
 import ./state { database, State }
 
 pub fn add_routes(edit router: http.Router<Text>) { router.read("GET /homes/:home/network", show) }
 
-data Wanted is http.Query { at: Timestamp? }
+data Wanted { at: Timestamp? }
+Wanted is http.Query { null_is_none = false }
 
 data LampReply {
   name: Text,
@@ -36,6 +38,7 @@ data Snapshot is Json {
 }
 
 fn show(caller: SignedIn<Text>, request: Request, home: Str, wanted: Wanted) -> Snapshot {
+  queries.refuse_unknown<Wanted>(request)
   now = Clock.now().seconds()
   second: Second = wanted.at.map(at => at.moment().seconds()) else now
   database.read(

@@ -5,6 +5,7 @@ import json { Json }
 import server/http { Created, Reply, Request, Response, SignedIn }
 import server/verbs { Verbs }
 import ./access
+import ./queries
 import ./state { database, Invitation, State }
 
 pub fn add_routes(edit router: http.Router<Text>) {
@@ -76,6 +77,7 @@ data InvitedHomes { homes: List<InvitedHome>, next: Text? }
 InvitedHomes is Json { writes_null = true }
 
 fn list_invitations(caller: SignedIn<Text>, request: Request, wanted: Wanted) -> InvitedHomes {
+  queries.refuse_unknown<Wanted>(request)
   database.read(request, state => {
     rows = state.staff.all_with_key(it => it.member, caller.id)
     page = rows.page(wanted.from, wanted.limit, ((id, _), invitation) => {
