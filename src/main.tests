@@ -1557,3 +1557,28 @@ test "no query parameter is ever ignored" (seed: u64) with scenarios {
     }
   })
 }
+
+fn link_ends(network: Reply) -> List<Text> {
+  json.decode<Snapshot>(network.body).links.map(it => "{it.a} {it.b}")
+}
+
+test "links come in the order of the lamps, after the hub, in whatever order they were posted"
+    with scenarios {
+  set_time_limit(120s)
+  with_server(() => {
+    ann = sign_up("ann")
+    links: List<Text> = ["stairs attic", "hall stairs", "porch hub", "hub hall"]
+    for order in 0..24 {
+      home = move_in(ann)
+      var left = [0, 1, 2, 3].map(it => it), choices = order
+      for size in reverse 1..=4 {
+        seq = left.remove(choices % size)
+        choices /= size
+        expect home.post([event(day_start, seq, "link_up {links[seq]}")]).status() == 200
+      }
+
+      expect link_ends(home.network(day_start + 5))
+        == ["hub hall", "hub porch", "attic stairs", "hall stairs"]
+    }
+  })
+}
