@@ -325,7 +325,7 @@ test "events that come late, twice and out of order give the model's answers" (s
       moments.extend(events.map(it => it.at).filter(at => at / part_length == part))
       for at in moments {
         network = json.decode<Snapshot>(home.network(server_time(at)).body)
-        expect network.with_sorted_links() == expected.snapshot(events, worlds, at)
+        expect network == expected.snapshot(events, worlds, at)
       }
     }
   })
@@ -607,9 +607,9 @@ fn expect_late_blame(home: Household) {
 
   after = home.network(t + 102)
   expect after.json_at("lamps.0.stranded_by") == `["hall"]`
-  links = json.decode<Snapshot>(after.body).with_sorted_links().links
+  links = json.decode<Snapshot>(after.body).links
   expect links.map(it => (it.a, it.b, it.is_working))
-    == [("attic", "hall", false), ("hall", "hub", false)]
+    == [("hub", "hall", false), ("attic", "hall", false)]
 }
 
 test "a lamp is blamed though its hub noticed the lost links first" with scenarios {
@@ -1580,5 +1580,26 @@ test "links come in the order of the lamps, after the hub, in whatever order the
       expect link_ends(home.network(day_start + 5))
         == ["hub hall", "hub porch", "attic stairs", "hall stairs"]
     }
+  })
+}
+
+test "links follow the order of `lamps`, whatever the lamps are called" (seed: u64) with scenarios {
+  var rng = random.new(seed), links = List<Text>()
+  names: List<Text> = ["hub", "Hub", "hu", "hubs", "10", "9", "Z", "a", "å", "ä", "💡"]
+  for i, a in names {
+    for b in names[..i] {
+      links.push(if rng.below(2) == 0 { "{a} {b}" } else { "{b} {a}" })
+    }
+  }
+
+  rng.shuffle(edit links)
+  with_server(() => {
+    home = move_in(sign_up("ann"))
+    post_second(home, 0, links.map(ends => "link_up {ends}"))
+    network = home.network(0)
+    order = [Text("hub")] + List.filled_by(names.size - 1, i => network.text_at("lamps.{i}.name"))
+    var in_order = List<Text>()
+    for i, a in order { in_order += order[i + 1..].map(b => "{a} {b}") }
+    expect link_ends(network) == in_order
   })
 }

@@ -29,12 +29,6 @@ pub data Link { a: Text, b: Text, is_working: Bool }
 pub data Snapshot { is_hub_silent: Bool, lamps: List<LampNow>, links: List<Link> }
 pub Snapshot is Json
 
-// The order of the links, and of each one's ends, depends on which events arrived first.
-pub fn Snapshot.with_sorted_links(self) -> Snapshot {
-  links = @links.map(it => if it.a < it.b { it } else { Link { ..it, a: it.b, b: it.a } })
-  Snapshot { ..self, links: links.sorted_by(it => (it.a[..], it.b[..])) }
-}
-
 pub fn snapshot(events: [Event], worlds: [World], second: Int) -> Snapshot {
   world = worlds[second]
   Snapshot {
@@ -46,12 +40,14 @@ pub fn snapshot(events: [Event], worlds: [World], second: Int) -> Snapshot {
       switch_on: world.switch_on(lamp, lamps).map(name),
       depends_on: lamps.filter(relay => world.depends(relay, lamp)).map(name),
     }),
-    links: world.links.map(((a, b)) => Link {
+
+    // The hub is node 0, the lamps' numbers are in order of name, and a link has the lower first.
+    links: world.links.sorted().map(((a, b)) => Link {
       a: name(a),
       b: name(b),
       is_working: (a == 0 or world.on.has(a)) and world.on.has(b),
     }),
-  }.with_sorted_links()
+  }
 }
 
 data ByStatus { reachable: Int, stranded: Int, off: Int, unknown: Int }
