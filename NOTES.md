@@ -20,6 +20,7 @@
 13. Across all pages, `culprit=NAME` gives exactly the outages that have that culprit without the filter, in the same order.
 14. However many commands fail, they never get another kind of event refused when it's sent without them. The one exception is the open question above.
 15. A session over ten minutes old can't delete a home, or let anyone new into one, without my password. No session outlasts a change of password.
+16. The same events give the same `links`, in whatever order they came.
 
 ## Other rules
 - Times count in whole seconds, and a fraction is dropped. All of a second's events take effect at its start, in the order of their `seq`.

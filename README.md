@@ -81,6 +81,8 @@ A lamp is `reachable` if it's on and a chain of lamps that are on links it to th
 
 The network lists its `links`, and for each lamp its `status`, the lamps that it's `stranded_by`, the lamps to `switch_on` and the relays that it `depends_on`. For a stranded lamp, `switch_on` has the fewest lamps that are off and, switched on together with their last known links, would reconnect it. It's sorted by name, and of equally short lists it's the one that sorts first. It's empty if no lamps would do, or if the lamp isn't stranded.
 
+`lamps` is sorted by name. For `links`, take the hub first and then the lamps in that order: `a` is a link's earlier end, and the list is sorted by `a` and then `b`.
+
 A report has three lists:
 - `culprits`: the lamps that stranded others, with the most `lamp_seconds` first. Each has the lamps that it `stranded`, and their `failed_commands` meanwhile.
 - `needs_neighbor`: the lamps that were stranded or depended on a single relay, with the most time first, and the relays that each `depended_on`.
@@ -137,7 +139,7 @@ The proofs start from a home's stored events. They end at the lamps' statuses, b
 | 6. Access | The check for reading a home passes exactly its owner and invited staff, and the owner's check passes only the owner. Both give someone who is neither the same 404, whether or not the home exists. On every route, only its owner adds or deletes a home or changes its staff, except that staff may leave. Invitations end with the home | Signing in, hub keys, that each route makes the right check, and that no other reply gives away a home or its events |
 | 7. Lost links | A lost link is a last known link again exactly when an end is off within 60 seconds, unless it was reported up or an end was removed first. After those 60 seconds, only `link_up` brings it back | |
 | 8. Restarts | In the minute from a stored `restart`, whatever else was sent, every lamp is unknown, and none is blamed or depended on. Rule 2 covers the sums | |
-| 9. Same answers | In each second, the lamps' power and last known links are those that replaying all of the stored events would give, whenever they came. That holds though a replay starts from a checkpoint, which is a saved copy of the network at midnight. It doesn't cover the order of `links`, or which end is `a`, and those do depend on which events came first | Opening the first release's data, and that its checkpoints aren't used |
+| 9. Same answers | In each second, the lamps' power and last known links are those that replaying all of the stored events would give, whenever they came. That holds though a replay starts from a checkpoint, which is a saved copy of the network at midnight. It doesn't cover the text of an outage page's `next`, which does depend on which events came first | Opening the first release's data, and that its checkpoints aren't used |
 | 10. Outages | On any page and with any filters, an outage is a whole run of stranded seconds within the period for each of its lamps, with the right `before` and `after`. If a first page has a null `next`, and there's no `min_seconds` or `culprit`, it misses no stranded second of the lamps that were asked for | That a list of several pages misses no outage, and that no list has one twice. So it's only tested that outages add up to the report's seconds. Also which lamps share an outage, the order, `limit`, `next` and `min_seconds` |
 | 11. What to switch on | The lamps in the network's `switch_on` are off, switching them on would reconnect that lamp, and no fewer would. It's empty exactly when the lamp isn't stranded or no lamps would reconnect it | Which of equally short lists it is |
 | 12 and 13. Culprits | An outage's culprit is picked correctly from its `causes`. It's in a `stranded_by`, no other such lamp has more seconds in `switch_on`, and there is one unless every `stranded_by` is empty | Both rules themselves: that pages and filters don't change a `culprit`, and that `culprit=NAME` gives exactly that lamp's outages, in order |

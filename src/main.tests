@@ -346,7 +346,7 @@ test "a relay that stays off for days keeps its last known links, and its blame"
       network = home.network(midnight + 10)
       expect network.json_at("lamps.0.stranded_by") == `["hall"]`
       expect network.json_at("links")
-        == `[{"a":"hub","b":"hall","is_working":false},{"a":"hall","b":"attic","is_working":false}]`
+        == `[{"a":"hub","b":"hall","is_working":false},{"a":"attic","b":"hall","is_working":false}]`
     }
 
     expect home.report(0, 60).json_at("culprits")

@@ -8,7 +8,7 @@ import ./advice { find_switch_on, is_best_advice }
 import ./diagnosis { depends_on, deserves_blame, diagnose, Diagnosis, Reliance, Status, status_in }
 import ./events { Roster }
 import ./history
-import ./mesh { Mesh, Node }
+import ./mesh { hub, Link, Mesh, Node, per_node }
 import ./network { Second }
 import ./node_sets { NodeSet }
 import ./queries
@@ -60,18 +60,29 @@ fn snapshot(state: State, viewer: access.Viewer, second: Second, now: Second) ->
   roster = history.roster(state, viewer)
   network = history.network_before(state, viewer, second + 1)
   mesh = network.mesh_at(second, now)
-  links = mesh.links.sorted_by(link => (link.low, link.high)).map(link => LinkReply {
-    a: roster.name(link.low),
-    b: roster.name(link.high),
-    is_working: mesh.carries(link),
-  })
-
   Snapshot {
     at: Timestamp.of(Moment.from_seconds(second)),
     is_hub_silent: network.is_silent(second, now),
     lamps: lamp_replies(roster, mesh),
-    links,
+    links: link_replies(roster, mesh),
   }
+}
+
+// The hub comes first, and then the lamps by name. Their numbers won't do, since those depend on
+// which events came first.
+fn link_replies(roster: Roster, mesh: Mesh) -> List<LinkReply> {
+  ranks = roster.ranks()
+  place = per_node(node => if node == hub { 0 } else { Int(ranks[node]) + 1 })
+  ordered = mesh.links.map(link => {
+    (low, high) = (link.low, link.high)
+    if place[low] < place[high] { (low, high) } else { (high, low) }
+  })
+
+  ordered.sorted_by(((a, b)) => (place[a], place[b])).map(((a, b)) => LinkReply {
+    a: roster.name(a),
+    b: roster.name(b),
+    is_working: mesh.carries(Link.between(a, b)),
+  })
 }
 
 fn lamp_replies(roster: Roster, mesh: Mesh) -> List<LampReply> {

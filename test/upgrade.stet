@@ -20,7 +20,7 @@ const restarted_home = "06649c9d4fd3101483c0e3fb90ca6fef"
 data Culprit is Json { name: Text, lamp_seconds: Int }
 data Report is Json { culprits: List<Culprit> }
 data Lamp is Json { status: Text, stranded_by: List<Text> }
-data Link is Json { is_working: Bool }
+data Link is Json { a: Text, b: Text, is_working: Bool }
 data Network is Json { lamps: List<Lamp>, links: List<Link> }
 
 fn report(ann: Household, from: Int) -> Report {
@@ -42,6 +42,10 @@ fn check_late_home(ann: Household) {
     found = network(ann, at)
     if found.lamps[0].stranded_by != ["hall"] or found.links.count(it => not it.is_working) != 2 {
       panic("the hall's links were forgotten")
+    }
+
+    if found.links.map(it => "{it.a} {it.b}") != ["hub hall", "attic hall"] {
+      panic("the links are out of order")
     }
   }
 }
