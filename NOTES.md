@@ -1,7 +1,6 @@
 # Notes
 
 ## Open questions
-- May an outage's `culprit` be a lamp that would never have reconnected it alone? The ticket "Name one culprit for each outage" takes the lamp with the most seconds in `switch_on`. But if the hall and the stairs are both off, and the attic needs both, that blames the hall, which rule 1 and SPEC.md forbid. So rule 1 stands: such a lamp is passed over for the next, and that attic's `culprit` is null. Every other outage gets the ticket's answer. To name the hall there, the owner would have to change rule 1 and SPEC.md.
 - Should a failed command use up a lamp name? Today a `command_failed` for a name that the home has never had takes one of its 255. So failed commands to enough made-up names get a real new lamp's events refused with `too_many_lamps`, which goes against rule 14. The second review reported that, and the ticket "Four faults" keeps the reviews' other points as they are, so it stays. To end it, such a command would have to be refused or dropped, even when it only came before its lamp's first event, against rules 5 and 9.
 
 ## Rules that must always hold

@@ -56,7 +56,7 @@ On the four routes that take a query, a parameter that isn't listed above gets 4
 
 Ten minutes after logging in, making a hub key, inviting staff, and deleting a home or the account each need the `password` in the body too. Without the right one, they get 403 `bad_password`. On the owner's routes, staff get 403 `owner_only` and anyone else gets 404, whatever password they send.
 
-If a session may have been stolen, change the password. That always needs the present one, and the new one has to pass the rules for joining. Hub keys and invitations stay, so look at each home's staff, and replace its hub key if the thief may have made one.
+If a session may have been stolen, change the password. That always needs the present one, and the new one has to pass the rules for joining. Hub keys and invitations stay, so look at each home's staff, and replace its hub key if the thief may have made one. After five wrong passwords, only one try is allowed every 30 seconds, and one that comes sooner waits or gets 429.
 
 Staff are whichever members an owner names. Anyone can join as "support", so a name proves nothing: get it from someone you trust.
 
@@ -97,7 +97,7 @@ An outage is an unbroken run of seconds in which a lamp is stranded, as long as 
 - `culprit`: the lamp that's to blame, or null if no cause has any in `stranded_by`. Of the lamps that are in a cause's `stranded_by`, it's the one with the most `seconds` in the causes that have it in `switch_on`, alone or with others. A tie goes to the name that sorts first. Only the period's seconds count, so another period may give another culprit.
 - `failed_commands`: how many commands to its lamps failed during it.
 
-So an outage that always needed two lamps together has a null `culprit`, since neither is blamed, and its `switch_on` still names both. A report's `culprits` count differently: there, each lamp that would do by itself gets the whole blame.
+So an outage that always needed two lamps together has a null `culprit`, since neither is blamed, and its `switch_on` still names both. But one second of blame is enough to make a `culprit`: if one of the two went off a second before the other, it's named, though switching it on alone would have helped for only that second. A report's `culprits` count differently: there, each lamp that would do by itself gets the whole blame.
 
 The latest `from` comes first, and ties go by the first name in `lamps`. An outage has to pass each filter that's given:
 - `lamp` gives just that lamp's outages and failed commands.
@@ -113,11 +113,25 @@ A page has at most `limit` of the outages that pass, from 1 to 500, and by defau
 
 **A hub that restarts has a minute to report its links.** In the second of a `restart` and the next 59, every lamp is unknown, none is blamed or depended on, and `links` is empty. That doesn't make `is_hub_silent` true. Another restart starts the minute again, and events in it count toward the network that follows.
 
+**After a restart, a lamp may be stranded with nobody blamed.** The hub can't report the links between lamps that it can't reach, so those are forgotten. If the hall is off, with the attic behind it and the bed behind the attic, the attic is still blamed on the hall. But the bed has no `stranded_by`, `switch_on` or `culprit`.
+
 A member may own 100 homes. A home has one hub, so a second hub needs a second home. It may have 100 staff, and 255 lamp names over its life, of up to 64 characters. A UTC day has room for 10,000 failed commands and, apart from those, 10,000 other events. `day_full` names a new event whose day has no room left for its kind. A batch may have 1,000 events, dated from 30 days ago to a minute ahead. Nothing else limits how much an account sends or stores.
+
+**A hub whose day is full has to date its `restart` on a later day,** which starts at midnight UTC. A day with 10,000 events besides its failed commands refuses a `restart` or a heartbeat like any other. Until the hub restarts and reports everything again, answers go by the events that were stored, and may blame the wrong lamp.
+
+**Removing a lamp doesn't free its name,** and even a failed command uses one up. Once a home has had 255 names, a new lamp's events get 409 `too_many_lamps`, so answers leave it out and may blame the wrong lamp. The only way out is a new home, without the history.
 
 A report that takes over 30 seconds gets 504, so ask for a shorter period. While many long reports are running, one may get 429 or 503 sooner. With 50 lamps, 100,000 changes take about two seconds. With 255 lamps that all hear each other, 10,000 take about five.
 
-Each page of outages replays the whole period, so it has a report's time limit and takes about as long, or up to about twice as long if most lamps are off. A smaller `limit` doesn't make that quicker. A request also has 256 MiB of memory, and gets 507 beyond it. That's enough for 500 outages of 254 lamps with the longest names, which is a 32 MB reply. But an outage may have any number of causes, and each can name over 250 lamps. If a page gets 507, ask for a smaller `limit`, one `lamp` or a shorter period.
+Each page of outages replays the whole period, so it has a report's time limit and takes about as long, or up to about twice as long if most lamps are off. A smaller `limit` doesn't make that quicker. A request also has 256 MiB of memory, and gets 507 beyond it. That's enough for 500 outages of 254 lamps with the longest names, which is a 32 MB reply. But an outage may have any number of causes, and each can name over 250 lamps. If a page gets 507, ask for a smaller `limit`, one `lamp` or a shorter period. A filtered page can get 507 even if it would be empty, and with `limit=1`. A shorter period helps there.
+
+### Backups
+Don't copy data/ while the server runs, or after it has crashed or been killed. If such a copy is cut short, the server may take the missing end for an unfinished write, and start on it having silently lost events. To take a safe one:
+1. Stop the server with SIGTERM, and wait until it has exited with 0. If it had crashed, start it and stop it first.
+2. Copy the whole folder to a new one, and check that the two are the same: `cp -RLp data backup && diff -r data backup`.
+3. Start the server again. Keep the copy on another machine, and compare checksums once it's there. It has every home's history, so keep it private.
+
+To restore it, stop the server, put the whole copy in place of data/, and start it. Everything since the backup is undone, so old passwords, sessions, hub keys and invitations work again, and deleted homes come back. Hubs can send their last 30 days of events again.
 
 ### Upgrading
 Events that an earlier release stored get today's answers. The first start drops that release's checkpoints, so going back needs a backup. Each of a hub's batches then makes up to about 10,000 events' worth of new ones. Until it has caught up, reading its home replays the rest, which takes about a second for each million events.
