@@ -157,6 +157,9 @@ The proofs start from a home's stored events. They end at the lamps' statuses, b
 | 10. Outages | On any page and with any filters, an outage is a whole run of stranded seconds within the period for each of its lamps, with the right `before` and `after`. If a first page has a null `next`, and there's no `min_seconds` or `culprit`, it misses no stranded second of the lamps that were asked for | That a list of several pages misses no outage, and that no list has one twice. So it's only tested that outages add up to the report's seconds. Also which lamps share an outage, the order, `limit`, `next` and `min_seconds` |
 | 11. What to switch on | The lamps in the network's `switch_on` are off, switching them on would reconnect that lamp, and no fewer would. It's empty exactly when the lamp isn't stranded or no lamps would reconnect it | Which of equally short lists it is |
 | 12 and 13. Culprits | An outage's culprit is picked correctly from its `causes`. It's in a `stranded_by`, no other such lamp has more seconds in `switch_on`, and there is one unless every `stranded_by` is empty | Both rules themselves: that pages and filters don't change a `culprit`, and that `culprit=NAME` gives exactly that lamp's outages, in order |
+| 14. A day's room | | All of it, with drawn batches of each type of event on a day that's nearly full |
+| 15. Old sessions | A request removes a home or saves an invitation only after the library's check of the password has passed, with at most ten minutes' grace. A hub key and deleting an account have no more grace than that | That the library's check asks for the right password, and that a change of password ends every session, even one from a login that races with it |
+| 16. Order of links | | All of it, with drawn orders and names, and on the first release's data |
 
 Where the proofs stop:
 - An outage's `causes` are only tested, with their `stranded_by`, `switch_on` and `seconds`. So it's only tested that switching its culprit on would have helped.
@@ -166,6 +169,7 @@ Where the proofs stop:
 - Events are stored with a number for each lamp. It's proved that a new name leaves the others' numbers alone, and only tested that the names are saved with the events.
 - The proofs are about the reads and writes that succeed. That a valid request is accepted and answered is only tested.
 - It's only tested that a deleted home's history and a deleted account's data are erased. So is how much work a batch or a clean-up does while other writes wait. For rule 6, the clean-up after a deleted account counts as that member.
+- Rule 15's proof covers every call of the homes' `remove` and the invitations' `put`, which is how they're changed today. It wouldn't see a route that used another of a table's calls, such as `insert`.
 - The proofs assume that the store works as its authors say, and that the checkpoints on its disk are right. It's proved that no route or job makes them wrong, but nothing checks them when they're read.
 
 These are checked at run time, on every change, and not proved: that only its hub changes a home's events, names, daily counts and checkpoints, and the limits on homes and staff.
