@@ -36,6 +36,6 @@
 - Of two events in a batch that conflict with each other, the refusal names the later.
 - Lamp names are case-sensitive. Members' names aren't, and can't be email addresses.
 - An invitation takes effect at once, and lasts until the owner or the invited member ends it.
-- A request that's repeated with its `idempotency-key` gets its first response, unless it has a password. Then it gets 409 `already_done`.
+- If an invitation or a home's deletion has a `password`, repeating it with its `idempotency-key` gets 409 `already_done`, and not its first response.
 - `POST /password` with no `password` gets 403 `bad_password`, as with a wrong one. With no `new_password` it gets 400.
 - History is kept until its home is deleted. Deleting an account deletes its homes and invitations a moment later.
