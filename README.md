@@ -139,27 +139,25 @@ Events that an earlier release stored get today's answers. The first start drops
 Failed commands that were stored before they had room of their own still count among their day's other events.
 
 ## What's proved, and what's tested
-The numbers are those of the rules in NOTES.md.
-
 The proofs start from a home's stored events. They end at the lamps' statuses, blame and totals in the network and in a report, and at when each outage starts and ends. The gaps that several rules share come after the table.
 
 | Rule | Proved | Only tested |
 |-|-|-|
-| 1. Blame | In each second, a lamp is blamed exactly when it's off, and switching it on would reconnect a stranded one. A link that was never reported up doesn't count. The network's `stranded_by` names all such lamps, and no others. A report gives each culprit just those seconds, and lists the culprits, and the lamps that each `stranded`, with the most first | The blame in an outage (see below) |
-| 2. Sums | Each of a lamp's four totals is the number of seconds in which it had that status, and they add up to the period | |
-| 3. Silence | Before the hub's first event, from five minutes after its latest, and in the future, every lamp is unknown, and none is blamed or depended on | |
-| 4. Single relays | A reachable lamp depends on a relay exactly when switching that off would strand it. `depends_on` names all such relays, and no others. A report's `single_relay_seconds` and `depended_on` count just those seconds. `needs_neighbor` has each lamp that was stranded or had a single relay, and no other. It and `depended_on` have the most seconds first | |
-| 5. Events | Storing a batch adds exactly its events, once each, and changes no other home's. Two different events never share a second and `seq`. No route or background job can lose an event until its home is deleted | That a batch is read correctly and stored before it's acknowledged. Its `added` and `repeated`, and which event a refusal names. Surviving crashes, disk faults and overlapping batches |
-| 6. Access | The check for reading a home passes exactly its owner and invited staff, and the owner's check passes only the owner. Both give someone who is neither the same 404, whether or not the home exists. On every route, only its owner adds or deletes a home or changes its staff, except that staff may leave. Invitations end with the home | Signing in, hub keys, that each route makes the right check, and that no other reply gives away a home or its events |
-| 7. Lost links | A lost link is a last known link again exactly when an end is off within 60 seconds, unless it was reported up or an end was removed first. After those 60 seconds, only `link_up` brings it back | |
-| 8. Restarts | In the minute from a stored `restart`, whatever else was sent, every lamp is unknown, and none is blamed or depended on. Rule 2 covers the sums | |
-| 9. Same answers | In each second, the lamps' power and last known links are those that replaying all of the stored events would give, whenever they came. That holds though a replay starts from a checkpoint, which is a saved copy of the network at midnight. It doesn't cover the text of an outage page's `next`, which does depend on which events came first | Opening the first release's data, and that its checkpoints aren't used |
-| 10. Outages | On any page and with any filters, an outage is a whole run of stranded seconds within the period for each of its lamps, with the right `before` and `after`. If a first page has a null `next`, and there's no `min_seconds` or `culprit`, it misses no stranded second of the lamps that were asked for | That a list of several pages misses no outage, and that no list has one twice. So it's only tested that outages add up to the report's seconds. Also which lamps share an outage, the order, `limit`, `next` and `min_seconds` |
-| 11. What to switch on | The lamps in the network's `switch_on` are off, switching them on would reconnect that lamp, and no fewer would. It's empty exactly when the lamp isn't stranded or no lamps would reconnect it | Which of equally short lists it is |
-| 12 and 13. Culprits | An outage's culprit is picked correctly from its `causes`. It's in a `stranded_by`, no other such lamp has more seconds in `switch_on`, and there is one unless every `stranded_by` is empty | Both rules themselves: that pages and filters don't change a `culprit`, and that `culprit=NAME` gives exactly that lamp's outages, in order |
-| 14. A day's room | | All of it, with drawn batches of each type of event on a day that's nearly full |
-| 15. Old sessions | A request removes a home or saves an invitation only after the library's check of the password has passed, with at most ten minutes' grace. A hub key and deleting an account have no more grace than that | That the library's check asks for the right password, and that a change of password ends every session, even one from a login that races with it |
-| 16. Order of links | | All of it, with drawn orders and names, and on the first release's data |
+| Blame | In each second, a lamp is blamed exactly when it's off, and switching it on would reconnect a stranded one. A link that was never reported up doesn't count. The network's `stranded_by` names all such lamps, and no others. A report gives each culprit just those seconds, and lists the culprits, and the lamps that each `stranded`, with the most first | The blame in an outage (see below) |
+| Sums | Each of a lamp's four totals is the number of seconds in which it had that status, and they add up to the period | |
+| Silence | Before the hub's first event, from five minutes after its latest, and in the future, every lamp is unknown, and none is blamed or depended on | |
+| Single relays | A reachable lamp depends on a relay exactly when switching that off would strand it. `depends_on` names all such relays, and no others. A report's `single_relay_seconds` and `depended_on` count just those seconds. `needs_neighbor` has each lamp that was stranded or had a single relay, and no other. It and `depended_on` have the most seconds first | |
+| Events | Storing a batch adds exactly its events, once each, and changes no other home's. Two different events never share a second and `seq`. No route or background job can lose an event until its home is deleted | That a batch is read correctly and stored before it's acknowledged. Its `added` and `repeated`, and which event a refusal names. Surviving crashes, disk faults and overlapping batches |
+| Access | The check for reading a home passes exactly its owner and invited staff, and the owner's check passes only the owner. Both give someone who is neither the same 404, whether or not the home exists. On every route, only its owner adds or deletes a home or changes its staff, except that staff may leave. Invitations end with the home | Signing in, hub keys, that each route makes the right check, and that no other reply gives away a home or its events |
+| Lost links | A lost link is a last known link again exactly when an end is off within 60 seconds, unless it was reported up or an end was removed first. After those 60 seconds, only `link_up` brings it back | |
+| Restarts | In the minute from a stored `restart`, whatever else was sent, every lamp is unknown, and none is blamed or depended on. The sums hold then too | |
+| Same answers | In each second, the lamps' power and last known links are those that replaying all of the stored events would give, whenever they came. That holds though a replay starts from a checkpoint, which is a saved copy of the network at midnight. It doesn't cover the text of an outage page's `next`, which does depend on which events came first | Opening the first release's data, and that its checkpoints aren't used |
+| Outages | On any page and with any filters, an outage is a whole run of stranded seconds within the period for each of its lamps, with the right `before` and `after`. If a first page has a null `next`, and there's no `min_seconds` or `culprit`, it misses no stranded second of the lamps that were asked for | That a list of several pages misses no outage, and that no list has one twice. So it's only tested that outages add up to the report's seconds. Also which lamps share an outage, the order, `limit`, `next` and `min_seconds` |
+| What to switch on | The lamps in the network's `switch_on` are off, switching them on would reconnect that lamp, and no fewer would. It's empty exactly when the lamp isn't stranded or no lamps would reconnect it | Which of equally short lists it is |
+| Culprits | An outage's culprit is picked correctly from its `causes`. It's in a `stranded_by`, no other such lamp has more seconds in `switch_on`, and there is one unless every `stranded_by` is empty | Both rules themselves: that pages and filters don't change a `culprit`, and that `culprit=NAME` gives exactly that lamp's outages, in order |
+| A day's room | | All of it, with drawn batches of each type of event on a day that's nearly full |
+| Old sessions | A request removes a home or saves an invitation only after the library's check of the password has passed, with at most ten minutes' grace. A hub key and deleting an account have no more grace than that | That the library's check asks for the right password, and that a change of password ends every session, even one from a login that races with it |
+| Order of links | | All of it, with drawn orders and names, and on the first release's data |
 
 Where the proofs stop:
 - An outage's `causes` are only tested, with their `stranded_by`, `switch_on` and `seconds`. So it's only tested that switching its culprit on would have helped.
@@ -168,8 +166,8 @@ Where the proofs stop:
 - Sorting by name is only tested, so every tie that goes by name is too. So is that a list has each lamp once, which a culprit's `lamp_seconds` relies on.
 - Events are stored with a number for each lamp. It's proved that a new name leaves the others' numbers alone, and only tested that the names are saved with the events.
 - The proofs are about the reads and writes that succeed. That a valid request is accepted and answered is only tested.
-- It's only tested that a deleted home's history and a deleted account's data are erased. So is how much work a batch or a clean-up does while other writes wait. For rule 6, the clean-up after a deleted account counts as that member.
-- Rule 15's proof covers every call of the homes' `remove` and the invitations' `put`, which is how they're changed today. It wouldn't see a route that used another of a table's calls, such as `insert`.
+- It's only tested that a deleted home's history and a deleted account's data are erased. So is how much work a batch or a clean-up does while other writes wait. For access, the clean-up after a deleted account counts as that member.
+- The proof about old sessions covers every call of the homes' `remove` and the invitations' `put`, which is how they're changed today. It wouldn't see a route that used another of a table's calls, such as `insert`.
 - The proofs assume that the store works as its authors say, and that the checkpoints on its disk are right. It's proved that no route or job makes them wrong, but nothing checks them when they're read.
 
 These are checked at run time, on every change, and not proved: that only its hub changes a home's events, names, daily counts and checkpoints, and the limits on homes and staff.
