@@ -59,3 +59,12 @@ pub fn Household.invite(self, name: Str) -> Text {
 }
 
 pub fn Household.post(self, events: [Text]) -> Reply { @hub.post("/hub/events", batch(events)) }
+
+data ErrorBody is json.Json { error: Text, field: Text? }
+
+// A refusal's status, its code and any `field`, as in "400 too_old events[1]".
+pub fn refusal(reply: Reply) -> Text {
+  body = json.decode<ErrorBody>(reply.body)
+  field = body.field else return "{reply.status()} {body.error}"
+  "{reply.status()} {body.error} {field}"
+}

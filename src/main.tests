@@ -7,7 +7,7 @@ import server/access_test { Customer }
 import server/request_search
 import server/scenarios { Reply, TestClient, anonymous, as_user, day, kill, start, wait }
 import server/two_worlds
-import ./clients { batch, event, Household, log_in, move_in, new_hub, sign_up, stamp }
+import ./clients { batch, event, Household, log_in, move_in, new_hub, refusal, sign_up, stamp }
 import ./model
 import ./replies as expected { Report, Snapshot }
 
@@ -31,7 +31,7 @@ test "a home is saved once for each idempotency key, and survives a crash" with 
 test "nobody can join under an email address" with scenarios {
   with_server(() => {
     reply = anonymous().post("/join", `{"name":"support@example.com","password":"a long password"}`)
-    expect is_refused(reply, 400, "name_is_address")
+    expect refusal(reply) == "400 name_is_address"
   })
 }
 
@@ -44,10 +44,6 @@ test "an old session needs the password to delete the account" with scenarios {
   })
 }
 
-fn is_refused(reply: Reply, status: Int, code: Str) -> Bool {
-  reply.status() == status and reply.contains(code)
-}
-
 test "a repeated event counts once, and a conflicting one spoils its whole batch" with scenarios {
   with_server(() => {
     home = move_in(sign_up("ann"))
@@ -56,7 +52,8 @@ test "a repeated event counts once, and a conflicting one spoils its whole batch
     expect receipt.int_at("added") == 1 and receipt.int_at("repeated") == 1
     expect home.post([event(0, 1, "link_up hall hub")]).int_at("added") == 0
 
-    expect is_refused(home.post([second, event(0, 1, "heartbeat")]), 409, "conflicting_event")
+    expect refusal(home.post([second, event(0, 1, "heartbeat")]))
+      == "409 conflicting_event events[1]"
     expect home.post([second, first]).int_at("added") == 1
   })
 }
@@ -64,10 +61,10 @@ test "a repeated event counts once, and a conflicting one spoils its whole batch
 test "an event that makes no sense is refused" with scenarios {
   with_server(() => {
     home = move_in(sign_up("ann"))
-    expect is_refused(home.post([event(0, 1, "link_up hall hall")]), 400, "self_link")
-    expect is_refused(home.post([event(0, 1, "lamp_off hub")]), 400, "not_a_lamp")
-    expect is_refused(home.post([event(10 * 3600, 1, "heartbeat")]), 400, "too_new")
-    expect is_refused(home.post([event(-30 * 86_400, 1, "heartbeat")]), 400, "too_old")
+    expect refusal(home.post([event(0, 1, "link_up hall hall")])) == "400 self_link events[0]"
+    expect refusal(home.post([event(0, 1, "lamp_off hub")])) == "400 not_a_lamp events[0]"
+    expect refusal(home.post([event(10 * 3600, 1, "heartbeat")])) == "400 too_new events[0]"
+    expect refusal(home.post([event(-30 * 86_400, 1, "heartbeat")])) == "400 too_old events[0]"
     for words in ["lamp_off", "heartbeat hall", "explode hall", "lamp_on {"x".repeat(65)}"] {
       expect home.post([event(0, 1, words)]).status() == 400
     }
@@ -84,13 +81,13 @@ test "a home has at most 255 lamps, and 10,000 events in a day besides failed co
     home = move_in(sign_up("ann"))
     expect home.post(List.filled_by(1000, i => event(0, i, "lamp_on lamp{i % 255}"))).status()
       == 200
-    expect is_refused(home.post([event(1, 0, "lamp_on another")]), 409, "too_many_lamps")
+    expect refusal(home.post([event(1, 0, "lamp_on another")])) == "409 too_many_lamps events[0]"
 
     for second in 1..10 {
       expect home.post(List.filled_by(1000, i => event(second, i, "heartbeat"))).status() == 200
     }
 
-    expect is_refused(home.post([event(10, 0, "heartbeat")]), 409, "day_full")
+    expect refusal(home.post([event(10, 0, "heartbeat")])) == "409 day_full events[0]"
     expect home.post([event(9, 0, "heartbeat"), event(-1, 0, "heartbeat")]).int_at("added") == 1
   })
 }
@@ -262,8 +259,8 @@ test "a period may reach far into the past and the future, but can't be empty" w
       expect home.report(from, to).int_at("lamps.1.seconds.unknown") == to - from
     }
 
-    expect is_refused(home.report(5, 5), 400, "bad_period")
-    expect is_refused(home.report(6, 5), 400, "bad_period")
+    expect refusal(home.report(5, 5)) == "400 bad_period"
+    expect refusal(home.report(6, 5)) == "400 bad_period"
   })
 }
 
@@ -434,8 +431,8 @@ test "invited staff see just that home, and only until they're dismissed or resi
 test "an invitation is for an account, and not for whoever has its name later" with scenarios {
   with_server(() => {
     home = move_in(sign_up("ann"))
-    expect is_refused(home.owner.post("{home.path}/staff", `{"name":"sam"}`), 422, "no_such_member")
-    expect is_refused(home.owner.post("{home.path}/staff", `{"name":"ann"}`), 422, "is_owner")
+    expect refusal(home.owner.post("{home.path}/staff", `{"name":"sam"}`)) == "422 no_such_member"
+    expect refusal(home.owner.post("{home.path}/staff", `{"name":"ann"}`)) == "422 is_owner"
     sam = sign_up("sam")
     _ = home.invite("sam")
     expect sam.delete("/me").status() == 204
@@ -727,11 +724,11 @@ test "a refused batch names its bad event, so that the hub can send the rest" wi
     home = move_in(sign_up("ann"))
     (first, last) = (event(t, 0, "heartbeat"), event(t + 2, 0, "heartbeat"))
     old = home.post([first, event(-40 * 86_400, 0, "heartbeat"), last])
-    expect is_refused(old, 400, "too_old") and old.text_at("field") == "events[1]"
+    expect refusal(old) == "400 too_old events[1]"
 
     post_second(home, t + 1, ["lamp_on hall"])
     clash = home.post([first, event(t + 1, 0, "heartbeat"), last])
-    expect is_refused(clash, 409, "conflicting_event") and clash.text_at("field") == "events[1]"
+    expect refusal(clash) == "409 conflicting_event events[1]"
     expect home.post([first, last]).int_at("added") == 2
   })
 }
@@ -790,8 +787,9 @@ test "a hub that drops each event that's named loses no good one" (verdicts: Ver
     var left = List.filled_by(all.size, i => i)
     while left.any(i => all[i].status != 200) {
       reply = home.post(left.map(i => event_for(all[i], i)))
-      named = all[left.remove(named_event(reply, left.size))]
-      expect reply.status() == named.status and reply.text_at("error") == named.name
+      named = named_event(reply, left.size)
+      verdict = all[left.remove(named)]
+      expect refusal(reply) == "{verdict.status} {verdict.name} events[{named}]"
     }
 
     expect home.post(left.map(i => event_for(all[i], i))).int_at("added")
@@ -981,13 +979,8 @@ test "outages are for those who may see a report, and for the same periods" with
     expect evening_outages(as_sam).status() == 404
     _ = home.invite("sam")
     expect evening_outages(as_sam).body == evening_outages(home).body
-    expect is_refused(home.outages(dusk, dusk), 400, "bad_period")
+    expect refusal(home.outages(dusk, dusk)) == "400 bad_period"
   })
-}
-
-fn expect_bad_field(home: Household, field: Str, value: Str) {
-  reply = evening_outages(home, "&{field}={value}")
-  expect reply.status() == 400 and reply.text_at("field") == field
 }
 
 test "a filter or a page has to make sense, and tells an outsider nothing" with scenarios {
@@ -995,17 +988,19 @@ test "a filter or a page has to make sense, and tells an outsider nothing" with 
     home = dark_hall()
     for name in ["cellar", "hub", "Attic", ""] {
       reply = evening_outages(home, "&lamp={name}")
-      expect is_refused(reply, 400, "unknown_lamp") and reply.text_at("field") == "lamp"
+      expect refusal(reply) == "400 unknown_lamp lamp"
     }
 
     expect lines(evening_outages(home, "&lamp=hall")).is_empty()
     for value in ["0", "-1", "1.5", "", "9".repeat(30)] {
-      for field in ["min_seconds", "limit", "cursor"] { expect_bad_field(home, field, value) }
+      for field in ["min_seconds", "limit", "cursor"] {
+        expect refusal(evening_outages(home, "&{field}={value}")) == "400 bad_request {field}"
+      }
     }
 
-    expect_bad_field(home, "limit", "501")
+    expect refusal(evening_outages(home, "&limit=501")) == "400 bad_request limit"
     for value in ["nonsense", "5-", "5-0", "5-4", "5-256", "-5-1", "%2B5-1", "5-1-1"] {
-      expect_bad_field(home, "cursor", value)
+      expect refusal(evening_outages(home, "&cursor={value}")) == "400 bad_request cursor"
     }
 
     as_bo = Household { ..home, owner: sign_up("bo") }
@@ -1206,7 +1201,7 @@ test "a culprit has to be one of the home's lamps, for the owner and staff alike
       expect evening_outages(viewer, "&culprit=hall").body == evening_outages(home).body
       for name in ["cellar", "hub", "Hall", ""] {
         reply = evening_outages(viewer, "&culprit={name}")
-        expect is_refused(reply, 400, "unknown_lamp") and reply.text_at("field") == "culprit"
+        expect refusal(reply) == "400 unknown_lamp culprit"
       }
 
       blameless = evening_outages(viewer, "&culprit=bed")
@@ -1228,10 +1223,6 @@ fn post_series(home: Household, first: Int, count: Int, words: Str, seq: Int = 1
   }
 }
 
-fn expect_day_full(reply: Reply, field: Str) {
-  expect is_refused(reply, 409, "day_full") and reply.text_at("field") == field
-}
-
 test "failed commands don't crowd out the event that ends an outage" with scenarios {
   set_time_limit(120s)
   with_server(() => {
@@ -1251,7 +1242,7 @@ test "failed commands don't crowd out the event that ends an outage" with scenar
     start([])
     heartbeat = event(day_start + 10_150, 0, "heartbeat")
     one_more = event(day_start + 10_150, 1, "command_failed attic")
-    expect_day_full(home.post([heartbeat, one_more]), "events[1]")
+    expect refusal(home.post([heartbeat, one_more])) == "409 day_full events[1]"
     expect home.post([heartbeat]).int_at("added") == 1
     expect home.post([event(day_start + 100, 10, "command_failed attic")]).int_at("repeated") == 1
     expect home.post([event(day_start + 86_400, 0, "command_failed attic")]).int_at("added") == 1
@@ -1264,7 +1255,8 @@ test "a day that's full of other events still has room for failed commands" with
     home = move_in(sign_up("ann"))
     post_series(home, day_start, 10_000, "heartbeat")
     failed = event(day_start, 0, "command_failed hall")
-    expect_day_full(home.post([failed, event(day_start, 1, "lamp_on hall")]), "events[1]")
+    expect refusal(home.post([failed, event(day_start, 1, "lamp_on hall")]))
+      == "409 day_full events[1]"
     expect home.post([failed]).int_at("added") == 1
   })
 }
@@ -1321,8 +1313,8 @@ test "a batch is refused just when its own day and kind have no room, and names 
           break
         }
 
-        expect is_refused(reply, 409, "day_full")
-        expect over.has(left.remove(named_event(reply, left.size)))
+        named = named_event(reply, left.size)
+        expect refusal(reply) == "409 day_full events[{named}]" and over.has(left.remove(named))
       }
     }
   })
@@ -1342,15 +1334,12 @@ test "an old session needs the password to invite someone or delete a home" with
     (staff, bob_id) = ("{home.path}/staff", home.invite("bob"))
     wait(11m)
     for password in [none, some("a wrong password")] {
-      expect is_refused(ann.post(staff, body_with("eve", password)), 403, "bad_password")
-      expect is_refused(
-        ann.call("DELETE", home.path, body_with(password: password)),
-        403,
-        "bad_password",
-      )
+      expect refusal(ann.post(staff, body_with("eve", password))) == "403 bad_password"
+      expect refusal(ann.call("DELETE", home.path, body_with(password: password)))
+        == "403 bad_password"
     }
 
-    expect is_refused(ann.delete(home.path), 403, "bad_password")
+    expect refusal(ann.delete(home.path)) == "403 bad_password"
     expect ann.get(staff).int_at("staff.size") == 1
       and eve.get("{home.path}/report").status() == 404
     expect ann.delete("{staff}/{bob_id}").status() == 204
@@ -1374,9 +1363,9 @@ test "only an owner's password is looked at" with scenarios {
     for password in [Text("")] + sent.map(it => `,"password":` + it) {
       body = `{"name":"eve"` + password + "}"
       for (method, path) in [("POST", "{home.path}/staff"), ("DELETE", home.path)] {
-        refusal = bob.call(method, path, body)
-        expect is_refused(refusal, 403, "owner_only")
-        expect refusal.text_at("message") == "Only the home's owner can do this."
+        reply = bob.call(method, path, body)
+        expect refusal(reply) == "403 owner_only"
+        expect reply.text_at("message") == "Only the home's owner can do this."
         expect eve.call(method, path, body).status() == 404
       }
     }
@@ -1403,8 +1392,8 @@ test "a session needs no password until it's ten minutes old, however busy it is
     wait(595s)
     _ = home.invite("bob")
     wait(6s)
-    expect is_refused(home.owner.post("{home.path}/staff", body_with("bob")), 403, "bad_password")
-    expect is_refused(home.owner.delete(home.path), 403, "bad_password")
+    expect refusal(home.owner.post("{home.path}/staff", body_with("bob"))) == "403 bad_password"
+    expect refusal(home.owner.delete(home.path)) == "403 bad_password"
   })
 }
 
@@ -1421,7 +1410,7 @@ test "a new password ends every session, and keeps hub keys and invitations" wit
     (home, bob) = (move_in(sign_up("ann")), sign_up("bob"))
     _ = home.invite("bob")
     earlier = [home.owner, log_in("ann")]
-    expect is_refused(change_password(home.owner, "a wrong password"), 403, "bad_password")
+    expect refusal(change_password(home.owner, "a wrong password")) == "403 bad_password"
     for session in earlier { expect session.get("/homes").status() == 200 }
 
     reply = change_password(home.owner, "ann password")
@@ -1443,12 +1432,12 @@ test "a new password ends every session, and keeps hub keys and invitations" wit
 test "a change of password always needs the old one, and a new one that could join" with scenarios {
   with_server(() => {
     home = move_in(sign_up("ann"))
-    expect is_refused(change_password(home.owner, none), 403, "bad_password")
+    expect refusal(change_password(home.owner, none)) == "403 bad_password"
     expect change_password(home.owner, "ann password", to: none).status() == 400
     for weak in ["", "short", "password", "x".repeat(5000)] {
-      refusal = change_password(home.owner, "ann password", to: weak)
-      expect refusal.status() == 400
-      expect refusal.body == anonymous().post("/join", body_with("bob", weak)).body
+      reply = change_password(home.owner, "ann password", to: weak)
+      expect reply.status() == 400
+      expect reply.body == anonymous().post("/join", body_with("bob", weak)).body
     }
 
     for other in [home.hub, anonymous()] {
@@ -1476,12 +1465,6 @@ test "whatever fails, no login with the old password outlasts a change that it r
   })
 }
 
-fn expect_refusal(reply: Reply, code: Str, field: Str) {
-  expect reply.status() == 400
-    and reply.text_at("error") == code
-    and reply.text_at("field") == field
-}
-
 test "a misspelled or empty question doesn't get another question's answer" with scenarios {
   with_server(() => {
     home = dark_hall()
@@ -1494,7 +1477,7 @@ test "a misspelled or empty question doesn't get another question's answer" with
       ("{home.path}/report?from=", "bad_request", "from"),
       ("{home.path}/outages?to=", "bad_request", "to"),
     ] {
-      expect_refusal(home.owner.get(target), code, field)
+      expect refusal(home.owner.get(target)) == "400 {code} {field}"
     }
 
     for route in ["network", "report", "outages"] {
@@ -1546,12 +1529,12 @@ test "no query parameter is ever ignored" (seed: u64) with scenarios {
         rng.shuffle(edit pairs)
         reply = home.owner.get("{question.path.replace("HOME", home.path)}?{pairs.join("&")}")
         if not takes.has(name) {
-          expect_refusal(reply, "unknown_name", name)
+          expect refusal(reply) == "400 unknown_name {name}"
         } else if ending.size > 1 or (question is :invitations and name == "from") {
           expect reply.status() == 200
         } else {
           code = if name is "lamp" | "culprit" { "unknown_lamp" } else { "bad_request" }
-          expect_refusal(reply, code, name)
+          expect refusal(reply) == "400 {code} {name}"
         }
       }
     }
