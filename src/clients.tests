@@ -1,5 +1,6 @@
 // The people and hubs that call the server in main.tests.
 import json
+import time
 import server/scenarios { Reply, TestClient, anonymous, as_user }
 
 pub fn sign_up(name: Str) -> TestClient { authenticate("/join", name) }
@@ -24,8 +25,17 @@ pub fn new_hub(owner: TestClient, path: Str) -> TestClient {
   as_user("{owner.name}_hub").with_header("authorization", "Bearer {key}")
 }
 
-// Times in tests are seconds since 2027-03-01 at 00:00, nine hours before a scene starts.
-pub fn stamp(second: Int) -> Text { "{Moment.from_seconds(1_803_859_200 + second)}" }
+// The simulated clock starts on 2027-03-01 just after 09:00 UTC. Times in scenes are seconds since
+// the midnight before that, so each multiple of 86,400 starts a day.
+const scene_midnight = 1_803_859_200
+
+pub fn present() -> Int { Clock.now().seconds() - scene_midnight }
+
+pub fn stamp(second: Int) -> Text { "{Moment.from_seconds(scene_midnight + second)}" }
+
+pub fn second_of(text: Str) -> Int {
+  (time.parse(text) else panic("it's no time")).seconds() - scene_midnight
+}
 
 // `words` are an event's type and then its names, as in "link_up hub hall".
 pub fn event(second: Int, seq: Int, words: Str) -> Text {

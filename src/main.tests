@@ -2,12 +2,13 @@
 import json
 import random
 import tasks
-import time
 import server/access_test { Customer }
 import server/request_search
 import server/scenarios { Reply, TestClient, anonymous, as_user, day, kill, start, wait }
 import server/two_worlds
-import ./clients { batch, event, Household, log_in, move_in, new_hub, refusal, sign_up, stamp }
+import ./clients {
+  batch, event, Household, log_in, move_in, new_hub, present, refusal, second_of, sign_up, stamp,
+}
 import ./model
 import ./replies as expected { Report, Snapshot }
 
@@ -253,7 +254,7 @@ test "a period may reach far into the past and the future, but can't be empty" w
     expect home.owner.get("{home.path}/report").int_at("period_seconds") == 7 * 86_400
 
     // This event is dated a little ahead of the server's clock.
-    soon = Clock.now().seconds() - 1_803_859_200 + 30
+    soon = present() + 30
     expect home.post([event(soon, 0, "command_failed hall")]).status() == 200
     for (from, to) in [(soon - 20, soon + 20), (soon + 10, soon + 20)] {
       expect home.report(from, to).int_at("lamps.1.seconds.unknown") == to - from
@@ -566,21 +567,11 @@ test "nobody else can tell what Ann's hub has sent" with scenarios {
   })
 }
 
-// The scenes below report on five minutes from this time. `t + 101` is a midnight.
-const t = -2 * 86_400 - 101
-
+const behind_hall: List<Text> = ["hub hall", "hall attic"]
 const both_up: List<Text> = ["link_up hub hall", "link_up hall attic"]
 const both_down: List<Text> = ["link_down hub hall", "link_down hall attic"]
 
-// A home whose attic is behind its hall from `t`. Each step has its seconds since then.
-fn home_after(steps: [(Int, List<Text>)]) -> Household {
-  home = move_in(sign_up("ann"))
-  post_second(home, t, both_up)
-  for (second, changes) in steps { post_second(home, t + second, changes) }
-  home
-}
-
-fn culprits(home: Household, from: Int = t) -> List<(Text, Int)> {
+fn culprits(home: Household, from: Int = dusk) -> List<(Text, Int)> {
   report = home.report(from, from + 300)
   List.filled_by(
     report.int_at("culprits.size"),
@@ -591,18 +582,18 @@ fn culprits(home: Household, from: Int = t) -> List<(Text, Int)> {
 // The links went down at 100, and the hall went off at 102.
 fn expect_late_blame(home: Household) {
   expect culprits(home) == [("hall", 198)]
-  report = home.report(t, t + 300)
+  report = home.report(dusk, dusk + 300)
   expect report.json_at("lamps.0.seconds") == `{"reachable":100,"stranded":200,"off":0,"unknown":0}`
   expect report.json_at("lamps.1.seconds") == `{"reachable":100,"stranded":2,"off":198,"unknown":0}`
 
-  before = home.network(t + 101)
+  before = home.network(dusk + 101)
   expect before.int_at("links.size") == 0
   for lamp in 0..2 {
     expect before.text_at("lamps.{lamp}.status") == "stranded"
     expect before.json_at("lamps.{lamp}.stranded_by") == "[]"
   }
 
-  after = home.network(t + 102)
+  after = home.network(dusk + 102)
   expect after.json_at("lamps.0.stranded_by") == `["hall"]`
   links = json.decode<Snapshot>(after.body).links
   expect links.map(it => (it.a, it.b, it.is_working))
@@ -610,28 +601,31 @@ fn expect_late_blame(home: Household) {
 }
 
 test "a lamp is blamed though its hub noticed the lost links first" with scenarios {
-  with_server(() => expect_late_blame(home_after([(100, both_down), (102, ["lamp_off hall"])])))
+  with_server(() => {
+    expect_late_blame(home_with(behind_hall, [(100, both_down), (102, ["lamp_off hall"])]))
+  })
 }
 
 test "a lost link counts for 60 seconds" with scenarios {
   with_server(() => {
-    expect culprits(home_after([(100, both_down), (160, ["lamp_off hall"])])) == [("hall", 140)]
+    expect culprits(home_with(behind_hall, [(100, both_down), (160, ["lamp_off hall"])]))
+      == [("hall", 140)]
   })
 }
 
 test "a link that was lost for longer gets nobody blamed, even if it's reported down again"
     with scenarios {
   with_server(() => {
-    home = home_after([(100, both_down), (161, ["lamp_off hall"])])
+    home = home_with(behind_hall, [(100, both_down), (161, ["lamp_off hall"])])
     expect culprits(home).is_empty()
-    post_second(home, t + 130, both_down)
+    post_second(home, dusk + 130, both_down)
     expect culprits(home).is_empty()
   })
 }
 
 test "a lamp that's flicked on and off keeps its blame" with scenarios {
   with_server(() => {
-    home = home_after([
+    home = home_with(behind_hall, [
       (50, ["lamp_off hall", "link_down hub hall", "link_down hall attic"]),
       (150, ["lamp_on hall"]),
       (155, ["lamp_off hall"]),
@@ -643,7 +637,11 @@ test "a lamp that's flicked on and off keeps its blame" with scenarios {
 
 test "a removed lamp's lost links are gone for good" with scenarios {
   with_server(() => {
-    home = home_after([(100, both_down), (101, ["lamp_removed hall"]), (102, ["lamp_off hall"])])
+    home = home_with(behind_hall, [
+      (100, both_down),
+      (101, ["lamp_removed hall"]),
+      (102, ["lamp_off hall"]),
+    ])
     expect culprits(home).is_empty()
   })
 }
@@ -652,11 +650,11 @@ test "a lost link counts across midnight, with the newest event first" with scen
   with_server(() => {
     home = move_in(sign_up("ann"))
     events = [
-      event(t, 0, both_up[0]),
-      event(t, 1, both_up[1]),
-      event(t + 100, 0, both_down[0]),
-      event(t + 100, 1, both_down[1]),
-      event(t + 102, 0, "lamp_off hall"),
+      event(dusk, 0, both_up[0]),
+      event(dusk, 1, both_up[1]),
+      event(dusk + 100, 0, both_down[0]),
+      event(dusk + 100, 1, both_down[1]),
+      event(dusk + 102, 0, "lamp_off hall"),
     ]
 
     for posted in events.reversed() { expect home.post([posted]).int_at("added") == 1 }
@@ -671,13 +669,13 @@ test "a restart doesn't make a healthy home look broken" with scenarios {
   with_server(() => {
     home = move_in(sign_up("ann"))
     all_up = both_up + ["link_up hub attic"]
-    post_second(home, t, all_up)
-    post_second(home, t + 100, ["restart"])
-    post_second(home, t + 120, all_up)
-    report = home.report(t, t + 300)
+    post_second(home, dusk, all_up)
+    post_second(home, dusk + 100, ["restart"])
+    post_second(home, dusk + 120, all_up)
+    report = home.report(dusk, dusk + 300)
     expect report.int_at("needs_neighbor.size") == 0
 
-    (waiting, ready) = (home.network(t + 159), home.network(t + 160))
+    (waiting, ready) = (home.network(dusk + 159), home.network(dusk + 160))
     expect waiting.int_at("links.size") == 0 and waiting.json_at("is_hub_silent") == "false"
     for lamp in 0..2 {
       expect report.json_at("lamps.{lamp}.seconds")
@@ -690,14 +688,14 @@ test "a restart doesn't make a healthy home look broken" with scenarios {
 
 test "in the minute of a restart, nobody is blamed for time or for failed commands" with scenarios {
   with_server(() => {
-    home = home_after([
+    home = home_with(behind_hall, [
       (50, ["lamp_off hall"]),
       (100, ["restart"]),
       (110, ["command_failed attic"]),
       (200, ["command_failed attic"]),
     ])
 
-    report = home.report(t, t + 300)
+    report = home.report(dusk, dusk + 300)
     expect culprits(home) == [("hall", 190)] and report.int_at("culprits.0.failed_commands") == 1
     expect report.json_at("lamps.0.seconds")
       == `{"reachable":50,"stranded":190,"off":0,"unknown":60}`
@@ -708,10 +706,13 @@ test "in the minute of a restart, nobody is blamed for time or for failed comman
 
 test "another restart starts the minute again, from the start of its second" with scenarios {
   with_server(() => {
-    home =
-      home_after([(90, ["command_failed attic", "restart"]), (130, ["restart"]), (131, both_up)])
+    home = home_with(behind_hall, [
+      (90, ["command_failed attic", "restart"]),
+      (130, ["restart"]),
+      (131, both_up),
+    ])
 
-    report = home.report(t, t + 300)
+    report = home.report(dusk, dusk + 300)
     expect report.json_at("lamps.0.seconds")
       == `{"reachable":200,"stranded":0,"off":0,"unknown":100}`
     expect report.int_at("lamps.0.failed_commands.unknown") == 1
@@ -722,12 +723,12 @@ test "another restart starts the minute again, from the start of its second" wit
 test "a refused batch names its bad event, so that the hub can send the rest" with scenarios {
   with_server(() => {
     home = move_in(sign_up("ann"))
-    (first, last) = (event(t, 0, "heartbeat"), event(t + 2, 0, "heartbeat"))
+    (first, last) = (event(dusk, 0, "heartbeat"), event(dusk + 2, 0, "heartbeat"))
     old = home.post([first, event(-40 * 86_400, 0, "heartbeat"), last])
     expect refusal(old) == "400 too_old events[1]"
 
-    post_second(home, t + 1, ["lamp_on hall"])
-    clash = home.post([first, event(t + 1, 0, "heartbeat"), last])
+    post_second(home, dusk + 1, ["lamp_on hall"])
+    clash = home.post([first, event(dusk + 1, 0, "heartbeat"), last])
     expect refusal(clash) == "409 conflicting_event events[1]"
     expect home.post([first, last]).int_at("added") == 2
   })
@@ -736,8 +737,8 @@ test "a refused batch names its bad event, so that the hub can send the rest" wi
 test "of two new events that conflict, the later is named" with scenarios {
   with_server(() => {
     home = move_in(sign_up("ann"))
-    (on, off) = (event(t, 0, "lamp_on hall"), event(t, 0, "lamp_off hall"))
-    expect home.post([event(t + 1, 0, "heartbeat"), on, on, off]).text_at("field") == "events[3]"
+    (on, off) = (event(dusk, 0, "lamp_on hall"), event(dusk, 0, "lamp_off hall"))
+    expect home.post([event(dusk + 1, 0, "heartbeat"), on, on, off]).text_at("field") == "events[3]"
   })
 }
 
@@ -755,9 +756,9 @@ table Verdict       | status: Int {
 
 type Verdicts = List<Verdict> where it.size <= 12
 
-// The home has 255 lamps, and "lamp_on 0" is stored with seq 0 at both `t` and `t + 1`.
+// The home has 255 lamps, and "lamp_on 0" is stored with seq 0 at both `dusk` and `dusk + 1`.
 fn event_for(verdict: Verdict, i: Int) -> Text {
-  (second, seq) = (t + i % 2, 1000 - i)
+  (second, seq) = (dusk + i % 2, 1000 - i)
   match verdict {
     :new => event(second, seq, "lamp_off {i}")
     :repeat => event(second, 0, "lamp_on 0")
@@ -781,8 +782,8 @@ test "a hub that drops each event that's named loses no good one" (verdicts: Ver
   set_time_limit(120s)
   with_server(() => {
     home = move_in(sign_up("ann"))
-    post_second(home, t, List.filled_by(255, i => "lamp_on {i}"))
-    post_second(home, t + 1, ["lamp_on 0"])
+    post_second(home, dusk, List.filled_by(255, i => "lamp_on {i}"))
+    post_second(home, dusk + 1, ["lamp_on 0"])
     all = verdicts + [:new]
     var left = List.filled_by(all.size, i => i)
     while left.any(i => all[i].status != 200) {
@@ -797,8 +798,8 @@ test "a hub that drops each event that's named loses no good one" (verdicts: Ver
   })
 }
 
-// The scenes below list outages from this time. `dusk + 150` is a midnight.
-const dusk = -2 * 86_400 - 150
+// Most scenes start at this time. `dusk + 101` is a midnight, so they pass through a checkpoint.
+const dusk = -2 * 86_400 - 101
 
 // A home whose links come up at `dusk`. Each step has its seconds since then.
 fn home_with(links: [Text], steps: [(Int, List<Text>)]) -> Household {
@@ -826,9 +827,7 @@ fn lines(reply: Reply) -> List<Text> {
   })
 }
 
-fn since_dusk(text: Str) -> Int {
-  (time.parse(text) else panic("it's no time")).seconds() - 1_803_859_200 - dusk
-}
+fn since_dusk(text: Str) -> Int { second_of(text) - dusk }
 
 fn evening_outages(home: Household, more: Str = "") -> Reply {
   home.outages(dusk, dusk + 300, more)
@@ -858,6 +857,10 @@ test "a room that drops out together is one outage, across midnight" with scenar
       == ["[bed] reachable 100..200 reachable, 1 failed: [hall] [hall] 100"]
     expect lines(home.outages(dusk + 125, dusk + 150))
       == ["[attic,bed] stranded 125..150 stranded, 1 failed: [hall] [hall] 25"]
+
+    // This period ends at midnight.
+    expect lines(home.outages(dusk + 50, dusk + 101))
+      == ["[attic,bed] reachable 100..101 stranded, 0 failed: [hall] [hall] 1"]
 
     // A period that just fits the outage doesn't cut it short, and nor does the default one.
     expect lines(home.outages(dusk + 100, dusk + 200)) == lines(reply)
@@ -922,7 +925,7 @@ test "an outage's causes have the most seconds first" with scenarios {
 
 test "an outage with nothing to switch on has that for a cause" with scenarios {
   with_server(() => {
-    home = home_with(["hub hall", "hall attic"], [(100, both_down), (102, ["lamp_off hall"])])
+    home = home_with(behind_hall, [(100, both_down), (102, ["lamp_off hall"])])
     expect lines(evening_outages(home)) == [
       "[attic] reachable 100..300 stranded, 0 failed: [hall] [hall] 198; [] [] 2",
       "[hall] reachable 100..102 off, 0 failed: [] [] 2",
@@ -936,15 +939,12 @@ test "an outage with nothing to switch on has that for a cause" with scenarios {
 
 test "a restart and a silence each end an outage" with scenarios {
   with_server(() => {
-    home = home_with(
-      ["hub hall", "hall attic"],
-      [
-        (50, ["lamp_off hall"]),
-        (100, ["restart"]),
-        (500, ["heartbeat"]),
-        (520, ["lamp_off attic"]),
-      ],
-    )
+    home = home_with(behind_hall, [
+      (50, ["lamp_off hall"]),
+      (100, ["restart"]),
+      (500, ["heartbeat"]),
+      (520, ["lamp_off attic"]),
+    ])
 
     expect lines(home.outages(dusk, dusk + 600)) == [
       "[attic] unknown 500..520 off, 0 failed: [hall] [hall] 20",
@@ -960,7 +960,7 @@ test "an outage that's still going on ends with the present" with scenarios {
   with_server(() => {
     home = move_in(sign_up("ann"))
     expect lines(home.owner.get("{home.path}/outages")).is_empty()
-    now = Clock.now().seconds() - 1_803_859_200
+    now = present()
     post_second(home, now - 10, ["lamp_on attic"])
     post_second(home, now + 30, ["link_up hub attic"])
     expect home.owner.get("{home.path}/outages").text_at("outages.0.after") == "stranded"
@@ -1074,7 +1074,7 @@ test "of two lamps that would each do, the culprit is the one to switch on" with
     home = two_dark_ways()
     expect blame(evening_outages(home)) == ["[attic] 100: hall"]
     expect blame(evening_outages(home, "&culprit=porch")).is_empty()
-    expect culprits(home, dusk) == [("hall", 100), ("porch", 100)]
+    expect culprits(home) == [("hall", 100), ("porch", 100)]
   })
 }
 
@@ -1121,7 +1121,7 @@ test "a culprit's seconds are added up over the outage's causes" with scenarios 
 
 test "seconds with nothing to switch on count for nobody" with scenarios {
   with_server(() => {
-    home = home_with(["hub hall", "hall attic"], [(100, both_down), (150, ["lamp_off hall"])])
+    home = home_with(behind_hall, [(100, both_down), (150, ["lamp_off hall"])])
     reply = home.outages(dusk, dusk + 170)
     expect lines(reply) == [
       "[attic] reachable 100..170 stranded, 0 failed: [] [] 50; [hall] [hall] 20",
