@@ -1,18 +1,23 @@
-// These tests run the real server on a simulated network, disk and clock.
+// The tests in scenes/ run the real server on a simulated network, disk and clock.
 import json
 import random
 import tasks
 import server/access_test { Customer }
 import server/request_search
-import server/scenarios { Reply, TestClient, anonymous, as_user, day, kill, start, wait }
+import server/scenarios { anonymous, as_user, day, kill, Reply, start, wait }
 import server/two_worlds
-import ./clients {
-  batch, event, Household, log_in, move_in, new_hub, present, refusal, second_of, sign_up, stamp,
-}
 import ./model
 import ./replies as expected { Report, Snapshot }
+import ./scenes/clients {
+  batch, body_with, change_password, event, Household, log_in, move_in, named_event, new_hub,
+  next_password, post_second, present, refusal, sign_up, stamp, to_words,
+}
+import ./scenes/evenings {
+  behind_hall, both_down, both_up, culprits, dark_hall, dusk, evening_outages, home_with, lines,
+  post_evening, since_dusk, two_dark_in_a_row,
+}
 
-fn with_server(scenario: fn()) { scenarios.run(main, scenario) }
+pub fn with_server(scenario: fn()) { scenarios.run(main, scenario) }
 
 test "a home is saved once for each idempotency key, and survives a crash" with scenarios {
   with_server(() => {
@@ -112,23 +117,6 @@ test "only a home's newest hub key posts events, and it can do nothing else" wit
   })
 }
 
-// The attic is behind the hall, which is off from second 100 to 160. The porch has two routes.
-fn post_evening(home: Household) {
-  reply = home.post([
-    event(0, 1, "link_up hub hall"),
-    event(0, 2, "link_up hall attic"),
-    event(0, 3, "link_up hub porch"),
-    event(0, 4, "link_up hall porch"),
-    event(100, 5, "link_down hall attic"),
-    event(100, 6, "lamp_off hall"),
-    event(130, 7, "command_failed attic"),
-    event(160, 8, "lamp_on hall"),
-    event(170, 9, "link_up hall attic"),
-  ])
-
-  expect reply.status() == 200
-}
-
 test "the network is shown as it was at any moment" with scenarios {
   with_server(() => {
     home = move_in(sign_up("ann"))
@@ -197,10 +185,6 @@ test "the worst lamps come first, and ties go by name" with scenarios {
     expect List.filled_by(4, i => report.text_at("needs_neighbor.{i}.name"))
       == ["z1", "z2", "a1", "b1"]
   })
-}
-
-fn post_second(home: Household, second: Int, changes: [Text]) {
-  expect home.post(List.filled_by(changes.size, i => event(second, i, changes[i]))).status() == 200
 }
 
 test "the network names every relay that a lamp needs, and every lamp to blame" with scenarios {
@@ -285,14 +269,6 @@ fn history_in_parts(seed: u64) -> List<model.Event> {
   }
 
   events
-}
-
-fn to_words(it: model.Event) -> Text {
-  match it.kind {
-    :heartbeat | :restart => it.kind.name
-    :link_up | :link_down => "{it.kind.name} {it.a} {expected.name(it.b)}"
-    else => "{it.kind.name} {it.a}"
-  }
 }
 
 test "events that come late, twice and out of order give the model's answers" (seed: u64)
@@ -567,18 +543,6 @@ test "nobody else can tell what Ann's hub has sent" with scenarios {
   })
 }
 
-const behind_hall: List<Text> = ["hub hall", "hall attic"]
-const both_up: List<Text> = ["link_up hub hall", "link_up hall attic"]
-const both_down: List<Text> = ["link_down hub hall", "link_down hall attic"]
-
-fn culprits(home: Household, from: Int = dusk) -> List<(Text, Int)> {
-  report = home.report(from, from + 300)
-  List.filled_by(
-    report.int_at("culprits.size"),
-    i => (report.text_at("culprits.{i}.name"), report.int_at("culprits.{i}.lamp_seconds")),
-  )
-}
-
 // The links went down at 100, and the hall went off at 102.
 fn expect_late_blame(home: Household) {
   expect culprits(home) == [("hall", 198)]
@@ -771,12 +735,6 @@ fn event_for(verdict: Verdict, i: Int) -> Text {
   }
 }
 
-// The position of the event that a refusal names, in a batch of `size`.
-fn named_event(reply: Reply, size: Int) -> Int {
-  fields = List.filled_by(size, at => "events[{at}]")
-  fields.find(reply.text_at("field")) else panic("it's no event")
-}
-
 test "a hub that drops each event that's named loses no good one" (verdicts: Verdicts)
     with scenarios {
   set_time_limit(120s)
@@ -796,54 +754,6 @@ test "a hub that drops each event that's named loses no good one" (verdicts: Ver
     expect home.post(left.map(i => event_for(all[i], i))).int_at("added")
       == all.count(it => it is :new)
   })
-}
-
-// Most scenes start at this time. `dusk + 101` is a midnight, so they pass through a checkpoint.
-const dusk = -2 * 86_400 - 101
-
-// A home whose links come up at `dusk`. Each step has its seconds since then.
-fn home_with(links: [Text], steps: [(Int, List<Text>)]) -> Household {
-  home = move_in(sign_up("ann"))
-  post_second(home, dusk, links.map(ends => "link_up {ends}"))
-  for (second, changes) in steps { post_second(home, dusk + second, changes) }
-  home
-}
-
-// Writes each outage on a line, with its times as seconds since `dusk`.
-fn lines(reply: Reply) -> List<Text> {
-  List.filled_by(reply.int_at("outages.size"), i => {
-    at = "outages.{i}"
-    (from, to) = (since_dusk(reply.text_at("{at}.from")), since_dusk(reply.text_at("{at}.to")))
-    expect reply.int_at("{at}.seconds") == to - from
-    causes = List.filled_by(reply.int_at("{at}.causes.size"), j => {
-      ["stranded_by", "switch_on", "seconds"]
-        .map(it => reply.json_at("{at}.causes.{j}.{it}"))
-        .join(" ")
-    })
-
-    ends = "{reply.text_at("{at}.before")} {from}..{to} {reply.text_at("{at}.after")}"
-    failed = reply.int_at("{at}.failed_commands")
-    "{reply.json_at("{at}.lamps")} {ends}, {failed} failed: {causes.join("; ")}".replace(`"`, "")
-  })
-}
-
-fn since_dusk(text: Str) -> Int { second_of(text) - dusk }
-
-fn evening_outages(home: Household, more: Str = "") -> Reply {
-  home.outages(dusk, dusk + 300, more)
-}
-
-fn dark_hall() -> Household {
-  home_with(
-    ["hub hall", "hall attic", "attic bed"],
-    [
-      (100, ["lamp_off hall"]),
-      (120, ["command_failed attic"]),
-      (130, ["command_failed bed"]),
-      (140, ["command_failed hall"]),
-      (200, ["lamp_on hall"]),
-    ],
-  )
 }
 
 test "a room that drops out together is one outage, across midnight" with scenarios {
@@ -1043,6 +953,7 @@ test "a page has 100 outages unless it's asked for up to 500, and a new lamp doe
 }
 
 data Start { lamps: List<Text>, from: Text }
+
 data Starts is json.Json { outages: List<Start> }
 
 // Writes each outage's lamps, its first second since `dusk` and its culprit on a line.
@@ -1130,18 +1041,6 @@ test "seconds with nothing to switch on count for nobody" with scenarios {
 
     expect blame(reply) == ["[attic] 100: hall", "[hall] 100: null"]
   })
-}
-
-// The attic needs both the hall and the stairs, and from 220 just the stairs.
-fn two_dark_in_a_row() -> Household {
-  home_with(
-    ["hub hall", "hall stairs", "stairs attic"],
-    [
-      (100, ["lamp_off hall", "lamp_off stairs"]),
-      (220, ["lamp_on hall"]),
-      (250, ["lamp_on stairs"]),
-    ],
-  )
 }
 
 test "there's no culprit while it would take two lamps together" with scenarios {
@@ -1265,6 +1164,7 @@ type Few = Int where 0 <= it <= 3
 
 // Two of these are the same event just when they're equal, so repeats are common.
 data Drawn { kind: model.Kind, is_next_day: Bool, number: Few }
+
 type DrawnBatches = List<List<Drawn>> where it.size <= 8
 
 // It's in one of the first day's last two seconds, or the next day's first two.
@@ -1319,13 +1219,6 @@ test "a batch is refused just when its own day and kind have no room, and names 
     }
   })
 }
-
-// A body with the `name`, the `password` and the `new_password` that aren't none.
-fn body_with(name: Str? = none, password: Str? = none, new_password: Str? = none) -> Text {
-  json.encode(Credentials { name, password, new_password })
-}
-
-data Credentials is json.Json { name: Str?, password: Str?, new_password: Str? }
 
 test "an old session needs the password to invite someone or delete a home" with scenarios {
   with_server(() => {
@@ -1395,12 +1288,6 @@ test "a session needs no password until it's ten minutes old, however busy it is
     expect refusal(home.owner.post("{home.path}/staff", body_with("bob"))) == "403 bad_password"
     expect refusal(home.owner.delete(home.path)) == "403 bad_password"
   })
-}
-
-const next_password = "a new password"
-
-fn change_password(member: TestClient, password: Str?, to: Str? = next_password) -> Reply {
-  member.post("/password", body_with(password: password, new_password: to))
 }
 
 fn try_log_in(password: Str) -> Reply { anonymous().post("/login", body_with("ann", password)) }
@@ -1557,10 +1444,10 @@ test "links come in the order of the lamps, after the hub, in whatever order the
       for size in reverse 1..=4 {
         seq = left.remove(choices % size)
         choices /= size
-        expect home.post([event(day_start, seq, "link_up {links[seq]}")]).status() == 200
+        expect home.post([event(dusk, seq, "link_up {links[seq]}")]).status() == 200
       }
 
-      expect link_ends(home.network(day_start + 5))
+      expect link_ends(home.network(dusk + 5))
         == ["hub hall", "hub porch", "attic stairs", "hall stairs"]
     }
   })
