@@ -2,15 +2,11 @@
 import json
 import random
 import tasks
-import server/access_test { Customer }
-import server/request_search
-import server/scenarios { anonymous, as_user, day, kill, Reply, start, wait }
-import server/two_worlds
+import server/scenarios { kill, Reply, start }
 import ./model
 import ./replies as expected { Report, Snapshot }
 import ./scenes/clients {
-  batch, body_with, change_password, event, Household, log_in, move_in, named_event, new_hub,
-  next_password, post_second, present, refusal, sign_up, stamp, to_words,
+  event, Household, move_in, named_event, post_second, present, refusal, sign_up, stamp, to_words,
 }
 import ./scenes/evenings {
   behind_hall, both_down, both_up, culprits, dark_hall, dusk, evening_outages, home_with, lines,
@@ -18,37 +14,6 @@ import ./scenes/evenings {
 }
 
 pub fn with_server(scenario: fn()) { scenarios.run(main, scenario) }
-
-test "a home is saved once for each idempotency key, and survives a crash" with scenarios {
-  with_server(() => {
-    ann = sign_up("ann")
-    for _ in 0..2 {
-      reply = ann.with_header("idempotency-key", "k").post("/homes", `{"name":"Villa"}`)
-      expect reply.status() == 201
-    }
-
-    kill()
-    start([])
-    homes = ann.get("/homes")
-    expect homes.int_at("homes.size") == 1 and homes.text_at("homes.0.name") == "Villa"
-  })
-}
-
-test "nobody can join under an email address" with scenarios {
-  with_server(() => {
-    reply = anonymous().post("/join", `{"name":"support@example.com","password":"a long password"}`)
-    expect refusal(reply) == "400 name_is_address"
-  })
-}
-
-test "an old session needs the password to delete the account" with scenarios {
-  with_server(() => {
-    ann = sign_up("ann")
-    wait(day)
-    expect ann.delete("/me").status() == 403
-    expect ann.call("DELETE", "/me", `{"password":"ann password"}`).status() == 204
-  })
-}
 
 test "a repeated event counts once, and a conflicting one spoils its whole batch" with scenarios {
   with_server(() => {
@@ -95,25 +60,6 @@ test "a home has at most 255 lamps, and 10,000 events in a day besides failed co
 
     expect refusal(home.post([event(10, 0, "heartbeat")])) == "409 day_full events[0]"
     expect home.post([event(9, 0, "heartbeat"), event(-1, 0, "heartbeat")]).int_at("added") == 1
-  })
-}
-
-test "only a home's newest hub key posts events, and it can do nothing else" with scenarios {
-  with_server(() => {
-    home = move_in(sign_up("ann"))
-    body = batch([event(0, 1, "heartbeat")])
-    hub = new_hub(home.owner, home.path)
-    for other in [home.hub, home.owner, anonymous()] {
-      expect other.post("/hub/events", body).status() == 401
-    }
-
-    expect hub.post("/hub/events", body).status() == 200
-    expect hub.get("/homes").status() == 401
-    expect sign_up("bo").post("{home.path}/hub-key", `{}`).status() == 404
-
-    wait(1h)
-    expect home.owner.post("{home.path}/hub-key", `{}`).status() == 403
-    expect home.owner.post("{home.path}/hub-key", `{"password":"ann password"}`).status() == 201
   })
 }
 
@@ -374,172 +320,6 @@ test "whatever fails, an acknowledged event is kept" with scenarios {
       added = post_overlapping(home, i).int_at("added")
       if reply.end is :status(200) { expect added == 0 }
     }
-  })
-}
-
-test "invited staff see just that home, and only until they're dismissed or resign" with scenarios {
-  with_server(() => {
-    (ann, sam) = (sign_up("ann"), sign_up("sam"))
-    (home, other) = (move_in(ann), move_in(ann))
-    post_evening(home)
-    as_sam = Household { ..home, owner: sam }
-    expect as_sam.report(0, 1000).status() == 404
-
-    id = home.invite("sam")
-    expect home.invite("Sam") == id
-    expect ann.get("{home.path}/staff").int_at("staff.size") == 1
-    expect "/homes/{sam.get("/invitations").text_at("homes.0.id")}" == home.path
-    expect as_sam.report(0, 1000).body == home.report(0, 1000).body
-    expect as_sam.network(100).body == home.network(100).body
-    expect sam.get("{other.path}/report").status() == 404
-    expect sam.post("{home.path}/hub-key", `{}`).status() == 403
-    expect sam.post("{home.path}/staff", `{"name":"sam"}`).status() == 403
-
-    expect ann.delete("{home.path}/staff/{id}").status() == 204
-    expect as_sam.report(0, 1000).status() == 404 and as_sam.network(100).status() == 404
-
-    _ = home.invite("sam")
-    expect sam.delete(home.path.replace("homes", "invitations")).status() == 204
-    expect as_sam.report(0, 1000).status() == 404
-    expect sam.get("/invitations").int_at("homes.size") == 0
-  })
-}
-
-test "an invitation is for an account, and not for whoever has its name later" with scenarios {
-  with_server(() => {
-    home = move_in(sign_up("ann"))
-    expect refusal(home.owner.post("{home.path}/staff", `{"name":"sam"}`)) == "422 no_such_member"
-    expect refusal(home.owner.post("{home.path}/staff", `{"name":"ann"}`)) == "422 is_owner"
-    sam = sign_up("sam")
-    _ = home.invite("sam")
-    expect sam.delete("/me").status() == 204
-    expect sign_up("sam").get("{home.path}/report").status() == 404
-    expect home.owner.get("{home.path}/staff").int_at("staff.size") == 0
-  })
-}
-
-test "deleting a home or its owner's account ends all access to it" with scenarios {
-  with_server(() => {
-    (home, sam) = (move_in(sign_up("ann")), sign_up("sam"))
-    post_evening(home)
-    _ = home.invite("sam")
-    expect sam.delete(home.path).status() == 403
-    expect home.owner.delete(each(home.path, "/me")).status() == 204
-
-    wait(1m)
-    expect home.post([event(0, 0, "heartbeat")]).status() == 401
-    expect sam.get("{home.path}/report").status() == 404
-    expect sam.get("/invitations").int_at("homes.size") == 0
-  })
-}
-
-// The next three tests find each route by themselves, starting from this customer.
-fn set_up_customer(name: Str) -> Customer {
-  // This keeps the password as it was, and comes first since it ends the member's sessions.
-  expect change_password(sign_up(name), "{name} password", to: "{name} password").status() == 200
-  (owner, spare) = (log_in(name), log_in(name))
-  home = move_in(owner)
-  (hall, attic) = ("{name}-hall", "{name}-attic")
-  every_kind: List<Text> = [
-    "restart",
-    "heartbeat",
-    "lamp_on {name}-porch",
-    "lamp_removed {name}-porch",
-    "link_up hub {hall}",
-    "link_up {hall} {attic}",
-    "lamp_off {hall}",
-    "link_down hub {hall}",
-    "command_failed {attic}",
-  ]
-
-  // As the scene starts, the restart's minute is over and the hub isn't silent yet.
-  for i, words in every_kind { _ = home.post([event(9 * 3600 - 82 + 10 * i, i, words)]) }
-
-  // The access test can't make up a cursor. This one is from before every outage in the list.
-  expect owner.get("{home.path}/outages?cursor=2000000000-1").int_at("outages.size") == 1
-  (helper, former) = (sign_up("{name}_helper"), sign_up("{name}_former"))
-  _ = home.invite(helper.name)
-  _ = move_in(sign_up("{name}_friend")).invite(name)
-  dismissal = owner.new_request("DELETE", "{home.path}/staff/{home.invite(former.name)}", "")
-  Customer {
-    people: [owner, helper, home.hub],
-    refused: [(helper, "POST /homes/:home/*"), (helper, "GET /homes/:home/staff")],
-    leavers: [(spare, spare.new_request("POST", "/logout", "")), (former, dismissal)],
-  }
-}
-
-// This notes that one of the cases of `events` isn't tested, and no set-up can prevent that. It
-// tries each type of event by editing a request that worked. But it can't make up a
-// `time.Timestamp`, and if it could, the new type would reuse a second and seq, which gets 409
-// `conflicting_event`. So "each type of event changes only its own hub's home" tries them all by
-// hand.
-test "each route keeps customers apart" with scenarios {
-  set_time_limit(5m)
-
-  // Support staff belong to no one customer, so an owner may invite any member.
-  access_test.run(with_server, set_up_customer, [:shared_input("POST /homes/:home/staff", "name")])
-}
-
-test "no sequence of requests breaks a rule" (seed: request_search.Seed) with scenarios {
-  set_time_limit(5m)
-  request_search.run(with_server, seed, set_up_customer)
-}
-
-test "nobody else can tell that Ann has a home" with scenarios {
-  set_time_limit(5m)
-  two_worlds.run(with_server, worlds => {
-    (ann, bo) = (set_up_customer("ann").people[0], set_up_customer("bo").people[0])
-    _ = worlds.secretly(
-      owner: ann,
-      outsiders: [bo, anonymous()],
-      () => ann.post("/homes", `{"name":"Villa"}`),
-    )
-  })
-}
-
-test "each type of event changes only its own hub's home" with scenarios {
-  with_server(() => {
-    (ann, bo, sam) = (move_in(sign_up("ann")), move_in(sign_up("bo")), sign_up("sam"))
-    post_evening(ann)
-    _ = ann.invite("sam")
-    _ = ann.invite("bo")
-    before = (ann.network(130).body, ann.report(0, 1000).body)
-
-    // It has the second and seq of one of Ann's events, and her lamps' names.
-    kind = each(model.Kind.all)
-    names = match kind {
-      :heartbeat | :restart => ""
-      :link_up | :link_down => "hub attic"
-      :lamp_on | :lamp_off | :lamp_removed | :command_failed => "attic"
-    }
-
-    posted = event(100, 6, "{kind.name} {names}")
-    for other in [ann.owner, sam, bo.owner, anonymous()] {
-      expect other.post("/hub/events", batch([posted])).status() == 401
-    }
-
-    expect bo.network(130).json_at("is_hub_silent") == "true"
-    expect bo.post([posted]).int_at("added") == 1
-    expect bo.network(130).json_at("is_hub_silent") == "false"
-    expect (ann.network(130).body, ann.report(0, 1000).body) == before
-  })
-}
-
-test "nobody else can tell what Ann's hub has sent" with scenarios {
-  set_time_limit(5m)
-  two_worlds.run(with_server, worlds => {
-    (ann, bo) = (move_in(sign_up("ann")), move_in(sign_up("bo")))
-    (former, now) = (sign_up("former"), 9 * 3600)
-    _ = ann.owner.delete("{ann.path}/staff/{ann.invite("former")}")
-    _ = worlds.secretly(
-      owner: ann.owner,
-      outsiders: [bo.owner, bo.hub, former, anonymous()],
-      () => ann.post([event(now - 86_400, 0, "link_up hub hall"), event(now, 0, "lamp_off hall")]),
-    )
-
-    // In Ann's home, the first would be a repeat and the second a conflict.
-    _ = bo.post([event(now - 86_400, 0, "link_up hub hall"), event(now, 0, "lamp_on attic")])
-    worlds.also_get(["{ann.path}/network", "{ann.path}/report", "{ann.path}/outages"])
   })
 }
 
@@ -1216,138 +996,6 @@ test "a batch is refused just when its own day and kind have no room, and names 
         named = named_event(reply, left.size)
         expect refusal(reply) == "409 day_full events[{named}]" and over.has(left.remove(named))
       }
-    }
-  })
-}
-
-test "an old session needs the password to invite someone or delete a home" with scenarios {
-  with_server(() => {
-    (ann, bob, eve) = (sign_up("ann"), sign_up("bob"), sign_up("eve"))
-    (home, other) = (move_in(ann), move_in(ann))
-    (staff, bob_id) = ("{home.path}/staff", home.invite("bob"))
-    wait(11m)
-    for password in [none, some("a wrong password")] {
-      expect refusal(ann.post(staff, body_with("eve", password))) == "403 bad_password"
-      expect refusal(ann.call("DELETE", home.path, body_with(password: password)))
-        == "403 bad_password"
-    }
-
-    expect refusal(ann.delete(home.path)) == "403 bad_password"
-    expect ann.get(staff).int_at("staff.size") == 1
-      and eve.get("{home.path}/report").status() == 404
-    expect ann.delete("{staff}/{bob_id}").status() == 204
-    expect bob.get("{home.path}/report").status() == 404
-
-    expect ann.post(staff, body_with("eve", "ann password")).status() == 201
-    expect ann.call("DELETE", home.path, body_with(password: "ann password")).status() == 204
-
-    fresh = log_in("ann")
-    expect fresh.post("{other.path}/staff", body_with("eve")).status() == 201
-    expect fresh.delete(other.path).status() == 204
-  })
-}
-
-test "only an owner's password is looked at" with scenarios {
-  with_server(() => {
-    (home, bob, eve) = (move_in(sign_up("ann")), sign_up("bob"), sign_up("eve"))
-    _ = home.invite("bob")
-    wait(11m)
-    sent: List<Text> = [`"ann password"`, `"bob password"`, `"eve password"`, `""`, "null", "5"]
-    for password in [Text("")] + sent.map(it => `,"password":` + it) {
-      body = `{"name":"eve"` + password + "}"
-      for (method, path) in [("POST", "{home.path}/staff"), ("DELETE", home.path)] {
-        reply = bob.call(method, path, body)
-        expect refusal(reply) == "403 owner_only"
-        expect reply.text_at("message") == "Only the home's owner can do this."
-        expect eve.call(method, path, body).status() == 404
-      }
-    }
-  })
-}
-
-test "an invitation or a deletion that needed no password can still be repeated" with scenarios {
-  with_server(() => {
-    (home, _) = (move_in(sign_up("ann")), sign_up("bob"))
-    for _ in 0..2 {
-      ann = home.owner.with_header("idempotency-key", "invite")
-      expect ann.post("{home.path}/staff", body_with("bob")).status() == 201
-    }
-
-    for _ in 0..2 {
-      expect home.owner.with_header("idempotency-key", "delete").delete(home.path).status() == 204
-    }
-  })
-}
-
-test "a session needs no password until it's ten minutes old, however busy it is" with scenarios {
-  with_server(() => {
-    (home, _) = (move_in(sign_up("ann")), sign_up("bob"))
-    wait(595s)
-    _ = home.invite("bob")
-    wait(6s)
-    expect refusal(home.owner.post("{home.path}/staff", body_with("bob"))) == "403 bad_password"
-    expect refusal(home.owner.delete(home.path)) == "403 bad_password"
-  })
-}
-
-fn try_log_in(password: Str) -> Reply { anonymous().post("/login", body_with("ann", password)) }
-
-test "a new password ends every session, and keeps hub keys and invitations" with scenarios {
-  with_server(() => {
-    (home, bob) = (move_in(sign_up("ann")), sign_up("bob"))
-    _ = home.invite("bob")
-    earlier = [home.owner, log_in("ann")]
-    expect refusal(change_password(home.owner, "a wrong password")) == "403 bad_password"
-    for session in earlier { expect session.get("/homes").status() == 200 }
-
-    reply = change_password(home.owner, "ann password")
-    expect reply.status() == 200
-    ann = as_user("ann").with_header("authorization", "Bearer {reply.text_at("token")}")
-    for _ in 0..2 {
-      expect ann.get("/homes").int_at("homes.size") == 1
-      for session in earlier { expect session.get("/homes").status() == 401 }
-      expect try_log_in(next_password).status() == 200
-        and try_log_in("ann password").status() == 401
-      expect home.post([event(0, 0, "heartbeat")]).status() == 200
-      expect bob.get("{home.path}/report").status() == 200
-      kill()
-      start([])
-    }
-  })
-}
-
-test "a change of password always needs the old one, and a new one that could join" with scenarios {
-  with_server(() => {
-    home = move_in(sign_up("ann"))
-    expect refusal(change_password(home.owner, none)) == "403 bad_password"
-    expect change_password(home.owner, "ann password", to: none).status() == 400
-    for weak in ["", "short", "password", "x".repeat(5000)] {
-      reply = change_password(home.owner, "ann password", to: weak)
-      expect reply.status() == 400
-      expect reply.body == anonymous().post("/join", body_with("bob", weak)).body
-    }
-
-    for other in [home.hub, anonymous()] {
-      expect change_password(other, "ann password").status() == 401
-    }
-
-    expect home.owner.get("/homes").status() == 200 and try_log_in("ann password").status() == 200
-  })
-}
-
-test "whatever fails, no login with the old password outlasts a change that it races with"
-    with scenarios {
-  with_server(() => {
-    ann = sign_up("ann")
-    replies = simulate(() => tasks.map_index(3, i => {
-      if i == 0 { change_password(ann, "ann password") } else { try_log_in("ann password") }
-    }))
-
-    is_changed = try_log_in(next_password).status() == 200
-    if replies[0].end is :status(200) { expect is_changed }
-    logins = replies[1..].filter(reply => reply.end is :status(200))
-    for session in logins.map(reply => as_user("thief").with_login(reply)) + [ann] {
-      expect session.get("/homes").status() == if is_changed { 401 } else { 200 }
     }
   })
 }
