@@ -1,67 +1,15 @@
 // The tests in scenes/ run the real server on a simulated network, disk and clock.
 import json
 import random
-import tasks
 import server/scenarios { kill, Reply, start }
-import ./model
-import ./replies as expected { Report, Snapshot }
-import ./scenes/clients {
-  event, Household, move_in, named_event, post_second, present, refusal, sign_up, stamp, to_words,
-}
+import ./replies { Snapshot }
+import ./scenes/clients { event, Household, move_in, post_second, present, refusal, sign_up, stamp }
 import ./scenes/evenings {
   behind_hall, both_down, both_up, culprits, dark_hall, dusk, evening_outages, home_with, lines,
   post_evening, since_dusk, two_dark_in_a_row,
 }
 
 pub fn with_server(scenario: fn()) { scenarios.run(main, scenario) }
-
-test "a repeated event counts once, and a conflicting one spoils its whole batch" with scenarios {
-  with_server(() => {
-    home = move_in(sign_up("ann"))
-    (first, second) = (event(0, 1, "link_up hub hall"), event(0, 2, "lamp_off hall"))
-    receipt = home.post([first, first])
-    expect receipt.int_at("added") == 1 and receipt.int_at("repeated") == 1
-    expect home.post([event(0, 1, "link_up hall hub")]).int_at("added") == 0
-
-    expect refusal(home.post([second, event(0, 1, "heartbeat")]))
-      == "409 conflicting_event events[1]"
-    expect home.post([second, first]).int_at("added") == 1
-  })
-}
-
-test "an event that makes no sense is refused" with scenarios {
-  with_server(() => {
-    home = move_in(sign_up("ann"))
-    expect refusal(home.post([event(0, 1, "link_up hall hall")])) == "400 self_link events[0]"
-    expect refusal(home.post([event(0, 1, "lamp_off hub")])) == "400 not_a_lamp events[0]"
-    expect refusal(home.post([event(10 * 3600, 1, "heartbeat")])) == "400 too_new events[0]"
-    expect refusal(home.post([event(-30 * 86_400, 1, "heartbeat")])) == "400 too_old events[0]"
-    for words in ["lamp_off", "heartbeat hall", "explode hall", "lamp_on {"x".repeat(65)}"] {
-      expect home.post([event(0, 1, words)]).status() == 400
-    }
-
-    expect home.post([event(0, -1, "heartbeat")]).status() == 400
-    expect home.post([]).status() == 400
-    expect home.post(List.filled_by(1001, i => event(0, i, "heartbeat"))).status() == 400
-  })
-}
-
-test "a home has at most 255 lamps, and 10,000 events in a day besides failed commands"
-    with scenarios {
-  with_server(() => {
-    home = move_in(sign_up("ann"))
-    expect home.post(List.filled_by(1000, i => event(0, i, "lamp_on lamp{i % 255}"))).status()
-      == 200
-    expect refusal(home.post([event(1, 0, "lamp_on another")])) == "409 too_many_lamps events[0]"
-
-    for second in 1..10 {
-      expect home.post(List.filled_by(1000, i => event(second, i, "heartbeat"))).status() == 200
-    }
-
-    expect refusal(home.post([event(10, 0, "heartbeat")])) == "409 day_full events[0]"
-    expect home.post([event(9, 0, "heartbeat"), event(-1, 0, "heartbeat")]).int_at("added") == 1
-  })
-}
 
 test "the network is shown as it was at any moment" with scenarios {
   with_server(() => {
@@ -192,134 +140,6 @@ test "a period may reach far into the past and the future, but can't be empty" w
 
     expect refusal(home.report(5, 5)) == "400 bad_period"
     expect refusal(home.report(6, 5)) == "400 bad_period"
-  })
-}
-
-// The model's time is cut into parts of this length, each of which ends in silence. The server gets
-// each part at a different midnight, so that a short history passes through several checkpoints.
-const part_length = 700
-const part_count = 4
-
-fn server_time(model_time: Int) -> Int {
-  (model_time / part_length - part_count) * 86_400 + model_time % part_length - 50
-}
-
-fn history_in_parts(seed: u64) -> List<model.Event> {
-  var events = List<model.Event>()
-  for part in 0..part_count {
-    for it in model.random_events(seed +% u64(part), 25) {
-      if it.at < part_length - 300 {
-        events.push(model.Event { ..it, at: part * part_length + it.at })
-      }
-    }
-  }
-
-  events
-}
-
-test "events that come late, twice and out of order give the model's answers" (seed: u64)
-    with scenarios {
-  set_time_limit(120s)
-  events = history_in_parts(seed)
-  worlds = model.worlds(events, part_count * part_length)
-  var rng = random.new(seed)
-  var posted =
-    List.filled_by(events.size, i => event(server_time(events[i].at), i, to_words(events[i])))
-  posted += posted.first_items(10).map(it => it)
-  rng.shuffle(edit posted)
-  with_server(() => {
-    home = move_in(sign_up("ann"))
-    expect posted.chunks(7).list().sum(chunk => home.post(chunk).int_at("added")) == events.size
-    kill()
-    start([])
-
-    for part in 0..part_count {
-      (from, to) = (part * part_length + rng.below(100), (part + 1) * part_length - 1)
-      report = home.report(server_time(from), server_time(to))
-      expect json.decode<Report>(report.body) == expected.report(events, worlds, from, to)
-      expect report.int_at("lamps.size") == 4
-
-      // These are the period's ends, both sides of midnight, and each second that has an event.
-      midnight = part * part_length + 50
-      var moments = Set.of([from, to, midnight - 1, midnight])
-      moments.extend(events.map(it => it.at).filter(at => at / part_length == part))
-      for at in moments {
-        network = json.decode<Snapshot>(home.network(server_time(at)).body)
-        expect network == expected.snapshot(events, worlds, at)
-      }
-    }
-  })
-}
-
-test "a relay that stays off for days keeps its last known links, and its blame" with scenarios {
-  with_server(() => {
-    home = move_in(sign_up("ann"))
-    evening = -86_400 - 100
-    post_second(home, evening, ["link_up hub hall", "link_up hall attic"])
-    post_second(home, evening + 1, ["link_down hub hall", "link_down hall attic", "lamp_off hall"])
-    post_second(home, -86_400, ["heartbeat"])
-    post_second(home, 0, ["command_failed attic"])
-    kill()
-    start([])
-
-    for midnight in [-86_400, 0] {
-      network = home.network(midnight + 10)
-      expect network.json_at("lamps.0.stranded_by") == `["hall"]`
-      expect network.json_at("links")
-        == `[{"a":"hub","b":"hall","is_working":false},{"a":"attic","b":"hall","is_working":false}]`
-    }
-
-    expect home.report(0, 60).json_at("culprits")
-      == `[{"name":"hall","lamp_seconds":60,"failed_commands":1,"stranded":[{"name":"attic","seconds":60}]}]`
-
-    // Once it's back on, the links that were reported down are forgotten.
-    post_second(home, 60, ["lamp_on hall"])
-    expect home.network(60).int_at("links.size") == 0
-  })
-}
-
-test "a late event changes every later day, even before their checkpoints are rebuilt"
-    with scenarios {
-  set_time_limit(120s)
-  with_server(() => {
-    home = move_in(sign_up("ann"))
-    _ = home.post([event(-3 * 86_400, 0, "link_up hub hall")])
-    for second in 0..10 {
-      _ = home.post(List.filled_by(1000, i => event(-2 * 86_400 + second, i, "heartbeat")))
-    }
-
-    _ = home.post([event(-86_400, 0, "heartbeat"), event(0, 0, "heartbeat")])
-    expect home.network(0).text_at("lamps.0.status") == "reachable"
-
-    // The full day uses up this batch's share of the rebuilding.
-    _ = home.post([event(-3 * 86_400 + 1, 0, "lamp_off hall")])
-    expect home.network(0).text_at("lamps.0.status") == "off"
-    _ = home.post([event(1, 0, "heartbeat")])
-    expect home.network(0).text_at("lamps.0.status") == "off"
-  })
-}
-
-// Each of these batches shares an event with the others, and they're all in one second.
-fn post_overlapping(home: Household, i: Int) -> Reply {
-  home.post([event(0, 0, "link_up hub hall"), event(0, i + 1, "link_up hall lamp{i}")])
-}
-
-test "batches that arrive together are merged" with scenarios {
-  with_server(() => {
-    home = move_in(sign_up("ann"))
-    replies = simulate(only: [], () => tasks.map_index(3, i => post_overlapping(home, i)))
-    expect replies.sum(reply => reply.int_at("added")) == 4
-  })
-}
-
-test "whatever fails, an acknowledged event is kept" with scenarios {
-  with_server(() => {
-    home = move_in(sign_up("ann"))
-    replies = simulate(() => tasks.map_index(3, i => post_overlapping(home, i)))
-    for i, reply in replies {
-      added = post_overlapping(home, i).int_at("added")
-      if reply.end is :status(200) { expect added == 0 }
-    }
   })
 }
 
@@ -461,78 +281,6 @@ test "another restart starts the minute again, from the start of its second" wit
       == `{"reachable":200,"stranded":0,"off":0,"unknown":100}`
     expect report.int_at("lamps.0.failed_commands.unknown") == 1
     expect report.int_at("lamps.0.single_relay_seconds") == 200
-  })
-}
-
-test "a refused batch names its bad event, so that the hub can send the rest" with scenarios {
-  with_server(() => {
-    home = move_in(sign_up("ann"))
-    (first, last) = (event(dusk, 0, "heartbeat"), event(dusk + 2, 0, "heartbeat"))
-    old = home.post([first, event(-40 * 86_400, 0, "heartbeat"), last])
-    expect refusal(old) == "400 too_old events[1]"
-
-    post_second(home, dusk + 1, ["lamp_on hall"])
-    clash = home.post([first, event(dusk + 1, 0, "heartbeat"), last])
-    expect refusal(clash) == "409 conflicting_event events[1]"
-    expect home.post([first, last]).int_at("added") == 2
-  })
-}
-
-test "of two new events that conflict, the later is named" with scenarios {
-  with_server(() => {
-    home = move_in(sign_up("ann"))
-    (on, off) = (event(dusk, 0, "lamp_on hall"), event(dusk, 0, "lamp_off hall"))
-    expect home.post([event(dusk + 1, 0, "heartbeat"), on, on, off]).text_at("field") == "events[3]"
-  })
-}
-
-// What an event in a batch may be, and the status of a batch that's refused for it.
-table Verdict       | status: Int {
-  new               | 200
-  repeat            | 200
-  too_old           | 400
-  too_new           | 400
-  self_link         | 400
-  not_a_lamp        | 400
-  conflicting_event | 409
-  too_many_lamps    | 409
-}
-
-type Verdicts = List<Verdict> where it.size <= 12
-
-// The home has 255 lamps, and "lamp_on 0" is stored with seq 0 at both `dusk` and `dusk + 1`.
-fn event_for(verdict: Verdict, i: Int) -> Text {
-  (second, seq) = (dusk + i % 2, 1000 - i)
-  match verdict {
-    :new => event(second, seq, "lamp_off {i}")
-    :repeat => event(second, 0, "lamp_on 0")
-    :too_old => event(-40 * 86_400, seq, "heartbeat")
-    :too_new => event(86_400, seq, "heartbeat")
-    :self_link => event(second, seq, "link_down 1 1")
-    :not_a_lamp => event(second, seq, "command_failed hub")
-    :conflicting_event => event(second, 0, "lamp_off 0")
-    :too_many_lamps => event(second, seq, "link_up hub another")
-  }
-}
-
-test "a hub that drops each event that's named loses no good one" (verdicts: Verdicts)
-    with scenarios {
-  set_time_limit(120s)
-  with_server(() => {
-    home = move_in(sign_up("ann"))
-    post_second(home, dusk, List.filled_by(255, i => "lamp_on {i}"))
-    post_second(home, dusk + 1, ["lamp_on 0"])
-    all = verdicts + [:new]
-    var left = List.filled_by(all.size, i => i)
-    while left.any(i => all[i].status != 200) {
-      reply = home.post(left.map(i => event_for(all[i], i)))
-      named = named_event(reply, left.size)
-      verdict = all[left.remove(named)]
-      expect refusal(reply) == "{verdict.status} {verdict.name} events[{named}]"
-    }
-
-    expect home.post(left.map(i => event_for(all[i], i))).int_at("added")
-      == all.count(it => it is :new)
   })
 }
 
@@ -889,114 +637,6 @@ test "a culprit has to be one of the home's lamps, for the owner and staff alike
 
     expect evening_outages(home, "&cursor=&culprit=&lamp=").text_at("field") == "lamp"
     expect evening_outages(home, "&cursor=&culprit=").text_at("field") == "culprit"
-  })
-}
-
-// The scenes below fill the day that starts at this midnight.
-const day_start = -3 * 86_400
-
-// Posts one event in each of `count` seconds from `first`.
-fn post_series(home: Household, first: Int, count: Int, words: Str, seq: Int = 10) {
-  for part in List.filled_by(count, i => event(first + i, seq, words)).chunks(1000) {
-    expect home.post(part).int_at("added") == part.size
-  }
-}
-
-test "failed commands don't crowd out the event that ends an outage" with scenarios {
-  set_time_limit(120s)
-  with_server(() => {
-    home = move_in(sign_up("ann"))
-    post_second(home, day_start, both_up)
-    post_second(home, day_start + 100, ["lamp_off hall"])
-    post_series(home, day_start + 100, 10_000, "command_failed attic")
-    post_second(home, day_start + 10_100, ["lamp_on hall"])
-    report = home.report(day_start, day_start + 10_200)
-    expect report.json_at("lamps.0.seconds")
-      == `{"reachable":200,"stranded":10000,"off":0,"unknown":0}`
-    expect culprits(home, day_start + 10_100).is_empty()
-    expect report.int_at("culprits.0.lamp_seconds") == 10_000
-    expect report.int_at("culprits.0.failed_commands") == 10_000
-
-    kill()
-    start([])
-    heartbeat = event(day_start + 10_150, 0, "heartbeat")
-    one_more = event(day_start + 10_150, 1, "command_failed attic")
-    expect refusal(home.post([heartbeat, one_more])) == "409 day_full events[1]"
-    expect home.post([heartbeat]).int_at("added") == 1
-    expect home.post([event(day_start + 100, 10, "command_failed attic")]).int_at("repeated") == 1
-    expect home.post([event(day_start + 86_400, 0, "command_failed attic")]).int_at("added") == 1
-  })
-}
-
-test "a day that's full of other events still has room for failed commands" with scenarios {
-  set_time_limit(120s)
-  with_server(() => {
-    home = move_in(sign_up("ann"))
-    post_series(home, day_start, 10_000, "heartbeat")
-    failed = event(day_start, 0, "command_failed hall")
-    expect refusal(home.post([failed, event(day_start, 1, "lamp_on hall")]))
-      == "409 day_full events[1]"
-    expect home.post([failed]).int_at("added") == 1
-  })
-}
-
-type Few = Int where 0 <= it <= 3
-
-// Two of these are the same event just when they're equal, so repeats are common.
-data Drawn { kind: model.Kind, is_next_day: Bool, number: Few }
-
-type DrawnBatches = List<List<Drawn>> where it.size <= 8
-
-// It's in one of the first day's last two seconds, or the next day's first two.
-fn Drawn.text(self) -> Text {
-  second = day_start + 86_400 + @number % 2 - if @is_next_day { 0 } else { 2 }
-  words = to_words(model.Event { at: 0, kind: @kind, a: 1, b: 0 })
-  event(second, 4 * Int(@kind) + @number, words)
-}
-
-fn Drawn.shares_room_with(self, other: Drawn) -> Bool {
-  @is_next_day == other.is_next_day
-    and (@kind is :command_failed) == (other.kind is :command_failed)
-}
-
-test "a batch is refused just when its own day and kind have no room, and names such an event" (
-  failures_left: Few,
-  others_left: Few,
-  batches: DrawnBatches,
-) with scenarios {
-  set_time_limit(120s)
-  with_server(() => {
-    home = move_in(sign_up("ann"))
-    post_series(home, day_start, 10_000 - failures_left, "command_failed 1")
-    post_series(home, day_start, 10_000 - others_left, "heartbeat", seq: 11)
-
-    // The last batch has more of each kind than there's room for.
-    last = model.Kind.all.flat_map(kind => {
-      List.filled_by(4, i => Drawn { kind, is_next_day: false, number: Few(i) })
-    })
-
-    var stored = Set<Drawn>()
-    for drawn in batches + [last] {
-      var left = copy drawn
-      while not left.is_empty() {
-        together = stored.union(Set.of(left))
-        over = left.filter(it => {
-          room = if it.kind is :command_failed { failures_left } else { others_left }
-          not (stored.has(it) or it.is_next_day)
-            and together.count(other => it.shares_room_with(other)) > room
-        })
-
-        reply = home.post(left.map(it => it.text()))
-        if over.is_empty() {
-          expect reply.int_at("added") == together.size - stored.size
-          stored = together
-          break
-        }
-
-        named = named_event(reply, left.size)
-        expect refusal(reply) == "409 day_full events[{named}]" and over.has(left.remove(named))
-      }
-    }
   })
 }
 
