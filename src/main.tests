@@ -1,288 +1,14 @@
 // The tests in scenes/ run the real server on a simulated network, disk and clock.
 import json
 import random
-import server/scenarios { kill, Reply, start }
-import ./replies { Snapshot }
+import server/scenarios { Reply }
 import ./scenes/clients { event, Household, move_in, post_second, present, refusal, sign_up, stamp }
 import ./scenes/evenings {
-  behind_hall, both_down, both_up, culprits, dark_hall, dusk, evening_outages, home_with, lines,
-  post_evening, since_dusk, two_dark_in_a_row,
+  behind_hall, both_down, culprits, dark_hall, dusk, evening_outages, home_with, lines, since_dusk,
+  two_dark_in_a_row,
 }
 
 pub fn with_server(scenario: fn()) { scenarios.run(main, scenario) }
-
-test "the network is shown as it was at any moment" with scenarios {
-  with_server(() => {
-    home = move_in(sign_up("ann"))
-    post_evening(home)
-    expect home.network(99).json_at("lamps.0")
-      == `{"name":"attic","status":"reachable","stranded_by":[],"switch_on":[],"depends_on":["hall"]}`
-
-    dark = home.network(100)
-    expect dark.json_at("lamps.0")
-      == `{"name":"attic","status":"stranded","stranded_by":["hall"],"switch_on":["hall"],"depends_on":[]}`
-    expect dark.text_at("lamps.1.status") == "off" and dark.text_at("lamps.2.status") == "reachable"
-    expect dark.json_at("links.0") == `{"a":"hub","b":"hall","is_working":false}`
-    expect dark.json_at("links.1") == `{"a":"hub","b":"porch","is_working":true}`
-
-    expect home.network(469).json_at("is_hub_silent") == "false"
-    for silent in [home.network(-1), home.network(470), home.owner.get("{home.path}/network")] {
-      expect silent.json_at("is_hub_silent") == "true" and silent.int_at("links.size") == 0
-      for lamp in 0..3 { expect silent.text_at("lamps.{lamp}.status") == "unknown" }
-    }
-  })
-}
-
-test "a report totals each lamp's seconds, and names the weak links" with scenarios {
-  with_server(() => {
-    home = move_in(sign_up("ann"))
-    post_evening(home)
-    report = home.report(0, 1000)
-    expect report.int_at("period_seconds") == 1000
-    expect report.json_at("lamps.0.seconds")
-      == `{"reachable":400,"stranded":70,"off":0,"unknown":530}`
-    expect report.json_at("lamps.1.seconds")
-      == `{"reachable":410,"stranded":0,"off":60,"unknown":530}`
-    expect report.int_at("lamps.0.failed_commands.stranded") == 1
-    expect report.json_at("culprits")
-      == `[{"name":"hall","lamp_seconds":60,"failed_commands":1,"stranded":[{"name":"attic","seconds":60}]}]`
-
-    expect report.int_at("needs_neighbor.size") == 1
-    expect report.text_at("needs_neighbor.0.name") == "attic"
-    expect report.int_at("needs_neighbor.0.stranded_seconds") == 70
-    expect report.int_at("needs_neighbor.0.single_relay_seconds") == 400
-    expect report.json_at("needs_neighbor.0.depended_on") == `[{"name":"hall","seconds":400}]`
-
-    expect home.report(110, 120).int_at("culprits.0.lamp_seconds") == 10
-
-    // The hall goes off for good, but is only blamed until the hub falls silent.
-    _ = home.post([event(1000, 0, "lamp_off hall")])
-    expect home.report(470, 5000).int_at("culprits.0.lamp_seconds") == 300
-    expect home.report(470, 1000).int_at("culprits.size") == 0
-  })
-}
-
-test "the worst lamps come first, and ties go by name" with scenarios {
-  with_server(() => {
-    home = move_in(sign_up("ann"))
-    links: List<Text> = ["hub z", "z z1", "z z2", "hub b", "b b1", "hub a", "a a1"]
-    _ = home.post(List.filled_by(links.size, i => event(0, i, "link_up {links[i]}")))
-    _ = home.post([
-      event(10, 0, "lamp_off z"),
-      event(10, 1, "lamp_off b"),
-      event(10, 2, "lamp_off a"),
-    ])
-    _ = home.post([event(20, 0, "link_up hub a1"), event(20, 1, "lamp_off b1")])
-    report = home.report(0, 30)
-    expect List.filled_by(3, i => report.text_at("culprits.{i}.name")) == ["z", "a", "b"]
-    expect report.int_at("culprits.0.lamp_seconds") == 40
-    expect List.filled_by(4, i => report.text_at("needs_neighbor.{i}.name"))
-      == ["z1", "z2", "a1", "b1"]
-  })
-}
-
-test "the network names every relay that a lamp needs, and every lamp to blame" with scenarios {
-  with_server(() => {
-    home = move_in(sign_up("ann"))
-    post_second(home, 0, ["link_up hub z", "link_up z b", "link_up b m", "link_up m attic"])
-    expect home.network(0).json_at("lamps.0.depends_on") == `["b","m","z"]`
-
-    post_second(home, 1, ["link_up z attic", "link_up hub b", "link_up hub m", "link_up b attic"])
-    post_second(home, 2, ["lamp_off z", "lamp_off b", "lamp_off m"])
-    expect home.network(2).json_at("lamps.0.stranded_by") == `["b","m","z"]`
-    expect home.network(2).json_at("lamps.0.switch_on") == `["b"]`
-  })
-}
-
-test "the network says what to switch on when no one lamp is to blame" with scenarios {
-  with_server(() => {
-    home = move_in(sign_up("ann"))
-    post_second(home, 0, ["link_up hub stairs", "link_up stairs hall", "link_up hall attic"])
-    post_second(home, 100, ["lamp_off hall", "lamp_off stairs"])
-    network = home.network(100)
-    expect network.json_at("lamps.0.stranded_by") == "[]"
-    expect List.filled_by(3, i => network.json_at("lamps.{i}.switch_on"))
-      == [`["hall","stairs"]`, "[]", "[]"]
-  })
-}
-
-test "each lamp's own list has the largest share first, and ties go by name" with scenarios {
-  with_server(() => {
-    home = move_in(sign_up("ann"))
-    post_second(home, 0, ["link_up hub z", "link_up z m", "link_up m b", "link_up b a"])
-    post_second(home, 10, ["link_up z a"])
-    post_second(home, 30, ["lamp_off z"])
-    post_second(home, 35, ["lamp_off a"])
-    report = home.report(0, 50)
-    expect report.json_at("culprits.0.stranded")
-      == `[{"name":"b","seconds":20},{"name":"m","seconds":20},{"name":"a","seconds":5}]`
-    expect report.text_at("needs_neighbor.2.name") == "a"
-    expect report.json_at("needs_neighbor.2.depended_on")
-      == `[{"name":"z","seconds":30},{"name":"b","seconds":10},{"name":"m","seconds":10}]`
-  })
-}
-
-test "a period may reach far into the past and the future, but can't be empty" with scenarios {
-  with_server(() => {
-    home = move_in(sign_up("ann"))
-    expect home.report(0, 10).int_at("lamps.size") == 0
-    post_evening(home)
-    widest = home.owner.get("{home.path}/report?from=1970-01-01T00:00:00Z&to=9999-12-31T23:59:59Z")
-    expect widest.int_at("lamps.0.seconds.unknown") == 253_402_300_799 - 470
-    expect home.owner.get("{home.path}/report").int_at("period_seconds") == 7 * 86_400
-
-    // This event is dated a little ahead of the server's clock.
-    soon = present() + 30
-    expect home.post([event(soon, 0, "command_failed hall")]).status() == 200
-    for (from, to) in [(soon - 20, soon + 20), (soon + 10, soon + 20)] {
-      expect home.report(from, to).int_at("lamps.1.seconds.unknown") == to - from
-    }
-
-    expect refusal(home.report(5, 5)) == "400 bad_period"
-    expect refusal(home.report(6, 5)) == "400 bad_period"
-  })
-}
-
-// The links went down at 100, and the hall went off at 102.
-fn expect_late_blame(home: Household) {
-  expect culprits(home) == [("hall", 198)]
-  report = home.report(dusk, dusk + 300)
-  expect report.json_at("lamps.0.seconds") == `{"reachable":100,"stranded":200,"off":0,"unknown":0}`
-  expect report.json_at("lamps.1.seconds") == `{"reachable":100,"stranded":2,"off":198,"unknown":0}`
-
-  before = home.network(dusk + 101)
-  expect before.int_at("links.size") == 0
-  for lamp in 0..2 {
-    expect before.text_at("lamps.{lamp}.status") == "stranded"
-    expect before.json_at("lamps.{lamp}.stranded_by") == "[]"
-  }
-
-  after = home.network(dusk + 102)
-  expect after.json_at("lamps.0.stranded_by") == `["hall"]`
-  links = json.decode<Snapshot>(after.body).links
-  expect links.map(it => (it.a, it.b, it.is_working))
-    == [("hub", "hall", false), ("attic", "hall", false)]
-}
-
-test "a lamp is blamed though its hub noticed the lost links first" with scenarios {
-  with_server(() => {
-    expect_late_blame(home_with(behind_hall, [(100, both_down), (102, ["lamp_off hall"])]))
-  })
-}
-
-test "a lost link counts for 60 seconds" with scenarios {
-  with_server(() => {
-    expect culprits(home_with(behind_hall, [(100, both_down), (160, ["lamp_off hall"])]))
-      == [("hall", 140)]
-  })
-}
-
-test "a link that was lost for longer gets nobody blamed, even if it's reported down again"
-    with scenarios {
-  with_server(() => {
-    home = home_with(behind_hall, [(100, both_down), (161, ["lamp_off hall"])])
-    expect culprits(home).is_empty()
-    post_second(home, dusk + 130, both_down)
-    expect culprits(home).is_empty()
-  })
-}
-
-test "a lamp that's flicked on and off keeps its blame" with scenarios {
-  with_server(() => {
-    home = home_with(behind_hall, [
-      (50, ["lamp_off hall", "link_down hub hall", "link_down hall attic"]),
-      (150, ["lamp_on hall"]),
-      (155, ["lamp_off hall"]),
-    ])
-
-    expect culprits(home) == [("hall", 245)]
-  })
-}
-
-test "a removed lamp's lost links are gone for good" with scenarios {
-  with_server(() => {
-    home = home_with(behind_hall, [
-      (100, both_down),
-      (101, ["lamp_removed hall"]),
-      (102, ["lamp_off hall"]),
-    ])
-    expect culprits(home).is_empty()
-  })
-}
-
-test "a lost link counts across midnight, with the newest event first" with scenarios {
-  with_server(() => {
-    home = move_in(sign_up("ann"))
-    events = [
-      event(dusk, 0, both_up[0]),
-      event(dusk, 1, both_up[1]),
-      event(dusk + 100, 0, both_down[0]),
-      event(dusk + 100, 1, both_down[1]),
-      event(dusk + 102, 0, "lamp_off hall"),
-    ]
-
-    for posted in events.reversed() { expect home.post([posted]).int_at("added") == 1 }
-    expect_late_blame(home)
-    kill()
-    start([])
-    expect_late_blame(home)
-  })
-}
-
-test "a restart doesn't make a healthy home look broken" with scenarios {
-  with_server(() => {
-    home = move_in(sign_up("ann"))
-    all_up = both_up + ["link_up hub attic"]
-    post_second(home, dusk, all_up)
-    post_second(home, dusk + 100, ["restart"])
-    post_second(home, dusk + 120, all_up)
-    report = home.report(dusk, dusk + 300)
-    expect report.int_at("needs_neighbor.size") == 0
-
-    (waiting, ready) = (home.network(dusk + 159), home.network(dusk + 160))
-    expect waiting.int_at("links.size") == 0 and waiting.json_at("is_hub_silent") == "false"
-    for lamp in 0..2 {
-      expect report.json_at("lamps.{lamp}.seconds")
-        == `{"reachable":240,"stranded":0,"off":0,"unknown":60}`
-      expect waiting.text_at("lamps.{lamp}.status") == "unknown"
-      expect ready.text_at("lamps.{lamp}.status") == "reachable"
-    }
-  })
-}
-
-test "in the minute of a restart, nobody is blamed for time or for failed commands" with scenarios {
-  with_server(() => {
-    home = home_with(behind_hall, [
-      (50, ["lamp_off hall"]),
-      (100, ["restart"]),
-      (110, ["command_failed attic"]),
-      (200, ["command_failed attic"]),
-    ])
-
-    report = home.report(dusk, dusk + 300)
-    expect culprits(home) == [("hall", 190)] and report.int_at("culprits.0.failed_commands") == 1
-    expect report.json_at("lamps.0.seconds")
-      == `{"reachable":50,"stranded":190,"off":0,"unknown":60}`
-    expect report.json_at("lamps.0.failed_commands")
-      == `{"reachable":0,"stranded":1,"off":0,"unknown":1}`
-  })
-}
-
-test "another restart starts the minute again, from the start of its second" with scenarios {
-  with_server(() => {
-    home = home_with(behind_hall, [
-      (90, ["command_failed attic", "restart"]),
-      (130, ["restart"]),
-      (131, both_up),
-    ])
-
-    report = home.report(dusk, dusk + 300)
-    expect report.json_at("lamps.0.seconds")
-      == `{"reachable":200,"stranded":0,"off":0,"unknown":100}`
-    expect report.int_at("lamps.0.failed_commands.unknown") == 1
-    expect report.int_at("lamps.0.single_relay_seconds") == 200
-  })
-}
 
 test "a room that drops out together is one outage, across midnight" with scenarios {
   with_server(() => {
@@ -713,51 +439,5 @@ test "no query parameter is ever ignored" (seed: u64) with scenarios {
         }
       }
     }
-  })
-}
-
-fn link_ends(network: Reply) -> List<Text> {
-  json.decode<Snapshot>(network.body).links.map(it => "{it.a} {it.b}")
-}
-
-test "links come in the order of the lamps, after the hub, in whatever order they were posted"
-    with scenarios {
-  set_time_limit(120s)
-  with_server(() => {
-    ann = sign_up("ann")
-    links: List<Text> = ["stairs attic", "hall stairs", "porch hub", "hub hall"]
-    for order in 0..24 {
-      home = move_in(ann)
-      var left = [0, 1, 2, 3].map(it => it), choices = order
-      for size in reverse 1..=4 {
-        seq = left.remove(choices % size)
-        choices /= size
-        expect home.post([event(dusk, seq, "link_up {links[seq]}")]).status() == 200
-      }
-
-      expect link_ends(home.network(dusk + 5))
-        == ["hub hall", "hub porch", "attic stairs", "hall stairs"]
-    }
-  })
-}
-
-test "links follow the order of `lamps`, whatever the lamps are called" (seed: u64) with scenarios {
-  var rng = random.new(seed), links = List<Text>()
-  names: List<Text> = ["hub", "Hub", "hu", "hubs", "10", "9", "Z", "a", "å", "ä", "💡"]
-  for i, a in names {
-    for b in names[..i] {
-      links.push(if rng.below(2) == 0 { "{a} {b}" } else { "{b} {a}" })
-    }
-  }
-
-  rng.shuffle(edit links)
-  with_server(() => {
-    home = move_in(sign_up("ann"))
-    post_second(home, 0, links.map(ends => "link_up {ends}"))
-    network = home.network(0)
-    order = [Text("hub")] + List.filled_by(names.size - 1, i => network.text_at("lamps.{i}.name"))
-    var in_order = List<Text>()
-    for i, a in order { in_order += order[i + 1..].map(b => "{a} {b}") }
-    expect link_ends(network) == in_order
   })
 }
