@@ -94,6 +94,22 @@ test "an invitation or a deletion that needed no password can still be repeated"
   })
 }
 
+test "an invitation or a deletion that has a password is done once, and its repeat is refused" {
+  with_server(() => {
+    (home, _) = (move_in(sign_up("ann")), sign_up("bob"))
+    (inviter, staff) = (home.owner.with_header("idempotency-key", "invite"), "{home.path}/staff")
+    invitation = body_with("bob", "ann password")
+    expect inviter.post(staff, invitation).status() == 201
+    expect refusal(inviter.post(staff, invitation)) == "409 already_done"
+    expect home.owner.get(staff).int_at("staff.size") == 1
+
+    deleter = home.owner.with_header("idempotency-key", "delete")
+    deletion = body_with(password: "ann password")
+    expect deleter.call("DELETE", home.path, deletion).status() == 204
+    expect refusal(deleter.call("DELETE", home.path, deletion)) == "409 already_done"
+  })
+}
+
 fn try_log_in(password: Str) -> Reply { anonymous().post("/login", body_with("ann", password)) }
 
 test "a new password ends every session, and keeps hub keys and invitations" {

@@ -4,7 +4,7 @@ import random
 import server/scenarios { Reply }
 import ../main { with_server }
 import ../replies { Snapshot }
-import ./clients { event, move_in, post_second, sign_up }
+import ./clients { event, move_in, post_second, present, sign_up }
 import ./evenings { dusk, post_evening }
 
 with scenarios
@@ -98,5 +98,16 @@ test "links follow the order of `lamps`, whatever the lamps are called" (seed: u
     var in_order = List<Text>()
     for i, a in order { in_order += order[i + 1..].map(b => "{a} {b}") }
     expect link_ends(network) == in_order
+  })
+}
+
+test "an event that's dated ahead doesn't count yet, though its lamp is listed" {
+  with_server(() => {
+    home = move_in(sign_up("ann"))
+    post_second(home, present() + 50, ["lamp_on hall"])
+    network = home.owner.get("{home.path}/network")
+    expect network.json_at("is_hub_silent") == "true"
+    expect network.text_at("lamps.0.name") == "hall"
+      and network.text_at("lamps.0.status") == "unknown"
   })
 }

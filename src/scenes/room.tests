@@ -23,6 +23,21 @@ test "a home has at most 255 lamps, and 10,000 events in a day besides failed co
   })
 }
 
+test "a failed command uses up a lamp's name" {
+  with_server(() => {
+    home = move_in(sign_up("ann"))
+    post_second(home, 0, ["command_failed ghost"])
+    report = home.report(0, 100)
+    expect report.text_at("lamps.0.name") == "ghost"
+    expect report.int_at("lamps.0.seconds.unknown") == 100
+    expect report.int_at("lamps.0.failed_commands.unknown") == 1
+
+    post_second(home, 1, List.filled_by(254, i => "command_failed {i}"))
+    expect refusal(home.post([event(2, 0, "lamp_on hall")])) == "409 too_many_lamps events[0]"
+    expect home.post([event(2, 0, "lamp_on ghost")]).int_at("added") == 1
+  })
+}
+
 // The scenes below fill the day that starts at this midnight.
 const day_start = -3 * 86_400
 

@@ -46,3 +46,20 @@ test "an invitation is for an account, and not for whoever has its name later" {
     expect home.owner.get("{home.path}/staff").int_at("staff.size") == 0
   })
 }
+
+test "a page has 50 invitations unless it's asked for 1 to 200" {
+  with_server(() => {
+    (ann, bob) = (sign_up("ann"), sign_up("bob"))
+    for _ in 0..51 { _ = move_in(ann).invite("bob") }
+    first = bob.get("/invitations")
+    rest = bob.get("/invitations?from={first.text_at("next").percent_encode()}")
+    expect first.int_at("homes.size") == 50
+    expect rest.int_at("homes.size") == 1 and rest.json_at("next") == "null"
+    expect not first.contains(rest.text_at("homes.0.id"))
+
+    expect bob.get("/invitations?limit=200").int_at("homes.size") == 51
+    for limit in [0, 201] {
+      expect refusal(bob.get("/invitations?limit={limit}")) == "400 bad_request limit"
+    }
+  })
+}
