@@ -26,11 +26,7 @@ pub fn explain(mesh: Mesh, ranks: Ranks) -> Explanation {
   var explanation = Explanation { mesh: proof_only(mesh), status }
   if status.has(:stranded) and status.has(:off) {
     for lamp, switch_on in find_switch_on(mesh, ranks) {
-      explanation.causes[lamp].switch_on = switch_on
-    }
-
-    for blamed in blame {
-      explanation.causes[blamed.lamp].stranded_by.add(blamed.relay)
+      explanation.causes[lamp] = Cause { stranded_by: blame[lamp], switch_on }
     }
   }
 

@@ -6,30 +6,30 @@ import ./relays
 
 pub type Status = reachable | stranded | off | unknown
 
-// `lamp` needs `relay` to reach the hub.
-pub data Reliance { lamp: Node, relay: Node }
+// A set of relays for each lamp.
+pub type RelaysByLamp = [NodeSet; node_count]
 
 pub type Diagnosis {
   pub readonly mesh: ProofOnly<Mesh>,
   pub readonly status: [Status; node_count],
 
-  // The lamp is stranded, and restoring the relay would reconnect it.
-  pub readonly blame: Set<Reliance>,
+  // For each stranded lamp, the relays that would each reconnect it if they were switched on.
+  pub readonly blame: RelaysByLamp,
 
   // For each reachable lamp, the relays whose loss would strand it.
-  pub readonly dependence: [NodeSet; node_count],
+  pub readonly dependence: RelaysByLamp,
 }
   claim every lamp: Node { @status[lamp] == status_in(@mesh, lamp) }
   claim every relay: Node, lamp: Node {
-    @blame.has(Reliance { lamp, relay }) == deserves_blame(@mesh, relay, lamp)
+    @blame[lamp].has(relay) == deserves_blame(@mesh, relay, lamp)
   }
 
   claim every relay: Node, lamp: Node {
     @dependence[lamp].has(relay) == depends_on(@mesh, relay, lamp)
   }
 
-  claim every blamed in @blame {
-    @status[blamed.relay] is :off and @status[blamed.lamp] is :stranded
+  claim every relay: Node, lamp: Node {
+    if @blame[lamp].has(relay) { @status[relay] is :off and @status[lamp] is :stranded }
   }
 
 spec fn is_stranded(mesh: Mesh, lamp: Node) -> Bool {
@@ -76,10 +76,10 @@ pub fn diagnose(mesh: Mesh) -> Diagnosis {
   Diagnosis { mesh: proof_only(mesh), status, blame, dependence: find_dependence(mesh, status) }
 }
 
-pub fn find_status_and_blame(mesh: Mesh) -> ([Status; node_count], Set<Reliance>) {
+pub fn find_status_and_blame(mesh: Mesh) -> ([Status; node_count], RelaysByLamp) {
   claim every lamp: Node { result.0[lamp] == status_in(mesh, lamp) }
   claim every relay: Node, lamp: Node {
-    result.1.has(Reliance { lamp, relay }) == deserves_blame(mesh, relay, lamp)
+    result.1[lamp].has(relay) == deserves_blame(mesh, relay, lamp)
   }
 
   island = mesh.islands()
@@ -91,7 +91,7 @@ pub fn find_status_and_blame(mesh: Mesh) -> ([Status; node_count], Set<Reliance>
 
   blame = find_blame(mesh, island, status)
   prove every relay: Node, lamp: Node {
-    blame.has(Reliance { lamp, relay }) == deserves_blame(mesh, relay, lamp)
+    blame[lamp].has(relay) == deserves_blame(mesh, relay, lamp)
   } by {
     if relay != hub and mesh.power[relay] is :off and is_stranded(mesh, lamp) {
       restoring_joins_islands(mesh, island, relay, lamp)
@@ -101,7 +101,7 @@ pub fn find_status_and_blame(mesh: Mesh) -> ([Status; node_count], Set<Reliance>
   (status, blame)
 }
 
-fn find_dependence(mesh: Mesh, status: [Status; node_count]) -> [NodeSet; node_count] {
+fn find_dependence(mesh: Mesh, status: [Status; node_count]) -> RelaysByLamp {
   proved require every lamp: Node { status[lamp] == status_in(mesh, lamp) }
   claim every relay: Node, lamp: Node { result[lamp].has(relay) == depends_on(mesh, relay, lamp) }
 
@@ -123,9 +123,9 @@ fn find_blame(
   mesh: Mesh,
   island: [Node; node_count],
   status: [Status; node_count],
-) -> Set<Reliance> {
+) -> RelaysByLamp {
   claim every relay: Node, lamp: Node {
-    result.has(Reliance { lamp, relay })
+    result[lamp].has(relay)
       == (relay != hub
         and status[relay] is :off
         and status[lamp] is :stranded
@@ -133,13 +133,13 @@ fn find_blame(
         and has_link_to(mesh, mesh.links, island, relay, island[lamp]))
   }
 
-  var blame = Set<Reliance>()
+  var blame = [NodeSet.empty(); node_count]
   if not status.has(:stranded) { return blame }
 
   touches = touched_islands(mesh, island)
   for relay in 1..node_count {
     invariant every r: Node, l: Node {
-      blame.has(Reliance { lamp: l, relay: r })
+      blame[l].has(r)
         == (0 < r < relay
           and status[r] is :off
           and status[l] is :stranded
@@ -151,14 +151,12 @@ fn find_blame(
     spec earlier = blame
     for lamp in 0..node_count {
       invariant every r: Node, l: Node {
-        blame.has(Reliance { lamp: l, relay: r })
-          == (earlier.has(Reliance { lamp: l, relay: r })
+        blame[l].has(r)
+          == (earlier[l].has(r)
             or (r == relay and l < lamp and status[l] is :stranded and touches[r][island[l]]))
       }
 
-      if status[lamp] is :stranded and touches[relay][island[lamp]] {
-        blame.add(Reliance { lamp: Node(lamp), relay: Node(relay) })
-      }
+      if status[lamp] is :stranded and touches[relay][island[lamp]] { blame[lamp].add(Node(relay)) }
     }
   }
 

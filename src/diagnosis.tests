@@ -11,15 +11,9 @@ fn mesh_of(count: Node, links: [(Node, Node)], off: [Node] = []) -> Mesh {
 }
 
 // Each pair is a relay and a lamp.
-fn pairs(reliances: [Reliance]) -> List<(Node, Node)> {
-  reliances.map(it => (it.relay, it.lamp)).sorted()
-}
-
-fn Diagnosis.dependence_list(self) -> List<Reliance> {
-  nodes = List.filled_by(node_count, i => Node(i))
-  nodes.flat_map(lamp => nodes
-    .filter(it => @dependence[lamp].has(it))
-    .map(relay => Reliance { lamp, relay }))
+pub fn pairs(relays: RelaysByLamp) -> List<(Node, Node)> {
+  lamps = List.filled_by(node_count, i => Node(i))
+  lamps.flat_map(lamp => relays[lamp].list().map(relay => (relay, lamp))).sorted()
 }
 
 const chain: List<(Node, Node)> = [(0, 1), (1, 2), (2, 3)]
@@ -28,41 +22,41 @@ const diamond: List<(Node, Node)> = [(0, 1), (0, 2), (1, 3), (2, 3)]
 test "switching off a relay strands the lamps behind it" {
   found = diagnose(mesh_of(3, chain, off: [1]))
   expect found.status[1..5] == [:off, :stranded, :stranded, :unknown]
-  expect pairs(found.blame.keys()) == [(1, 2), (1, 3)]
+  expect pairs(found.blame) == [(1, 2), (1, 3)]
 }
 
 test "nobody is blamed if it would take two lamps to reconnect one" {
   found = diagnose(mesh_of(3, chain, off: [1, 2]))
-  expect found.status[3] is :stranded and found.blame.is_empty()
+  expect found.status[3] is :stranded and pairs(found.blame).is_empty()
 }
 
 test "both lamps are blamed if either would reconnect one" {
   expect diagnose(mesh_of(3, diamond, off: [1])).status[3] is :reachable
-  expect pairs(diagnose(mesh_of(3, diamond, off: [1, 2])).blame.keys()) == [(1, 3), (2, 3)]
+  expect pairs(diagnose(mesh_of(3, diamond, off: [1, 2])).blame) == [(1, 3), (2, 3)]
 }
 
 test "a lamp depends on each relay that all of its routes pass through" {
-  expect pairs(diagnose(mesh_of(3, chain)).dependence_list()) == [(1, 2), (1, 3), (2, 3)]
-  expect diagnose(mesh_of(3, diamond)).dependence_list().is_empty()
-  expect pairs(diagnose(mesh_of(3, diamond, off: [1])).dependence_list()) == [(2, 3)]
+  expect pairs(diagnose(mesh_of(3, chain)).dependence) == [(1, 2), (1, 3), (2, 3)]
+  expect pairs(diagnose(mesh_of(3, diamond)).dependence).is_empty()
+  expect pairs(diagnose(mesh_of(3, diamond, off: [1])).dependence) == [(2, 3)]
 
   // Lamp 4 has two neighbors, but both are behind lamp 1.
   behind_one = diagnose(mesh_of(4, [(0, 1), (1, 2), (1, 3), (2, 4), (3, 4)]))
-  expect pairs(behind_one.dependence_list()) == [(1, 2), (1, 3), (1, 4)]
+  expect pairs(behind_one.dependence) == [(1, 2), (1, 3), (1, 4)]
 }
 
 test "the last lamp of the longest chain depends on all the others" {
   links = List.filled_by(255, i => (Node(i), Node(i + 1)))
-  expect diagnose(mesh_of(255, links)).dependence_list().count(it => it.lamp == 255) == 254
-  expect diagnose(mesh_of(255, links, off: [1])).blame.size == 254
+  expect diagnose(mesh_of(255, links)).dependence[255].list().size == 254
+  expect pairs(diagnose(mesh_of(255, links, off: [1])).blame).size == 254
 }
 
 test "no lamp in the longest ring depends on another, until one goes off" {
   links = List.filled_by(256, i => (Node(i), Node((i + 1) % 256)))
-  expect diagnose(mesh_of(255, links)).dependence_list().is_empty()
+  expect pairs(diagnose(mesh_of(255, links)).dependence).is_empty()
 
-  broken = diagnose(mesh_of(255, links, off: [100])).dependence_list()
-  expect broken.count(it => it.lamp == 99) == 98 and broken.count(it => it.lamp == 101) == 154
+  broken = diagnose(mesh_of(255, links, off: [100])).dependence
+  expect broken[99].list().size == 98 and broken[101].list().size == 154
 }
 
 test "every network of four lamps is diagnosed as the model does it" {
@@ -114,6 +108,6 @@ fn expect_as_model(count: Node, links: [(Node, Node)], off: [Node]) {
     }
   }
 
-  expect pairs(found.blame.keys()) == blame
-  expect pairs(found.dependence_list()) == dependence
+  expect pairs(found.blame) == blame
+  expect pairs(found.dependence) == dependence
 }

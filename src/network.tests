@@ -1,4 +1,4 @@
-import ./diagnosis { diagnose, Reliance }
+import ./diagnosis { diagnose, pairs }
 
 fn up(a: Node, b: Node) -> Change { :link_up(Link.between(a, b)) }
 
@@ -12,9 +12,7 @@ fn after(seconds: [List<Change>]) -> Mesh {
   network.mesh()
 }
 
-fn blames_relay(mesh: Mesh) -> Bool {
-  diagnose(mesh).blame.keys() == [Reliance { lamp: 2, relay: 1 }]
-}
+fn blames_relay(mesh: Mesh) -> Bool { pairs(diagnose(mesh).blame) == [(1, 2)] }
 
 test "links that go down as a lamp goes off, or later, are its last known links" {
   expect blames_relay(after([[:lamp_off(1)]]))

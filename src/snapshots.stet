@@ -5,7 +5,7 @@ import server/http { Request, SignedIn }
 import server/verbs { Verbs }
 import ./access
 import ./advice { find_switch_on, is_best_advice }
-import ./diagnosis { depends_on, deserves_blame, diagnose, Diagnosis, Reliance, Status, status_in }
+import ./diagnosis { depends_on, deserves_blame, diagnose, Diagnosis, Status, status_in }
 import ./events { Roster }
 import ./history
 import ./mesh { hub, Link, Mesh, Node, per_node }
@@ -104,7 +104,7 @@ fn lamp_reply(
   proved require is_best_advice(switch_on, found.mesh, lamp)
   claim if roster.is_lamp(lamp) { describes(result, roster, found.mesh, lamp) }
 
-  blamed = lamps.filter(relay => found.blame.has(Reliance { lamp, relay }))
+  blamed = lamps.filter(relay => found.blame[lamp].has(relay))
   needed = lamps.filter(relay => found.dependence[lamp].has(relay))
   advised = lamps.filter(relay => switch_on.has(relay)).map(relay => Text(roster.name(relay)))
   prove names_just(advised, roster, relay => switch_on.has(relay))

@@ -1,9 +1,8 @@
 // Running totals of how a home's lamps spent their time.
 import ./diagnosis {
-  depends_on, deserves_blame, Diagnosis, has_single_relay, Reliance, Status, status_in,
+  depends_on, deserves_blame, Diagnosis, has_single_relay, RelaysByLamp, Status, status_in,
 }
 import ./mesh { Mesh, Node, node_count }
-import ./node_sets { NodeSet }
 
 pub data ByStatus { reachable: Size = 0, stranded: Size = 0, off: Size = 0, unknown: Size = 0 }
 
@@ -32,44 +31,22 @@ pub type ByPair = List<[Size; node_count]> where it.size == node_count
 
 fn no_pairs() -> ByPair { List.filled(node_count, [0; node_count]) }
 
-fn add_to_pairs(edit amounts: ByPair, pairs: Set<Reliance>, amount: Size) {
+fn add_to_pairs(edit amounts: ByPair, relays: RelaysByLamp, amount: Size) {
   claim every relay: Node, lamp: Node {
     amounts[relay][lamp]
-      == (old amounts)[relay][lamp] + if pairs.has(Reliance { lamp, relay }) { amount } else { 0 }
-  }
-
-  for pair in pairs {
-    invariant every relay: Node, lamp: Node {
-      amounts[relay][lamp]
-        == (old amounts)[relay][lamp]
-          + if pairs.has(Reliance { lamp, relay }) and not _rest.has(Reliance { lamp, relay }) {
-            amount
-          } else {
-            0
-          }
-    }
-
-    amounts[pair.relay][pair.lamp] += amount
-  }
-}
-
-fn add_dependence(edit amounts: ByPair, dependence: [NodeSet; node_count], amount: Size) {
-  claim every relay: Node, lamp: Node {
-    amounts[relay][lamp]
-      == (old amounts)[relay][lamp] + if dependence[lamp].has(relay) { amount } else { 0 }
+      == (old amounts)[relay][lamp] + if relays[lamp].has(relay) { amount } else { 0 }
   }
 
   for lamp in 0..node_count {
-    var left = copy dependence[lamp]
+    var left = copy relays[lamp]
     while left.pop() is some(relay) {
       invariant every r: Node {
-        if left.has(r) { dependence[lamp].has(r) }
+        if left.has(r) { relays[lamp].has(r) }
       }
 
       invariant every r: Node, l: Node {
         is_done = l < lamp or (l == lamp and not left.has(r))
-        amounts[r][l]
-          == (old amounts)[r][l] + if is_done and dependence[l].has(r) { amount } else { 0 }
+        amounts[r][l] == (old amounts)[r][l] + if is_done and relays[l].has(r) { amount } else { 0 }
       }
 
       amounts[relay][lamp] += amount
@@ -130,8 +107,7 @@ pub fn Tally.add_known(edit self, found: Diagnosis, span: Size) {
 
   claim every relay: Node, lamp: Node {
     @blame_seconds[relay][lamp]
-      == (old @blame_seconds)[relay][lamp]
-        + if found.blame.has(Reliance { lamp, relay }) { span } else { 0 }
+      == (old @blame_seconds)[relay][lamp] + if found.blame[lamp].has(relay) { span } else { 0 }
   }
 
   for lamp in 0..node_count {
@@ -153,7 +129,7 @@ pub fn Tally.add_known(edit self, found: Diagnosis, span: Size) {
   }
 
   add_to_pairs(edit @blame_seconds, found.blame, span)
-  add_dependence(edit @dependence_seconds, found.dependence, span)
+  add_to_pairs(edit @dependence_seconds, found.dependence, span)
   @elapsed += span
   @meshes = proof_only(@meshes + repeated(found.mesh, span))
 }
@@ -170,9 +146,8 @@ pub fn Tally.add_unknown(edit self, span: Size) {
 
 pub fn Tally.add_failed_command(edit self, found: Diagnosis, lamp: Node) {
   @failed_commands[lamp] = @failed_commands[lamp].plus(found.status[lamp], 1)
-  for blamed in found.blame {
-    if blamed.lamp == lamp { @blame_commands[blamed.relay] += 1 }
-  }
+  var blamed = copy found.blame[lamp]
+  while blamed.pop() is some(relay) { @blame_commands[relay] += 1 }
 }
 
 pub fn Tally.add_unknown_failed_command(edit self, lamp: Node) {
