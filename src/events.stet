@@ -2,6 +2,7 @@
 import server/store
 import ./mesh { hub, Node, node_count, Ranks }
 import ./network { Change, Lamp }
+import ./node_sets { NodeSet }
 
 // Orders the events of one second, and tells a repeat from a new event.
 pub type Sequence = Int where it >= 0
@@ -70,10 +71,18 @@ pub fn Roster.lamps(self) -> List<Node> {
   numbered.sorted_by(lamp => @name(lamp))
 }
 
+// The hub's rank is 0, and the lamps' start at 1.
 pub fn Roster.ranks(self) -> Ranks {
   var ranks: Ranks = [0; node_count]
-  for rank, lamp in @lamps() { ranks[lamp] = Node(rank) }
+  for i, lamp in @lamps() { ranks[lamp] = Node(i + 1) }
   ranks
+}
+
+// `ranks` are this roster's, which a reply only works out once.
+pub fn Roster.sorted_names(self, lamps: NodeSet, ranks: Ranks) -> List<Text> {
+  claim if not lamps.has(hub) { names_just(result, self, lamp => lamps.has(lamp)) }
+
+  lamps.list().sorted_by(lamp => ranks[lamp]).map(lamp => Text(@name(lamp)))
 }
 
 pub fn Roster.find_or_add(edit self, name: Str) -> Node {
@@ -90,4 +99,16 @@ pub fn Roster.find_or_add(edit self, name: Str) -> Node {
   if @names.size == node_count { fail TooManyLamps {} }
   @names.push(name)
   Node(@names.size - 1)
+}
+
+// Whether `names` has each of the roster's lamps that's wanted, and nothing else.
+pub spec fn names_just(names: [Text], roster: Roster, is_wanted: fn(Node) -> Bool) -> Bool {
+  (every name in names {
+    any lamp: Node { roster.has_lamp(lamp, name) and is_wanted(lamp) }
+  })
+    and every lamp: Node {
+      if roster.is_lamp(lamp) and is_wanted(lamp) {
+        any name in names { roster.has_lamp(lamp, name) }
+      }
+    }
 }

@@ -7,7 +7,7 @@ pub type Node = u8
 pub const hub: Node = 0
 pub const node_count = 256
 
-// Each lamp's position in the order of their names.
+// Each node's position in a reply's order, which has the hub first and then the lamps by name.
 pub type Ranks = [Node; node_count]
 
 pub fn per_node<T: Plain + Equal>(value_of: pure fn(Node) -> T) -> [T; node_count] {

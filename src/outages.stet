@@ -125,24 +125,20 @@ fn parse_cursor(text: Str, roster: Roster) -> Cursor? {
 fn outage_reply(roster: Roster, ranks: Ranks, outage: Outage) -> OutageReply {
   course = outage.course
   OutageReply {
-    lamps: names(roster, outage.lamps),
+    lamps: roster.sorted_names(outage.lamps, ranks),
     from: timestamp(course.from),
     to: timestamp(course.to),
     seconds: course.to - course.from,
     before: course.before,
     after: course.after,
     causes: course.causes.map(((cause, seconds)) => CauseReply {
-      stranded_by: names(roster, cause.stranded_by),
-      switch_on: names(roster, cause.switch_on),
+      stranded_by: roster.sorted_names(cause.stranded_by, ranks),
+      switch_on: roster.sorted_names(cause.switch_on, ranks),
       seconds,
     }),
     culprit: find_culprit(course.causes, ranks).map(lamp => Text(roster.name(lamp))),
     failed_commands: outage.failed_commands,
   }
-}
-
-fn names(roster: Roster, lamps: NodeSet) -> List<Text> {
-  lamps.list().map(lamp => Text(roster.name(lamp))).sorted()
 }
 
 fn timestamp(second: Second) -> Timestamp { Timestamp.of(Moment.from_seconds(second)) }

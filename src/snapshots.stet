@@ -6,9 +6,9 @@ import server/verbs { Verbs }
 import ./access
 import ./advice { find_switch_on, is_best_advice }
 import ./diagnosis { depends_on, deserves_blame, diagnose, Diagnosis, Status, status_in }
-import ./events { Roster }
+import ./events { names_just, Roster }
 import ./history
-import ./mesh { hub, Link, Mesh, Node, per_node }
+import ./mesh { Link, Mesh, Node, Ranks }
 import ./network { Second }
 import ./node_sets { NodeSet }
 import ./queries
@@ -72,13 +72,12 @@ fn snapshot(state: State, viewer: access.Viewer, second: Second, now: Second) ->
 // which events came first.
 fn link_replies(roster: Roster, mesh: Mesh) -> List<LinkReply> {
   ranks = roster.ranks()
-  place = per_node(node => if node == hub { 0 } else { Int(ranks[node]) + 1 })
   ordered = mesh.links.map(link => {
     (low, high) = (link.low, link.high)
-    if place[low] < place[high] { (low, high) } else { (high, low) }
+    if ranks[low] < ranks[high] { (low, high) } else { (high, low) }
   })
 
-  ordered.sorted_by(((a, b)) => (place[a], place[b])).map(((a, b)) => LinkReply {
+  ordered.sorted_by(((a, b)) => (ranks[a], ranks[b])).map(((a, b)) => LinkReply {
     a: roster.name(a),
     b: roster.name(b),
     is_working: mesh.carries(Link.between(a, b)),
@@ -88,32 +87,27 @@ fn link_replies(roster: Roster, mesh: Mesh) -> List<LinkReply> {
 fn lamp_replies(roster: Roster, mesh: Mesh) -> List<LampReply> {
   claim lists_lamps(result, roster, mesh)
 
-  (found, switch_on) = (diagnose(mesh), find_switch_on(mesh, roster.ranks()))
-  lamps = roster.lamps()
-  lamps.map(lamp => lamp_reply(roster, lamps, found, switch_on[lamp], lamp))
+  ranks = roster.ranks()
+  (found, switch_on) = (diagnose(mesh), find_switch_on(mesh, ranks))
+  roster.lamps().map(lamp => lamp_reply(roster, ranks, found, switch_on[lamp], lamp))
 }
 
 fn lamp_reply(
   roster: Roster,
-  lamps: [Node],
+  ranks: Ranks,
   found: Diagnosis,
   switch_on: NodeSet,
   lamp: Node,
 ) -> LampReply {
-  proved require every node: Node { lamps.has(node) == roster.is_lamp(node) }
   proved require is_best_advice(switch_on, found.mesh, lamp)
   claim if roster.is_lamp(lamp) { describes(result, roster, found.mesh, lamp) }
 
-  blamed = lamps.filter(relay => found.blame[lamp].has(relay))
-  needed = lamps.filter(relay => found.dependence[lamp].has(relay))
-  advised = lamps.filter(relay => switch_on.has(relay)).map(relay => Text(roster.name(relay)))
-  prove names_just(advised, roster, relay => switch_on.has(relay))
   LampReply {
     name: roster.name(lamp),
     status: found.status[lamp],
-    stranded_by: blamed.map(relay => Text(roster.name(relay))),
-    switch_on: advised,
-    depends_on: needed.map(relay => Text(roster.name(relay))),
+    stranded_by: roster.sorted_names(found.blame[lamp], ranks),
+    switch_on: roster.sorted_names(switch_on, ranks),
+    depends_on: roster.sorted_names(found.dependence[lamp], ranks),
   }
 }
 
@@ -140,15 +134,4 @@ spec fn is_advice(names: [Text], roster: Roster, mesh: Mesh, lamp: Node) -> Bool
   any lamps: NodeSet {
     is_best_advice(lamps, mesh, lamp) and names_just(names, roster, relay => lamps.has(relay))
   }
-}
-
-spec fn names_just(names: [Text], roster: Roster, is_wanted: fn(Node) -> Bool) -> Bool {
-  (every name in names {
-    any lamp: Node { roster.has_lamp(lamp, name) and is_wanted(lamp) }
-  })
-    and every lamp: Node {
-      if roster.is_lamp(lamp) and is_wanted(lamp) {
-        any name in names { roster.has_lamp(lamp, name) }
-      }
-    }
 }
