@@ -11,7 +11,7 @@ import ./events { Event, Events, Roster }
 import ./mesh { Mesh, Node, Ranks }
 import ./network { Network, Second }
 import ./outage_search { Search }
-import ./pages { Page, Query }
+import ./pages { Page, Selection }
 import ./runs { lists_outages }
 import ./state { Day, State }
 import ./stretches { Trace }
@@ -351,7 +351,7 @@ pub fn outages(
   period: Period,
   now: Second,
   ranks: Ranks,
-  query: Query,
+  selection: Selection,
 ) -> Page {
   // Its outages are those of the networks that the home's stored events give for each second.
   claim if succeeds and has_true_checkpoints(state.past(), viewer) {
@@ -359,11 +359,11 @@ pub fn outages(
       trace.from == period.from
         and trace.end() == period.to + 1
         and traces_history(trace, state.events.contents(), viewer, now)
-        and lists_outages(result, query, trace, period.to)
+        and lists_outages(result, selection, trace, period.to)
     }
   }
 
-  var search = Search(network_before(state, viewer, period.from), period, now, ranks, query)
+  var search = Search(network_before(state, viewer, period.from), period, now, ranks, selection)
   end = min(period.to, now) + 1
   follow(state.events, viewer, edit search, end)
   search.finish()
@@ -374,7 +374,7 @@ fn follow(table: EventTable, viewer: Viewer, edit search: Search, end: Second) {
   proved require search.runs.position == search.period.from
   proved require end == min(search.period.to, search.now) + 1
   claim search.period == old search.period and search.now == old search.now
-  claim search.runs.picker.query == old search.runs.picker.query
+  claim search.runs.picker.selection == old search.runs.picker.selection
   claim if succeeds
       and is_replayed(old search.network, table.contents(), viewer, search.period.from)
       and traces_history(old search.runs.trace, table.contents(), viewer, search.now) {
@@ -390,7 +390,7 @@ fn follow(table: EventTable, viewer: Viewer, edit search: Search, end: Second) {
   spec var next = from
   for row in table.all().from((home, from)).before((home, end)) {
     invariant search.period == old search.period and search.now == old search.now
-    invariant search.runs.picker.query == old search.runs.picker.query
+    invariant search.runs.picker.selection == old search.runs.picker.selection
     invariant search.runs.position <= next <= search.runs.position + 1 and next <= max(end, from)
     invariant every key: (Text, Second) {
       _rest.rows_left().has(key)

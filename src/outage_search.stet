@@ -2,7 +2,7 @@
 import ./causes { explain, Explanation }
 import ./mesh { Ranks }
 import ./network { Change, Network, Second }
-import ./pages { Page, Query }
+import ./pages { Page, Selection }
 import ./runs { lists_outages, Runs }
 import ./stretches { Trace }
 import ./timeline { Period }
@@ -26,13 +26,13 @@ pub fn Search.new(
   period: Period,
   now: Second,
   ranks: Ranks,
-  query: Query,
+  selection: Selection,
 ) -> Search {
-  claim result.period == period and result.now == now and result.runs.picker.query == query
+  claim result.period == period and result.now == now and result.runs.picker.selection == selection
   claim identical(result.network, old network) and result.runs.position == period.from
   claim every mesh in result.runs.trace.meshes { result.network.shows(mesh, period.from - 1, now) }
 
-  runs = Runs(period.from, explain(network.mesh_at(period.from - 1, now), ranks), query, ranks)
+  runs = Runs(period.from, explain(network.mesh_at(period.from - 1, now), ranks), selection, ranks)
   found = explain(network.mesh(), ranks)
   Search { period, now, ranks, network, found, runs }
 }
@@ -41,7 +41,9 @@ pub fn Search.new(
 // period, which says how the last outages end.
 pub fn Search.record(edit self, second: Second, changes: [Change]) {
   require @runs.position <= second <= @period.to
-  claim @period == old @period and @now == old @now and @runs.picker.query == old @runs.picker.query
+  claim @period == old @period
+    and @now == old @now
+    and @runs.picker.selection == old @runs.picker.selection
   claim if (old @network).is_tidy(second) { @network.follows(old @network, second, changes) }
   claim @runs.position == second and adds_network(old self, @runs.trace, second)
 
@@ -58,7 +60,7 @@ pub fn Search.record(edit self, second: Second, changes: [Change]) {
 pub fn Search.finish(take self) -> Page {
   claim any trace: Trace {
     adds_network(old self, trace, (old @period).to + 1)
-      and lists_outages(result, old @runs.picker.query, trace, (old @period).to)
+      and lists_outages(result, old @runs.picker.selection, trace, (old @period).to)
   }
 
   @advance(@period.to)
@@ -69,7 +71,7 @@ pub fn Search.finish(take self) -> Page {
 // Adds the seconds up to `end`, in which the hub sent nothing new.
 fn Search.advance(edit self, end: Second) {
   require @runs.position <= end <= @period.to
-  claim @runs.position == end and @runs.picker.query == old @runs.picker.query
+  claim @runs.position == end and @runs.picker.selection == old @runs.picker.selection
   claim adds_network(old self, @runs.trace, end)
 
   restarting = @network.restarting_seconds(@runs.position, end)

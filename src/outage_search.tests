@@ -42,8 +42,8 @@ fn Case.ranks(self) -> Ranks {
   ranks
 }
 
-fn Case.page(self, query: Query) -> Page {
-  var search = Search(@start(), @period, @now, @ranks(), query)
+fn Case.page(self, selection: Selection) -> Page {
+  var search = Search(@start(), @period, @now, @ranks(), selection)
   @replay(@period.from, @period.to + 1, (second, changes) => search.record(second, changes))
   search.finish()
 }
@@ -59,7 +59,7 @@ fn Case.search(
   var outages = List<Outage>(), cursor: Cursor? = none, count = 0
   loop {
     limit = limits[count % limits.size]
-    page = @page(Query { lamps, culprit, min_seconds, cursor, limit })
+    page = @page(Selection { lamps, culprit, min_seconds, cursor, limit })
     expect page.outages.size == limit or (page.outages.size < limit and page.next is none)
     expect cursor is none or not page.outages.is_empty()
     outages += page.outages

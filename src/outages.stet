@@ -12,7 +12,7 @@ import ./history
 import ./mesh { Node, Ranks }
 import ./network { Second }
 import ./node_sets { NodeSet }
-import ./pages { Cursor, PageSize, Query }
+import ./pages { Cursor, PageSize, Selection }
 import ./queries
 import ./reports { requested_period }
 import ./runs { Outage }
@@ -73,7 +73,7 @@ fn list(
   now: Second,
 ) -> OutageList {
   roster = history.roster(state, viewer)
-  query = Query {
+  selection = Selection {
     lamps: wanted.lamps(roster),
     culprit: wanted.checked_culprit(roster),
     min_seconds: wanted.min_seconds,
@@ -82,7 +82,7 @@ fn list(
   }
 
   ranks = roster.ranks()
-  page = history.outages(state, viewer, period, now, ranks, query)
+  page = history.outages(state, viewer, period, now, ranks, selection)
   OutageList {
     from: timestamp(period.from),
     to: timestamp(period.to),

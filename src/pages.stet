@@ -10,7 +10,8 @@ pub type PageSize = Int where 1 <= it <= 500
 // An outage's first second and its first lamp by name, which no other outage has both of.
 pub data Cursor { from: Int, lamp: Node }
 
-pub data Query {
+// Which outages a page is to have.
+pub data Selection {
   lamps: NodeSet,
   culprit: Node?,
   min_seconds: Int,
@@ -25,14 +26,14 @@ pub spec fn Page.has(self, stretch: Stretch) -> Bool {
 }
 
 // Whether it asks for a first page, with outages of any length and any culprit.
-pub spec fn Query.skips_none(self) -> Bool {
+pub spec fn Selection.skips_none(self) -> Bool {
   @cursor is none and @min_seconds <= 1 and @culprit is none
 }
 
 data Entry { cursor: Cursor, outage: Outage }
 
 pub type Picker {
-  pub readonly query: Query,
+  pub readonly selection: Selection,
   ranks: Ranks,
 
   // The page so far, and one more outage to show that there's a next page. The last is on top.
@@ -44,12 +45,14 @@ pub spec fn Picker.has(self, stretch: Stretch) -> Bool {
 }
 
 // Whether all of the outages so far belong on the page.
-pub spec fn Picker.is_whole(self) -> Bool { @query.skips_none() and @kept.size <= @query.limit }
+pub spec fn Picker.is_whole(self) -> Bool {
+  @selection.skips_none() and @kept.size <= @selection.limit
+}
 
-pub fn Picker.new(query: Query, ranks: Ranks) -> Picker {
-  claim result.query == query and every stretch: Stretch { not result.has(stretch) }
+pub fn Picker.new(selection: Selection, ranks: Ranks) -> Picker {
+  claim result.selection == selection and every stretch: Stretch { not result.has(stretch) }
 
-  Picker { query, ranks }
+  Picker { selection, ranks }
 }
 
 // The latest outage comes first, and ties go by name.
@@ -61,12 +64,12 @@ fn comes_after(a: Cursor, b: Cursor, ranks: Ranks) -> Bool {
 pub fn Picker.may_keep(self, from: Int) -> Bool {
   claim if @is_whole() { result }
 
-  if @query.cursor is some(cursor) and from > cursor.from { return false }
-  not (@kept.size > @query.limit and @kept.peek() is some(last) and from < last.cursor.from)
+  if @selection.cursor is some(cursor) and from > cursor.from { return false }
+  not (@kept.size > @selection.limit and @kept.peek() is some(last) and from < last.cursor.from)
 }
 
 pub fn Picker.offer(edit self, take outage: Outage) {
-  claim @query == old @query and ((old self).is_whole() or not @is_whole())
+  claim @selection == old @selection and ((old self).is_whole() or not @is_whole())
   claim every stretch: Stretch {
     is_offered = (old self).has(stretch) or (old outage).has(stretch)
     if @has(stretch) {
@@ -78,14 +81,14 @@ pub fn Picker.offer(edit self, take outage: Outage) {
 
   lamp = outage.lamps.list().min_by(it => @ranks[it]) else panic("an outage has a lamp")
   cursor = Cursor { from: outage.course.from, lamp }
-  if outage.course.to - outage.course.from < @query.min_seconds { return }
-  if @query.cursor is some(shown) and not comes_after(cursor, shown, @ranks) { return }
-  if @query.culprit is some(wanted) and find_culprit(outage.course.causes, @ranks) != wanted {
+  if outage.course.to - outage.course.from < @selection.min_seconds { return }
+  if @selection.cursor is some(shown) and not comes_after(cursor, shown, @ranks) { return }
+  if @selection.culprit is some(wanted) and find_culprit(outage.course.causes, @ranks) != wanted {
     return
   }
 
   @kept.push(Entry { cursor, outage }, (a, b) => comes_after(a.cursor, b.cursor, @ranks))
-  if @kept.size > @query.limit + 1 { _ = @pop_last() }
+  if @kept.size > @selection.limit + 1 { _ = @pop_last() }
 }
 
 pub fn Picker.finish(take self) -> Page {
@@ -93,12 +96,12 @@ pub fn Picker.finish(take self) -> Page {
     if result.has(stretch) { (old self).has(stretch) }
   }
 
-  claim if result.next is none and (old @query).skips_none() {
+  claim if result.next is none and (old @selection).skips_none() {
     (old self).is_whole()
       and every stretch: Stretch { result.has(stretch) == (old self).has(stretch) }
   }
 
-  has_more = @kept.size > @query.limit
+  has_more = @kept.size > @selection.limit
   if has_more { _ = @pop_last() }
   next = if has_more { @kept.peek()?.cursor } else { none }
   var outages = List<Outage>()

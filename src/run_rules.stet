@@ -47,28 +47,28 @@ pub spec fn Runs.is_faithful(self) -> Bool {
       @status[lamp] == @trace.status(lamp, @position - 1)
         and @stranded.has(lamp)
           == (@trace.from < @position
-            and @picker.query.lamps.has(lamp)
+            and @picker.selection.lamps.has(lamp)
             and @status[lamp] is :stranded)
     })
     and (every start: Start {
-      is_real = @picker.query.lamps.has(start.lamp) and @trace.lasts(start, @position)
+      is_real = @picker.selection.lamps.has(start.lamp) and @trace.lasts(start, @position)
       if has_start(@ongoing, start) { is_real } else { not (is_real and @picker.is_whole()) }
     })
     and every stretch: Stretch {
-      is_real = @picker.query.lamps.has(stretch.start.lamp) and @trace.has(stretch, @position)
+      is_real = @picker.selection.lamps.has(stretch.start.lamp) and @trace.has(stretch, @position)
       if @picker.has(stretch) { is_real } else { not (is_real and @picker.is_whole()) }
     }
 }
 
 // Whether each of the page's outages is real, and it has them all if it's the only page and the
-// query takes any length and any culprit.
-pub spec fn lists_outages(page: Page, query: Query, trace: Trace, to: Int) -> Bool {
+// selection takes any length and any culprit.
+pub spec fn lists_outages(page: Page, selection: Selection, trace: Trace, to: Int) -> Bool {
   every stretch: Stretch {
-    is_real = query.lamps.has(stretch.start.lamp) and trace.has(stretch, to)
+    is_real = selection.lamps.has(stretch.start.lamp) and trace.has(stretch, to)
     if page.has(stretch) {
       is_real
     } else {
-      not (is_real and query.skips_none() and page.next is none)
+      not (is_real and selection.skips_none() and page.next is none)
     }
   }
 }

@@ -6,7 +6,7 @@ import ./diagnosis { Status }
 import ./mesh { Node, node_count, Ranks }
 import ./network { Second }
 import ./node_sets { NodeSet }
-import ./pages { Page, Picker, Query }
+import ./pages { Page, Picker, Selection }
 import ./stretches { Start, Stretch, Trace }
 
 // What the lamps of one outage have in common. The causes have their seconds, with the most first.
@@ -33,7 +33,7 @@ pub type Runs {
   // Each lamp's status in the second before `position`.
   status: [Status; node_count],
 
-  // The query's lamps that were stranded in that second, if it's one that was added.
+  // The selection's lamps that were stranded in that second, if it's one that was added.
   stranded: NodeSet = NodeSet.empty(),
   ongoing: List<Run> = [],
 
@@ -42,14 +42,14 @@ pub type Runs {
 }
 
 // `before` is about the second before `from`.
-pub fn Runs.new(from: Second, before: Explanation, query: Query, ranks: Ranks) -> Runs {
-  claim result.is_faithful() and result.picker.query == query and result.position == from
+pub fn Runs.new(from: Second, before: Explanation, selection: Selection, ranks: Ranks) -> Runs {
+  claim result.is_faithful() and result.picker.selection == selection and result.position == from
   claim result.trace.from == from and result.trace.meshes == [before.mesh]
 
   spec trace = Trace { from, meshes: [before.mesh] }
   Runs {
     trace: proof_only(trace),
-    picker: Picker(query, ranks),
+    picker: Picker(selection, ranks),
     position: from,
     status: before.status,
   }
@@ -58,11 +58,12 @@ pub fn Runs.new(from: Second, before: Explanation, query: Query, ranks: Ranks) -
 // Adds seconds that are all alike.
 pub fn Runs.add(edit self, found: Explanation, span: Size) {
   require span > 0
-  claim @position == old @position + span and @picker.query == old @picker.query
+  claim @position == old @position + span and @picker.selection == old @picker.selection
   claim @trace.extends(old @trace, found.mesh, span)
   claim if (old self).is_faithful() { @is_faithful() }
 
-  stranded = NodeSet.of(lamp => found.status[lamp] is :stranded).intersection(@picker.query.lamps)
+  stranded =
+    NodeSet.of(lamp => found.status[lamp] is :stranded).intersection(@picker.selection.lamps)
   @end(@stranded.difference(stranded), found.status)
 
   @begin(stranded.difference(@stranded))
@@ -87,7 +88,7 @@ pub fn Runs.add_failed_command(edit self, found: Explanation, lamp: Node) {
 // `after` is about the first second that wasn't added.
 pub fn Runs.finish(take self, after: Explanation) -> Page {
   claim if (old self).is_faithful() {
-    lists_outages(result, old @picker.query, (old @trace).plus(after.mesh, 1), old @position)
+    lists_outages(result, old @picker.selection, (old @trace).plus(after.mesh, 1), old @position)
   }
 
   proof stretches.extending_keeps_the_past(@trace, @trace.plus(after.mesh, 1), after.mesh, 1)
@@ -158,7 +159,8 @@ fn Run.add_causes(edit self, causes: [Cause; node_count], span: Size, edit parts
 }
 
 fn Runs.end(edit self, ending: NodeSet, status: [Status; node_count]) {
-  claim @picker.query == old @picker.query and ((old @picker).is_whole() or not @picker.is_whole())
+  claim @picker.selection == old @picker.selection
+    and ((old @picker).is_whole() or not @picker.is_whole())
   claim every start: Start {
     has_start(@ongoing, start) == (has_start(old @ongoing, start) and not ending.has(start.lamp))
   }
@@ -235,7 +237,8 @@ fn share(edit outages: Map<Course, NodeSet>, take course: Course, lamps: NodeSet
 }
 
 fn Runs.offer(edit self, ended: Map<Course, NodeSet>) {
-  claim @picker.query == old @picker.query and ((old @picker).is_whole() or not @picker.is_whole())
+  claim @picker.selection == old @picker.selection
+    and ((old @picker).is_whole() or not @picker.is_whole())
   claim every stretch: Stretch {
     is_offered = (old @picker).has(stretch) or has_stretch(ended, stretch)
     if @picker.has(stretch) {

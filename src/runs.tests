@@ -2,8 +2,15 @@ import ./causes { explain }
 import ./mesh { Link, Mesh, per_node }
 
 fn start(from: Second, before: Explanation) -> Runs {
-  query = Query { lamps: NodeSet.full(), culprit: none, min_seconds: 1, cursor: none, limit: 100 }
-  Runs(from, before, query, per_node(node => node))
+  selection = Selection {
+    lamps: NodeSet.full(),
+    culprit: none,
+    min_seconds: 1,
+    cursor: none,
+    limit: 100,
+  }
+
+  Runs(from, before, selection, per_node(node => node))
 }
 
 // Lamps 1 and 2 are on. Each pair links one of them to the hub through a lamp that's off.
