@@ -16,7 +16,8 @@ import ./runs { lists_outages }
 import ./state { Day, State }
 import ./stretches { Trace }
 import ./tally { Tally }
-import ./timeline { Period, Timeline }
+import ./timeline { Timeline }
+import ./times { Period }
 
 const seconds_per_day = 86_400
 

@@ -5,7 +5,7 @@ import ./network { Change, Network, Second }
 import ./pages { Page, Selection }
 import ./runs { lists_outages, Runs }
 import ./stretches { Trace }
-import ./timeline { Period }
+import ./times { Period }
 
 pub type Search {
   pub readonly period: Period,

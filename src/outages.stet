@@ -14,10 +14,9 @@ import ./network { Second }
 import ./node_sets { NodeSet }
 import ./pages { Cursor, PageSize, Selection }
 import ./queries
-import ./reports { requested_period }
 import ./runs { Outage }
 import ./state { database, State }
-import ./timeline { Period }
+import ./times { Period, timestamp }
 
 pub fn add_routes(edit router: http.Router<Text>) { router.read("GET /homes/:home/outages", show) }
 
@@ -58,7 +57,7 @@ OutageList is Json { writes_null = true }
 fn show(caller: SignedIn<Text>, request: Request, home: Str, wanted: Wanted) -> OutageList {
   queries.refuse_unknown<Wanted>(request)
   now = Clock.now()
-  period = requested_period(wanted.from, wanted.to, now)
+  period = queries.requested_period(wanted.from, wanted.to, now)
   database.read(
     request,
     state => list(state, access.viewer_for(state, caller, home), wanted, period, now.seconds()),
@@ -140,5 +139,3 @@ fn outage_reply(roster: Roster, ranks: Ranks, outage: Outage) -> OutageReply {
     failed_commands: outage.failed_commands,
   }
 }
-
-fn timestamp(second: Second) -> Timestamp { Timestamp.of(Moment.from_seconds(second)) }

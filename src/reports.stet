@@ -1,7 +1,6 @@
 // The route that totals a period, and ranks the home's weak links.
 part report_rules
 
-import error
 import json { Json }
 import time { Timestamp }
 import server/http { Request, SignedIn }
@@ -13,11 +12,9 @@ import ./mesh { Node }
 import ./queries
 import ./state { database, State }
 import ./tally { ByStatus, Tally }
-import ./timeline { Period }
+import ./times { Period, timestamp }
 
 pub fn add_routes(edit router: http.Router<Text>) { router.read("GET /homes/:home/report", show) }
-
-const default_period = 168h
 
 data Wanted { from: Timestamp?, to: Timestamp? }
 Wanted is http.Query { null_is_none = false }
@@ -54,24 +51,11 @@ data Report is Json {
 fn show(caller: SignedIn<Text>, request: Request, home: Str, wanted: Wanted) -> Report {
   queries.refuse_unknown<Wanted>(request)
   now = Clock.now()
-  period = requested_period(wanted.from, wanted.to, now)
+  period = queries.requested_period(wanted.from, wanted.to, now)
   database.read(
     request,
     state => report(state, access.viewer_for(state, caller, home), period, now.seconds()),
   )
-}
-
-pub fn requested_period(wanted_from: Timestamp?, wanted_to: Timestamp?, now: Moment) -> Period {
-  to = wanted_to.map(it => it.moment()) else now
-  from = wanted_from.map(it => it.moment()) else to - default_period
-  if from < Moment.epoch() or from.seconds() >= to.seconds() {
-    fail error.bad_request(
-      "A period starts in 1970 or later, and lasts at least a second.",
-      code: "bad_period",
-    )
-  }
-
-  Period { from: from.seconds(), to: to.seconds() }
 }
 
 fn report(state: State, viewer: access.Viewer, period: Period, now: Int) -> Report {
@@ -93,8 +77,8 @@ fn report(state: State, viewer: access.Viewer, period: Period, now: Int) -> Repo
   roster = history.roster(state, viewer)
   tally = history.tally(state, viewer, period, now)
   Report {
-    from: Timestamp.of(Moment.from_seconds(period.from)),
-    to: Timestamp.of(Moment.from_seconds(period.to)),
+    from: timestamp(period.from),
+    to: timestamp(period.to),
     period_seconds: period.to - period.from,
     culprits: culprits(roster, tally),
     needs_neighbor: exposed_lamps(roster, tally),

@@ -13,6 +13,7 @@ import ./network { Second }
 import ./node_sets { NodeSet }
 import ./queries
 import ./state { database, State }
+import ./times { timestamp }
 
 pub fn add_routes(edit router: http.Router<Text>) { router.read("GET /homes/:home/network", show) }
 
@@ -61,7 +62,7 @@ fn snapshot(state: State, viewer: access.Viewer, second: Second, now: Second) ->
   network = history.network_before(state, viewer, second + 1)
   mesh = network.mesh_at(second, now)
   Snapshot {
-    at: Timestamp.of(Moment.from_seconds(second)),
+    at: timestamp(second),
     is_hub_silent: network.is_silent(second, now),
     lamps: lamp_replies(roster, mesh),
     links: link_replies(roster, mesh),

@@ -3,9 +3,7 @@ import ./diagnosis { diagnose, Diagnosis }
 import ./mesh { Node }
 import ./network { Change, Network, Second }
 import ./tally { Tally }
-
-// Includes `from`, and not `to`.
-pub data Period { from: Second, to: Second } where from < to
+import ./times { Period }
 
 // The seconds from the period's start up to `position` have been counted.
 pub type Timeline {
