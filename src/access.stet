@@ -59,7 +59,7 @@ pub const password_grace = 10m
 
 // For a route that calls `write_confirmed`. It isn't `members.slow`, under which a request with no
 // password would no longer get its first response when it's repeated.
-pub const may_hash = http.Options { time_limit: 60s }
+pub const password_time_limit = http.Options { time_limit: 60s }
 
 // Makes a change that the home's owner may make, but not whoever has their old session. `change`
 // still has to call `check_owner`, since the home may be deleted while the password is checked.

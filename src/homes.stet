@@ -10,7 +10,7 @@ import ./state { database, Details, Home, HomeName, State }
 pub fn add_routes(edit router: http.Router<Text>) {
   router.write("POST /homes", create)
   router.read("GET /homes", list)
-  router.with(access.may_hash, group => group.write("DELETE /homes/:home", delete))
+  router.with(access.password_time_limit, group => group.write("DELETE /homes/:home", delete))
   router.background(
     () => jobs.when_due(database, state => state.leftovers.times(it => it.sweep), State.sweep)
   )

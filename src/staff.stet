@@ -9,7 +9,7 @@ import ./queries
 import ./state { database, Invitation, State }
 
 pub fn add_routes(edit router: http.Router<Text>) {
-  router.with(access.may_hash, group => group.write("POST /homes/:home/staff", invite))
+  router.with(access.password_time_limit, group => group.write("POST /homes/:home/staff", invite))
   router.read("GET /homes/:home/staff", list_staff)
   router.write("DELETE /homes/:home/staff/:member", dismiss)
   router.read("GET /invitations", list_invitations)
