@@ -75,39 +75,36 @@ pub fn Network.mesh(self) -> Mesh {
 
 pub fn Network.link_count(self) -> Int { @heard.size + @down.size }
 
-// How many of the seconds from `from` up to `to` the hub's last event still vouches for. They're
-// the first ones, and none is in the future.
-pub fn Network.known_seconds(self, from: Second, to: Second, now: Second) -> Size {
+// The second from which the hub's last event no longer vouches for the network. It never vouches
+// for the future.
+fn Network.silent_from(self, now: Second) -> Second {
+  last = @last_event else return Int.min_value()
+  min(last + silence_after, now + 1)
+}
+
+pub fn Network.is_silent(self, second: Second, now: Second) -> Bool { second >= @silent_from(now) }
+
+// The part of the seconds from `from` up to `to` in which the lamps are known, if there are no more
+// events until then. Before it the hub is restarting, and after it the hub is silent.
+pub fn Network.known_part(self, from: Second, to: Second, now: Second) -> (Second, Second) {
   require from <= to
-  claim result <= to - from
+  claim from <= result.0 <= result.1 <= to
 
-  last = @last_event else return 0
-  max(min(min(last + silence_after, now + 1), to) - from, 0)
+  ready = if @last_restart is some(restart) { restart + restart_length } else { from }
+  start = ready.clamp(from, to)
+  (start, @silent_from(now).clamp(start, to))
 }
 
-pub fn Network.is_silent(self, second: Second, now: Second) -> Bool {
-  @known_seconds(second, second + 1, now) == 0
+pub fn Network.is_known(self, second: Second, now: Second) -> Bool {
+  (start, end) = @known_part(second, second + 1, now)
+  start < end
 }
 
-// How many of the seconds from `from` up to `to` the hub is still restarting in. They're the first.
-pub fn Network.restarting_seconds(self, from: Second, to: Second) -> Size {
-  require from <= to
-  claim result <= to - from
-
-  restart = @last_restart else return 0
-  max(min(restart + restart_length, to) - from, 0)
-}
-
-pub fn Network.is_restarting(self, second: Second) -> Bool {
-  @restarting_seconds(second, second + 1) > 0
-}
-
-// What's known at `second`, given every event up to then. It has no lamps if the hub is silent or
-// restarting.
+// What's known at `second`, given every event up to then.
 pub fn Network.mesh_at(self, second: Second, now: Second) -> Mesh {
   claim @shows(result, second, now)
 
-  if @is_silent(second, now) or @is_restarting(second) { Mesh.blank() } else { @mesh() }
+  if @is_known(second, now) { @mesh() } else { Mesh.blank() }
 }
 
 // Takes all of one second's changes together, so a lamp that goes off and on again within it was

@@ -51,7 +51,7 @@ pub fn Search.record(edit self, second: Second, changes: [Change]) {
   @network.apply(second, changes)
   if changes.any(change => change.may_alter_mesh()) { @found = explain(@network.mesh(), @ranks) }
 
-  if second == @period.to or @network.is_restarting(second) { return }
+  if second == @period.to or not @network.is_known(second, @now) { return }
   for change in changes {
     if change is :command_failed(lamp) { @runs.add_failed_command(@found, lamp) }
   }
@@ -74,11 +74,13 @@ fn Search.advance(edit self, end: Second) {
   claim @runs.position == end and @runs.picker.selection == old @runs.picker.selection
   claim adds_network(old self, @runs.trace, end)
 
-  restarting = @network.restarting_seconds(@runs.position, end)
-  known = @network.known_seconds(@runs.position + restarting, end, @now)
-  if restarting > 0 { @runs.add(Explanation.unknown(), restarting) }
-  if known > 0 { @runs.add(@found, known) }
-  if @runs.position < end { @runs.add(Explanation.unknown(), end - @runs.position) }
+  (known_from, known_to) = @network.known_part(@runs.position, end, @now)
+  if @runs.position < known_from {
+    @runs.add(Explanation.unknown(), known_from - @runs.position)
+  }
+
+  if known_from < known_to { @runs.add(@found, known_to - known_from) }
+  if known_to < end { @runs.add(Explanation.unknown(), end - known_to) }
 }
 
 // Whether `after` adds each second up to `end`, with the mesh that the network shows in that

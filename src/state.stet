@@ -134,82 +134,33 @@ pub State is saved_state.Stored {
   keeps_members = true
 
   fn rules(before: State, after: State, edit tx: Tx) {
-    // A new table won't compile until it's listed here.
-    State { homes, leftovers, staff, rosters, events, event_counts, failure_counts, checkpoints } =
-      after
-
-    by_owner = homes.all_old_rows(before.homes, home => home.owner_id == tx.user_id)
-      and homes.all_new_values(before.homes, home => home.owner_id, id => id == tx.user_id)
+    by_owner = only_owners_change_homes(before, after, tx)
     kept_by_owner = tx.keeps_rule("only its owner can add, change or remove a home", by_owner)
     proved require kept_by_owner
 
-    within_limit = homes.all_new_values(
-      before.homes,
-      home => home.owner_id,
-      id => homes.count_by(it => it.owner, id) <= max_homes_per_owner,
-    )
+    few_homes = owners_have_few_homes(before, after)
+    tx.guard_rule("a member owns at most 100 homes", few_homes, message: "You have too many homes.")
 
-    tx.guard_rule(
-      "a member owns at most 100 homes",
-      within_limit,
-      message: "You have too many homes.",
-    )
-
-    invited_by_owner = staff.all_changes(before.staff, ((home, member_id), _, invitation) => {
-      before.homes.get(home)?.owner_id == tx.user_id
-        or (invitation is none and member_id == tx.user_id)
-    })
-
+    invited_by_owner = only_owners_invite(before, after, tx)
     kept_invited_by_owner =
       tx.keeps_rule("only a home's owner invites staff, who may only leave", invited_by_owner)
     proved require kept_invited_by_owner
 
-    no_staff_left = homes.all_changes(
-      before.homes,
-      (id, _, home) => home is not none or staff.count_under(id) == 0,
-    )
+    no_staff_left = staff_go_with_homes(before, after)
     kept_no_staff_left = tx.keeps_rule("invitations end with their home", no_staff_left)
     proved require kept_no_staff_left
 
-    few_staff = staff.all_changes(
-      before.staff,
-      ((home, _), _, _) => staff.count_under(home) <= max_staff_per_home,
-    )
+    few_staff = homes_have_few_staff(before, after)
     tx.guard_rule(
       "a home has at most 100 staff",
       few_staff,
       message: "This home has too many staff.",
     )
 
-    rosters_by_hub = rosters.all_changes(before.rosters, (home, _, row) => {
-      after.may_save(tx, home, row?.owner)
-    })
-
-    events_by_hub = events.all_changes(before.events, ((home, _), _, row) => {
-      after.may_save(tx, home, row?.owner)
-    })
-
-    counts_by_hub = event_counts.all_changes(before.event_counts, ((home, _), _, count) => {
-      after.may_save(tx, home, count.map(_ => home))
-    })
-
-    failures_by_hub = failure_counts.all_changes(before.failure_counts, ((home, _), _, count) => {
-      after.may_save(tx, home, count.map(_ => home))
-    })
-
-    // A hub also removes the checkpoints that a late event has made stale.
-    checkpoints_by_hub = checkpoints.all_changes(before.checkpoints, ((home, _), _, row) => {
-      after.may_save(tx, home, row?.owner) or (row is none and after.may_save(tx, home, home))
-    })
-
-    by_hub =
-      rosters_by_hub and events_by_hub and counts_by_hub and failures_by_hub and checkpoints_by_hub
+    by_hub = only_hubs_change_history(before, after, tx)
     tx.guard_rule("only its hub adds to a home's history, which lasts as long as the home", by_hub)
 
-    only_deleted = leftovers.all_changes(before.leftovers, (id, was, now) => {
-      was is not none or now is none or not homes.has(id)
-    })
-
+    only_deleted = only_deleted_homes_are_swept(before, after)
     kept_only_deleted = tx.keeps_rule("only a deleted home is swept", only_deleted)
     proved require kept_only_deleted
 
@@ -223,8 +174,97 @@ pub State is saved_state.Stored {
   }
 }
 
-// `row_owner` is none for a row that's being removed.
-fn State.may_save(self, tx: Tx, home: Str, row_owner: Text?) -> Bool {
-  owner = row_owner else return not @homes.has(home)
-  owner == home and api_keys.list(tx.members, :team(home)).any(key => tx.user_id == "key:{key.id}")
+fn only_owners_change_homes(before: State, after: State, tx: Tx) -> Bool {
+  after.homes.all_old_rows(before.homes, home => home.owner_id == tx.user_id)
+    and after.homes.all_new_values(before.homes, home => home.owner_id, id => id == tx.user_id)
+}
+
+fn owners_have_few_homes(before: State, after: State) -> Bool {
+  after.homes.all_new_values(
+    before.homes,
+    home => home.owner_id,
+    id => after.homes.count_by(it => it.owner, id) <= max_homes_per_owner,
+  )
+}
+
+fn only_owners_invite(before: State, after: State, tx: Tx) -> Bool {
+  after.staff.all_changes(before.staff, ((home, member_id), _, invitation) => {
+    before.homes.get(home)?.owner_id == tx.user_id
+      or (invitation is none and member_id == tx.user_id)
+  })
+}
+
+fn staff_go_with_homes(before: State, after: State) -> Bool {
+  after.homes.all_changes(before.homes, (id, _, home) => {
+    home is not none or after.staff.count_under(id) == 0
+  })
+}
+
+fn homes_have_few_staff(before: State, after: State) -> Bool {
+  after.staff.all_changes(before.staff, ((home, _), _, _) => {
+    after.staff.count_under(home) <= max_staff_per_home
+  })
+}
+
+fn only_deleted_homes_are_swept(before: State, after: State) -> Bool {
+  after.leftovers.all_changes(before.leftovers, (id, was, now) => {
+    was is not none or now is none or not after.homes.has(id)
+  })
+}
+
+fn only_hubs_change_history(before: State, after: State, tx: Tx) -> Bool {
+  // A new table won't compile until it's listed here.
+  State {
+    homes: _,
+    leftovers: _,
+    staff: _,
+    rosters,
+    events,
+    event_counts,
+    failure_counts,
+    checkpoints,
+  } = after
+
+  // A hub also removes the checkpoints that a late event has made stale.
+  rosters.all_changes(before.rosters, (home, _, row) => after.may_change(tx, home, row))
+    and after.may_change_all(tx, before.events, events)
+    and after.may_change_all(tx, before.event_counts, event_counts)
+    and after.may_change_all(tx, before.failure_counts, failure_counts)
+    and after.may_change_all(tx, before.checkpoints, checkpoints, hub_may_remove: true)
+}
+
+// A `Private` row says which home it's for, and a count doesn't.
+trait HistoryRow { may_belong_to(self, home: Str) -> Bool }
+
+Private<T> is HistoryRow {
+  fn may_belong_to(self, home: Str) -> Bool { @owner == home }
+}
+
+Int is HistoryRow {
+  fn may_belong_to(self, _home: Str) -> Bool { true }
+}
+
+// Its keys are a home's id, and a second or a day.
+type HistoryTable<T: Copy + Owned + store.DiskRow> = store.Table<(Text, Int), T, store.OnDisk>
+
+fn State.may_change_all<T: HistoryRow + Copy + Owned + Equal + store.DiskRow>(
+  self,
+  tx: Tx,
+  before: HistoryTable<T>,
+  after: HistoryTable<T>,
+  hub_may_remove: Bool = false,
+) -> Bool {
+  after.all_changes(before, ((home, _), _, row) => {
+    @may_change(tx, home, row) or (hub_may_remove and row is none and is_hub(tx, home))
+  })
+}
+
+// `row` is none if it's being removed.
+fn State.may_change<T: HistoryRow>(self, tx: Tx, home: Str, row: T?) -> Bool {
+  saved = row else return not @homes.has(home)
+  saved.may_belong_to(home) and is_hub(tx, home)
+}
+
+fn is_hub(tx: Tx, home: Str) -> Bool {
+  api_keys.list(tx.members, :team(home)).any(key => tx.user_id == "key:{key.id}")
 }

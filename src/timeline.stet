@@ -35,7 +35,6 @@ pub fn Timeline.record(edit self, second: Second, changes: [Change]) {
   claim @period == old @period and @position == second and @network.last_event == second
   claim @now == old @now
   claim if (old @network).is_tidy(second) { @network.follows(old @network, second, changes) }
-  claim respects_silence(old self, @tally, second)
   claim counts_network(old self, @tally, second)
 
   @advance(second)
@@ -44,10 +43,10 @@ pub fn Timeline.record(edit self, second: Second, changes: [Change]) {
 
   for change in changes {
     :command_failed(lamp) = change else continue
-    if @network.is_restarting(second) {
-      @tally.add_unknown_failed_command(lamp)
-    } else {
+    if @network.is_known(second, @now) {
       @tally.add_failed_command(@found, lamp)
+    } else {
+      @tally.add_unknown_failed_command(lamp)
     }
   }
 }
@@ -57,7 +56,6 @@ pub fn Timeline.finish(take self) -> Tally {
     result.seconds[lamp].total() == (old @period).to - (old @period).from
   }
 
-  claim respects_silence(old self, result, (old @period).to)
   claim counts_network(old self, result, (old @period).to)
 
   @advance(@period.to)
@@ -68,14 +66,12 @@ pub fn Timeline.finish(take self) -> Tally {
 fn Timeline.advance(edit self, end: Second) {
   require @position <= end <= @period.to
   claim @position == end and @period == old @period
-  claim respects_silence(old self, @tally, end)
   claim counts_network(old self, @tally, end)
 
-  restarting = @network.restarting_seconds(@position, end)
-  known = @network.known_seconds(@position + restarting, end, @now)
-  if restarting > 0 { @tally.add_unknown(restarting) }
-  if known > 0 { @tally.add_known(@found, known) }
-  @tally.add_unknown(end - @position - restarting - known)
+  (known_from, known_to) = @network.known_part(@position, end, @now)
+  if @position < known_from { @tally.add_unknown(known_from - @position) }
+  if known_from < known_to { @tally.add_known(@found, known_to - known_from) }
+  if known_to < end { @tally.add_unknown(end - known_to) }
   @position = end
 }
 
@@ -89,26 +85,5 @@ pub spec fn counts_network(before: Timeline, after: Tally, end: Int) -> Bool {
     } else {
       before.network.shows(mesh, from + i, before.now)
     }
-  }
-}
-
-// Whether `after` adds the right unknown time up to `end`. That's every second from five minutes
-// after the hub's last event or in the minute of a restart, and the others too for a lamp that the
-// hub hasn't described.
-spec fn respects_silence(before: Timeline, after: Tally, end: Int) -> Bool {
-  start = match before.network.last_restart {
-    some(restart) => max(restart + 60, before.position)
-    none => before.position
-  }
-
-  heard = match before.network.last_event {
-    some(last) => max(min(min(last + 300, before.now + 1), end) - start, 0)
-    none => 0
-  }
-
-  every lamp: Node {
-    known = if before.found.status[lamp] is :unknown { 0 } else { heard }
-    after.seconds[lamp].unknown
-      == before.tally.seconds[lamp].unknown + end - before.position - known
   }
 }
