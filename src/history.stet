@@ -14,10 +14,10 @@ import ./outage_search { Search }
 import ./pages { Page, Selection }
 import ./runs { lists_outages }
 import ./state { Day, State }
-import ./stretches { Trace }
 import ./tally { Tally }
 import ./timeline { Timeline }
 import ./times { Period }
+import ./traces { Trace }
 
 const seconds_per_day = 86_400
 
@@ -288,8 +288,9 @@ pub fn tally(state: State, viewer: Viewer, period: Period, now: Second) -> Tally
   }
 
   claim if succeeds and has_true_checkpoints(state.past(), viewer) {
-    result.elapsed == period.to - period.from
-      and follows_history(result, state.events.contents(), viewer, period.from, now)
+    result.trace.from == period.from
+      and result.trace.end() == period.to
+      and follows_history(result.trace, state.events.contents(), viewer, now)
   }
 
   count(state.events, viewer, network_before(state, viewer, period.from), period, now)
@@ -303,9 +304,12 @@ fn count(
   period: Period,
   now: Second,
 ) -> Tally {
-  claim if succeeds { result.elapsed == period.to - period.from }
+  claim if succeeds {
+    result.trace.from == period.from and result.trace.end() == period.to
+  }
+
   claim if succeeds and is_replayed(old start, table.contents(), viewer, period.from) {
-    follows_history(result, table.contents(), viewer, period.from, now)
+    follows_history(result.trace, table.contents(), viewer, now)
   }
 
   spec starts_right = is_replayed(start, table.contents(), viewer, period.from)
@@ -325,7 +329,7 @@ fn count(
 
     invariant if starts_right {
       is_replayed(timeline.network, table.contents(), viewer, next)
-        and follows_history(timeline.tally, table.contents(), viewer, period.from, now)
+        and follows_history(timeline.tally.trace, table.contents(), viewer, now)
     }
 
     second = row.key().1
@@ -357,9 +361,9 @@ pub fn outages(
   // Its outages are those of the networks that the home's stored events give for each second.
   claim if succeeds and has_true_checkpoints(state.past(), viewer) {
     any trace: Trace {
-      trace.from == period.from
+      trace.period_start() == period.from
         and trace.end() == period.to + 1
-        and traces_history(trace, state.events.contents(), viewer, now)
+        and follows_history(trace, state.events.contents(), viewer, now)
         and lists_outages(result, selection, trace, period.to)
     }
   }
@@ -378,8 +382,8 @@ fn follow(table: EventTable, viewer: Viewer, edit search: Search, end: Second) {
   claim search.runs.picker.selection == old search.runs.picker.selection
   claim if succeeds
       and is_replayed(old search.network, table.contents(), viewer, search.period.from)
-      and traces_history(old search.runs.trace, table.contents(), viewer, search.now) {
-    traces_history(search.runs.trace, table.contents(), viewer, search.now)
+      and follows_history(old search.runs.trace, table.contents(), viewer, search.now) {
+    follows_history(search.runs.trace, table.contents(), viewer, search.now)
       and every second in search.runs.position..end {
         is_replayed(search.network, table.contents(), viewer, second + 1)
       }
@@ -387,7 +391,7 @@ fn follow(table: EventTable, viewer: Viewer, edit search: Search, end: Second) {
 
   (home, from) = (viewer.home(), search.period.from)
   spec starts_right = is_replayed(search.network, table.contents(), viewer, from)
-    and traces_history(search.runs.trace, table.contents(), viewer, search.now)
+    and follows_history(search.runs.trace, table.contents(), viewer, search.now)
   spec var next = from
   for row in table.all().from((home, from)).before((home, end)) {
     invariant search.period == old search.period and search.now == old search.now
@@ -400,7 +404,7 @@ fn follow(table: EventTable, viewer: Viewer, edit search: Search, end: Second) {
 
     invariant if starts_right {
       is_replayed(search.network, table.contents(), viewer, next)
-        and traces_history(search.runs.trace, table.contents(), viewer, search.now)
+        and follows_history(search.runs.trace, table.contents(), viewer, search.now)
     }
 
     second = row.key().1

@@ -75,20 +75,9 @@ pub spec fn is_mesh_at(mesh: Mesh, rows: EventRows, viewer: Viewer, second: Int,
   }
 }
 
-// Whether each second that `tally` has counted, starting at `from`, had the right mesh.
-pub spec fn follows_history(
-  tally: Tally,
-  rows: EventRows,
-  viewer: Viewer,
-  from: Int,
-  now: Int,
-) -> Bool {
-  every i, mesh in tally.meshes { is_mesh_at(mesh, rows, viewer, from + i, now) }
-}
-
 // Whether each second of `trace` has the right mesh.
-pub spec fn traces_history(trace: Trace, rows: EventRows, viewer: Viewer, now: Int) -> Bool {
-  every i, mesh in trace.meshes { is_mesh_at(mesh, rows, viewer, trace.from - 1 + i, now) }
+pub spec fn follows_history(trace: Trace, rows: EventRows, viewer: Viewer, now: Int) -> Bool {
+  every i, mesh in trace.meshes { is_mesh_at(mesh, rows, viewer, trace.from + i, now) }
 }
 
 // Nothing else that a hub sends, before a restart or after it, can cut its minute short.

@@ -4,7 +4,7 @@ import ./mesh { Ranks }
 import ./network { Change, Network, Second }
 import ./pages { Page, Selection }
 import ./runs { lists_outages, Runs }
-import ./stretches { Trace }
+import ./traces { Trace }
 import ./times { Period }
 
 pub type Search {
@@ -15,7 +15,9 @@ pub type Search {
   found: Explanation,
   pub readonly runs: Runs,
 }
-  claim @runs.is_faithful() and @runs.trace.from == @period.from and @runs.position <= @period.to
+  claim @runs.is_faithful()
+    and @runs.trace.period_start() == @period.from
+    and @runs.position <= @period.to
 
   // The explanation is never stale.
   claim @network.has_mesh(@found.mesh)
@@ -45,7 +47,8 @@ pub fn Search.record(edit self, second: Second, changes: [Change]) {
     and @now == old @now
     and @runs.picker.selection == old @runs.picker.selection
   claim if (old @network).is_tidy(second) { @network.follows(old @network, second, changes) }
-  claim @runs.position == second and adds_network(old self, @runs.trace, second)
+  claim @runs.position == second
+    and @runs.trace.adds_network(old @runs.trace, old @network, second, old @now)
 
   @advance(second)
   @network.apply(second, changes)
@@ -59,7 +62,7 @@ pub fn Search.record(edit self, second: Second, changes: [Change]) {
 
 pub fn Search.finish(take self) -> Page {
   claim any trace: Trace {
-    adds_network(old self, trace, (old @period).to + 1)
+    trace.adds_network(old @runs.trace, old @network, (old @period).to + 1, old @now)
       and lists_outages(result, old @runs.picker.selection, trace, (old @period).to)
   }
 
@@ -72,7 +75,7 @@ pub fn Search.finish(take self) -> Page {
 fn Search.advance(edit self, end: Second) {
   require @runs.position <= end <= @period.to
   claim @runs.position == end and @runs.picker.selection == old @runs.picker.selection
-  claim adds_network(old self, @runs.trace, end)
+  claim @runs.trace.adds_network(old @runs.trace, old @network, end, old @now)
 
   (known_from, known_to) = @network.known_part(@runs.position, end, @now)
   if @runs.position < known_from {
@@ -81,17 +84,4 @@ fn Search.advance(edit self, end: Second) {
 
   if known_from < known_to { @runs.add(@found, known_to - known_from) }
   if known_to < end { @runs.add(Explanation.unknown(), end - known_to) }
-}
-
-// Whether `after` adds each second up to `end`, with the mesh that the network shows in that
-// second.
-pub spec fn adds_network(before: Search, after: Trace, end: Int) -> Bool {
-  earlier = before.runs.trace
-  after.from == earlier.from and after.end() == end and every i, mesh in after.meshes {
-    if i < earlier.meshes.size {
-      mesh == earlier.meshes[i]
-    } else {
-      before.network.shows(mesh, after.from - 1 + i, before.now)
-    }
-  }
 }

@@ -3,7 +3,7 @@ import ./causes { find_culprit }
 import ./mesh { Node, Ranks }
 import ./node_sets { NodeSet }
 import ./runs { Outage }
-import ./stretches { Stretch }
+import ./traces { Stretch }
 
 pub type PageSize = Int where 1 <= it <= 500
 

@@ -68,8 +68,9 @@ fn report(state: State, viewer: access.Viewer, period: Period, now: Int) -> Repo
   claim if succeeds and history.has_true_checkpoints(state.past(), viewer) {
     any roster: Roster, tally: Tally {
       history.is_roster(roster, state, viewer)
-        and tally.elapsed == result.period_seconds
-        and history.follows_history(tally, state.past().events, viewer, period.from, now)
+        and tally.trace.from == period.from
+        and tally.trace.end() == period.to
+        and history.follows_history(tally.trace, state.past().events, viewer, now)
         and result.lists(roster, tally)
     }
   }

@@ -41,12 +41,12 @@ spec fn is_ending(
 // Whether each run and each outage so far is real, and none is missing unless the page leaves some
 // out.
 pub spec fn Runs.is_faithful(self) -> Bool {
-  @trace.from <= @position
+  @trace.period_start() <= @position
     and @trace.end() == @position
     and (every lamp: Node {
       @status[lamp] == @trace.status(lamp, @position - 1)
         and @stranded.has(lamp)
-          == (@trace.from < @position
+          == (@trace.period_start() < @position
             and @picker.selection.lamps.has(lamp)
             and @status[lamp] is :stranded)
     })

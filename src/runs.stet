@@ -7,7 +7,7 @@ import ./mesh { Node, node_count, Ranks }
 import ./network { Second }
 import ./node_sets { NodeSet }
 import ./pages { Page, Picker, Selection }
-import ./stretches { Start, Stretch, Trace }
+import ./traces { Start, Stretch, Trace }
 
 // What the lamps of one outage have in common. The causes have their seconds, with the most first.
 pub data Course {
@@ -44,9 +44,9 @@ pub type Runs {
 // `before` is about the second before `from`.
 pub fn Runs.new(from: Second, before: Explanation, selection: Selection, ranks: Ranks) -> Runs {
   claim result.is_faithful() and result.picker.selection == selection and result.position == from
-  claim result.trace.from == from and result.trace.meshes == [before.mesh]
+  claim result.trace.period_start() == from and result.trace.meshes == [before.mesh]
 
-  spec trace = Trace { from, meshes: [before.mesh] }
+  spec trace = Trace { from: from - 1, meshes: [before.mesh] }
   Runs {
     trace: proof_only(trace),
     picker: Picker(selection, ranks),
@@ -75,7 +75,7 @@ pub fn Runs.add(edit self, found: Explanation, span: Size) {
   @status = found.status
   @stranded = stranded
   @trace = proof_only(@trace.plus(found.mesh, span))
-  proof stretches.extending_keeps_the_past(old @trace, @trace, found.mesh, span)
+  proof traces.extending_keeps_the_past(old @trace, @trace, found.mesh, span)
 }
 
 // The command failed in the next second to be added.
@@ -91,7 +91,7 @@ pub fn Runs.finish(take self, after: Explanation) -> Page {
     lists_outages(result, old @picker.selection, (old @trace).plus(after.mesh, 1), old @position)
   }
 
-  proof stretches.extending_keeps_the_past(@trace, @trace.plus(after.mesh, 1), after.mesh, 1)
+  proof traces.extending_keeps_the_past(@trace, @trace.plus(after.mesh, 1), after.mesh, 1)
   @end(@stranded, after.status)
   (take @picker).finish()
 }

@@ -1,40 +1,18 @@
 // What it means for a lamp to have an outage. Only claims use this.
-import ./diagnosis { Status, status_in }
-import ./mesh { Mesh, Node }
+part of traces
 
 // One lamp's part in an outage.
 pub spec data Stretch { start: Start, to: Int, after: Status }
 pub spec data Start { lamp: Node, from: Int, before: Status }
 
-// The mesh in each second, beginning with the one before `from`.
-pub spec data Trace { from: Int, meshes: List<Mesh> }
-
-// The first second that it doesn't have.
-pub spec fn Trace.end(self) -> Int { @from - 1 + @meshes.size }
-
-pub spec fn Trace.status(self, lamp: Node, second: Int) -> Status {
-  if @from - 1 <= second < @end() { status_in(@meshes[second - @from + 1], lamp) } else { :unknown }
-}
-
-pub spec fn Trace.plus(self, mesh: Mesh, span: Int) -> Trace {
-  require span > 0
-  claim result.extends(self, mesh, span)
-
-  Trace { from: @from, meshes: @meshes + range_list(0, span).map(_ => mesh) }
-}
-
-// Whether this is `earlier` with `span` more seconds, which all have `mesh`.
-pub spec fn Trace.extends(self, earlier: Trace, mesh: Mesh, span: Int) -> Bool {
-  @from == earlier.from and @meshes.size == earlier.meshes.size + span and every i, it in @meshes {
-    it == if i < earlier.meshes.size { earlier.meshes[i] } else { mesh }
-  }
-}
+// An outage says what came before it, so the trace begins with the second before the period.
+pub spec fn Trace.period_start(self) -> Int { @from + 1 }
 
 // Whether the lamp is stranded from `start` up to `to`, and not just before, within the period.
 pub spec fn Trace.lasts(self, start: Start, to: Int) -> Bool {
-  @from <= start.from < to
+  @period_start() <= start.from < to
     and start.before == @status(start.lamp, start.from - 1)
-    and (start.before is not :stranded or start.from == @from)
+    and (start.before is not :stranded or start.from == @period_start())
     and every second in start.from..to { @status(start.lamp, second) is :stranded }
 }
 
@@ -60,14 +38,14 @@ pub proof fn extending_keeps_the_past(earlier: Trace, later: Trace, mesh: Mesh, 
     }
   }
 
-  claim if earlier.from <= earlier.end() {
+  claim if earlier.period_start() <= earlier.end() {
     every start: Start {
       later.lasts(start, later.end())
         == (status_in(mesh, start.lamp) is :stranded
           and (earlier.lasts(start, earlier.end())
             or (start.from == earlier.end()
               and start.before == earlier.status(start.lamp, start.from - 1)
-              and (start.before is not :stranded or start.from == earlier.from))))
+              and (start.before is not :stranded or start.from == earlier.period_start()))))
     }
   }
 
@@ -84,7 +62,7 @@ pub proof fn extending_keeps_the_past(earlier: Trace, later: Trace, mesh: Mesh, 
 // So a lamp's outages add up to its stranded seconds.
 pub proof fn each_stranded_second_is_in_one(trace: Trace, to: Int, lamp: Node, second: Int) {
   require to < trace.end()
-  claim (trace.from <= second < to and trace.status(lamp, second) is :stranded)
+  claim (trace.period_start() <= second < to and trace.status(lamp, second) is :stranded)
     == any stretch: Stretch { trace.has(stretch, to) and stretch.covers(lamp, second) }
   claim every a: Stretch, b: Stretch {
     if trace.has(a, to) and trace.has(b, to) and a.covers(lamp, second) and b.covers(lamp, second) {
@@ -92,7 +70,7 @@ pub proof fn each_stranded_second_is_in_one(trace: Trace, to: Int, lamp: Node, s
     }
   }
 
-  if trace.from <= second < to and trace.status(lamp, second) is :stranded {
+  if trace.period_start() <= second < to and trace.status(lamp, second) is :stranded {
     spec (first, end) = (trace.run_start(lamp, second), trace.run_end(lamp, second, to))
     spec start = Start { lamp, from: first, before: trace.status(lamp, first - 1) }
     spec stretch = Stretch { start, to: end, after: trace.status(lamp, end) }
@@ -101,13 +79,13 @@ pub proof fn each_stranded_second_is_in_one(trace: Trace, to: Int, lamp: Node, s
 }
 
 spec fn Trace.run_start(self, lamp: Node, second: Int) -> Int {
-  require @from <= second
-  decreases second - @from
-  claim @from <= result <= second
-    and (result == @from or @status(lamp, result - 1) is not :stranded)
+  require @period_start() <= second
+  decreases second - @period_start()
+  claim @period_start() <= result <= second
+    and (result == @period_start() or @status(lamp, result - 1) is not :stranded)
   claim every it in result..second { @status(lamp, it) is :stranded }
 
-  if second == @from or @status(lamp, second - 1) is not :stranded { return second }
+  if second == @period_start() or @status(lamp, second - 1) is not :stranded { return second }
   @run_start(lamp, second - 1)
 }
 

@@ -3,6 +3,8 @@ import ./diagnosis {
   depends_on, deserves_blame, Diagnosis, has_single_relay, RelaysByLamp, Status, status_in,
 }
 import ./mesh { Mesh, Node, node_count }
+import ./network { Second }
+import ./traces { Trace }
 
 pub data ByStatus { reachable: Size = 0, stranded: Size = 0, off: Size = 0, unknown: Size = 0 }
 
@@ -56,7 +58,7 @@ fn add_to_pairs(edit amounts: ByPair, relays: RelaysByLamp, amount: Size) {
 
 pub type Tally {
   // The network in each of the seconds that have been counted.
-  pub readonly meshes: ProofOnly<List<Mesh>> = proof_only([]),
+  pub readonly trace: ProofOnly<Trace>,
   pub readonly elapsed: Size = 0,
   pub readonly seconds: [ByStatus; node_count] = [ByStatus {}; node_count],
   pub readonly failed_commands: [ByStatus; node_count] = [ByStatus {}; node_count],
@@ -77,30 +79,33 @@ pub type Tally {
   }
 
   // Each total is the number of seconds in which the network was that way.
-  claim @meshes.size == @elapsed
+  claim @trace.meshes.size == @elapsed
   claim every lamp: Node, status: Status {
-    @seconds[lamp].under(status) == @meshes.count(mesh => status_in(mesh, lamp) == status)
+    @seconds[lamp].under(status) == @trace.meshes.count(mesh => status_in(mesh, lamp) == status)
   }
 
   claim every relay: Node, lamp: Node {
-    @blame_seconds[relay][lamp] == @meshes.count(mesh => deserves_blame(mesh, relay, lamp))
+    @blame_seconds[relay][lamp] == @trace.meshes.count(mesh => deserves_blame(mesh, relay, lamp))
   }
 
   claim every relay: Node, lamp: Node {
-    @dependence_seconds[relay][lamp] == @meshes.count(mesh => depends_on(mesh, relay, lamp))
+    @dependence_seconds[relay][lamp] == @trace.meshes.count(mesh => depends_on(mesh, relay, lamp))
   }
 
   claim every lamp: Node {
-    @single_relay_seconds[lamp] == @meshes.count(mesh => has_single_relay(mesh, lamp))
+    @single_relay_seconds[lamp] == @trace.meshes.count(mesh => has_single_relay(mesh, lamp))
   }
 
-pub fn Tally.new() -> Tally { Tally {} }
+pub fn Tally.new(from: Second) -> Tally {
+  claim result.trace.from == from and result.trace.meshes.is_empty()
 
-spec fn repeated(mesh: Mesh, times: Int) -> [Mesh] { range_list(0, times).map(_ => mesh) }
+  Tally { trace: proof_only(Trace { from, meshes: [] }) }
+}
 
 pub fn Tally.add_known(edit self, found: Diagnosis, span: Size) {
+  require span > 0
   claim @elapsed == old @elapsed + span
-  claim @meshes == old @meshes + repeated(found.mesh, span)
+  claim @trace.extends(old @trace, found.mesh, span)
   claim every lamp: Node {
     @seconds[lamp] == (old @seconds)[lamp].plus(found.status[lamp], span)
   }
@@ -131,17 +136,18 @@ pub fn Tally.add_known(edit self, found: Diagnosis, span: Size) {
   add_to_pairs(edit @blame_seconds, found.blame, span)
   add_to_pairs(edit @dependence_seconds, found.dependence, span)
   @elapsed += span
-  @meshes = proof_only(@meshes + repeated(found.mesh, span))
+  @trace = proof_only(@trace.plus(found.mesh, span))
 }
 
 pub fn Tally.add_unknown(edit self, span: Size) {
+  require span > 0
   claim @elapsed == old @elapsed + span
-  claim @meshes == old @meshes + repeated(Mesh.blank(), span)
+  claim @trace.extends(old @trace, Mesh.blank(), span)
   claim every lamp: Node { @seconds[lamp] == (old @seconds)[lamp].plus(:unknown, span) }
 
   for lamp in 0..node_count { @seconds[lamp].unknown += span }
   @elapsed += span
-  @meshes = proof_only(@meshes + repeated(Mesh.blank(), span))
+  @trace = proof_only(@trace.plus(Mesh.blank(), span))
 }
 
 pub fn Tally.add_failed_command(edit self, found: Diagnosis, lamp: Node) {

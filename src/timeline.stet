@@ -15,7 +15,7 @@ pub type Timeline {
   pub readonly tally: Tally,
 }
   claim @period.from <= @position <= @period.to
-  claim @tally.elapsed == @position - @period.from
+  claim @tally.trace.from == @period.from and @tally.trace.end() == @position
 
   // The diagnosis is never stale.
   claim @network.has_mesh(@found.mesh)
@@ -26,7 +26,7 @@ pub fn Timeline.new(take network: Network, period: Period, now: Second) -> Timel
   claim identical(result.network, old network)
 
   found = diagnose(network.mesh())
-  Timeline { period, position: period.from, now, network, found, tally: Tally() }
+  Timeline { period, position: period.from, now, network, found, tally: Tally(period.from) }
 }
 
 // Takes the changes of one second. The seconds have to come in order.
@@ -35,7 +35,7 @@ pub fn Timeline.record(edit self, second: Second, changes: [Change]) {
   claim @period == old @period and @position == second and @network.last_event == second
   claim @now == old @now
   claim if (old @network).is_tidy(second) { @network.follows(old @network, second, changes) }
-  claim counts_network(old self, @tally, second)
+  claim @tally.trace.adds_network(old @tally.trace, old @network, second, old @now)
 
   @advance(second)
   @network.apply(second, changes)
@@ -56,7 +56,7 @@ pub fn Timeline.finish(take self) -> Tally {
     result.seconds[lamp].total() == (old @period).to - (old @period).from
   }
 
-  claim counts_network(old self, result, (old @period).to)
+  claim result.trace.adds_network(old @tally.trace, old @network, (old @period).to, old @now)
 
   @advance(@period.to)
   take @tally
@@ -66,24 +66,11 @@ pub fn Timeline.finish(take self) -> Tally {
 fn Timeline.advance(edit self, end: Second) {
   require @position <= end <= @period.to
   claim @position == end and @period == old @period
-  claim counts_network(old self, @tally, end)
+  claim @tally.trace.adds_network(old @tally.trace, old @network, end, old @now)
 
   (known_from, known_to) = @network.known_part(@position, end, @now)
   if @position < known_from { @tally.add_unknown(known_from - @position) }
   if known_from < known_to { @tally.add_known(@found, known_to - known_from) }
   if known_to < end { @tally.add_unknown(end - known_to) }
   @position = end
-}
-
-// Whether `after` adds each second up to `end`, with the mesh that the network shows in that
-// second.
-pub spec fn counts_network(before: Timeline, after: Tally, end: Int) -> Bool {
-  from = before.period.from
-  after.meshes.size == end - from and every i, mesh in after.meshes {
-    if i < before.tally.meshes.size {
-      mesh == before.tally.meshes[i]
-    } else {
-      before.network.shows(mesh, from + i, before.now)
-    }
-  }
 }
