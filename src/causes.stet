@@ -14,7 +14,7 @@ pub type Explanation {
   claim every lamp: Node { @status[lamp] == status_in(@mesh, lamp) }
 
 pub fn Explanation.unknown() -> Explanation {
-  claim result.mesh.is_blank()
+  claim result.mesh == Mesh.blank()
 
   Explanation { mesh: proof_only(Mesh.blank()), status: [:unknown; node_count] }
 }

@@ -15,7 +15,7 @@ import ./pages { Page, Selection }
 import ./runs { lists_outages }
 import ./state { Day, State }
 import ./tally { Tally }
-import ./timeline { Timeline }
+import ./timeline { Observer, Timeline }
 import ./times { Period }
 import ./traces { Trace }
 
@@ -293,34 +293,46 @@ pub fn tally(state: State, viewer: Viewer, period: Period, now: Second) -> Tally
       and follows_history(result.trace, state.events.contents(), viewer, now)
   }
 
-  count(state.events, viewer, network_before(state, viewer, period.from), period, now)
+  start = network_before(state, viewer, period.from)
+  walk_period(state.events, viewer, start, period, now, Tally(period.from)).0
 }
 
-// Totals a period, given the network before it.
-fn count(
+// Gives `observer` each second of a period, starting from the network before it. Returns the
+// observer, and the network after those of the period's events whose time has come.
+fn walk_period<O: Observer + Owned>(
   table: EventTable,
   viewer: Viewer,
   take start: Network,
   period: Period,
   now: Second,
-) -> Tally {
+  take observer: O,
+) -> (O, Network) {
+  proved require observer.seen().end() == period.from
   claim if succeeds {
-    result.trace.from == period.from and result.trace.end() == period.to
+    result.0.seen().from == (old observer).seen().from
+      and result.0.seen().end() == period.to
+      and identical(result.0.question(), (old observer).question())
   }
 
-  claim if succeeds and is_replayed(old start, table.contents(), viewer, period.from) {
-    follows_history(result.trace, table.contents(), viewer, now)
+  claim if succeeds
+      and is_replayed(old start, table.contents(), viewer, period.from)
+      and follows_history((old observer).seen(), table.contents(), viewer, now) {
+    follows_history(result.0.seen(), table.contents(), viewer, now)
+      and (period.to > now or is_replayed(result.1, table.contents(), viewer, period.to))
   }
 
   spec starts_right = is_replayed(start, table.contents(), viewer, period.from)
+    and follows_history(observer.seen(), table.contents(), viewer, now)
   home = viewer.home()
-  var timeline = Timeline(start, period, now)
+  var timeline = Timeline(start, period, now, observer)
 
   // A hub's clock may be a little ahead, and its events don't count until their time has come.
   end = min(period.to, now + 1)
   spec var next = period.from
   for row in table.all().from((home, period.from)).before((home, end)) {
     invariant timeline.period == period and timeline.now == now
+    invariant timeline.observer.seen().from == (old observer).seen().from
+      and identical(timeline.observer.question(), (old observer).question())
     invariant timeline.position <= next <= timeline.position + 1 and next <= max(end, period.from)
     invariant every key: (Text, Second) {
       _rest.rows_left().has(key)
@@ -329,7 +341,7 @@ fn count(
 
     invariant if starts_right {
       is_replayed(timeline.network, table.contents(), viewer, next)
-        and follows_history(timeline.tally.trace, table.contents(), viewer, now)
+        and follows_history(timeline.observer.seen(), table.contents(), viewer, now)
     }
 
     second = row.key().1
@@ -368,58 +380,9 @@ pub fn outages(
     }
   }
 
-  var search = Search(network_before(state, viewer, period.from), period, now, ranks, selection)
-  end = min(period.to, now) + 1
-  follow(state.events, viewer, edit search, end)
-  search.finish()
-}
-
-// Gives a new search the events from the start of its period up to `end`.
-fn follow(table: EventTable, viewer: Viewer, edit search: Search, end: Second) {
-  proved require search.runs.position == search.period.from
-  proved require end == min(search.period.to, search.now) + 1
-  claim search.period == old search.period and search.now == old search.now
-  claim search.runs.picker.selection == old search.runs.picker.selection
-  claim if succeeds
-      and is_replayed(old search.network, table.contents(), viewer, search.period.from)
-      and follows_history(old search.runs.trace, table.contents(), viewer, search.now) {
-    follows_history(search.runs.trace, table.contents(), viewer, search.now)
-      and every second in search.runs.position..end {
-        is_replayed(search.network, table.contents(), viewer, second + 1)
-      }
-  }
-
-  (home, from) = (viewer.home(), search.period.from)
-  spec starts_right = is_replayed(search.network, table.contents(), viewer, from)
-    and follows_history(search.runs.trace, table.contents(), viewer, search.now)
-  spec var next = from
-  for row in table.all().from((home, from)).before((home, end)) {
-    invariant search.period == old search.period and search.now == old search.now
-    invariant search.runs.picker.selection == old search.runs.picker.selection
-    invariant search.runs.position <= next <= search.runs.position + 1 and next <= max(end, from)
-    invariant every key: (Text, Second) {
-      _rest.rows_left().has(key)
-        == (key.0 == home and next <= key.1 < end and table.row(key) is not none)
-    }
-
-    invariant if starts_right {
-      is_replayed(search.network, table.contents(), viewer, next)
-        and follows_history(search.runs.trace, table.contents(), viewer, search.now)
-    }
-
-    second = row.key().1
-    prove row.key().0 == home and next <= second < end
-    proof quiet_seconds_change_nothing(table.contents(), viewer, next, second)
-    events = viewer.open(row.value())
-    prove identical(events_at(table.contents(), viewer, second), some(events))
-    spec earlier = search
-    search.record(second, events.changes())
-    prove if starts_right {
-      search.network.follows(earlier.network, second, events.list.map(it => it.change))
-    }
-
-    spec next = second + 1
-  }
-
-  proof quiet_seconds_change_nothing(table.contents(), viewer, next, max(end, next))
+  start = network_before(state, viewer, period.from)
+  search = Search(period.from, start.mesh_at(period.from - 1, now), ranks, selection)
+  (searched, at_end) = walk_period(state.events, viewer, start, period, now, search)
+  after = replay(state.events, viewer, at_end, period.to, period.to + 1)
+  searched.finish(after.mesh_at(period.to, now))
 }

@@ -1,15 +1,26 @@
 import random
+import ./access
 import ./causes { find_culprit }
-import ./mesh { Node, node_count }
+import ./events { Event }
+import ./history { TimedEvent }
+import ./mesh { node_count }
 import ./model
 import ./node_sets { NodeSet }
 import ./outage_model { random_switching }
 import ./pages { Cursor, PageSize }
 import ./runs { Outage }
-import ./timeline { Timeline, to_change }
+import ./state { State }
+import ./timeline { to_change }
+import ./times { Period }
 
 // A drawn history, the order of its lamps' names, and a period that may cut it at either end.
-data Case { events: List<model.Event>, by_name: List<Int>, period: Period, now: Second }
+data Case {
+  events: List<model.Event>,
+  state: State,
+  by_name: List<Int>,
+  period: Period,
+  now: Second,
+}
 
 fn draw(seed: u64) -> Case {
   events =
@@ -20,20 +31,19 @@ fn draw(seed: u64) -> Case {
   from = events[rng.below(events.size / 2)].at + rng.below(2)
   to = max(from + 1, events[events.size - 1 - rng.below(10)].at + rng.below(2))
   now = to + [-20, -1, 0, 1][rng.below(4)]
-  Case { events: events.filter(it => it.at <= now), by_name, period: Period { from, to }, now }
+  happened = events.filter(it => it.at <= now)
+  Case { events: happened, state: stored(happened), by_name, period: Period { from, to }, now }
 }
 
-// Gives `visit` the changes of each second from `from` up to `to`.
-fn Case.replay(self, from: Second, to: Second, visit: fn(Second, [Change])) {
-  for group in @events.filter(it => from <= it.at < to).chunks_by(it => it.at) {
-    visit(group[0].at, group.map(to_change))
-  }
-}
+fn stored(events: [model.Event]) -> State {
+  var state = State {}
+  timed = List.filled_by(events.size, seq => TimedEvent {
+    second: events[seq].at,
+    event: Event { seq, change: to_change(events[seq]) },
+  })
 
-fn Case.start(self) -> Network {
-  var network = Network()
-  @replay(0, @period.from, (second, changes) => network.apply(second, changes))
-  network
+  _ = history.add(edit state, access.hub_of("villa"), timed)
+  state
 }
 
 fn Case.ranks(self) -> Ranks {
@@ -43,9 +53,7 @@ fn Case.ranks(self) -> Ranks {
 }
 
 fn Case.page(self, selection: Selection) -> Page {
-  var search = Search(@start(), @period, @now, @ranks(), selection)
-  @replay(@period.from, @period.to + 1, (second, changes) => search.record(second, changes))
-  search.finish()
+  history.outages(@state, access.hub_of("villa").viewer, @period, @now, @ranks(), selection)
 }
 
 // Joins all of the pages, which take their limits from `limits` in turn.
@@ -144,9 +152,8 @@ test "each stranded second is in just one outage, so they add up to the report's
   set_time_limit(120s)
   case = draw(seed)
   Period { from, to } = case.period
-  var timeline = Timeline(case.start(), case.period, case.now)
-  case.replay(from, to, (second, changes) => timeline.record(second, changes))
-  (tally, outages, worlds) = (timeline.finish(), case.search(), case.worlds())
+  tally = history.tally(case.state, access.hub_of("villa").viewer, case.period, case.now)
+  (outages, worlds) = (case.search(), case.worlds())
   for lamp in 1..=7 {
     own = outages.filter(it => it.lamps.has(Node(lamp))).map(it => it.course)
     expect own.sum(it => it.to - it.from) == tally.seconds[lamp].stranded

@@ -1,9 +1,11 @@
 // Running totals of how a home's lamps spent their time.
 import ./diagnosis {
-  depends_on, deserves_blame, Diagnosis, has_single_relay, RelaysByLamp, Status, status_in,
+  depends_on, deserves_blame, diagnose, Diagnosis, has_single_relay, RelaysByLamp, Status,
+  status_in,
 }
 import ./mesh { Mesh, Node, node_count }
 import ./network { Second }
+import ./timeline { Observer }
 import ./traces { Trace }
 
 pub data ByStatus { reachable: Size = 0, stranded: Size = 0, off: Size = 0, unknown: Size = 0 }
@@ -102,60 +104,65 @@ pub fn Tally.new(from: Second) -> Tally {
   Tally { trace: proof_only(Trace { from, meshes: [] }) }
 }
 
-pub fn Tally.add_known(edit self, found: Diagnosis, span: Size) {
-  require span > 0
-  claim @elapsed == old @elapsed + span
-  claim @trace.extends(old @trace, found.mesh, span)
-  claim every lamp: Node {
-    @seconds[lamp] == (old @seconds)[lamp].plus(found.status[lamp], span)
+pub Tally is Observer {
+  Finding = Diagnosis
+  Question = ()
+
+  spec fn question(self) -> () { () }
+  spec fn seen(self) -> Trace { @trace }
+  spec fn mesh_of(found: Diagnosis) -> Mesh { found.mesh }
+
+  fn examine(self, mesh: Mesh) -> Diagnosis { diagnose(mesh) }
+
+  fn add_known(edit self, found: Diagnosis, span: Size) {
+    claim @elapsed == old @elapsed + span
+    claim every lamp: Node {
+      @seconds[lamp] == (old @seconds)[lamp].plus(found.status[lamp], span)
+    }
+
+    claim every relay: Node, lamp: Node {
+      @blame_seconds[relay][lamp]
+        == (old @blame_seconds)[relay][lamp] + if found.blame[lamp].has(relay) { span } else { 0 }
+    }
+
+    for lamp in 0..node_count {
+      @seconds[lamp] = @seconds[lamp].plus(found.status[lamp], span)
+    }
+
+    for lamp in 0..node_count {
+      if not found.dependence[lamp].is_empty() { @single_relay_seconds[lamp] += span }
+    }
+
+    prove every lamp: Node {
+      found.dependence[lamp].is_empty() != has_single_relay(found.mesh, lamp)
+    }
+
+    prove every lamp: Node {
+      @single_relay_seconds[lamp]
+        == (old @single_relay_seconds)[lamp]
+          + if has_single_relay(found.mesh, lamp) { span } else { 0 }
+    }
+
+    add_to_pairs(edit @blame_seconds, found.blame, span)
+    add_to_pairs(edit @dependence_seconds, found.dependence, span)
+    @elapsed += span
+    @trace = proof_only(@trace.plus(found.mesh, span))
   }
 
-  claim every relay: Node, lamp: Node {
-    @blame_seconds[relay][lamp]
-      == (old @blame_seconds)[relay][lamp] + if found.blame[lamp].has(relay) { span } else { 0 }
+  fn add_unknown(edit self, span: Size) {
+    claim @elapsed == old @elapsed + span
+    claim every lamp: Node { @seconds[lamp] == (old @seconds)[lamp].plus(:unknown, span) }
+
+    for lamp in 0..node_count { @seconds[lamp].unknown += span }
+    @elapsed += span
+    @trace = proof_only(@trace.plus(Mesh.blank(), span))
   }
 
-  for lamp in 0..node_count {
-    @seconds[lamp] = @seconds[lamp].plus(found.status[lamp], span)
+  fn add_failed_command(edit self, found: Diagnosis, lamp: Node) {
+    @failed_commands[lamp] = @failed_commands[lamp].plus(found.status[lamp], 1)
+    var blamed = copy found.blame[lamp]
+    while blamed.pop() is some(relay) { @blame_commands[relay] += 1 }
   }
 
-  for lamp in 0..node_count {
-    if not found.dependence[lamp].is_empty() { @single_relay_seconds[lamp] += span }
-  }
-
-  prove every lamp: Node {
-    found.dependence[lamp].is_empty() != has_single_relay(found.mesh, lamp)
-  }
-
-  prove every lamp: Node {
-    @single_relay_seconds[lamp]
-      == (old @single_relay_seconds)[lamp]
-        + if has_single_relay(found.mesh, lamp) { span } else { 0 }
-  }
-
-  add_to_pairs(edit @blame_seconds, found.blame, span)
-  add_to_pairs(edit @dependence_seconds, found.dependence, span)
-  @elapsed += span
-  @trace = proof_only(@trace.plus(found.mesh, span))
-}
-
-pub fn Tally.add_unknown(edit self, span: Size) {
-  require span > 0
-  claim @elapsed == old @elapsed + span
-  claim @trace.extends(old @trace, Mesh.blank(), span)
-  claim every lamp: Node { @seconds[lamp] == (old @seconds)[lamp].plus(:unknown, span) }
-
-  for lamp in 0..node_count { @seconds[lamp].unknown += span }
-  @elapsed += span
-  @trace = proof_only(@trace.plus(Mesh.blank(), span))
-}
-
-pub fn Tally.add_failed_command(edit self, found: Diagnosis, lamp: Node) {
-  @failed_commands[lamp] = @failed_commands[lamp].plus(found.status[lamp], 1)
-  var blamed = copy found.blame[lamp]
-  while blamed.pop() is some(relay) { @blame_commands[relay] += 1 }
-}
-
-pub fn Tally.add_unknown_failed_command(edit self, lamp: Node) {
-  @failed_commands[lamp].unknown += 1
+  fn add_unknown_failed_command(edit self, lamp: Node) { @failed_commands[lamp].unknown += 1 }
 }

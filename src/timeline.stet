@@ -1,32 +1,69 @@
-// Follows a network through a period, and counts each of the period's seconds once.
-import ./diagnosis { diagnose, Diagnosis }
-import ./mesh { Node }
+// Follows a network through a period, and gives each of the period's seconds to an observer once.
+import ./mesh { Mesh, Node }
 import ./network { Change, Network, Second }
-import ./tally { Tally }
 import ./times { Period }
+import ./traces { Trace }
 
-// The seconds from the period's start up to `position` have been counted.
-pub type Timeline {
+// What a walk through a period is for, such as a report's totals or a search for outages.
+pub trait Observer {
+  // What it needs to know of a mesh. That's only worked out again when the mesh may have changed.
+  type Finding: Owned
+
+  // What it was asked, which a walk leaves alone.
+  type Question
+
+  spec question(self) -> Self.Question
+  spec seen(self) -> Trace
+  spec mesh_of(found: Self.Finding) -> Mesh
+
+  examine(self, mesh: Mesh) -> Self.Finding uses nothing
+    claim Self.mesh_of(result) == mesh
+
+  add_known(edit self, found: Self.Finding, span: Size) uses nothing
+    require span > 0
+    claim @seen().extends((old self).seen(), Self.mesh_of(found), span)
+    claim identical(@question(), (old self).question())
+
+  add_unknown(edit self, span: Size) uses nothing
+    require span > 0
+    claim @seen().extends((old self).seen(), Mesh.blank(), span)
+    claim identical(@question(), (old self).question())
+
+  // The command failed in the next second to be added.
+  add_failed_command(edit self, found: Self.Finding, lamp: Node) uses nothing
+    claim @seen() == (old self).seen() and identical(@question(), (old self).question())
+
+  add_unknown_failed_command(edit self, lamp: Node) uses nothing
+    claim @seen() == (old self).seen() and identical(@question(), (old self).question())
+}
+
+// The observer has had the seconds up to `position`.
+pub type Timeline<O: Observer + Owned> {
   pub readonly period: Period,
   pub readonly position: Second,
   pub readonly now: Second,
   pub readonly network: Network,
-  found: Diagnosis,
-  pub readonly tally: Tally,
+  found: O.Finding,
+  pub readonly observer: O,
 }
-  claim @period.from <= @position <= @period.to
-  claim @tally.trace.from == @period.from and @tally.trace.end() == @position
+  claim @period.from <= @position <= @period.to and @observer.seen().end() == @position
 
-  // The diagnosis is never stale.
-  claim @network.has_mesh(@found.mesh)
+  // The finding is never stale.
+  claim @network.has_mesh(O.mesh_of(@found))
 
 // `network` has had every event from before the period.
-pub fn Timeline.new(take network: Network, period: Period, now: Second) -> Timeline {
+pub fn Timeline.new(
+  take network: Network,
+  period: Period,
+  now: Second,
+  take observer: O,
+) -> Timeline<O> {
+  proved require observer.seen().end() == period.from
   claim result.period == period and result.position == period.from and result.now == now
-  claim identical(result.network, old network)
+  claim identical(result.network, old network) and identical(result.observer, old observer)
 
-  found = diagnose(network.mesh())
-  Timeline { period, position: period.from, now, network, found, tally: Tally(period.from) }
+  found = observer.examine(network.mesh())
+  Timeline { period, position: period.from, now, network, found, observer }
 }
 
 // Takes the changes of one second. The seconds have to come in order.
@@ -35,42 +72,49 @@ pub fn Timeline.record(edit self, second: Second, changes: [Change]) {
   claim @period == old @period and @position == second and @network.last_event == second
   claim @now == old @now
   claim if (old @network).is_tidy(second) { @network.follows(old @network, second, changes) }
-  claim @tally.trace.adds_network(old @tally.trace, old @network, second, old @now)
+  claim has_advanced(@observer, old self, second)
 
   @advance(second)
   @network.apply(second, changes)
-  if changes.any(change => change.may_alter_mesh()) { @found = diagnose(@network.mesh()) }
+  if changes.any(change => change.may_alter_mesh()) { @found = @observer.examine(@network.mesh()) }
 
+  spec advanced = @observer
   for change in changes {
+    invariant @observer.seen() == advanced.seen()
+      and identical(@observer.question(), advanced.question())
+
     :command_failed(lamp) = change else continue
     if @network.is_known(second, @now) {
-      @tally.add_failed_command(@found, lamp)
+      @observer.add_failed_command(@found, lamp)
     } else {
-      @tally.add_unknown_failed_command(lamp)
+      @observer.add_unknown_failed_command(lamp)
     }
   }
 }
 
-pub fn Timeline.finish(take self) -> Tally {
-  claim every lamp: Node {
-    result.seconds[lamp].total() == (old @period).to - (old @period).from
-  }
-
-  claim result.trace.adds_network(old @tally.trace, old @network, (old @period).to, old @now)
+// Returns the observer, and the network after all of the changes that were recorded.
+pub fn Timeline.finish(take self) -> (O, Network) {
+  claim has_advanced(result.0, old self, (old @period).to) and identical(result.1, old @network)
 
   @advance(@period.to)
-  take @tally
+  (take @observer, take @network)
 }
 
-// Counts the seconds up to `end`, in which the hub sent nothing new.
+// Adds the seconds up to `end`, in which the hub sent nothing new.
 fn Timeline.advance(edit self, end: Second) {
   require @position <= end <= @period.to
   claim @position == end and @period == old @period
-  claim @tally.trace.adds_network(old @tally.trace, old @network, end, old @now)
+  claim has_advanced(@observer, old self, end)
 
   (known_from, known_to) = @network.known_part(@position, end, @now)
-  if @position < known_from { @tally.add_unknown(known_from - @position) }
-  if known_from < known_to { @tally.add_known(@found, known_to - known_from) }
-  if known_to < end { @tally.add_unknown(end - known_to) }
+  if @position < known_from { @observer.add_unknown(known_from - @position) }
+  if known_from < known_to { @observer.add_known(@found, known_to - known_from) }
+  if known_to < end { @observer.add_unknown(end - known_to) }
   @position = end
+}
+
+// Whether `observer` is the one that `before` had, with each further second up to `end`.
+pub spec fn has_advanced<O: Observer + Owned>(observer: O, before: Timeline<O>, end: Int) -> Bool {
+  observer.seen().adds_network(before.observer.seen(), before.network, end, before.now)
+    and identical(observer.question(), before.observer.question())
 }

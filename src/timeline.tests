@@ -1,6 +1,6 @@
 import ./mesh { hub, Link }
 import ./model
-import ./tally { ByStatus }
+import ./tally { ByStatus, Tally }
 
 pub fn to_change(event: model.Event) -> Change {
   (lamp, link) = (Node(event.a), Link.between(Node(event.a), Node(event.b)))
@@ -17,8 +17,8 @@ pub fn to_change(event: model.Event) -> Change {
 }
 
 // Lamp 2 is behind lamp 1 from second 0.
-fn start(to: Second, now: Second) -> Timeline {
-  var timeline = Timeline(Network(), Period { from: -10, to }, now)
+fn start(to: Second, now: Second) -> Timeline<Tally> {
+  var timeline = Timeline(Network(), Period { from: -10, to }, now, Tally(-10))
   timeline.record(0, [:link_up(Link.between(hub, 1)), :link_up(Link.between(1, 2))])
   timeline
 }
@@ -26,14 +26,14 @@ fn start(to: Second, now: Second) -> Timeline {
 test "time is unknown before the first event, and from five minutes after the last" {
   var timeline = start(to: 1000, now: 5000)
   timeline.record(100, [:lamp_off(1)])
-  tally = timeline.finish()
+  (tally, _) = timeline.finish()
   expect tally.seconds[1] == ByStatus { reachable: 100, off: 300, unknown: 610 }
   expect tally.seconds[2] == ByStatus { reachable: 100, stranded: 300, unknown: 610 }
   expect tally.blame_seconds[1][2] == 300 and tally.single_relay_seconds[2] == 100
 }
 
 test "the future is unknown" {
-  expect start(to: 1000, now: 49).finish().seconds[1] == ByStatus { reachable: 50, unknown: 960 }
+  expect start(to: 1000, now: 49).finish().0.seconds[1] == ByStatus { reachable: 50, unknown: 960 }
 }
 
 test "the totals are those of a model that looks at every second" (
@@ -49,10 +49,10 @@ test "the totals are those of a model that looks at every second" (
     network.apply(group[0].at, group.map(to_change))
   }
 
-  var timeline = Timeline(network, period, now: period.to)
+  var timeline = Timeline(network, period, period.to, Tally(period.from))
   inside = events.filter(it => period.from <= it.at < period.to)
   for group in inside.chunks_by(it => it.at) { timeline.record(group[0].at, group.map(to_change)) }
-  tally = timeline.finish()
+  (tally, _) = timeline.finish()
 
   all = model.worlds(events, period.to)
   worlds = all[period.from..]
