@@ -1,23 +1,15 @@
-// Adds to a home's history, and replays it.
-//
-// A checkpoint is the network after every event from before its day. A replay starts from the
-// latest one that it can use, and gives the same answer whichever of them are missing.
-part history_rules
-
+// Stores a hub's batches in its home's history.
 import server/private_rows { Private }
 import server/store
 import ./access { Hub, Viewer }
 import ./events { Event, Events, Roster }
-import ./mesh { Mesh, Node, Ranks }
+import ./history_rules {
+  changes_only_home, has_true_checkpoints, is_kept, is_replayed, is_roster, is_stored,
+  later_seconds_change_nothing, other_homes_are_kept,
+}
 import ./network { Network, Second }
-import ./outage_search { Search }
-import ./pages { Page, Selection }
-import ./runs { lists_outages }
+import ./replay { network_before }
 import ./state { Day, State }
-import ./tally { Tally }
-import ./timeline { Observer, Timeline }
-import ./times { Period }
-import ./traces { Trace }
 
 const seconds_per_day = 86_400
 
@@ -30,8 +22,6 @@ const checkpoint_work_per_batch = 10_000
 pub fn day_of(second: Second) -> Day { second.floor_div(seconds_per_day) }
 
 pub fn start_of(day: Day) -> Second { day * seconds_per_day }
-
-type EventTable = store.Table<(Text, Second), Private<Events>, store.OnDisk>
 
 pub data TimedEvent { second: Second, event: Event }
 
@@ -213,18 +203,8 @@ pub fn roster(state: State, viewer: Viewer) -> Roster {
   viewer.open(stored)
 }
 
-// The network after every event from before `end`.
-pub fn network_before(state: State, viewer: Viewer, end: Second) -> Network {
-  claim if succeeds and has_true_checkpoints(state.past(), viewer) {
-    is_replayed(result, state.events.contents(), viewer, end)
-  }
-
-  (start, checkpoint) = latest_checkpoint(state, viewer, end)
-  replay(state.events, viewer, checkpoint, start, end)
-}
-
 // The last second up to `end` that a replay can start from, and the network before it.
-fn latest_checkpoint(state: State, viewer: Viewer, end: Second) -> (Second, Network) {
+pub fn latest_checkpoint(state: State, viewer: Viewer, end: Second) -> (Second, Network) {
   claim if succeeds { result.0 <= end }
   claim if succeeds and has_true_checkpoints(state.past(), viewer) {
     is_replayed(result.1, state.events.contents(), viewer, result.0)
@@ -236,153 +216,4 @@ fn latest_checkpoint(state: State, viewer: Viewer, end: Second) -> (Second, Netw
   }
 
   (Int.min_value(), Network())
-}
-
-// Applies the events from `from` up to `to`.
-fn replay(
-  table: EventTable,
-  viewer: Viewer,
-  take network: Network,
-  from: Second,
-  to: Second,
-) -> Network {
-  proved require from <= to
-  claim if succeeds and is_replayed(old network, table.contents(), viewer, from) {
-    is_replayed(result, table.contents(), viewer, to)
-  }
-
-  home = viewer.home()
-  spec var next = from
-  for row in table.all().from((home, from)).before((home, to)) {
-    invariant from <= next <= to
-    invariant every key: (Text, Second) {
-      _rest.rows_left().has(key)
-        == (key.0 == home and next <= key.1 < to and table.row(key) is not none)
-    }
-
-    invariant if is_replayed(old network, table.contents(), viewer, from) {
-      is_replayed(network, table.contents(), viewer, next)
-    }
-
-    second = row.key().1
-    prove row.key().0 == home and next <= second < to
-    proof quiet_seconds_change_nothing(table.contents(), viewer, next, second)
-    events = viewer.open(row.value())
-    prove identical(events_at(table.contents(), viewer, second), some(events))
-    spec earlier = network
-    network.apply(second, events.changes())
-    prove if earlier.is_tidy(second) {
-      network.follows(earlier, second, events.list.map(it => it.change))
-    }
-
-    spec next = second + 1
-  }
-
-  proof quiet_seconds_change_nothing(table.contents(), viewer, next, to)
-  network
-}
-
-pub fn tally(state: State, viewer: Viewer, period: Period, now: Second) -> Tally {
-  claim if succeeds {
-    every lamp: Node { result.seconds[lamp].total() == period.to - period.from }
-  }
-
-  claim if succeeds and has_true_checkpoints(state.past(), viewer) {
-    result.trace.from == period.from
-      and result.trace.end() == period.to
-      and follows_history(result.trace, state.events.contents(), viewer, now)
-  }
-
-  start = network_before(state, viewer, period.from)
-  walk_period(state.events, viewer, start, period, now, Tally(period.from)).0
-}
-
-// Gives `observer` each second of a period, starting from the network before it. Returns the
-// observer, and the network after those of the period's events whose time has come.
-fn walk_period<O: Observer + Owned>(
-  table: EventTable,
-  viewer: Viewer,
-  take start: Network,
-  period: Period,
-  now: Second,
-  take observer: O,
-) -> (O, Network) {
-  proved require observer.seen().end() == period.from
-  claim if succeeds {
-    result.0.seen().from == (old observer).seen().from
-      and result.0.seen().end() == period.to
-      and identical(result.0.question(), (old observer).question())
-  }
-
-  claim if succeeds
-      and is_replayed(old start, table.contents(), viewer, period.from)
-      and follows_history((old observer).seen(), table.contents(), viewer, now) {
-    follows_history(result.0.seen(), table.contents(), viewer, now)
-      and (period.to > now or is_replayed(result.1, table.contents(), viewer, period.to))
-  }
-
-  spec starts_right = is_replayed(start, table.contents(), viewer, period.from)
-    and follows_history(observer.seen(), table.contents(), viewer, now)
-  home = viewer.home()
-  var timeline = Timeline(start, period, now, observer)
-
-  // A hub's clock may be a little ahead, and its events don't count until their time has come.
-  end = min(period.to, now + 1)
-  spec var next = period.from
-  for row in table.all().from((home, period.from)).before((home, end)) {
-    invariant timeline.period == period and timeline.now == now
-    invariant timeline.observer.seen().from == (old observer).seen().from
-      and identical(timeline.observer.question(), (old observer).question())
-    invariant timeline.position <= next <= timeline.position + 1 and next <= max(end, period.from)
-    invariant every key: (Text, Second) {
-      _rest.rows_left().has(key)
-        == (key.0 == home and next <= key.1 < end and table.row(key) is not none)
-    }
-
-    invariant if starts_right {
-      is_replayed(timeline.network, table.contents(), viewer, next)
-        and follows_history(timeline.observer.seen(), table.contents(), viewer, now)
-    }
-
-    second = row.key().1
-    prove row.key().0 == home and next <= second < end
-    proof quiet_seconds_change_nothing(table.contents(), viewer, next, second)
-    events = viewer.open(row.value())
-    prove identical(events_at(table.contents(), viewer, second), some(events))
-    spec earlier = timeline
-    timeline.record(second, events.changes())
-    prove if starts_right {
-      timeline.network.follows(earlier.network, second, events.list.map(it => it.change))
-    }
-
-    spec next = second + 1
-  }
-
-  proof quiet_seconds_change_nothing(table.contents(), viewer, next, max(end, next))
-  timeline.finish()
-}
-
-pub fn outages(
-  state: State,
-  viewer: Viewer,
-  period: Period,
-  now: Second,
-  ranks: Ranks,
-  selection: Selection,
-) -> Page {
-  // Its outages are those of the networks that the home's stored events give for each second.
-  claim if succeeds and has_true_checkpoints(state.past(), viewer) {
-    any trace: Trace {
-      trace.period_start() == period.from
-        and trace.end() == period.to + 1
-        and follows_history(trace, state.events.contents(), viewer, now)
-        and lists_outages(result, selection, trace, period.to)
-    }
-  }
-
-  start = network_before(state, viewer, period.from)
-  search = Search(period.from, start.mesh_at(period.from - 1, now), ranks, selection)
-  (searched, at_end) = walk_period(state.events, viewer, start, period, now, search)
-  after = replay(state.events, viewer, at_end, period.to, period.to + 1)
-  searched.finish(after.mesh_at(period.to, now))
 }

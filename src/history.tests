@@ -1,4 +1,4 @@
-import ./mesh { Link }
+import ./mesh { Link, Node }
 import ./network { Change }
 
 const days = 30

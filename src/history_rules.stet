@@ -1,12 +1,18 @@
 // What a home's stored events mean, whatever its checkpoints hold. Only claims use this.
-part of history
+import server/private_rows { Private }
+import ./access { Viewer }
+import ./events { Event, Events, Roster }
+import ./mesh { Mesh, Node }
+import ./network { Network, Second }
+import ./state { Day, State }
+import ./traces { Trace }
 
 pub type EventRows = SpecMap<(Text, Second), Private<Events>>
 
 // The rows that a replay reads.
 pub spec data Past { events: EventRows, checkpoints: SpecMap<(Text, Day), Private<Network>> }
 
-spec fn events_at(rows: EventRows, viewer: Viewer, second: Second) -> Events? {
+pub spec fn events_at(rows: EventRows, viewer: Viewer, second: Second) -> Events? {
   require Int.min_value() <= second <= Int.max_value()
 
   (try rows.get((viewer.home(), second))).read(viewer.reader)
@@ -99,7 +105,12 @@ pub proof fn a_restart_hides_a_minute(rows: EventRows, viewer: Viewer, at: Secon
   }
 }
 
-proof fn quiet_seconds_change_nothing(rows: EventRows, viewer: Viewer, from: Second, to: Second) {
+pub proof fn quiet_seconds_change_nothing(
+  rows: EventRows,
+  viewer: Viewer,
+  from: Second,
+  to: Second,
+) {
   require Int.min_value() <= from <= to <= Int.max_value()
   require every second in from..to { rows.get((viewer.home(), second)) is none }
   claim every end in from..=to {
@@ -109,7 +120,12 @@ proof fn quiet_seconds_change_nothing(rows: EventRows, viewer: Viewer, from: Sec
   }
 }
 
-proof fn later_seconds_change_nothing(a: EventRows, b: EventRows, viewer: Viewer, first: Second) {
+pub proof fn later_seconds_change_nothing(
+  a: EventRows,
+  b: EventRows,
+  viewer: Viewer,
+  first: Second,
+) {
   require Int.min_value() <= first <= Int.max_value()
   require every second in Int.min_value()..first {
     identical(a.get((viewer.home(), second)), b.get((viewer.home(), second)))

@@ -9,9 +9,8 @@ import ./node_sets { NodeSet }
 import ./outage_model { random_switching }
 import ./pages { Cursor, PageSize }
 import ./runs { Outage }
-import ./state { State }
+import ./tally { tally_period }
 import ./timeline { to_change }
-import ./times { Period }
 
 // A drawn history, the order of its lamps' names, and a period that may cut it at either end.
 data Case {
@@ -53,7 +52,7 @@ fn Case.ranks(self) -> Ranks {
 }
 
 fn Case.page(self, selection: Selection) -> Page {
-  history.outages(@state, access.hub_of("villa").viewer, @period, @now, @ranks(), selection)
+  find_outages(@state, access.hub_of("villa").viewer, @period, @now, @ranks(), selection)
 }
 
 // Joins all of the pages, which take their limits from `limits` in turn.
@@ -152,7 +151,7 @@ test "each stranded second is in just one outage, so they add up to the report's
   set_time_limit(120s)
   case = draw(seed)
   Period { from, to } = case.period
-  tally = history.tally(case.state, access.hub_of("villa").viewer, case.period, case.now)
+  tally = tally_period(case.state, access.hub_of("villa").viewer, case.period, case.now)
   (outages, worlds) = (case.search(), case.worlds())
   for lamp in 1..=7 {
     own = outages.filter(it => it.lamps.has(Node(lamp))).map(it => it.course)

@@ -12,6 +12,7 @@ import ./history
 import ./mesh { Node, Ranks }
 import ./network { Second }
 import ./node_sets { NodeSet }
+import ./outage_search { find_outages }
 import ./pages { Cursor, PageSize, Selection }
 import ./queries
 import ./runs { Outage }
@@ -81,7 +82,7 @@ fn list(
   }
 
   ranks = roster.ranks()
-  page = history.outages(state, viewer, period, now, ranks, selection)
+  page = find_outages(state, viewer, period, now, ranks, selection)
   OutageList {
     from: timestamp(period.from),
     to: timestamp(period.to),

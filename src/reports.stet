@@ -8,10 +8,11 @@ import server/verbs { Verbs }
 import ./access
 import ./events { Roster }
 import ./history
+import ./history_rules { follows_history, has_true_checkpoints, is_roster }
 import ./mesh { Node }
 import ./queries
 import ./state { database, State }
-import ./tally { ByStatus, Tally }
+import ./tally { ByStatus, Tally, tally_period }
 import ./times { Period, timestamp }
 
 pub fn add_routes(edit router: http.Router<Text>) { router.read("GET /homes/:home/report", show) }
@@ -65,18 +66,18 @@ fn report(state: State, viewer: access.Viewer, period: Period, now: Int) -> Repo
   }
 
   // It lists the totals of the networks that the home's stored events give for each second.
-  claim if succeeds and history.has_true_checkpoints(state.past(), viewer) {
+  claim if succeeds and has_true_checkpoints(state.past(), viewer) {
     any roster: Roster, tally: Tally {
-      history.is_roster(roster, state, viewer)
+      is_roster(roster, state, viewer)
         and tally.trace.from == period.from
         and tally.trace.end() == period.to
-        and history.follows_history(tally.trace, state.past().events, viewer, now)
+        and follows_history(tally.trace, state.past().events, viewer, now)
         and result.lists(roster, tally)
     }
   }
 
   roster = history.roster(state, viewer)
-  tally = history.tally(state, viewer, period, now)
+  tally = tally_period(state, viewer, period, now)
   Report {
     from: timestamp(period.from),
     to: timestamp(period.to),

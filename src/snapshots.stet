@@ -8,10 +8,12 @@ import ./advice { find_switch_on, is_best_advice }
 import ./diagnosis { depends_on, deserves_blame, diagnose, Diagnosis, Status, status_in }
 import ./events { names_just, Roster }
 import ./history
+import ./history_rules { has_true_checkpoints, is_mesh_at, is_roster }
 import ./mesh { Link, Mesh, Node, Ranks }
 import ./network { Second }
 import ./node_sets { NodeSet }
 import ./queries
+import ./replay
 import ./state { database, State }
 import ./times { timestamp }
 
@@ -50,16 +52,16 @@ fn show(caller: SignedIn<Text>, request: Request, home: Str, wanted: Wanted) -> 
 
 fn snapshot(state: State, viewer: access.Viewer, second: Second, now: Second) -> Snapshot {
   // It describes the network that the home's stored events give for that second.
-  claim if succeeds and history.has_true_checkpoints(state.past(), viewer) {
+  claim if succeeds and has_true_checkpoints(state.past(), viewer) {
     any roster: Roster, mesh: Mesh {
-      history.is_roster(roster, state, viewer)
-        and history.is_mesh_at(mesh, state.past().events, viewer, second, now)
+      is_roster(roster, state, viewer)
+        and is_mesh_at(mesh, state.past().events, viewer, second, now)
         and lists_lamps(result.lamps, roster, mesh)
     }
   }
 
   roster = history.roster(state, viewer)
-  network = history.network_before(state, viewer, second + 1)
+  network = replay.network_before(state, viewer, second + 1)
   mesh = network.mesh_at(second, now)
   Snapshot {
     at: timestamp(second),

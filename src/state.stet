@@ -6,6 +6,7 @@ import server/store
 import ./access { Viewer }
 import ./events { Events, Roster }
 import ./history
+import ./history_rules { is_kept, other_homes_are_kept, Past }
 import ./network { Network, Second }
 
 const max_homes_per_owner = 100
@@ -65,8 +66,8 @@ pub State is store.Tables {
   removed = ["checkpoints"]
 }
 
-pub spec fn State.past(self) -> history.Past {
-  history.Past { events: @events.contents(), checkpoints: @checkpoints.contents() }
+pub spec fn State.past(self) -> Past {
+  Past { events: @events.contents(), checkpoints: @checkpoints.contents() }
 }
 
 pub const database = saved_state.Database<State>.new()
@@ -92,8 +93,7 @@ pub fn State.remove_home(edit self, edit tx: Tx, id: Str) {
 // isn't enough, since one row can hold a whole network or a whole day's events.
 pub fn State.sweep(edit self, edit _tx: Tx, id: Str) {
   claim every viewer: Viewer {
-    (old @leftovers).row(viewer.home()) is not none
-      or history.is_kept((old self).past(), @past(), viewer)
+    (old @leftovers).row(viewer.home()) is not none or is_kept((old self).past(), @past(), viewer)
   }
 
   if not @leftovers.has(id) { return }
@@ -127,7 +127,7 @@ pub fn State.sweep(edit self, edit _tx: Tx, id: Str) {
     @leftovers.remove(id)
   }
 
-  proof history.other_homes_are_kept((old self).past(), @past(), id)
+  proof other_homes_are_kept((old self).past(), @past(), id)
 }
 
 pub State is saved_state.Stored {
@@ -168,7 +168,7 @@ pub State is saved_state.Stored {
     if not tx.skips_proof {
       proved require every viewer: Viewer {
         before.leftovers.row(viewer.home()) is not none
-          or history.is_kept(before.past(), after.past(), viewer)
+          or is_kept(before.past(), after.past(), viewer)
       }
     }
   }

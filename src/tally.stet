@@ -1,11 +1,16 @@
 // Running totals of how a home's lamps spent their time.
+import ./access { Viewer }
 import ./diagnosis {
   depends_on, deserves_blame, diagnose, Diagnosis, has_single_relay, RelaysByLamp, Status,
   status_in,
 }
+import ./history_rules { follows_history, has_true_checkpoints }
 import ./mesh { Mesh, Node, node_count }
 import ./network { Second }
+import ./replay
+import ./state { State }
 import ./timeline { Observer }
+import ./times { Period }
 import ./traces { Trace }
 
 pub data ByStatus { reachable: Size = 0, stranded: Size = 0, off: Size = 0, unknown: Size = 0 }
@@ -165,4 +170,19 @@ pub Tally is Observer {
   }
 
   fn add_unknown_failed_command(edit self, lamp: Node) { @failed_commands[lamp].unknown += 1 }
+}
+
+pub fn tally_period(state: State, viewer: Viewer, period: Period, now: Second) -> Tally {
+  claim if succeeds {
+    every lamp: Node { result.seconds[lamp].total() == period.to - period.from }
+  }
+
+  claim if succeeds and has_true_checkpoints(state.past(), viewer) {
+    result.trace.from == period.from
+      and result.trace.end() == period.to
+      and follows_history(result.trace, state.events.contents(), viewer, now)
+  }
+
+  start = replay.network_before(state, viewer, period.from)
+  replay.walk_period(state.events, viewer, start, period, now, Tally(period.from)).0
 }
