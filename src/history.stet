@@ -2,6 +2,7 @@
 import server/private_rows { Private }
 import server/store
 import ./access { Hub, Viewer }
+import ./days { day_of, start_of }
 import ./events { Event, Events, Roster }
 import ./history_rules {
   changes_only_home, has_true_checkpoints, is_kept, is_replayed, is_roster, is_stored,
@@ -11,25 +12,13 @@ import ./network { Network, Second }
 import ./replay { network_before }
 import ./state { Day, State }
 
-const seconds_per_day = 86_400
-
-// A day has room for this many failed commands and, apart from those, this many other events.
-const room_per_kind = 10_000
-
 // In events replayed and links saved.
 const checkpoint_work_per_batch = 10_000
-
-pub fn day_of(second: Second) -> Day { second.floor_div(seconds_per_day) }
-
-pub fn start_of(day: Day) -> Second { day * seconds_per_day }
 
 pub data TimedEvent { second: Second, event: Event }
 
 // A different event, stored or earlier in the batch, has this one's second and seq.
 pub data Conflict { refused: TimedEvent }
-
-// This event is new, and its day has no more room for its kind.
-pub data DayFull { refused: TimedEvent }
 
 // Returns how many of the events are new. They may come in any order.
 pub fn add(edit state: State, hub: Hub, posted: [TimedEvent]) -> Int {
@@ -145,21 +134,8 @@ fn add_to_second(edit state: State, viewer: Viewer, second: Second, group: [Time
   if added.is_empty() { return 0 }
 
   state.events.put((home, second), Private(home, row))
-  charge_quota(edit state, home, day_of(second), added)
+  days.take_room(edit state, home, day_of(second), added)
   added.size
-}
-
-fn charge_quota(edit state: State, home: Str, day: Day, added: [TimedEvent]) {
-  var failures = state.failure_counts.get((home, day)) else 0
-  var others = (state.event_counts.get((home, day)) else 0) - failures
-  for timed in added {
-    edit count = if timed.event.change is :command_failed(_) { failures } else { others }
-    if count >= room_per_kind { fail DayFull { refused: timed } }
-    count += 1
-  }
-
-  state.event_counts.put((home, day), failures + others)
-  if failures > 0 { state.failure_counts.put((home, day), failures) }
 }
 
 // Gives a checkpoint to each day that has events, after the first. Other writers are waiting, so
@@ -176,12 +152,10 @@ fn add_checkpoints(edit state: State, viewer: Viewer) {
 
   home = viewer.home()
   latest = state.checkpoints.all().under(home).reversed().limit(1).keys()
-  days = state.event_counts.all()
-    .under(home)
-    .from((home, latest.first()?.1 else Int.min_value()))
-    .to_list()
+  first_day = if latest is [(_, day)] { day } else { Int.min_value() }
+  counted = days.with_events(state, home, first_day)
   var work = 0
-  for i in 1..days.size {
+  for i in 1..counted.size {
     invariant identical(state.events, (old state).events)
       and changes_only_home((old state).past(), state.past(), home)
     invariant if has_true_checkpoints((old state).past(), viewer) {
@@ -189,9 +163,9 @@ fn add_checkpoints(edit state: State, viewer: Viewer) {
     }
 
     if work >= checkpoint_work_per_batch { return }
-    day = days[i].0.1
+    (previous, day) = (counted[i - 1], counted[i].day)
     network = network_before(state, viewer, start_of(day))
-    work += days[i - 1].1 + network.link_count()
+    work += previous.event_count + network.link_count()
     state.checkpoints.put((home, day), Private(home, network))
   }
 }

@@ -1,7 +1,7 @@
 import ./mesh { Link, Node }
 import ./network { Change }
 
-const days = 30
+const day_count = 30
 
 fn timed(day: Day, seq: Int, change: Change) -> TimedEvent {
   TimedEvent { second: start_of(day), event: Event { seq, change } }
@@ -17,7 +17,7 @@ fn month_of(hub: Hub, nodes: Int, events_per_day: Int = 1) -> State {
   }
 
   _ = add(edit state, hub, links)
-  for day in 1..days {
+  for day in 1..day_count {
     _ = add(edit state, hub, List.filled_by(events_per_day, seq => timed(day, seq, :heartbeat)))
   }
 
@@ -27,7 +27,7 @@ fn month_of(hub: Hub, nodes: Int, events_per_day: Int = 1) -> State {
 test "a late heartbeat doesn't rebuild a month of large checkpoints at once" {
   hub = access.hub_of("villa")
   var state = month_of(hub, nodes: 140)
-  expect state.checkpoints.size() == days - 1
+  expect state.checkpoints.size() == day_count - 1
   _ = add(edit state, hub, [timed(1, 1, :heartbeat)])
   expect state.checkpoints.size() <= 3
 }
@@ -42,11 +42,11 @@ test "each batch rebuilds a checkpoint, and starts no more after 10,000 events' 
 
   // The first of these spoils every checkpoint but day 1's, and the others spoil none.
   var rebuilt = 1, day = 1
-  while rebuilt < days - 1 {
+  while rebuilt < day_count - 1 {
     _ = add(edit state, hub, [timed(day, events_per_day + rebuilt, :heartbeat)])
     count = state.checkpoints.size() - rebuilt
     expect count >= 1 and (count - 1) * work_per_checkpoint <= 10_000
     rebuilt += count
-    day = days - 1
+    day = day_count - 1
   }
 }

@@ -10,8 +10,9 @@ import server/members
 import server/private_rows { Private }
 import server/verbs { Verbs }
 import ./access
+import ./days { DayFull }
 import ./events { Event, NodeName, Roster, Sequence, TooManyLamps }
-import ./history { Conflict, DayFull, TimedEvent }
+import ./history { Conflict, TimedEvent }
 import ./mesh { Link }
 import ./network { Change, Lamp, Second }
 import ./state { database }

@@ -4,8 +4,8 @@ import server/private_rows { Private }
 import server/saved_state { Tx }
 import server/store
 import ./access { Viewer }
+import ./days
 import ./events { Events, Roster }
-import ./history
 import ./history_rules { is_kept, other_homes_are_kept, Past }
 import ./network { Network, Second }
 
@@ -54,7 +54,8 @@ pub type State {
   pub checkpoints: store.Table<(Text, Day), Private<Network>, store.OnDisk> = store.Table(),
 
   // How many events a day has, and how many of those are failed commands. The second leaves out any
-  // that were stored before there was such a table.
+  // that were stored before there was such a table. The first also says which days get a
+  // checkpoint.
   pub event_counts: store.Table<(Text, Day), Int, store.OnDisk> = store.Table(),
   pub failure_counts: store.Table<(Text, Day), Int, store.OnDisk> = store.Table(),
 }
@@ -112,8 +113,8 @@ pub fn State.sweep(edit self, edit _tx: Tx, id: Str) {
 
   @rosters.remove(id)
   if @events.all().under(id).limit(1).keys() is [(_, first)] {
-    day = history.day_of(first)
-    end = history.start_of(day + 1)
+    day = days.day_of(first)
+    end = days.start_of(day + 1)
     _ = @events.remove_range(:between((id, first), (id, end)), limit: rows_per_sweep)
     @event_counts.remove((id, day))
     @failure_counts.remove((id, day))
