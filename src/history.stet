@@ -2,18 +2,15 @@
 import server/private_rows { Private }
 import server/store
 import ./access { Hub, Viewer }
-import ./days { day_of, start_of }
+import ./checkpoints
+import ./days
 import ./events { Event, Events, Roster }
 import ./history_rules {
-  changes_only_home, has_true_checkpoints, is_kept, is_replayed, is_roster, is_stored,
+  changes_only_home, has_true_checkpoints, is_kept, is_roster, is_stored,
   later_seconds_change_nothing, other_homes_are_kept,
 }
-import ./network { Network, Second }
-import ./replay { network_before }
+import ./network { Second }
 import ./state { Day, State }
-
-// In events replayed and links saved.
-const checkpoint_work_per_batch = 10_000
 
 pub data TimedEvent { second: Second, event: Event }
 
@@ -66,8 +63,7 @@ pub fn add(edit state: State, hub: Hub, posted: [TimedEvent]) -> Int {
     total += added
   }
 
-  stale_from = day_of(first_changed) + 1
-  _ = state.checkpoints.remove_range(:between((home, stale_from), (home, Int.max_value())))
+  checkpoints.remove_after(edit state, home, first_changed)
   proof later_seconds_change_nothing(
     (old state).events.contents(),
     state.events.contents(),
@@ -83,7 +79,7 @@ pub fn add(edit state: State, hub: Hub, posted: [TimedEvent]) -> Int {
     }
   }
 
-  add_checkpoints(edit state, hub.viewer)
+  checkpoints.add_missing(edit state, hub.viewer)
   proof other_homes_are_kept((old state).past(), state.past(), home)
   total
 }
@@ -134,40 +130,8 @@ fn add_to_second(edit state: State, viewer: Viewer, second: Second, group: [Time
   if added.is_empty() { return 0 }
 
   state.events.put((home, second), Private(home, row))
-  days.take_room(edit state, home, day_of(second), added)
+  days.take_room(edit state, home, days.day_of(second), added)
   added.size
-}
-
-// Gives a checkpoint to each day that has events, after the first. Other writers are waiting, so
-// this stops once it has done a batch's share of the work. The hub's next batch carries on.
-fn add_checkpoints(edit state: State, viewer: Viewer) {
-  claim identical(state.events, (old state).events)
-  claim if succeeds {
-    changes_only_home((old state).past(), state.past(), viewer.home())
-  }
-
-  claim if succeeds and has_true_checkpoints((old state).past(), viewer) {
-    has_true_checkpoints(state.past(), viewer)
-  }
-
-  home = viewer.home()
-  latest = state.checkpoints.all().under(home).reversed().limit(1).keys()
-  first_day = if latest is [(_, day)] { day } else { Int.min_value() }
-  counted = days.with_events(state, home, first_day)
-  var work = 0
-  for i in 1..counted.size {
-    invariant identical(state.events, (old state).events)
-      and changes_only_home((old state).past(), state.past(), home)
-    invariant if has_true_checkpoints((old state).past(), viewer) {
-      has_true_checkpoints(state.past(), viewer)
-    }
-
-    if work >= checkpoint_work_per_batch { return }
-    (previous, day) = (counted[i - 1], counted[i].day)
-    network = network_before(state, viewer, start_of(day))
-    work += previous.event_count + network.link_count()
-    state.checkpoints.put((home, day), Private(home, network))
-  }
 }
 
 pub fn roster(state: State, viewer: Viewer) -> Roster {
@@ -175,19 +139,4 @@ pub fn roster(state: State, viewer: Viewer) -> Roster {
 
   stored = state.rosters.get(viewer.home()) else return Roster()
   viewer.open(stored)
-}
-
-// The last second up to `end` that a replay can start from, and the network before it.
-pub fn latest_checkpoint(state: State, viewer: Viewer, end: Second) -> (Second, Network) {
-  claim if succeeds { result.0 <= end }
-  claim if succeeds and has_true_checkpoints(state.past(), viewer) {
-    is_replayed(result.1, state.events.contents(), viewer, result.0)
-  }
-
-  home = viewer.home()
-  for row in state.checkpoints.all().under(home).through((home, day_of(end))).reversed().limit(1) {
-    return (start_of(row.key().1), viewer.open(row.value()))
-  }
-
-  (Int.min_value(), Network())
 }

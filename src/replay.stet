@@ -2,8 +2,8 @@
 import server/private_rows { Private }
 import server/store
 import ./access { Viewer }
+import ./checkpoints
 import ./events { Events }
-import ./history { latest_checkpoint }
 import ./history_rules {
   events_at, follows_history, has_true_checkpoints, is_replayed, quiet_seconds_change_nothing,
 }
@@ -20,7 +20,7 @@ pub fn network_before(state: State, viewer: Viewer, end: Second) -> Network {
     is_replayed(result, state.events.contents(), viewer, end)
   }
 
-  (start, checkpoint) = latest_checkpoint(state, viewer, end)
+  (start, checkpoint) = checkpoints.latest(state, viewer, end)
   apply_events(state.events, viewer, checkpoint, start, end)
 }
 

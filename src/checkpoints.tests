@@ -1,5 +1,9 @@
+import ./access { Hub }
+import ./events { Event }
+import ./history { add, TimedEvent }
 import ./mesh { Link, Node }
 import ./network { Change }
+import ./state { Day }
 
 const day_count = 30
 
