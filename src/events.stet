@@ -78,11 +78,12 @@ pub fn Roster.ranks(self) -> Ranks {
   ranks
 }
 
-// `ranks` are this roster's, which a reply only works out once.
-pub fn Roster.sorted_names(self, lamps: NodeSet, ranks: Ranks) -> List<Text> {
-  claim if not lamps.has(hub) { names_just(result, self, lamp => lamps.has(lamp)) }
+// `by_name` is `@lamps()`, which a reply only sorts once.
+pub fn Roster.sorted_names(self, wanted: NodeSet, by_name: [Node]) -> List<Text> {
+  proved require every node: Node { by_name.has(node) == @is_lamp(node) }
+  claim names_just(result, self, lamp => wanted.has(lamp))
 
-  lamps.list().sorted_by(lamp => ranks[lamp]).map(lamp => Text(@name(lamp)))
+  by_name.filter(lamp => wanted.has(lamp)).map(lamp => Text(@name(lamp)))
 }
 
 pub fn Roster.find_or_add(edit self, name: Str) -> Node {

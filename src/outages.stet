@@ -81,12 +81,12 @@ fn list(
     limit: wanted.limit,
   }
 
-  ranks = roster.ranks()
+  (by_name, ranks) = (roster.lamps(), roster.ranks())
   page = find_outages(state, viewer, period, now, ranks, selection)
   OutageList {
     from: timestamp(period.from),
     to: timestamp(period.to),
-    outages: page.outages.map(outage => outage_reply(roster, ranks, outage)),
+    outages: page.outages.map(outage => outage_reply(roster, by_name, ranks, outage)),
     next: page.next.map(cursor_text),
   }
 }
@@ -122,18 +122,20 @@ fn parse_cursor(text: Str, roster: Roster) -> Cursor? {
   if roster.lamps().has(cursor.lamp) and cursor_text(cursor) == text { cursor } else { none }
 }
 
-fn outage_reply(roster: Roster, ranks: Ranks, outage: Outage) -> OutageReply {
+fn outage_reply(roster: Roster, by_name: [Node], ranks: Ranks, outage: Outage) -> OutageReply {
+  proved require every node: Node { by_name.has(node) == roster.is_lamp(node) }
+
   course = outage.course
   OutageReply {
-    lamps: roster.sorted_names(outage.lamps, ranks),
+    lamps: roster.sorted_names(outage.lamps, by_name),
     from: timestamp(course.from),
     to: timestamp(course.to),
     seconds: course.to - course.from,
     before: course.before,
     after: course.after,
     causes: course.causes.map(((cause, seconds)) => CauseReply {
-      stranded_by: roster.sorted_names(cause.stranded_by, ranks),
-      switch_on: roster.sorted_names(cause.switch_on, ranks),
+      stranded_by: roster.sorted_names(cause.stranded_by, by_name),
+      switch_on: roster.sorted_names(cause.switch_on, by_name),
       seconds,
     }),
     culprit: find_culprit(course.causes, ranks).map(lamp => Text(roster.name(lamp))),

@@ -9,7 +9,7 @@ import ./diagnosis { depends_on, deserves_blame, diagnose, Diagnosis, Status, st
 import ./events { names_just, Roster }
 import ./history
 import ./history_rules { has_true_checkpoints, is_mesh_at, is_roster }
-import ./mesh { Link, Mesh, Node, Ranks }
+import ./mesh { Link, Mesh, Node }
 import ./network { Second }
 import ./node_sets { NodeSet }
 import ./queries
@@ -90,27 +90,28 @@ fn link_replies(roster: Roster, mesh: Mesh) -> List<LinkReply> {
 fn lamp_replies(roster: Roster, mesh: Mesh) -> List<LampReply> {
   claim lists_lamps(result, roster, mesh)
 
-  ranks = roster.ranks()
-  (found, switch_on) = (diagnose(mesh), find_switch_on(mesh, ranks))
-  roster.lamps().map(lamp => lamp_reply(roster, ranks, found, switch_on[lamp], lamp))
+  (found, switch_on) = (diagnose(mesh), find_switch_on(mesh, roster.ranks()))
+  by_name = roster.lamps()
+  by_name.map(lamp => lamp_reply(roster, by_name, found, switch_on[lamp], lamp))
 }
 
 fn lamp_reply(
   roster: Roster,
-  ranks: Ranks,
+  by_name: [Node],
   found: Diagnosis,
   switch_on: NodeSet,
   lamp: Node,
 ) -> LampReply {
+  proved require every node: Node { by_name.has(node) == roster.is_lamp(node) }
   proved require is_best_advice(switch_on, found.mesh, lamp)
   claim if roster.is_lamp(lamp) { describes(result, roster, found.mesh, lamp) }
 
   LampReply {
     name: roster.name(lamp),
     status: found.status[lamp],
-    stranded_by: roster.sorted_names(found.blame[lamp], ranks),
-    switch_on: roster.sorted_names(switch_on, ranks),
-    depends_on: roster.sorted_names(found.dependence[lamp], ranks),
+    stranded_by: roster.sorted_names(found.blame[lamp], by_name),
+    switch_on: roster.sorted_names(switch_on, by_name),
+    depends_on: roster.sorted_names(found.dependence[lamp], by_name),
   }
 }
 

@@ -1,12 +1,12 @@
 // Running totals of how a home's lamps spent their time.
 import ./access { Viewer }
 import ./diagnosis {
-  depends_on, deserves_blame, diagnose, Diagnosis, has_single_relay, RelaysByLamp, Status,
-  status_in,
+  depends_on, deserves_blame, diagnose, Diagnosis, has_single_relay, Status, status_in,
 }
 import ./history_rules { follows_history, has_true_checkpoints }
 import ./mesh { Mesh, Node, node_count }
 import ./network { Second }
+import ./node_sets { NodeSet }
 import ./replay
 import ./state { State }
 import ./timeline { Observer }
@@ -40,26 +40,24 @@ pub type ByPair = List<[Size; node_count]> where it.size == node_count
 
 fn no_pairs() -> ByPair { List.filled(node_count, [0; node_count]) }
 
-fn add_to_pairs(edit amounts: ByPair, relays: RelaysByLamp, amount: Size) {
-  claim every relay: Node, lamp: Node {
-    amounts[relay][lamp]
-      == (old amounts)[relay][lamp] + if relays[lamp].has(relay) { amount } else { 0 }
+inline fn add_to_pairs(edit amounts: ByPair, relays: NodeSet, lamp: Node, amount: Size) {
+  claim every r: Node, l: Node {
+    amounts[r][l] == (old amounts)[r][l] + if l == lamp and relays.has(r) { amount } else { 0 }
   }
 
-  for lamp in 0..node_count {
-    var left = copy relays[lamp]
-    while left.pop() is some(relay) {
-      invariant every r: Node {
-        if left.has(r) { relays[lamp].has(r) }
-      }
-
-      invariant every r: Node, l: Node {
-        is_done = l < lamp or (l == lamp and not left.has(r))
-        amounts[r][l] == (old amounts)[r][l] + if is_done and relays[l].has(r) { amount } else { 0 }
-      }
-
-      amounts[relay][lamp] += amount
+  var left = copy relays
+  while left.pop() is some(relay) {
+    invariant every r: Node {
+      if left.has(r) { relays.has(r) }
     }
+
+    invariant every r: Node, l: Node {
+      amounts[r][l]
+        == (old amounts)[r][l]
+          + if l == lamp and relays.has(r) and not left.has(r) { amount } else { 0 }
+    }
+
+    amounts[relay][lamp] += amount
   }
 }
 
@@ -135,7 +133,32 @@ pub Tally is Observer {
     }
 
     for lamp in 0..node_count {
-      if not found.dependence[lamp].is_empty() { @single_relay_seconds[lamp] += span }
+      invariant every r: Node, l: Node {
+        @blame_seconds[r][l]
+          == (old @blame_seconds)[r][l] + if l < lamp and found.blame[l].has(r) { span } else { 0 }
+      }
+
+      if found.status[lamp] is :stranded {
+        add_to_pairs(edit @blame_seconds, found.blame[lamp], Node(lamp), span)
+      }
+    }
+
+    for lamp in 0..node_count {
+      invariant every r: Node, l: Node {
+        @dependence_seconds[r][l]
+          == (old @dependence_seconds)[r][l]
+            + if l < lamp and found.dependence[l].has(r) { span } else { 0 }
+      }
+
+      invariant every l: Node {
+        @single_relay_seconds[l]
+          == (old @single_relay_seconds)[l]
+            + if l < lamp and not found.dependence[l].is_empty() { span } else { 0 }
+      }
+
+      if found.dependence[lamp].is_empty() { continue }
+      @single_relay_seconds[lamp] += span
+      add_to_pairs(edit @dependence_seconds, found.dependence[lamp], Node(lamp), span)
     }
 
     prove every lamp: Node {
@@ -148,8 +171,6 @@ pub Tally is Observer {
           + if has_single_relay(found.mesh, lamp) { span } else { 0 }
     }
 
-    add_to_pairs(edit @blame_seconds, found.blame, span)
-    add_to_pairs(edit @dependence_seconds, found.dependence, span)
     @elapsed += span
     @trace = proof_only(@trace.plus(found.mesh, span))
   }
