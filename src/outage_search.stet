@@ -42,7 +42,7 @@ type Search { ranks: Ranks, runs: Runs }
 
 // `before` is the mesh of the second before `from`, which says how the first outages begin.
 fn Search.new(from: Second, before: Mesh, ranks: Ranks, selection: Selection) -> Search {
-  claim result.question() == selection
+  claim result.runs.picker.selection == selection
   claim result.seen().period_start() == from and result.seen().meshes == [before]
 
   Search { ranks, runs: Runs(from, explain(before, ranks), selection, ranks) }
@@ -50,11 +50,13 @@ fn Search.new(from: Second, before: Mesh, ranks: Ranks, selection: Selection) ->
 
 Search is Observer {
   Finding = Explanation
-  Question = Selection
 
-  spec fn question(self) -> Selection { @runs.picker.selection }
   spec fn seen(self) -> Trace { @runs.trace }
   spec fn mesh_of(found: Explanation) -> Mesh { found.mesh }
+
+  spec fn has_settings_of(self, earlier: Search) -> Bool {
+    @runs.picker.selection == earlier.runs.picker.selection
+  }
 
   fn examine(self, mesh: Mesh) -> Explanation { explain(mesh, @ranks) }
   fn add_known(edit self, found: Explanation, span: Size) { @runs.add(found, span) }
@@ -72,7 +74,7 @@ Search is Observer {
 fn Search.finish(take self, after: Mesh) -> Page {
   claim lists_outages(
     result,
-    (old self).question(),
+    old @runs.picker.selection,
     (old self).seen().plus(after, 1),
     (old self).seen().end(),
   )

@@ -82,7 +82,7 @@ pub fn walk_period<O: Observer + Owned>(
   claim if succeeds {
     result.0.seen().from == (old observer).seen().from
       and result.0.seen().end() == period.to
-      and identical(result.0.question(), (old observer).question())
+      and result.0.has_settings_of(old observer)
   }
 
   claim if succeeds
@@ -103,7 +103,7 @@ pub fn walk_period<O: Observer + Owned>(
   for row in table.all().from((home, period.from)).before((home, end)) {
     invariant timeline.period == period and timeline.now == now
     invariant timeline.observer.seen().from == (old observer).seen().from
-      and identical(timeline.observer.question(), (old observer).question())
+      and timeline.observer.has_settings_of(old observer)
     invariant timeline.position <= next <= timeline.position + 1 and next <= max(end, period.from)
     invariant every key: (Text, Second) {
       _rest.rows_left().has(key)

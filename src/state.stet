@@ -195,7 +195,8 @@ fn only_owners_invite(before: State, after: State, tx: Tx) -> Bool {
   })
 }
 
-fn staff_go_with_homes(before: State, after: State) -> Bool {
+// The rule's proof needs this to be inline.
+inline fn staff_go_with_homes(before: State, after: State) -> Bool {
   after.homes.all_changes(before.homes, (id, _, home) => {
     home is not none or after.staff.count_under(id) == 0
   })

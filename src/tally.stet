@@ -109,9 +109,7 @@ pub fn Tally.new(from: Second) -> Tally {
 
 pub Tally is Observer {
   Finding = Diagnosis
-  Question = ()
 
-  spec fn question(self) -> () { () }
   spec fn seen(self) -> Trace { @trace }
   spec fn mesh_of(found: Diagnosis) -> Mesh { found.mesh }
 

@@ -9,12 +9,12 @@ pub trait Observer {
   // What it needs to know of a mesh. That's only worked out again when the mesh may have changed.
   type Finding: Owned
 
-  // What it was asked, which a walk leaves alone.
-  type Question
-
-  spec question(self) -> Self.Question
+  // The seconds that it has been given.
   spec seen(self) -> Trace
   spec mesh_of(found: Self.Finding) -> Mesh
+
+  // A walk leaves any settings alone, such as which outages are wanted.
+  spec has_settings_of(self, _earlier: Self) -> Bool { true }
 
   examine(self, mesh: Mesh) -> Self.Finding uses nothing
     claim Self.mesh_of(result) == mesh
@@ -22,19 +22,19 @@ pub trait Observer {
   add_known(edit self, found: Self.Finding, span: Size) uses nothing
     require span > 0
     claim @seen().extends((old self).seen(), Self.mesh_of(found), span)
-    claim identical(@question(), (old self).question())
+    claim @has_settings_of(old self)
 
   add_unknown(edit self, span: Size) uses nothing
     require span > 0
     claim @seen().extends((old self).seen(), Mesh.blank(), span)
-    claim identical(@question(), (old self).question())
+    claim @has_settings_of(old self)
 
   // The command failed in the next second to be added.
   add_failed_command(edit self, found: Self.Finding, lamp: Node) uses nothing
-    claim @seen() == (old self).seen() and identical(@question(), (old self).question())
+    claim @seen() == (old self).seen() and @has_settings_of(old self)
 
   add_unknown_failed_command(edit self, lamp: Node) uses nothing
-    claim @seen() == (old self).seen() and identical(@question(), (old self).question())
+    claim @seen() == (old self).seen() and @has_settings_of(old self)
 }
 
 // The observer has had the seconds up to `position`.
@@ -80,8 +80,7 @@ pub fn Timeline.record(edit self, second: Second, changes: [Change]) {
 
   spec advanced = @observer
   for change in changes {
-    invariant @observer.seen() == advanced.seen()
-      and identical(@observer.question(), advanced.question())
+    invariant @observer.seen() == advanced.seen() and @observer.has_settings_of(advanced)
 
     :command_failed(lamp) = change else continue
     if @network.is_known(second, @now) {
@@ -116,5 +115,5 @@ fn Timeline.advance(edit self, end: Second) {
 // Whether `observer` is the one that `before` had, with each further second up to `end`.
 pub spec fn has_advanced<O: Observer + Owned>(observer: O, before: Timeline<O>, end: Int) -> Bool {
   observer.seen().adds_network(before.observer.seen(), before.network, end, before.now)
-    and identical(observer.question(), before.observer.question())
+    and observer.has_settings_of(before.observer)
 }
