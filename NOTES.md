@@ -16,19 +16,16 @@
 13. A session over ten minutes old can't delete a home, or let anyone new into one, without my password. No session outlasts a change of password.
 
 ## Other rules
-- Times count in whole seconds, and a fraction is dropped. All of a second's events take effect at its start, in the order of their `seq`.
 - A link that's reported down in the second that a lamp goes off, or while either end is off, is still one of that lamp's last known links.
 - A lost link's 60 seconds don't start again at a `restart`, or if a lamp goes off and on within one second.
 - Switching a lamp on brings back each of its links that wasn't reported down.
 - A lamp is unknown until a `link_up`, `lamp_on` or `lamp_off` names it, and again after `lamp_removed`. It stays in the home's lists either way.
-- The future is unknown, and an event that's dated slightly ahead doesn't count until its time.
 - A failed command changes no lamp's status. It's counted under the status that its lamp has in that second.
 - A lamp that hears the hub directly never depends on a single relay, since the hub isn't one.
 - An outage that's still going on ends with the present second, so if the period goes further, its `after` is `unknown`.
-- An empty `cursor` is malformed. If several of `lamp`, `culprit` and `cursor` are bad, the refusal names the first in that order.
+- If several of `lamp`, `culprit` and `cursor` are bad, the refusal names the first in that order.
 - Of two events in a batch that conflict with each other, the refusal names the later.
 - Lamp names are case-sensitive. Members' names aren't, and can't be email addresses.
 - An invitation takes effect at once, and lasts until the owner or the invited member ends it.
-- If an invitation or a home's deletion has a `password`, repeating it with its `idempotency-key` gets 409 `already_done`, and not its first response.
 - `POST /password` with no `password` gets 403 `bad_password`, as with a wrong one. With no `new_password` it gets 400.
 - History is kept until its home is deleted. Deleting an account deletes its homes and invitations a moment later.

@@ -1,17 +1,21 @@
 # Weak Links Between Lamps
 
-An HTTP service that rebuilds a home's wireless lighting network over time, and finds the lamps whose loss cuts other lamps off. A home's hub posts what changes. Its owner, and the support staff they invite, can see the network at any moment, which lamps caused the most stranding, which need another neighbor, and each outage with its causes and its culprit.
+Smart lamps relay messages for each other, so switching one off at the wall can strand a whole room. This HTTP service finds the lamps that do that. A home's hub posts changes in which lamps hear each other. The owner, and the support staff they invite, can then see the network at any moment, which lamps cut others off, and which need another neighbor.
 
-## Running it
+## Finding the lamp to blame
+Build the server and start it:
 
     stet build
     tmp/main
 
-It listens on http://127.0.0.1:8080, and saves to data/. `HOST`, `PORT` and `DATA` change those, and `HOSTS` lists the names that it answers to. In this example, the attic is behind the hall, which is off for a minute:
+It listens on http://127.0.0.1:8080, and saves to data/. `HOST`, `PORT` and `DATA` change those, and `HOSTS` lists the names that it answers to.
+
+Run this once in another terminal. It needs curl, python3 and GNU date. Ann joins and adds a home, and its hub reports that the attic lamp is behind the hall lamp, which was off for a minute. She then asks for a report on the last five minutes.
 
 ```sh
 api=http://127.0.0.1:8080
 field() { python3 -c "import json, sys; print(json.load(sys.stdin)['$1'])"; }
+show() { python3 -c "import json, sys; r = json.load(sys.stdin); [print(k, json.dumps(r[k])) for k in sys.argv[1:]]" "$@"; }
 ago() { date -u -d "@$((now - $1))" +%FT%TZ; }
 now=$(date +%s)
 
@@ -24,44 +28,83 @@ curl -s $api/hub/events -H "$hub" --json '{"events":[
   {"at":"'$(ago 200)'","seq":2,"type":"link_up","a":"hall","b":"attic"},
   {"at":"'$(ago 100)'","seq":3,"type":"lamp_off","lamp":"hall"},
   {"at":"'$(ago 70)'","seq":4,"type":"command_failed","lamp":"attic"},
-  {"at":"'$(ago 40)'","seq":5,"type":"lamp_on","lamp":"hall"}]}'
+  {"at":"'$(ago 40)'","seq":5,"type":"lamp_on","lamp":"hall"}]}' | show added
 
-curl -s "$home/network?at=$(ago 50)" -H "$owner"
-curl -s "$home/report?from=$(ago 300)&to=$(ago 0)" -H "$owner"
-curl -s "$home/outages?from=$(ago 300)&to=$(ago 0)&lamp=attic" -H "$owner"
+curl -s "$home/report?from=$(ago 300)&to=$(ago 0)" -H "$owner" | show culprits needs_neighbor
 ```
 
-## Routes
-Bodies are JSON, and times are RFC 3339. A refusal is `{"error": code, "message": text}`, with a `field` if one part of the request is at fault.
+It prints:
+
+```text
+added 5
+culprits [{"name": "hall", "lamp_seconds": 60, "failed_commands": 1, "stranded": [{"name": "attic", "seconds": 60}]}]
+needs_neighbor [{"name": "attic", "stranded_seconds": 60, "single_relay_seconds": 140, "depended_on": [{"name": "hall", "seconds": 140}]}]
+```
+
+`culprits` says who's to blame. The hall stranded the attic for 60 seconds, and one command failed meanwhile. `needs_neighbor` says where another lamp would help. Even in the 140 seconds when the attic could be reached, it depended on the hall alone.
+
+A lamp that's on is `reachable` if a chain of lamps that are on links it to the hub, and `stranded` if there's no such chain. Any other lamp is `off` or `unknown`. A lamp that's off is blamed for a stranded one if switching it on would reconnect that lamp, going by its last known links, which are those that it had when it went off. Each lamp that would do so by itself gets the whole blame. If it would take two together, neither gets any.
+
+## What's proved, and what's only tested
+The proofs start from a home's stored events, and cover the reads and writes that succeed. These are proved:
+- **Blame.** The network and the report blame a lamp in exactly the seconds when switching it on would reconnect a stranded one. A link that was never reported doesn't count, and nor does one that has been lost for over 60 seconds.
+- **Totals.** A lamp's reachable, stranded, off and unknown seconds are each counted correctly, and add up to the period. A report lists each lamp that stranded another or needs a neighbor, with the most seconds first.
+- **Unknown time.** While the hub is silent, for a minute from a restart, and in the future, every lamp is unknown and none is blamed.
+- **Relays.** A reachable lamp depends on a relay exactly when losing that relay would strand it.
+- **What to switch on.** The lamps in the network's `switch_on` would reconnect that lamp, and no fewer would. A stranded lamp's list is empty only if no lamps would do.
+- **Outages.** Each outage is a whole run of stranded seconds within the period, with the right `before` and `after`. A list that fits on one page misses none, unless it's filtered by length or culprit. Going by an outage's `causes`, its `culprit` is a blamed lamp with the most seconds in `switch_on`.
+- **Events.** Storing a batch adds exactly its events, once each, and changes no other home's. No route or job loses one until its home is deleted. Each second's network is the one that replaying all the stored events would give, whenever they came.
+- **Access.** The check for reading a home passes exactly its owner and invited staff, and gives anyone else 404 whether or not the home exists. Only the owner adds or deletes a home or changes its staff, except that staff may leave, and invitations end with the home.
+- **Old sessions.** Inviting someone, making a hub key, and deleting a home or an account each go through the library's password check, with at most ten minutes' grace. For inviting and for deleting a home, the proof only sees the table calls that do those today.
+
+The proofs assume that Stet's store works as its authors say, and that its disk holds what was written. That includes the checkpoints, which are copies of the network at midnight that a replay starts from.
+
+Two rules are checked on every change instead: only its hub changes a home's history, and nobody passes the limits on homes and staff.
+
+Everything else is only tested. In particular:
+- An outage's `causes` are only tested, and so is whether switching its culprit on would have helped. So are which lamps share an outage, the order, the filters, and that several pages have each outage once and add up to the report.
+- Counts of failed commands, `links`, `is_hub_silent` and a day's room for events are only tested.
+- Sorting by name is only tested, with every tie that goes by name. So is that a list has each lamp once, which `lamp_seconds` relies on.
+- Reading a request, accepting a valid one, saving lamps' names with their events, and writing the reply are only tested. That includes the names and times in an outage.
+- Signing in, hub keys, that each route makes the right access check, and that a new password ends every session are only tested.
+- Surviving crashes and overlapping batches, opening the first release's data, erasing what's deleted, and how long a write holds up others are only tested.
+
+The tests compare the network, the report and the outages with a slow model that looks at every second. Others run the server on a simulated disk and network, with faults. To check everything, run `stet prove --thorough` and then `stet test --thorough --scripts`. The tests note that one case of `POST /hub/events` isn't tested, and src/scenes/privacy.tests says why and what covers it.
+
+## Reference
+Bodies are JSON. Times are RFC 3339, with any offset. They lose any fraction of a second, and replies give them in UTC. A refusal is `{"error": code, "message": text}`, with a `field` if one part of the request is at fault.
 
 | Route | Who | What it does |
 |-|-|-|
 | `POST /join`, `POST /login` | anyone | Takes `name` and `password`, and returns a `token` |
 | `POST /logout`, `DELETE /me` | a member | Ends the session, or deletes the account |
 | `POST /password` | a member | Takes `password` and `new_password`, ends all of their sessions, and returns a new `token` |
-| `POST /homes`, `GET /homes` | a member | Adds a home with a `name`, or lists their own |
+| `POST /homes`, `GET /homes` | a member | Adds a home with a `name` of 1 to 100 characters, or lists their own |
 | `DELETE /homes/:home` | owner | Deletes the home and its history |
 | `POST /homes/:home/hub-key` | owner | Returns a new `key` for the hub, and revokes the old one |
 | `POST /homes/:home/staff`, `GET` the same | owner | Invites the member with this `name`, or lists the staff |
 | `DELETE /homes/:home/staff/:member` | owner | Ends an invitation, by the member's id |
-| `GET /invitations?from=&limit=` | a member | Lists the homes that they're invited to. Pass `next` as `from` for more |
+| `GET /invitations?from=&limit=` | a member | Lists the homes that they're invited to, 50 at a time unless `limit` asks for 1 to 200. Pass `next` as `from` for more |
 | `DELETE /invitations/:home` | staff | Ends their own invitation |
 | `POST /hub/events` | hub | Stores a batch of `events`, and says how many were `added` and `repeated` |
 | `GET /homes/:home/network?at=` | owner, staff | The network at that moment, or now |
-| `GET /homes/:home/report?from=&to=` | owner, staff | Totals from `from` up to `to`, or for the last seven days |
+| `GET /homes/:home/report?from=&to=` | owner, staff | Totals for the period from `from` up to `to` |
 | `GET /homes/:home/outages?from=&to=&lamp=&culprit=&min_seconds=&limit=&cursor=` | owner, staff | A page of the `outages` in such a period, with the latest first |
 | `GET /healthz` | anyone | Says whether the server is ready |
 
+A period's `to` is now by default, and its `from` is seven days before `to`. It gets 400 `bad_period` if it starts before 1970, or is under a second long once the fractions are dropped.
+
 On the four routes that take a query, a parameter that isn't listed above gets 400 `unknown_name`, with its name as the `field`. An empty `at`, `from` or `to` gets 400 `bad_request` with that `field`, so leave it out for the default. Only `/invitations` takes an empty `from`, for its first page.
 
-Ten minutes after logging in, making a hub key, inviting staff, and deleting a home or the account each need the `password` in the body too. Without the right one, they get 403 `bad_password`. On the owner's routes, staff get 403 `owner_only` and anyone else gets 404, whatever password they send.
+### Passwords and staff
+Ten minutes after logging in, making a hub key, inviting staff, and deleting a home or the account each need the `password` in the body too. Without the right one, they get 403 `bad_password`. On the owner's routes, staff get 403 `owner_only` and anyone else gets 404, whatever password they send. An invitation or a home's deletion that's repeated with its `idempotency-key` gets its first response, unless it has a `password`. Then it gets 409 `already_done`.
 
 If a session may have been stolen, change the password. That always needs the present one, and the new one has to pass the rules for joining. Hub keys and invitations stay, so look at each home's staff, and replace its hub key if the thief may have made one. After five wrong passwords, only one try is allowed every 30 seconds, and one that comes sooner waits or gets 429.
 
 Staff are whichever members an owner names. Anyone can join as "support", so a name proves nothing: get it from someone you trust.
 
 ### Events
-Each event has a time `at`, a number `seq` and a `type`. The second and `seq` identify it, so a hub can safely send it again, or out of order.
+Each event has a time `at`, a number `seq` and a `type`. The second and `seq` identify it, so a hub can safely send it again, or out of order. All of a second's events take effect at its start, in the order of their `seq`. The future is unknown, so an event that's dated ahead doesn't count until its time, even to end a silence. Its lamps are listed at once.
 
 | Type | Fields | Meaning |
 |-|-|-|
@@ -76,10 +119,8 @@ A batch is saved whole or not at all. If it's refused with `too_old`, `too_new`,
 
 A hub has to send something at least every five minutes, or it's silent, and its lamps are unknown. After a silence the network is as it was, so a hub that has lost or dropped events should send `restart` and report everything again, including which lamps are off.
 
-### Answers
-A lamp is `reachable` if it's on and a chain of lamps that are on links it to the hub, and `stranded` if it's on with no such chain. Otherwise it's `off` or `unknown`. A lamp that's off is blamed for a stranded one if switching it on, with its last known links, would reconnect that lamp. Each lamp that would do so by itself gets the whole blame. If it would take two together, neither gets any.
-
-The network lists its `links`, and for each lamp its `status`, the lamps that it's `stranded_by`, the lamps to `switch_on` and the relays that it `depends_on`. For a stranded lamp, `switch_on` has the fewest lamps that are off and, switched on together with their last known links, would reconnect it. It's sorted by name, and of equally short lists it's the one that sorts first. It's empty if no lamps would do, or if the lamp isn't stranded.
+### The network and the report
+The network says whether the hub is silent in `is_hub_silent`. It lists its `links`, and for each lamp its `status`, the lamps that it's `stranded_by`, the lamps to `switch_on` and the relays that it `depends_on`. `switch_on` has the fewest lamps that would reconnect a stranded lamp if they were switched on together, and is empty if none would or the lamp isn't stranded. It's sorted by name, and of equally short lists it's the one that sorts first.
 
 `lamps` is sorted by name. For `links`, take the hub first and then the lamps in that order: `a` is a link's earlier end, and the list is sorted by `a` and then `b`.
 
@@ -97,29 +138,33 @@ An outage is an unbroken run of seconds in which a lamp is stranded, as long as 
 - `culprit`: the lamp that's to blame, or null if no cause has any in `stranded_by`. Of the lamps that are in a cause's `stranded_by`, it's the one with the most `seconds` in the causes that have it in `switch_on`, alone or with others. A tie goes to the name that sorts first. Only the period's seconds count, so another period may give another culprit.
 - `failed_commands`: how many commands to its lamps failed during it.
 
-So an outage that always needed two lamps together has a null `culprit`, since neither is blamed, and its `switch_on` still names both. But one second of blame is enough to make a `culprit`: if one of the two went off a second before the other, it's named, though switching it on alone would have helped for only that second. A report's `culprits` count differently: there, each lamp that would do by itself gets the whole blame.
+So an outage that always needed two lamps together has a null `culprit`. But if one of the two went off a second before the other, that second of blame makes it the culprit. A report's `culprits` may name more lamps, since it has each one that would do by itself.
 
 The latest `from` comes first, and ties go by the first name in `lamps`. An outage has to pass each filter that's given:
 - `lamp` gives just that lamp's outages and failed commands.
-- `culprit` gives just the outages with that `culprit`, so none for a lamp that's the culprit of none.
+- `culprit` gives just the outages with that `culprit`.
 - `min_seconds`, which is at least 1, leaves out shorter outages.
 
 A `lamp` or `culprit` that's empty, or isn't one of the home's lamps, gets 400 `unknown_lamp` with that `field`.
 
-A page has at most `limit` of the outages that pass, from 1 to 500, and by default 100. If `next` isn't null, pass it as `cursor`, with the reply's `from` and `to` and the same filters. `limit` may change between pages. The pages together are the whole list, unless the history of the period, or of the second on either side of it, changes meanwhile. It does as time passes if the period reaches into the future. A bad `limit`, `min_seconds` or `cursor` gets 400 with that `field`.
+A page has at most `limit` of the outages that pass, from 1 to 500, and by default 100. If `next` isn't null, pass it as `cursor`, with the reply's `from` and `to` and the same filters. `limit` may change between pages. The pages together are the whole list, unless the history of the period, or of the second on either side of it, changes meanwhile. It does as time passes if the period reaches into the future. A `limit`, `min_seconds` or `cursor` that's bad or empty gets 400 with that `field`. The text of `next` may depend on the order in which events came.
 
 ### Limits
+- A member may own 100 homes at a time, and gets 409 for another.
+- A home has one hub, so a second hub needs a second home. It may have 100 staff, and 255 lamp names over its life, of up to 64 characters.
+- A batch may have 1,000 events, dated from 30 days ago to a minute ahead.
+- A UTC day has room for 10,000 failed commands and, apart from those, 10,000 other events. `day_full` names a new event whose day has no room left for its kind.
+- Nothing else limits how much an account sends or stores.
+
 **A lost link is remembered for 60 seconds.** A link is lost when it goes down with both ends on, by `link_down` or `restart`, or when it's still down once both ends are on again. If either end is off at most 60 seconds later, the link is among the last known links again from that second. Earlier seconds keep their answers, and repeating `link_down` doesn't start the 60 seconds again. No event says why a link went, so one that really failed within that time may earn a lamp blame.
 
 **A hub that restarts has a minute to report its links.** In the second of a `restart` and the next 59, every lamp is unknown, none is blamed or depended on, and `links` is empty. That doesn't make `is_hub_silent` true. Another restart starts the minute again, and events in it count toward the network that follows.
 
 **After a restart, a lamp may be stranded with nobody blamed.** The hub can't report the links between lamps that it can't reach, so those are forgotten. If the hall is off, with the attic behind it and the bed behind the attic, the attic is still blamed on the hall. But the bed has no `stranded_by`, `switch_on` or `culprit`.
 
-A member may own 100 homes. A home has one hub, so a second hub needs a second home. It may have 100 staff, and 255 lamp names over its life, of up to 64 characters. A UTC day has room for 10,000 failed commands and, apart from those, 10,000 other events. `day_full` names a new event whose day has no room left for its kind. A batch may have 1,000 events, dated from 30 days ago to a minute ahead. Nothing else limits how much an account sends or stores.
-
 **A hub whose day is full has to date its `restart` on a later day,** which starts at midnight UTC. A day with 10,000 events besides its failed commands refuses a `restart` or a heartbeat like any other. Until the hub restarts and reports everything again, answers go by the events that were stored, and may blame the wrong lamp.
 
-**Removing a lamp doesn't free its name,** and even a failed command uses one up. Once a home has had 255 names, a new lamp's events get 409 `too_many_lamps`, so answers leave it out and may blame the wrong lamp. The only way out is a new home, without the history.
+**Removing a lamp doesn't free its name,** and even a failed command uses one up and gets that lamp listed. Once a home has had 255 names, a new lamp's events get 409 `too_many_lamps`, so answers leave it out and may blame the wrong lamp. The only way out is a new home, without the history.
 
 A report that takes over 30 seconds gets 504, so ask for a shorter period. While many long reports are running, one may get 429 or 503 sooner. With 50 lamps, 100,000 changes take about two seconds. With 255 lamps that all hear each other, 10,000 take about five.
 
@@ -138,43 +183,15 @@ Events that an earlier release stored get today's answers. The first start drops
 
 Failed commands that were stored before they had room of their own still count among their day's other events.
 
-## What's proved, and what's tested
-The proofs start from a home's stored events. They end at the lamps' statuses, blame and totals in the network and in a report, and at when each outage starts and ends. The gaps that several rules share come after the table.
-
-| Rule | Proved | Only tested |
-|-|-|-|
-| Blame | In each second, a lamp is blamed exactly when it's off, and switching it on would reconnect a stranded one. A link that was never reported up doesn't count. The network's `stranded_by` names all such lamps, and no others. A report gives each culprit just those seconds, and lists the culprits, and the lamps that each `stranded`, with the most first | The blame in an outage (see below) |
-| Sums | Each of a lamp's four totals is the number of seconds in which it had that status, and they add up to the period | |
-| Silence | Before the hub's first event, from five minutes after its latest, and in the future, every lamp is unknown, and none is blamed or depended on | |
-| Single relays | A reachable lamp depends on a relay exactly when switching that off would strand it. `depends_on` names all such relays, and no others. A report's `single_relay_seconds` and `depended_on` count just those seconds. `needs_neighbor` has each lamp that was stranded or had a single relay, and no other. It and `depended_on` have the most seconds first | |
-| Events | Storing a batch adds exactly its events, once each, and changes no other home's. Two different events never share a second and `seq`. No route or background job can lose an event until its home is deleted | That a batch is read correctly and stored before it's acknowledged. Its `added` and `repeated`, and which event a refusal names. Surviving crashes, disk faults and overlapping batches |
-| Access | The check for reading a home passes exactly its owner and invited staff, and the owner's check passes only the owner. Both give someone who is neither the same 404, whether or not the home exists. On every route, only its owner adds or deletes a home or changes its staff, except that staff may leave. Invitations end with the home | Signing in, hub keys, that each route makes the right check, and that no other reply gives away a home or its events |
-| Lost links | A lost link is a last known link again exactly when an end is off within 60 seconds, unless it was reported up or an end was removed first. After those 60 seconds, only `link_up` brings it back | |
-| Restarts | In the minute from a stored `restart`, whatever else was sent, every lamp is unknown, and none is blamed or depended on. The sums hold then too | |
-| Same answers | In each second, the lamps' power and last known links are those that replaying all of the stored events would give, whenever they came. That holds though a replay starts from a checkpoint, which is a saved copy of the network at midnight. It doesn't cover the text of an outage page's `next`, which does depend on which events came first | Opening the first release's data, and that its checkpoints aren't used |
-| Outages | On any page and with any filters, an outage is a whole run of stranded seconds within the period for each of its lamps, with the right `before` and `after`. If a first page has a null `next`, and there's no `min_seconds` or `culprit`, it misses no stranded second of the lamps that were asked for | That a list of several pages misses no outage, and that no list has one twice. So it's only tested that outages add up to the report's seconds. Also which lamps share an outage, the order, `limit`, `next` and `min_seconds` |
-| What to switch on | The lamps in the network's `switch_on` are off, switching them on would reconnect that lamp, and no fewer would. It's empty exactly when the lamp isn't stranded or no lamps would reconnect it | Which of equally short lists it is |
-| Culprits | An outage's culprit is picked correctly from its `causes`. It's in a `stranded_by`, no other such lamp has more seconds in `switch_on`, and there is one unless every `stranded_by` is empty | Both rules themselves: that pages and filters don't change a `culprit`, and that `culprit=NAME` gives exactly that lamp's outages, in order |
-| A day's room | | All of it, with drawn batches of each type of event on a day that's nearly full |
-| Old sessions | A request removes a home or saves an invitation only after the library's check of the password has passed, with at most ten minutes' grace. A hub key and deleting an account have no more grace than that | That the library's check asks for the right password, and that a change of password ends every session, even one from a login that races with it |
-| Order of links | | All of it, with drawn orders and names, and on the first release's data |
-
-Where the proofs stop:
-- An outage's `causes` are only tested, with their `stranded_by`, `switch_on` and `seconds`. So it's only tested that switching its culprit on would have helped.
-- Every count of failed commands is only tested, as are the network's `links` and `is_hub_silent`.
-- Reading a request's times and filters is only tested, and so is writing its reply. That includes the JSON, the times in it, and an outage's `seconds` and lamp names.
-- Sorting by name is only tested, so every tie that goes by name is too. So is that a list has each lamp once, which a culprit's `lamp_seconds` relies on.
-- Events are stored with a number for each lamp. It's proved that a new name leaves the others' numbers alone, and only tested that the names are saved with the events.
-- The proofs are about the reads and writes that succeed. That a valid request is accepted and answered is only tested.
-- It's only tested that a deleted home's history and a deleted account's data are erased. So is how much work a batch or a clean-up does while other writes wait. For access, the clean-up after a deleted account counts as that member.
-- The proof about old sessions covers every call of the homes' `remove` and the invitations' `put`, which is how they're changed today. It wouldn't see a route that used another of a table's calls, such as `insert`.
-- The proofs assume that the store works as its authors say, and that the checkpoints on its disk are right. It's proved that no route or job makes them wrong, but nothing checks them when they're read.
-
-These are checked at run time, on every change, and not proved: that only its hub changes a home's events, names, daily counts and checkpoints, and the limits on homes and staff.
-
-Tests also compare the whole of the network's and the report's replies with a slow model that looks at every second, after events that come late, twice and out of order. They compare the outages with it too, across pages and with each filter, and the model finds `switch_on` by trying every set of lamps.
-
-The access test notes that one case of `POST /hub/events` isn't tested. It tries each type of event by editing a request that worked, but it can't make up the event's time, and it would reuse one second and `seq`, which is refused as a conflict. Another test sends each of the eight types as another home's hub, and as each kind of member.
-
 ## Layout
-In src/, `mesh`, `relays`, `diagnosis`, `advice` and `causes` analyze one moment, with the help of `node_sets`, and `causes` also picks an outage's culprit. `network` applies events, and `timeline` and `tally` total a period. `outage_search`, `runs` and `pages` find a page of its outages. `events`, `history` and `state` store the data, `access` says who may do what, and `queries` refuses unknown parameters. `stretches` and the files that end in `_rules` define the terms of the claims, and the other modules are routes.
+NOTES.md has the rules that must always hold, and the finer ones that this page leaves out. These modules are in src/:
+
+| Job | Modules |
+|-|-|
+| Routes | `main` starts the server. The routes are in `accounts`, `homes`, `staff`, `hubs`, `snapshots`, `reports` and `outages`. `queries` reads a question, and `times` has periods and a reply's times |
+| Storing | `state` has the tables and their rules, and `access` says who may do what. `history` stores a batch of `events`, `days` keeps a day's limits, and `checkpoints` saves the network at midnight |
+| One moment | `network` applies events, and says when the lamps are known. `mesh`, `relays`, `diagnosis`, `advice` and `causes` analyze the result, with the help of `node_sets` |
+| A period | `replay` reads the stored events, and `timeline` gives each second to an observer. That's `tally` for a report, or `outage_search` with `runs` and `pages` |
+| Claims | `traces`, `stretches` and the files that end in `_rules` define the claims' terms |
+
+A module's own tests are beside it, and src/scenes/ tests the whole server, with a file for each subject. The slow models are model.tests, outage_model.tests and replies.tests. The scripts in test/ run the built server on the largest homes and on old data.

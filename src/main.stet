@@ -1,5 +1,5 @@
 // A service that rebuilds a home's lighting network from its hub's events, and finds the lamps
-// whose loss cuts others off. NOTES.md lists the rules, and README.md says what checks each.
+// whose loss cuts others off. NOTES.md lists the rules, and README.md says what's proved.
 
 import cores
 import settings
