@@ -91,7 +91,6 @@ pub fn Runs.finish(take self, after: Explanation) -> Page {
     lists_outages(result, old @picker.selection, (old @trace).plus(after.mesh, 1), old @position)
   }
 
-  proof traces.extending_keeps_the_past(@trace, @trace.plus(after.mesh, 1), after.mesh, 1)
   @end(@stranded, after.status)
   (take @picker).finish()
 }

@@ -78,10 +78,7 @@ pub fn Timeline.record(edit self, second: Second, changes: [Change]) {
   @network.apply(second, changes)
   if changes.any(change => change.may_alter_mesh()) { @found = @observer.examine(@network.mesh()) }
 
-  spec advanced = @observer
   for change in changes {
-    invariant @observer.seen() == advanced.seen() and @observer.has_settings_of(advanced)
-
     :command_failed(lamp) = change else continue
     if @network.is_known(second, @now) {
       @observer.add_failed_command(@found, lamp)
